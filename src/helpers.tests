@@ -1,0 +1,32 @@
+// Steps for the tests that run the whole server.
+import json
+import keys { FakeKeys }
+import server/scenarios { Reply, TestClient, as_user }
+
+const admin_token: Str = "the admin's token for tests"
+
+// The test database accepts any client, so its password is empty.
+pub fn fake_keys() -> FakeKeys {
+  FakeKeys.with_keys([("DATABASE_URL", "".bytes), ("ADMIN_TOKEN", admin_token.bytes)])
+}
+
+fn with_token(name: Str, token: Str) -> TestClient {
+  as_user(name).with_header("authorization", "Bearer {token}")
+}
+
+pub fn analyst() -> TestClient { with_token("admin", admin_token) }
+
+pub data Account { id: Int, client: TestClient }
+
+pub fn add_account(name: Str, role: Str) -> Account {
+  body = json.object().put("name", name).put("role", role).finish()
+  id = analyst().post("/accounts", body).int_at("id")
+  token = analyst().post("/accounts/{id}/token", "").text_at("token")
+  Account { id, client: with_token(name, token) }
+}
+
+// Returns the code of a reply that has to be a 409.
+pub fn conflict(reply: Reply) -> Text {
+  expect reply.status() == 409
+  reply.text_at("code")
+}
