@@ -1,12 +1,15 @@
 // Who is calling, and which rows they may reach. A statement takes each table from one of these
 // functions, which ask for a caller who may use it.
 
+import error
 import json { Json }
 import keys
 import sql { Row }
 import server/auth
-import server/http { Staff }
+import server/db { Tx }
+import server/http { MaybeStaff, Staff }
 import server/tables
+import server/verbs
 
 // ## Callers
 
@@ -38,6 +41,44 @@ pub fn sign_in(request: http.SignInRequest, admin_token: keys.Key) -> auth.SignI
   })
 }
 
+pub data InPublisher { publisher: Int }
+
+// Lets a caller read the records of the publisher in the path: that publisher, or an analyst.
+pub check Books { pub readonly publisher: Int }
+
+pub Books is verbs.Caller<Text> {
+  checks = ["that publisher, or an analyst"]
+  may_write = false
+
+  fn admit(take by: MaybeStaff<Text>, given: InPublisher, edit tx: Tx) -> Books {
+    if by.staff is none and by.caller.id != "{given.publisher}" { fail error.not_found() }
+    if not is_publisher(edit tx, given.publisher) { fail error.not_found() }
+    Books { publisher: given.publisher }
+  }
+}
+
+// Lets an analyst change the records of the publisher in the path, and holds that publisher's lock.
+pub check EditableBooks { pub readonly books: Books }
+
+pub EditableBooks is verbs.Caller<Text> {
+  checks = ["analyst"]
+
+  fn admit(take _by: Analyst, given: InPublisher, edit tx: Tx) -> EditableBooks {
+    lock_publisher(edit tx, given.publisher)
+    EditableBooks { books: Books { publisher: given.publisher } }
+  }
+}
+
+fn is_publisher(edit tx: Tx, id: Int) -> Bool {
+  tx.one<Int>("select id from {publishers()} where id = {id}") is not none
+}
+
+// Whatever changes what a publisher has earned takes this lock first, so it comes wholly before or
+// wholly after the closing of a statement. A plain `for update` would block foreign keys too.
+pub fn lock_publisher(edit tx: Tx, id: Int) {
+  _ = error.found(tx.one<Int>("select id from {publishers()} where id = {id} for no key update"))
+}
+
 // ## Tables
 
 pub type Table<T> = sql.Writable<T, sql.Everyone>
@@ -50,3 +91,16 @@ Accounts is tables.Shared {
 }
 
 pub fn accounts(_: Analyst) -> Table<Accounts> { Accounts.rows() }
+
+fn publishers() -> Table<Accounts> { Accounts.rows().where("role = {Role.publisher}") }
+
+pub type Terms {}
+Terms is tables.Shared { name = "terms" }
+
+pub fn terms(books: Books) -> sql.Rows<Terms> {
+  Terms.rows().where("publisher_id = {books.publisher}").read_only()
+}
+
+pub fn editable_terms(editable: EditableBooks) -> Table<Terms> {
+  Terms.rows().restrict_to("publisher_id = {editable.books.publisher}")
+}

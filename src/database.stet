@@ -22,5 +22,15 @@ pub Migrations is db.Schema {
         insert into account (name, role) values ('admin', 'analyst')
         """,
     ),
+    db.step(
+      "create_terms",
+      """
+        create table terms (
+          publisher_id bigint not null references account,
+          from_month text collate "C" not null,
+          tiers jsonb not null,
+          primary key (publisher_id, from_month))
+        """,
+    ),
   ]
 }

@@ -30,3 +30,19 @@ pub fn conflict(reply: Reply) -> Text {
   expect reply.status() == 409
   reply.text_at("code")
 }
+
+pub fn Account.path(self, rest: Str) -> Text { "/publishers/{@id}/{rest}" }
+
+pub fn Account.get(self, rest: Str) -> Reply { @client.get(@path(rest)) }
+
+pub fn Account.set_terms(self, month: Str, tiers: Str) -> Reply {
+  analyst().put(@path("terms/{month}"), `{"tiers":` + tiers + "}")
+}
+
+// From 2026-10, they earn 5%, or 10% in a month whose volume reaches 1,000.
+pub fn add_publisher(name: Str) -> Account {
+  publisher = add_account(name, "publisher")
+  tiers = `[{"from":0,"rate":0.05},{"from":1000,"rate":0.10}]`
+  expect publisher.set_terms("2026-10", tiers).status() == 200
+  publisher
+}

@@ -11,6 +11,7 @@ import server/http
 import ./access { Role }
 import ./accounts
 import ./database
+import ./terms
 
 fn add_routes(edit router: http.Router<Text>) {
   // Whatever a route adds has a key of its own, such as the shop's number for it, which recognizes
@@ -18,6 +19,7 @@ fn add_routes(edit router: http.Router<Text>) {
   router.ignore_idempotency_keys()
 
   accounts.add_routes(edit router)
+  terms.add_routes(edit router)
   router.health("/healthz", () => true)
 }
 

@@ -1,0 +1,35 @@
+// Each publisher's tiers. Terms cover the orders placed from their month until the next terms.
+import json { Json }
+import sql { Row }
+import time { YearMonth }
+import server/db { Page, Tx }
+import server/http
+import server/owned
+import server/verbs { Verbs }
+import ./access { Books, EditableBooks }
+import ./rates { Tiers }
+
+pub fn add_routes(edit router: http.Router<Text>) {
+  router.query("GET /publishers/:publisher/terms", list_terms)
+  router.change("PUT /publishers/:publisher/terms/:month", set_terms)
+}
+
+data NewTerms is Json { tiers: Tiers }
+data Terms is Json { from_month: YearMonth, tiers: Tiers }
+data TermsRow is Row { from_month: YearMonth, tiers: json.AsText<Tiers> }
+
+fn list_terms(books: Books, edit tx: Tx, paging: owned.Wanted<100>) -> Page<Terms> {
+  page = tx.page<TermsRow>(access.terms(books), "from_month", paging.page())
+  items = page.items.map(row => Terms { from_month: row.from_month, tiers: row.tiers.value })
+  Page { items, next: page.next }
+}
+
+fn set_terms(editable: EditableBooks, edit tx: Tx, month: YearMonth, new: NewTerms) -> Terms {
+  tx.execute("""
+    insert into {access.editable_terms(editable)} (publisher_id, from_month, tiers)
+    values ({editable.books.publisher}, {month}, {json.AsText(new.tiers)})
+    on conflict (publisher_id, from_month) do update set tiers = excluded.tiers
+    """)
+
+  Terms { from_month: month, tiers: new.tiers }
+}
