@@ -5,6 +5,7 @@ import error
 import json { Json }
 import keys
 import sql { Row }
+import time { YearMonth }
 import server/auth
 import server/db { Tx }
 import server/http { MaybeStaff, Staff }
@@ -19,6 +20,9 @@ pub Role is Json
 pub Role is Row
 
 pub type Analyst = Staff<Text>
+
+// The shop's order system, or an analyst who reports something by hand.
+pub type Shop = verbs.HasRole<Text, 1>
 
 // The first migration adds this account, which is an analyst's.
 const admin_id: Str = "1"
@@ -103,4 +107,47 @@ pub fn terms(books: Books) -> sql.Rows<Terms> {
 
 pub fn editable_terms(editable: EditableBooks) -> Table<Terms> {
   Terms.rows().restrict_to("publisher_id = {editable.books.publisher}")
+}
+
+// The shop may know when a publisher's terms began, but not what they are.
+pub fn first_month(edit tx: Tx, _: Shop, publisher: Int) -> YearMonth? {
+  tx.one<YearMonth>("""
+    select from_month from {Terms.rows()} where publisher_id = {publisher}
+    order by from_month limit 1
+    """)
+}
+
+pub type Orders {}
+
+Orders is tables.Shared {
+  name = "orders"
+  fixed = ["placed_at", "month", "return_days", "report"]
+}
+
+pub fn orders(_: Shop) -> Table<Orders> { Orders.rows() }
+
+pub fn referred_orders(books: Books) -> sql.Rows<Orders> {
+  Orders.rows().where("publisher_id = {books.publisher}").read_only()
+}
+
+pub type Lines {}
+Lines is tables.Shared { name = "line" }
+
+pub fn lines(_: Shop) -> Table<Lines> { Lines.rows() }
+
+pub fn referred_lines(books: Books) -> sql.Rows<Lines> {
+  Lines.rows().where("order_id in (select orders.id from {referred_orders(books)})").read_only()
+}
+
+pub type Units {}
+
+Units is tables.Shared {
+  name = "unit"
+  fixed = ["order_id", "ordered_line", "ordered_price"]
+}
+
+pub fn units(_: Shop) -> Table<Units> { Units.rows() }
+
+pub fn referred_units(books: Books) -> sql.Rows<Units> {
+  Units.rows().where("order_id in (select orders.id from {referred_orders(books)})").read_only()
 }

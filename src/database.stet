@@ -1,5 +1,6 @@
 // The tables. `stet test` checks every statement in the program against them.
 import server/db
+import server/db_rules
 
 pub type Migrations {}
 
@@ -32,5 +33,41 @@ pub Migrations is db.Schema {
           primary key (publisher_id, from_month))
         """,
     ),
+    db.step(
+      "create_orders",
+      """
+        create table orders (
+          id text primary key,
+          publisher_id bigint references account,
+          placed_at timestamptz not null,
+          month text collate "C" not null,
+          return_days integer not null,
+          report text not null);
+        create index orders_by_publisher on orders (publisher_id, month, id);
+
+        create table line (
+          order_id text not null references orders,
+          id text not null,
+          sku text not null,
+          quantity integer not null,
+          price numeric(10, 2) not null,
+          primary key (order_id, id));
+
+        create table unit (
+          order_id text not null,
+          number integer not null,
+          ordered_line text not null,
+          ordered_price numeric(10, 2) not null,
+          line text not null,
+          value numeric(10, 2) not null check (value between 0 and ordered_price),
+          state text not null,
+          since timestamptz not null,
+          shipment text,
+          payable_at timestamptz,
+          primary key (order_id, number),
+          foreign key (order_id, line) references line)
+        """,
+    ),
+    db_rules.on_update("referral_is_final", "orders", "old.publisher_id is null"),
   ]
 }

@@ -2,6 +2,7 @@
 import json
 import keys { FakeKeys }
 import server/scenarios { Reply, TestClient, as_user }
+import ./rates { Money }
 
 const admin_token: Str = "the admin's token for tests"
 
@@ -45,4 +46,24 @@ pub fn add_publisher(name: Str) -> Account {
   tiers = `[{"from":0,"rate":0.05},{"from":1000,"rate":0.10}]`
   expect publisher.set_terms("2026-10", tiers).status() == 200
   publisher
+}
+
+// In these steps a time may be a plain date, which stands for its noon.
+fn moment(at: Str) -> Text {
+  if at.has('T') { at } else { "{at}T12:00:00Z" }
+}
+
+// The order has one line, whose id is "a".
+pub fn Account.order(
+  self,
+  id: Str,
+  publisher: Int?,
+  at: Str,
+  quantity: Int,
+  price: Money,
+) -> Reply {
+  line = `{"id":"a","sku":"boots",` + "\"quantity\":{quantity},\"price\":{price}}"
+  var body = json.object().put("id", id).put("placed_at", moment(at)).raw("lines", "[{line}]")
+  if publisher is some(referrer) { body = body.put("publisher_id", referrer) }
+  @client.post("/orders", body.finish())
 }

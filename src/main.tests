@@ -62,3 +62,52 @@ test "tiers have to start from 0, and never fall" {
     }
   })
 }
+
+// ## Orders
+
+test "an order is taken once, and only its own publisher sees it" {
+  with_server(() => {
+    (ann, bo, shop) = (add_publisher("ann"), add_publisher("bo"), add_account("shop", "shop"))
+    expect ann.order("#1", ann.id, "2027-01-05", 3, 19.99).status() == 403
+    expect shop.order("#1", ann.id, "2027-01-05", 3, 19.99).status() == 201
+    expect shop.order("#1", ann.id, "2027-01-05", 3, 19.99).status() == 200
+    expect conflict(shop.order("#1", bo.id, "2027-01-05", 3, 19.99)) == "id_reused"
+
+    expect ann.get("orders/%231").json_at("units")
+      == `[{"line":"a","ordered_line":"a",`
+        + `"quantity":3,"value":19.99,"state":"awaiting_shipment"}]`
+    expect ann.get("orders?month=2027-01").text_at("items.0.id") == "#1"
+    expect ann.get("orders?month=2027-02").int_at("items.size") == 0
+    expect bo.get("orders").int_at("items.size") == 0
+    expect bo.get("orders/%231").status() == 404
+    expect bo.client.get("/orders/%231").status() == 403
+  })
+}
+
+test "an order counts in the month that it was placed, in UTC" {
+  with_server(() => {
+    shop = add_account("shop", "shop")
+    expect shop.order("1", none, "2027-01-31T23:30:00-01:00", 1, 5).text_at("month") == "2027-02"
+  })
+}
+
+test "an order that can't be right is refused" {
+  with_server(() => {
+    (ann, shop) = (add_publisher("ann"), add_account("shop", "shop"))
+    expect conflict(shop.order("1", ann.id, "2026-09-30", 1, 5)) == "no_terms"
+    expect conflict(shop.order("1", shop.id, "2027-01-05", 1, 5)) == "no_terms"
+    for at in ["2027-03-02", "9999-12-31", "0000-01-01"] {
+      expect shop.order("1", ann.id, at, 1, 5).text_at("code") == "bad_time"
+    }
+
+    expect shop.order("1", ann.id, "2027-01-05", 0, 5).status() == 400
+    expect shop.order("1", ann.id, "2027-01-05", 10_001, 5).status() == 400
+    expect shop.order("1", ann.id, "2027-01-05", 1, -5).status() == 400
+    expect shop.order("1/2", ann.id, "2027-01-05", 1, 5).status() == 400
+
+    line = `{"id":"a","sku":"boots","quantity":1,"price":5}`
+    twice = `{"id":"1","placed_at":"2027-01-05T12:00:00Z","lines":` + "[{line},{line}]}"
+    expect conflict(shop.client.post("/orders", twice)) == "line_id_taken"
+    expect shop.client.get("/orders/1").status() == 404
+  })
+}

@@ -1,4 +1,5 @@
 // Each publisher's tiers. Terms cover the orders placed from their month until the next terms.
+import error
 import json { Json }
 import sql { Row }
 import time { YearMonth }
@@ -6,7 +7,7 @@ import server/db { Page, Tx }
 import server/http
 import server/owned
 import server/verbs { Verbs }
-import ./access { Books, EditableBooks }
+import ./access { Books, EditableBooks, Shop }
 import ./rates { Tiers }
 
 pub fn add_routes(edit router: http.Router<Text>) {
@@ -32,4 +33,12 @@ fn set_terms(editable: EditableBooks, edit tx: Tx, month: YearMonth, new: NewTer
     """)
 
   Terms { from_month: month, tiers: new.tiers }
+}
+
+// An order can only be credited to a publisher who had terms in the month that it was placed.
+// Terms are never removed, so this stays true with no lock.
+pub fn check_agreed(edit tx: Tx, shop: Shop, publisher: Int, month: YearMonth) {
+  if not (access.first_month(edit tx, shop, publisher) is some(first) and first <= month) {
+    fail error.conflict("That publisher has no terms for the order's month.", code: "no_terms")
+  }
 }
