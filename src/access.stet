@@ -151,3 +151,8 @@ pub fn units(_: Shop) -> Table<Units> { Units.rows() }
 pub fn referred_units(books: Books) -> sql.Rows<Units> {
   Units.rows().where("order_id in (select orders.id from {referred_orders(books)})").read_only()
 }
+
+pub type Events {}
+Events is tables.Shared { name = "event" }
+
+pub fn events(_: Shop) -> Table<Events> { Events.rows() }

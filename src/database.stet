@@ -69,5 +69,17 @@ pub Migrations is db.Schema {
         """,
     ),
     db_rules.on_update("referral_is_final", "orders", "old.publisher_id is null"),
+    db.step(
+      "create_event",
+      """
+        create table event (
+          order_id text not null references orders,
+          kind text not null,
+          id text not null,
+          at timestamptz not null,
+          report text not null,
+          primary key (order_id, kind, id))
+        """,
+    ),
   ]
 }

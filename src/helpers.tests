@@ -67,3 +67,36 @@ pub fn Account.order(
   if publisher is some(referrer) { body = body.put("publisher_id", referrer) }
   @client.post("/orders", body.finish())
 }
+
+// `items` is the JSON of the report's items, without the brackets.
+pub fn Account.report(self, order: Str, kind: Str, id: Str, at: Str, items: Str) -> Reply {
+  body = json.object().put("id", id).put("at", moment(at)).raw("items", "[{items}]")
+  @client.post("/orders/{order}/{kind}", body.finish())
+}
+
+pub fn item(line: Str, quantity: Int) -> Text {
+  json.object().put("line", line).put("quantity", quantity).finish()
+}
+
+// Reports from these steps have their time as their id.
+pub fn Account.ship(self, order: Str, at: Str, quantity: Int, line: Str = "a") -> Reply {
+  @report(order, "shipments", at, at, item(line, quantity))
+}
+
+pub fn Account.cancel(self, order: Str, at: Str, quantity: Int, line: Str = "a") -> Reply {
+  @report(order, "cancellations", at, at, item(line, quantity))
+}
+
+// Describes the order in a reply, as in "2 a shipped 2027-02-05, 1 a canceled". A date is when
+// those units are payable.
+pub fn units_of(reply: Reply) -> Text {
+  expect reply.status() is 200 | 201
+  json.parse(reply.body)
+    .at("units")
+    .items()
+    .map(group => {
+      summary = "{group.at("quantity").int()} {group.at("line").text()} {group.at("state").text()}"
+      if group.at("payable_at").opt_text() is some(at) { "{summary} {at[..10]}" } else { summary }
+    })
+    .join(", ")
+}

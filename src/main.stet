@@ -11,6 +11,7 @@ import server/http
 import ./access { Role }
 import ./accounts
 import ./database
+import ./events
 import ./orders
 import ./terms
 
@@ -22,6 +23,7 @@ fn add_routes(edit router: http.Router<Text>) {
   accounts.add_routes(edit router)
   terms.add_routes(edit router)
   orders.add_routes(edit router)
+  events.add_routes(edit router)
   router.health("/healthz", () => true)
 }
 

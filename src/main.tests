@@ -1,9 +1,10 @@
 // These tests run the real server beside an empty database, on a simulated network and clock. The
 // clock starts on 2027-03-01, just after 09:00.
+import tasks
 import server/db { Schema }
 import server/scenarios { anonymous }
 import server/test_db
-import ./helpers { add_account, add_publisher, analyst, conflict }
+import ./helpers { add_account, add_publisher, analyst, conflict, item, units_of }
 
 with scenarios
 with Keys, KeyChecks = helpers.fake_keys()
@@ -109,5 +110,51 @@ test "an order that can't be right is refused" {
     twice = `{"id":"1","placed_at":"2027-01-05T12:00:00Z","lines":` + "[{line},{line}]}"
     expect conflict(shop.client.post("/orders", twice)) == "line_id_taken"
     expect shop.client.get("/orders/1").status() == 404
+  })
+}
+
+// ## Shipments and cancellations
+
+test "each partial shipment starts its own return window" {
+  with_server(() => {
+    shop = add_account("shop", "shop")
+    _ = shop.order("1", none, "2027-01-05", 4, 10)
+    _ = shop.ship("1", "2027-01-06", 2)
+    _ = shop.ship("1", "2027-01-20", 1)
+    expect units_of(shop.cancel("1", "2027-01-21", 1))
+      == "2 a shipped 2027-02-05, 1 a shipped 2027-02-19, 1 a canceled"
+    expect conflict(shop.ship("1", "2027-01-22", 1)) == "too_few_units"
+    expect conflict(shop.cancel("1", "2027-01-22", 1)) == "too_few_units"
+  })
+}
+
+test "a report that's repeated or refused changes nothing" {
+  with_server(() => {
+    (ann, shop) = (add_publisher("ann"), add_account("shop", "shop"))
+    _ = shop.order("1", ann.id, "2027-01-05", 3, 10)
+    expect shop.ship("1", "2027-01-06", 1).status() == 201
+    expect shop.ship("1", "2027-01-06", 1).status() == 200
+    expect conflict(shop.ship("1", "2027-01-06", 2)) == "id_reused"
+    expect conflict(shop.ship("1", "2027-01-04", 1)) == "too_few_units"
+    expect conflict(shop.ship("1", "2027-01-07", 1, "z")) == "too_few_units"
+    expect shop.ship("1", "2027-03-02", 1).status() == 400
+    expect shop.ship("2", "2027-01-07", 1).status() == 404
+    expect ann.ship("1", "2027-01-07", 1).status() == 403
+
+    too_many = "{item("a", 2)},{item("a", 1)}"
+    expect conflict(shop.report("1", "shipments", "s", "2027-01-07", too_many)) == "too_few_units"
+    expect units_of(ann.get("orders/1")) == "1 a shipped 2027-02-05, 2 a awaiting_shipment"
+  })
+}
+
+test "a unit that's shipped and canceled at once gets one of the two" {
+  with_server(() => {
+    shop = add_account("shop", "shop")
+    _ = shop.order("1", none, "2027-01-05", 1, 10)
+    statuses = tasks.map(["shipments", "cancellations"], kind => {
+      shop.report("1", kind, "x", "2027-01-06", item("a", 1)).status()
+    })
+
+    expect statuses.sorted() == [201, 409]
   })
 }

@@ -100,6 +100,32 @@ fn add_lines(edit tx: Tx, shop: Shop, order_id: Str, lines: [Line]) {
   }
 }
 
+// ## Changing an order
+
+// Locks the order and then its publisher, if it has one.
+pub fn lock(edit tx: Tx, shop: Shop, id: Str) -> Order {
+  order = error.found(tx.find_for_update<Order>(access.orders(shop), id))
+  if order.publisher_id is some(publisher) { access.lock_publisher(edit tx, publisher) }
+  order
+}
+
+pub fn load_units(edit tx: Tx, shop: Shop, order_id: Str) -> List<Unit> {
+  tx.all<Unit>("select * from {access.units(shop)} where order_id = {order_id} order by number")
+}
+
+pub fn save_units(edit tx: Tx, shop: Shop, order_id: Str, before: [Unit], after: [Unit]) {
+  var changed = List<UnitRow>()
+  for i, unit in after {
+    if unit != before[i] { changed.push(UnitRow { order_id, unit }) }
+  }
+
+  _ = tx.insert_all(access.units(shop), changed, on_conflict: """
+    (order_id, number) do update set
+      line = excluded.line, value = excluded.value, state = excluded.state, since = excluded.since,
+      shipment = excluded.shipment, payable_at = excluded.payable_at
+    """)
+}
+
 // ## Showing orders
 
 // Units that are alike. `value` is that of each.
@@ -137,7 +163,7 @@ fn show_order(shop: Shop, edit tx: Tx, id: Reference) -> OrderView {
   view(edit tx, order, access.lines(shop).read_only(), access.units(shop).read_only())
 }
 
-fn reply(edit tx: Tx, shop: Shop, status: u16, id: Reference) -> http.Response {
+pub fn reply(edit tx: Tx, shop: Shop, status: u16, id: Reference) -> http.Response {
   http.json(status, json.encode(show_order(shop, edit tx, id)))
 }
 

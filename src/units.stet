@@ -24,6 +24,7 @@ pub type Unit {
   claim if @state is :returned | :canceled { @value == 0 }
 
 pub Unit is Row
+pub Unit is Equal
 
 pub fn Unit.ordered(number: Int, line: Str, price: Price, at: Moment) -> Unit {
   claim result.value == price and result.ordered_price == price
@@ -40,4 +41,67 @@ pub fn Unit.ordered(number: Int, line: Str, price: Price, at: Moment) -> Unit {
     shipment: none,
     payable_at: none,
   }
+}
+
+// ## Changes
+
+pub data Shipment { id: Text, window: Duration }
+
+pub type Change = ship(Shipment) | cancel
+
+pub table Change.needs(self) -> State { :ship(_) or :cancel => :awaiting_shipment }
+
+fn Unit.after(self, change: Change, at: Moment) -> Unit {
+  require @state == change.needs()
+
+  // Only a shipment can make a unit payable, and then not until its window has passed.
+  claim if result.payable_at is some(payable_at) and @payable_at != some(payable_at) {
+    change is :ship(shipment) and payable_at == at + shipment.window
+  }
+
+  claim if change is :ship(_) { result.payable_at is not none and result.value == @value }
+  claim if change is :cancel { result.value == 0 }
+
+  match change {
+    :ship(shipment) => Unit {
+      ..self,
+      state: :shipped,
+      since: at,
+      shipment: shipment.id,
+      payable_at: at + shipment.window,
+    }
+    :cancel => Unit { ..self, state: :canceled, since: at, value: 0, payable_at: none }
+  }
+}
+
+// A change to some of one line's units.
+pub data Movement { line: Text, quantity: Size, change: Change }
+
+fn Movement.fits(self, unit: Unit, at: Moment) -> Bool {
+  unit.line == @line and unit.state == @change.needs() and unit.since <= at
+}
+
+// Returns false, and changes nothing, if too few of the order's units fit.
+pub fn move(edit units: List<Unit>, movement: Movement, at: Moment) -> Bool {
+  claim result or units == old units
+
+  // No unit is added or lost, or earns for another line, and one that fell through stays so.
+  claim units.size == (old units).size
+  claim every i, unit in old units {
+    units[i].ordered_line == unit.ordered_line and units[i].ordered_price == unit.ordered_price
+  }
+
+  claim every i, unit in old units {
+    if unit.state is :returned | :canceled { units[i] == unit }
+  }
+
+  var fitting = List<Int>()
+  for i, unit in units {
+    if movement.fits(unit, at) { fitting.push(i) }
+  }
+
+  if fitting.size < movement.quantity { return false }
+
+  for i in fitting[..movement.quantity] { units[i] = units[i].after(movement.change, at) }
+  true
 }

@@ -1,0 +1,104 @@
+// What the shop reports about an order after it's placed. Each report has the shop's own id, so
+// sending it again changes nothing.
+import error
+import json { Json }
+import sql
+import server/db { Tx }
+import server/http
+import server/verbs { Verbs }
+import ./access { Shop }
+import ./inputs { Quantity, Reference, max_lines }
+import ./orders { Order }
+import ./units { Movement }
+
+pub fn add_routes(edit router: http.Router<Text>) {
+  router.with(http.Options { max_body: 1 << 20 }, group => {
+    group.change("POST /orders/:id/shipments", add_shipment)
+    group.change("POST /orders/:id/cancellations", add_cancellation)
+  })
+}
+
+type Items<T> = List<T> where 1 <= it.size <= max_lines
+
+data UnsentItem is Json { line: Reference, quantity: Quantity }
+data UnsentReport is Json { id: Reference, at: Moment, items: Items<UnsentItem> }
+
+fn add_shipment(shop: Shop, edit tx: Tx, id: Reference, new: UnsentReport) -> http.Response {
+  order = orders.lock(edit tx, shop, id)
+  shipment = units.Shipment { id: new.id, window: 24h * order.return_days }
+  movements = new.items.map(item => {
+    Movement { line: item.line, quantity: item.quantity, change: :ship(shipment) }
+  })
+
+  record(
+    edit tx,
+    shop,
+    order,
+    Event { kind: :shipment, id: new.id, at: new.at, report: json.encode(new) },
+    movements,
+  )
+}
+
+fn add_cancellation(shop: Shop, edit tx: Tx, id: Reference, new: UnsentReport) -> http.Response {
+  order = orders.lock(edit tx, shop, id)
+  movements = new.items.map(item => {
+    Movement { line: item.line, quantity: item.quantity, change: :cancel }
+  })
+
+  record(
+    edit tx,
+    shop,
+    order,
+    Event { kind: :cancellation, id: new.id, at: new.at, report: json.encode(new) },
+    movements,
+  )
+}
+
+type Kind = shipment | cancellation
+Kind is sql.Row
+
+data Event { kind: Kind, id: Text, at: Moment, report: Text }
+
+// The order has to be locked.
+fn record(
+  edit tx: Tx,
+  shop: Shop,
+  order: Order,
+  event: Event,
+  movements: [Movement],
+) -> http.Response {
+  inputs.check_has_happened(event.at)
+
+  events = access.events(shop)
+  earlier = tx.one<Text>("""
+    select report from {events}
+    where order_id = {order.id} and kind = {event.kind} and id = {event.id}
+    """)
+
+  if earlier is some(report) {
+    if report != event.report {
+      fail error.conflict("A different {event.kind} of this order has that id.", code: "id_reused")
+    }
+
+    return orders.reply(edit tx, shop, 200, order.id)
+  }
+
+  before = orders.load_units(edit tx, shop, order.id)
+  var after = copy before
+  for index, movement in movements {
+    if not units.move(edit after, movement, event.at) {
+      fail error.conflict(
+        "At that time, items[{index}] had too few units that were {movement.change.needs()}.",
+        code: "too_few_units",
+      )
+    }
+  }
+
+  tx.execute("""
+    insert into {events} (order_id, kind, id, at, report)
+    values ({order.id}, {event.kind}, {event.id}, {event.at}, {event.report})
+    """)
+
+  orders.save_units(edit tx, shop, order.id, before, after)
+  orders.reply(edit tx, shop, 201, order.id)
+}
