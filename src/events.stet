@@ -15,49 +15,60 @@ pub fn add_routes(edit router: http.Router<Text>) {
   router.with(http.Options { max_body: 1 << 20 }, group => {
     group.change("POST /orders/:id/shipments", add_shipment)
     group.change("POST /orders/:id/cancellations", add_cancellation)
+    group.change("POST /orders/:id/returns", add_return)
   })
 }
 
 type Items<T> = List<T> where 1 <= it.size <= max_lines
 
-data UnsentItem is Json { line: Reference, quantity: Quantity }
-data UnsentReport is Json { id: Reference, at: Moment, items: Items<UnsentItem> }
+data Report<T> { id: Reference, at: Moment, items: Items<T> }
+Report<T: Json> is Json
 
-fn add_shipment(shop: Shop, edit tx: Tx, id: Reference, new: UnsentReport) -> http.Response {
+data UnsentItem is Json { line: Reference, quantity: Quantity }
+
+fn add_shipment(shop: Shop, edit tx: Tx, id: Reference, new: Report<UnsentItem>) -> http.Response {
   order = orders.lock(edit tx, shop, id)
   shipment = units.Shipment { id: new.id, window: 24h * order.return_days }
   movements = new.items.map(item => {
     Movement { line: item.line, quantity: item.quantity, change: :ship(shipment) }
   })
 
-  record(
-    edit tx,
-    shop,
-    order,
-    Event { kind: :shipment, id: new.id, at: new.at, report: json.encode(new) },
-    movements,
-  )
+  record(edit tx, shop, order, new.event(:shipment), movements)
 }
 
-fn add_cancellation(shop: Shop, edit tx: Tx, id: Reference, new: UnsentReport) -> http.Response {
+fn add_cancellation(
+  shop: Shop,
+  edit tx: Tx,
+  id: Reference,
+  new: Report<UnsentItem>,
+) -> http.Response {
   order = orders.lock(edit tx, shop, id)
   movements = new.items.map(item => {
     Movement { line: item.line, quantity: item.quantity, change: :cancel }
   })
 
-  record(
-    edit tx,
-    shop,
-    order,
-    Event { kind: :cancellation, id: new.id, at: new.at, report: json.encode(new) },
-    movements,
-  )
+  record(edit tx, shop, order, new.event(:cancellation), movements)
 }
 
-type Kind = shipment | cancellation
+data ReturnedItem is Json { line: Reference, quantity: Quantity, shipment: Reference? = none }
+
+fn add_return(shop: Shop, edit tx: Tx, id: Reference, new: Report<ReturnedItem>) -> http.Response {
+  order = orders.lock(edit tx, shop, id)
+  movements = new.items.map(item => {
+    Movement { line: item.line, quantity: item.quantity, change: :refund, shipment: item.shipment }
+  })
+
+  record(edit tx, shop, order, new.event(:refund), movements)
+}
+
+type Kind = shipment | cancellation | refund
 Kind is sql.Row
 
 data Event { kind: Kind, id: Text, at: Moment, report: Text }
+
+fn Report.event<T: Json>(self, kind: Kind) -> Event {
+  Event { kind, id: @id, at: @at, report: json.encode(self) }
+}
 
 // The order has to be locked.
 fn record(

@@ -87,6 +87,10 @@ pub fn Account.cancel(self, order: Str, at: Str, quantity: Int, line: Str = "a")
   @report(order, "cancellations", at, at, item(line, quantity))
 }
 
+pub fn Account.refund(self, order: Str, at: Str, quantity: Int, line: Str = "a") -> Reply {
+  @report(order, "returns", at, at, item(line, quantity))
+}
+
 // Describes the order in a reply, as in "2 a shipped 2027-02-05, 1 a canceled". A date is when
 // those units are payable.
 pub fn units_of(reply: Reply) -> Text {

@@ -158,3 +158,38 @@ test "a unit that's shipped and canceled at once gets one of the two" {
     expect statuses.sorted() == [201, 409]
   })
 }
+
+// ## Returns
+
+test "a return takes the units last shipped before it, unless it names a shipment" {
+  with_server(() => {
+    shop = add_account("shop", "shop")
+    _ = shop.order("1", none, "2027-01-05", 5, 10)
+    for day in ["2027-01-06", "2027-01-08", "2027-01-10", "2027-01-20"] {
+      _ = shop.ship("1", day, 1)
+    }
+
+    expect units_of(shop.refund("1", "2027-01-15", 1))
+      == "1 a shipped 2027-02-05, 1 a shipped 2027-02-07, 1 a returned, "
+        + "1 a shipped 2027-02-19, 1 a awaiting_shipment"
+
+    first = `{"line":"a","quantity":1,"shipment":"2027-01-06"}`
+    expect units_of(shop.report("1", "returns", "r1", "2027-01-25", first))
+      == "1 a returned, 1 a shipped 2027-02-07, 1 a returned, "
+        + "1 a shipped 2027-02-19, 1 a awaiting_shipment"
+
+    // What has come back, or was never sent, can't be returned.
+    expect conflict(shop.report("1", "returns", "r2", "2027-01-25", first)) == "too_few_units"
+    expect conflict(shop.refund("1", "2027-01-26", 3)) == "too_few_units"
+  })
+}
+
+test "a retry doesn't return a second unit, even if a reply is lost" {
+  with_server(() => {
+    shop = add_account("shop", "shop")
+    _ = shop.order("1", none, "2027-01-05", 2, 10)
+    _ = shop.ship("1", "2027-01-06", 2)
+    _ = simulate(only: [:lost_reply], () => shop.refund("1", "2027-01-07", 1))
+    expect units_of(shop.refund("1", "2027-01-07", 1)) == "1 a returned, 1 a shipped 2027-02-05"
+  })
+}

@@ -47,9 +47,12 @@ pub fn Unit.ordered(number: Int, line: Str, price: Price, at: Moment) -> Unit {
 
 pub data Shipment { id: Text, window: Duration }
 
-pub type Change = ship(Shipment) | cancel
+pub type Change = ship(Shipment) | cancel | refund
 
-pub table Change.needs(self) -> State { :ship(_) or :cancel => :awaiting_shipment }
+pub table Change.needs(self) -> State {
+  :ship(_) or :cancel => :awaiting_shipment
+  :refund             => :shipped
+}
 
 fn Unit.after(self, change: Change, at: Moment) -> Unit {
   require @state == change.needs()
@@ -60,7 +63,7 @@ fn Unit.after(self, change: Change, at: Moment) -> Unit {
   }
 
   claim if change is :ship(_) { result.payable_at is not none and result.value == @value }
-  claim if change is :cancel { result.value == 0 }
+  claim if change is :cancel | :refund { result.value == 0 }
 
   match change {
     :ship(shipment) => Unit {
@@ -71,14 +74,18 @@ fn Unit.after(self, change: Change, at: Moment) -> Unit {
       payable_at: at + shipment.window,
     }
     :cancel => Unit { ..self, state: :canceled, since: at, value: 0, payable_at: none }
+    :refund => Unit { ..self, state: :returned, since: at, value: 0, payable_at: none }
   }
 }
 
-// A change to some of one line's units.
-pub data Movement { line: Text, quantity: Size, change: Change }
+// A change to some of one line's units. If `shipment` is given, they have to have gone out in it.
+pub data Movement { line: Text, quantity: Size, change: Change, shipment: Text? = none }
 
 fn Movement.fits(self, unit: Unit, at: Moment) -> Bool {
-  unit.line == @line and unit.state == @change.needs() and unit.since <= at
+  unit.line == @line
+    and unit.state == @change.needs()
+    and unit.since <= at
+    and (@shipment is none or unit.shipment == @shipment)
 }
 
 // Returns false, and changes nothing, if too few of the order's units fit.
@@ -102,6 +109,9 @@ pub fn move(edit units: List<Unit>, movement: Movement, at: Moment) -> Bool {
 
   if fitting.size < movement.quantity { return false }
 
+  // The last to be shipped come back first. That leaves the earlier ones for a return that happened
+  // before this one, but is reported after it.
+  fitting.sort_by(i => at - units[i].since)
   for i in fitting[..movement.quantity] { units[i] = units[i].after(movement.change, at) }
   true
 }
