@@ -7,15 +7,16 @@ import server/db { Tx }
 import server/http
 import server/verbs { Verbs }
 import ./access { Shop }
-import ./inputs { Quantity, Reference, max_lines }
-import ./orders { Order }
-import ./units { Movement }
+import ./inputs { Quantity, Reference, Sku, max_lines }
+import ./orders { Line, Order }
+import ./units { Movement, Price }
 
 pub fn add_routes(edit router: http.Router<Text>) {
   router.with(http.Options { max_body: 1 << 20 }, group => {
     group.change("POST /orders/:id/shipments", add_shipment)
     group.change("POST /orders/:id/cancellations", add_cancellation)
     group.change("POST /orders/:id/returns", add_return)
+    group.change("POST /orders/:id/exchanges", add_exchange)
   })
 }
 
@@ -61,7 +62,41 @@ fn add_return(shop: Shop, edit tx: Tx, id: Reference, new: Report<ReturnedItem>)
   record(edit tx, shop, order, new.event(:refund), movements)
 }
 
-type Kind = shipment | cancellation | refund
+// The replacement becomes a new line of the same order, and ships like any other.
+data NewItem is Json { line: Reference, sku: Sku, price: Price }
+
+data ExchangedItem is Json {
+  line: Reference,
+  quantity: Quantity,
+  shipment: Reference? = none,
+  replacement: NewItem,
+}
+
+fn add_exchange(
+  shop: Shop,
+  edit tx: Tx,
+  id: Reference,
+  new: Report<ExchangedItem>,
+) -> http.Response {
+  order = orders.lock(edit tx, shop, id)
+  var movements = List<Movement>(), new_lines = List<Line>()
+  for item in new.items {
+    NewItem { line, sku, price } = item.replacement
+    change: units.Change = :exchange(units.Replacement { line, price })
+    movements.push(Movement {
+      line: item.line,
+      quantity: item.quantity,
+      change,
+      shipment: item.shipment,
+    })
+
+    new_lines.push(Line { id: line, sku, quantity: item.quantity, price })
+  }
+
+  record(edit tx, shop, order, new.event(:exchange), movements, new_lines)
+}
+
+type Kind = shipment | cancellation | refund | exchange
 Kind is sql.Row
 
 data Event { kind: Kind, id: Text, at: Moment, report: Text }
@@ -77,6 +112,7 @@ fn record(
   order: Order,
   event: Event,
   movements: [Movement],
+  new_lines: [Line] = [],
 ) -> http.Response {
   inputs.check_has_happened(event.at)
 
@@ -110,6 +146,7 @@ fn record(
     values ({order.id}, {event.kind}, {event.id}, {event.at}, {event.report})
     """)
 
+  orders.add_lines(edit tx, shop, order.id, new_lines)
   orders.save_units(edit tx, shop, order.id, before, after)
   orders.reply(edit tx, shop, 201, order.id)
 }

@@ -91,6 +91,21 @@ pub fn Account.refund(self, order: Str, at: Str, quantity: Int, line: Str = "a")
   @report(order, "returns", at, at, item(line, quantity))
 }
 
+pub fn Account.exchange(
+  self,
+  order: Str,
+  at: Str,
+  quantity: Int,
+  from: Str,
+  to: Str,
+  price: Money,
+) -> Reply {
+  replacement = json.object().put("line", to).put("sku", "other boots").put("price", price)
+  exchanged =
+    json.object().put("line", from).put("quantity", quantity).object("replacement", replacement)
+  @report(order, "exchanges", at, at, exchanged.finish())
+}
+
 // Describes the order in a reply, as in "2 a shipped 2027-02-05, 1 a canceled". A date is when
 // those units are payable.
 pub fn units_of(reply: Reply) -> Text {

@@ -193,3 +193,47 @@ test "a retry doesn't return a second unit, even if a reply is lost" {
     expect units_of(shop.refund("1", "2027-01-07", 1)) == "1 a returned, 1 a shipped 2027-02-05"
   })
 }
+
+// ## Exchanges
+
+test "an exchange inside the window waits for its replacement's window" {
+  with_server(() => {
+    (ann, shop) = (add_publisher("ann"), add_account("shop", "shop"))
+    _ = shop.order("1", ann.id, "2027-01-05", 2, 100)
+    expect conflict(shop.exchange("1", "2027-01-05", 1, "a", "b", 100)) == "too_few_units"
+    _ = shop.ship("1", "2027-01-06", 2)
+    expect conflict(shop.exchange("1", "2027-01-10", 1, "a", "a", 100)) == "line_id_taken"
+    for _ in 0..2 {
+      expect units_of(shop.exchange("1", "2027-01-10", 1, "a", "b", 100))
+        == "1 b awaiting_shipment, 1 a shipped 2027-02-05"
+    }
+
+    _ = shop.ship("1", "2027-01-12", 1, "b")
+    expect units_of(ann.get("orders/1")) == "1 b shipped 2027-02-11, 1 a shipped 2027-02-05"
+    expect ann.get("orders/1").text_at("units.0.ordered_line") == "a"
+  })
+}
+
+test "a unit that's exchanged once its window has passed stays payable" {
+  with_server(() => {
+    shop = add_account("shop", "shop")
+    _ = shop.order("1", none, "2027-01-05", 2, 100)
+    _ = shop.ship("1", "2027-01-06", 2)
+    _ = shop.exchange("1", "2027-02-05T11:59:59Z", 1, "a", "b", 100)
+    _ = shop.exchange("1", "2027-02-05T12:00:00Z", 1, "a", "c", 100)
+    expect units_of(shop.ship("1", "2027-02-10", 1, "c"))
+      == "1 b awaiting_shipment, 1 c shipped 2027-02-05"
+  })
+}
+
+test "a replacement counts for its own price, up to the price first ordered" {
+  with_server(() => {
+    shop = add_account("shop", "shop")
+    _ = shop.order("1", none, "2027-01-05", 1, 100)
+    _ = shop.ship("1", "2027-01-06", 1)
+    expect shop.exchange("1", "2027-01-10", 1, "a", "b", 60).json_at("units.0.value") == "60.00"
+    _ = shop.ship("1", "2027-01-11", 1, "b")
+    expect shop.exchange("1", "2027-01-12", 1, "b", "c", 150).json_at("units.0.value") == "100.00"
+    expect shop.cancel("1", "2027-01-13", 1, "c").json_at("units.0.value") == "0.00"
+  })
+}

@@ -93,7 +93,7 @@ fn add_order(shop: Shop, edit tx: Tx, new: NewOrder) -> http.Response {
   reply(edit tx, shop, 201, new.id)
 }
 
-fn add_lines(edit tx: Tx, shop: Shop, order_id: Str, lines: [Line]) {
+pub fn add_lines(edit tx: Tx, shop: Shop, order_id: Str, lines: [Line]) {
   rows = lines.map(line => LineRow { order_id, line })
   if tx.insert_all(access.lines(shop), rows, on_conflict: "(order_id, id) do nothing") < rows.size {
     fail error.conflict("Each line of an order needs its own id.", code: "line_id_taken")

@@ -1,4 +1,5 @@
-// What has become of each unit that was ordered.
+// What has become of each unit that was ordered. Commission is earned by a unit, and an exchange
+// only changes the item that fills it. So there's never a second one to earn anything.
 import json { Json }
 import sql { Row }
 import ./rates { Money }
@@ -43,15 +44,19 @@ pub fn Unit.ordered(number: Int, line: Str, price: Price, at: Moment) -> Unit {
   }
 }
 
+fn Unit.is_payable(self, at: Moment) -> Bool { @payable_at is some(from) and from <= at }
+
 // ## Changes
 
 pub data Shipment { id: Text, window: Duration }
+pub data Replacement { line: Text, price: Price }
 
-pub type Change = ship(Shipment) | cancel | refund
+pub type Change = ship(Shipment) | cancel | refund | exchange(Replacement)
 
 pub table Change.needs(self) -> State {
   :ship(_) or :cancel => :awaiting_shipment
   :refund             => :shipped
+  :exchange(_)        => :shipped
 }
 
 fn Unit.after(self, change: Change, at: Moment) -> Unit {
@@ -64,6 +69,21 @@ fn Unit.after(self, change: Change, at: Moment) -> Unit {
 
   claim if change is :ship(_) { result.payable_at is not none and result.value == @value }
   claim if change is :cancel | :refund { result.value == 0 }
+  claim if change is :exchange(replacement) {
+    result.value == min(@ordered_price, replacement.price)
+  }
+
+  // Once its window has passed, a unit that's exchanged isn't released all over again.
+  claim if @payable_at is some(payable_at)
+      and payable_at <= at
+      and change is :ship(_) | :exchange(_) {
+    result.payable_at == @payable_at
+  }
+
+  // One that's exchanged before then has to wait for its replacement to ship.
+  claim if @payable_at is some(payable_at) and at < payable_at and change is :exchange(_) {
+    result.payable_at is none
+  }
 
   match change {
     :ship(shipment) => Unit {
@@ -71,10 +91,19 @@ fn Unit.after(self, change: Change, at: Moment) -> Unit {
       state: :shipped,
       since: at,
       shipment: shipment.id,
-      payable_at: at + shipment.window,
+      payable_at: @payable_at else (at + shipment.window),
     }
     :cancel => Unit { ..self, state: :canceled, since: at, value: 0, payable_at: none }
     :refund => Unit { ..self, state: :returned, since: at, value: 0, payable_at: none }
+    :exchange(replacement) => Unit {
+      ..self,
+      state: :awaiting_shipment,
+      since: at,
+      shipment: none,
+      line: replacement.line,
+      value: min(@ordered_price, replacement.price),
+      payable_at: if @is_payable(at) { @payable_at } else { none },
+    }
   }
 }
 
