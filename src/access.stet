@@ -11,6 +11,7 @@ import server/db { Tx }
 import server/http { MaybeStaff, Staff }
 import server/tables
 import server/verbs
+import ./units as unit_rules { Price, Unit }
 
 // ## Callers
 
@@ -152,7 +153,61 @@ pub fn referred_units(books: Books) -> sql.Rows<Units> {
   Units.rows().where("order_id in (select orders.id from {referred_orders(books)})").read_only()
 }
 
+pub fn editable_units(editable: EditableBooks) -> Table<Units> {
+  Units.rows().where("order_id in (select orders.id from {referred_orders(editable.books)})")
+}
+
+// A unit, with the columns of its order that its commission depends on.
+pub data Sale is Row {
+  publisher_id: Int?,
+  month: YearMonth,
+  placed_at: Moment,
+  order_id: Text,
+  unit: Unit,
+  stated: Price,
+}
+
+pub fn referred_sales(books: Books) -> sql.Rows<Sale> {
+  """
+    select orders.publisher_id, orders.month, orders.placed_at, unit.*
+    from {Units.rows()} join {referred_orders(books)} on orders.id = unit.order_id
+    """
+}
+
 pub type Events {}
 Events is tables.Shared { name = "event" }
 
 pub fn events(_: Shop) -> Table<Events> { Events.rows() }
+
+pub type Statements {}
+Statements is tables.Shared { name = "statement" }
+
+pub fn statements(books: Books) -> sql.Rows<Statements> {
+  Statements.rows().where("publisher_id = {books.publisher}").read_only()
+}
+
+pub fn new_statements(editable: EditableBooks) -> Table<Statements> {
+  Statements.rows().restrict_to("publisher_id = {editable.books.publisher}")
+}
+
+pub type Standings {}
+Standings is tables.Shared { name = "standing" }
+
+pub fn standings(books: Books) -> sql.Rows<Standings> {
+  Standings.rows().where("publisher_id = {books.publisher}").read_only()
+}
+
+pub fn new_standings(editable: EditableBooks) -> Table<Standings> {
+  Standings.rows().restrict_to("publisher_id = {editable.books.publisher}")
+}
+
+pub type Entries {}
+Entries is tables.Shared { name = "entry" }
+
+pub fn entries(books: Books) -> sql.Rows<Entries> {
+  Entries.rows().where("publisher_id = {books.publisher}").read_only()
+}
+
+pub fn new_entries(editable: EditableBooks) -> Table<Entries> {
+  Entries.rows().restrict_to("publisher_id = {editable.books.publisher}")
+}

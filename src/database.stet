@@ -81,5 +81,63 @@ pub Migrations is db.Schema {
           primary key (order_id, kind, id))
         """,
     ),
+    db.step(
+      "create_statement",
+      """
+        alter table unit add stated numeric(10, 2) not null default 0;
+
+        create table statement (
+          publisher_id bigint not null references account,
+          month text collate "C" not null,
+          closed_at timestamptz not null,
+          released numeric(19, 2) not null,
+          recovered numeric(19, 2) not null,
+          rate_changes numeric(19, 2) not null,
+          total numeric(19, 2) not null check (total = released + recovered + rate_changes),
+          debt_before numeric(19, 2) not null,
+          due numeric(19, 2) not null,
+          debt_after numeric(19, 2) not null,
+          primary key (publisher_id, month));
+
+        create table standing (
+          publisher_id bigint not null,
+          month text collate "C" not null,
+          sale_month text collate "C" not null,
+          volume numeric(19, 2) not null,
+          rate numeric(5, 4) not null,
+          commission numeric(19, 2) not null,
+          primary key (publisher_id, sale_month, month),
+          foreign key (publisher_id, month) references statement);
+
+        create table entry (
+          publisher_id bigint not null,
+          month text collate "C" not null,
+          number integer not null,
+          sale_month text collate "C" not null,
+          kind text not null,
+          order_id text,
+          line text,
+          quantity integer,
+          volume numeric(19, 2) not null,
+          rate numeric(5, 4) not null,
+          amount numeric(19, 2) not null,
+          primary key (publisher_id, month, number),
+          foreign key (publisher_id, month) references statement)
+        """,
+    ),
+    db_rules.always(
+      "statement_adds_up",
+      "statement",
+      """
+        total = (select coalesce(sum(amount), 0) from entry
+          where publisher_id = statement.publisher_id and month = statement.month)
+        """,
+    ),
+    db_rules.on_update("statement_is_fixed", "statement", "false"),
+    db_rules.on_delete("statement_is_kept", "statement", "false"),
+    db_rules.on_update("standing_is_fixed", "standing", "false"),
+    db_rules.on_delete("standing_is_kept", "standing", "false"),
+    db_rules.on_update("entry_is_fixed", "entry", "false"),
+    db_rules.on_delete("entry_is_kept", "entry", "false"),
   ]
 }

@@ -119,3 +119,24 @@ pub fn units_of(reply: Reply) -> Text {
     })
     .join(", ")
 }
+
+pub fn Account.close(self, month: Str) -> Reply {
+  analyst().post(@path("statements"), json.object().put("month", month).finish())
+}
+
+// Describes a statement's entries, as in "2026-10 release 5.00, 2026-10 rate_change -1.00".
+pub fn Account.entries(self, month: Str) -> Text {
+  json.parse(@get("statements/{month}/entries").body)
+    .at("items")
+    .items()
+    .map(entry => {
+      "{entry.at("sale_month").text()} {entry.at("kind").text()} {entry.at("amount").decode<Money>()}"
+    })
+    .join(", ")
+}
+
+// Closes a month, and describes its entries.
+pub fn Account.settle(self, month: Str) -> Text {
+  expect @close(month).status() == 201
+  @entries(month)
+}

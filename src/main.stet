@@ -11,6 +11,8 @@ import server/http
 import ./access { Role }
 import ./accounts
 import ./database
+import ./statements
+import ./closing
 import ./events
 import ./orders
 import ./terms
@@ -24,6 +26,8 @@ fn add_routes(edit router: http.Router<Text>) {
   terms.add_routes(edit router)
   orders.add_routes(edit router)
   events.add_routes(edit router)
+  closing.add_routes(edit router)
+  statements.add_routes(edit router)
   router.health("/healthz", () => true)
 }
 

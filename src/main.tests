@@ -237,3 +237,80 @@ test "a replacement counts for its own price, up to the price first ordered" {
     expect shop.cancel("1", "2027-01-13", 1, "c").json_at("units.0.value") == "0.00"
   })
 }
+
+// ## Statements
+
+test "commission is released as windows pass, and a late return lowers its month's tier" {
+  with_server(() => {
+    (ann, shop) = (add_publisher("ann"), add_account("shop", "shop"))
+    _ = shop.order("1", ann.id, "2026-10-05", 6, 200)
+    _ = shop.ship("1", "2026-10-06", 4)
+    _ = shop.ship("1", "2026-11-06", 1)
+    expect ann.settle("2026-10") == ""
+    expect ann.settle("2026-11") == "2026-10 release 40.00"
+    expect ann.settle("2026-12") == "2026-10 rate_change 40.00, 2026-10 release 20.00"
+
+    closed = ["statements", "statements/2026-12", "statements/2026-12/entries"]
+    before = closed.map(path => ann.get(path).body)
+    _ = shop.refund("1", "2026-12-20", 1)
+    expect closed.map(path => ann.get(path).body) == before
+    expect ann.settle("2027-01") == "2026-10 recovery -20.00, 2026-10 rate_change -40.00"
+    expect ann.get("statements/2026-12").body == before[1]
+
+    january = ann.get("statements/2027-01")
+    expect january.json_at("total") == "-60.00" and january.json_at("due") == "0.00"
+    expect january.json_at("sale_months")
+      == `[{"sale_month":"2026-10","volume":800.00,"rate":0.0500,"commission":40.00}]`
+
+    // The debt comes out of the next statement.
+    _ = shop.order("2", ann.id, "2027-01-05", 1, 1_000)
+    _ = shop.ship("2", "2027-01-06", 1)
+    february = ann.close("2027-02")
+    expect ["debt_before", "total", "due", "debt_after"].map(field => february.json_at(field))
+      == ["60.00", "100.00", "40.00", "0.00"]
+  })
+}
+
+test "a window that ends at midnight belongs to the month that's starting" {
+  with_server(() => {
+    (ann, shop) = (add_publisher("ann"), add_account("shop", "shop"))
+    _ = shop.order("1", ann.id, "2026-10-05", 3, 100)
+    _ = shop.ship("1", "2026-10-31T23:59:59.999Z", 1)
+    _ = shop.ship("1", "2026-11-01T00:00:00Z", 2)
+    expect ann.settle("2026-11") == "2026-10 release 5.00"
+    expect ann.settle("2026-12") == "2026-10 release 10.00"
+  })
+}
+
+test "an exchanged unit earns once, in its first order's month, until it's returned" {
+  with_server(() => {
+    (ann, shop) = (add_publisher("ann"), add_account("shop", "shop"))
+    _ = shop.order("1", ann.id, "2026-10-05", 1, 100)
+    _ = shop.ship("1", "2026-10-06", 1)
+    _ = shop.exchange("1", "2026-11-02", 1, "a", "b", 100)
+    _ = shop.ship("1", "2026-11-03", 1, "b")
+    expect ann.settle("2026-11") == ""
+    expect ann.settle("2026-12") == "2026-10 release 5.00"
+    _ = shop.exchange("1", "2026-12-10", 1, "b", "c", 300)
+    _ = shop.ship("1", "2026-12-11", 1, "c")
+    expect ann.settle("2027-01") == ""
+    _ = shop.refund("1", "2027-02-10", 1, "c")
+    expect ann.settle("2027-02") == "2026-10 recovery -5.00"
+  })
+}
+
+test "months close once, in order, after they end, and their terms are then fixed" {
+  with_server(() => {
+    ann = add_publisher("ann")
+    expect conflict(ann.close("2026-09")) == "no_terms"
+    expect conflict(ann.close("2027-03")) == "month_not_over"
+    expect conflict(ann.close("9999-12")) == "month_not_over"
+    expect ann.client.post(ann.path("statements"), `{"month":"2026-12"}`).status() == 403
+    expect tasks.map_index(2, _ => ann.close("2026-12").status()).sorted() == [201, 409]
+    expect conflict(ann.close("2026-11")) == "month_closed"
+    expect conflict(ann.close("2027-02")) == "earlier_month_open"
+    expect conflict(ann.set_terms("2026-12", `[{"from":0,"rate":1}]`)) == "month_closed"
+    expect ann.set_terms("2027-01", `[{"from":0,"rate":1}]`).status() == 200
+    expect ann.get("statements/2027-01/entries").status() == 404
+  })
+}

@@ -16,16 +16,22 @@ pub fn add_routes(edit router: http.Router<Text>) {
 }
 
 data NewTerms is Json { tiers: Tiers }
-data Terms is Json { from_month: YearMonth, tiers: Tiers }
+pub data Terms is Json { from_month: YearMonth, tiers: Tiers }
 data TermsRow is Row { from_month: YearMonth, tiers: json.AsText<Tiers> }
+
+fn TermsRow.terms(self) -> Terms { Terms { from_month: @from_month, tiers: @tiers.value } }
 
 fn list_terms(books: Books, edit tx: Tx, paging: owned.Wanted<100>) -> Page<Terms> {
   page = tx.page<TermsRow>(access.terms(books), "from_month", paging.page())
-  items = page.items.map(row => Terms { from_month: row.from_month, tiers: row.tiers.value })
-  Page { items, next: page.next }
+  Page { items: page.items.map(row => row.terms()), next: page.next }
 }
 
 fn set_terms(editable: EditableBooks, edit tx: Tx, month: YearMonth, new: NewTerms) -> Terms {
+  closed = access.statements(editable.books)
+  if tx.one<YearMonth>("select month from {closed} where month >= {month} limit 1") is not none {
+    fail error.conflict("That month is closed.", code: "month_closed")
+  }
+
   tx.execute("""
     insert into {access.editable_terms(editable)} (publisher_id, from_month, tiers)
     values ({editable.books.publisher}, {month}, {json.AsText(new.tiers)})
@@ -41,4 +47,16 @@ pub fn check_agreed(edit tx: Tx, shop: Shop, publisher: Int, month: YearMonth) {
   if not (access.first_month(edit tx, shop, publisher) is some(first) and first <= month) {
     fail error.conflict("That publisher has no terms for the order's month.", code: "no_terms")
   }
+}
+
+// Returns all of a publisher's terms, oldest first.
+pub fn history(edit tx: Tx, books: Books) -> List<Terms> {
+  tx.all<TermsRow>("select * from {access.terms(books)} order by from_month")
+    .map(row => row.terms())
+}
+
+pub fn tiers_in(oldest_first: [Terms], sale_month: YearMonth) -> Tiers {
+  terms = oldest_first.last_where(each => each.from_month <= sale_month)
+    else panic("a referred order's month has terms")
+  terms.tiers
 }

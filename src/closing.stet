@@ -1,0 +1,156 @@
+// Closes a publisher's month. Each unit records the value that statements have counted for it, and
+// a new statement has an entry wherever that differs from its payable value.
+import error
+import json { Json }
+import sql { Row }
+import time { YearMonth }
+import server/db { Tx }
+import server/http { Created }
+import server/verbs { Verbs }
+import ./access { Books, EditableBooks }
+import ./earnings { Earned, payable_value }
+import ./rates { Money }
+import ./settlement { Kind, LineChange, Standing }
+import ./statements { NumberedEntry, Statement, StatementView }
+import ./terms { Terms }
+
+pub fn add_routes(edit router: http.Router<Text>) {
+  router.change("POST /publishers/:publisher/statements", close)
+}
+
+data Closing is Json { month: YearMonth }
+
+fn close(editable: EditableBooks, edit tx: Tx, closing: Closing) -> Created<StatementView> {
+  (books, month, now) = (editable.books, closing.month, Clock.now())
+  history = terms.history(edit tx, books)
+  last = statements.latest(edit tx, books)
+  check_can_close(month, history, last?.month, now)
+
+  cutoff = earnings.end_of(month)
+  draft = draw_up(edit tx, books, history, cutoff)
+  statement = draft.statement(month, now, debt_before: last?.debt_after else 0)
+
+  // A wrong statement could never be taken back, so compare it with the fresh calculation first.
+  fresh = earnings.calculate(edit tx, books, cutoff).sum(earned => earned.commission)
+  if statements.total(edit tx, books) + statement.total != fresh {
+    panic("a publisher's statements add up to the fresh calculation")
+  }
+
+  save(edit tx, editable, statement, draft)
+  tx.execute("""
+    update {access.editable_units(editable)} set stated = {payable_value(cutoff)}
+    where stated <> {payable_value(cutoff)}
+    """)
+
+  Created(statements.show_statement(books, edit tx, month))
+}
+
+// A publisher's first statement may be for any month, and covers those before it.
+fn check_can_close(month: YearMonth, history: [Terms], last_closed: YearMonth?, now: Moment) {
+  if now < earnings.end_of(month) {
+    fail error.conflict("That month hasn't ended.", code: "month_not_over")
+  }
+
+  if last_closed is some(last) {
+    if month <= last {
+      fail error.conflict("That month is closed.", code: "month_closed")
+    }
+
+    if last.months_until(month) > 1 {
+      fail error.conflict("An earlier month has to be closed first.", code: "earlier_month_open")
+    }
+  }
+
+  if not history.any(each => each.from_month <= month) {
+    fail error.conflict("That publisher has no terms for that month.", code: "no_terms")
+  }
+}
+
+// ## Drawing it up
+
+data Draft { entries: List<NumberedEntry> = [], sale_months: List<Earned> = [] }
+
+data Difference is Row { month: YearMonth, is_gain: Bool, change: LineChange }
+
+fn draw_up(edit tx: Tx, books: Books, history: [Terms], cutoff: Moment) -> Draft {
+  differences = tx.all<Difference>("""
+    select month, gain > 0 as is_gain, order_id, ordered_line as line,
+      count(*) as quantity, abs(sum(gain)) as volume
+    from (
+      select month, order_id, ordered_line, {payable_value(cutoff)} - stated as gain
+      from {access.referred_sales(books)}) as compared
+    where gain <> 0
+    group by month, is_gain, order_id, ordered_line
+    order by month, is_gain, order_id, ordered_line
+    """)
+
+  var draft = Draft {}
+  for of_month in differences.chunks_by(each => each.month) {
+    sale_month = of_month[0].month
+    losses = of_month.count(each => not each.is_gain)
+    settled = settlement.settle(
+      terms.tiers_in(history, sale_month),
+      standing_of(edit tx, books, sale_month),
+      lost: of_month[..losses].map(each => each.change),
+      gained: of_month[losses..].map(each => each.change),
+    )
+
+    Standing { volume, rate } = settled.standing
+    draft.sale_months.push(Earned {
+      sale_month,
+      volume,
+      rate,
+      commission: settled.standing.commission(),
+    })
+
+    for entry in settled.entries {
+      draft.entries.push(NumberedEntry { number: draft.entries.size + 1, sale_month, entry })
+    }
+  }
+
+  draft
+}
+
+fn standing_of(edit tx: Tx, books: Books, sale_month: YearMonth) -> Standing {
+  latest = tx.one<Standing>("""
+    select volume, rate from {access.standings(books)} where sale_month = {sale_month}
+    order by month desc limit 1
+    """)
+
+  latest else Standing {}
+}
+
+fn Draft.sum_of(self, kind: Kind) -> Money {
+  @entries.sum(each => if each.entry.kind == kind { each.entry.amount } else { 0 })
+}
+
+fn Draft.statement(self, month: YearMonth, now: Moment, debt_before: Money) -> Statement {
+  total = @entries.sum(each => each.entry.amount)
+  payout = settlement.pay_out(debt_before, total)
+  Statement {
+    month,
+    closed_at: now,
+    released: @sum_of(:release),
+    recovered: @sum_of(:recovery),
+    rate_changes: @sum_of(:rate_change),
+    total,
+    debt_before,
+    due: payout.due,
+    debt_after: payout.debt,
+  }
+}
+
+// ## Saving it
+
+data StatementRow is Row { publisher_id: Int, statement: Statement }
+data StandingRow is Row { publisher_id: Int, month: YearMonth, earned: Earned }
+data EntryRow is Row { publisher_id: Int, month: YearMonth, entry: NumberedEntry }
+
+fn save(edit tx: Tx, editable: EditableBooks, statement: Statement, draft: Draft) {
+  (publisher_id, month) = (editable.books.publisher, statement.month)
+  tx.insert(access.new_statements(editable), StatementRow { publisher_id, statement })
+  standings = draft.sale_months.map(earned => StandingRow { publisher_id, month, earned })
+  _ = tx.insert_all(access.new_standings(editable), standings)
+  entries = draft.entries.map(entry => EntryRow { publisher_id, month, entry })
+  _ = tx.insert_all(access.new_entries(editable), entries)
+}
