@@ -31,7 +31,7 @@ fn close(editable: EditableBooks, edit tx: Tx, closing: Closing) -> Created<Stat
   statement = draft.statement(month, now, debt_before: last?.debt_after else 0)
 
   // A wrong statement could never be taken back, so compare it with the fresh calculation first.
-  fresh = earnings.calculate(edit tx, books, cutoff).sum(earned => earned.commission)
+  fresh = earnings.total(earnings.calculate(edit tx, books, cutoff))
   if statements.total(edit tx, books) + statement.total != fresh {
     panic("a publisher's statements add up to the fresh calculation")
   }

@@ -45,3 +45,5 @@ pub fn calculate(edit tx: Tx, books: Books, cutoff: Moment) -> List<Earned> {
     }
   })
 }
+
+pub fn total(months: [Earned]) -> Money { months.sum(earned => earned.commission) }

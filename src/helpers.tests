@@ -140,3 +140,8 @@ pub fn Account.settle(self, month: Str) -> Text {
   expect @close(month).status() == 201
   @entries(month)
 }
+
+// Returns some of a reply's fields, with spaces between them.
+pub fn fields(reply: Reply, paths: [Str]) -> Text {
+  paths.map(path => reply.json_at(path)).join(" ")
+}

@@ -11,6 +11,7 @@ import server/http
 import ./access { Role }
 import ./accounts
 import ./database
+import ./balance
 import ./statements
 import ./closing
 import ./events
@@ -28,6 +29,7 @@ fn add_routes(edit router: http.Router<Text>) {
   events.add_routes(edit router)
   closing.add_routes(edit router)
   statements.add_routes(edit router)
+  balance.add_routes(edit router)
   router.health("/healthz", () => true)
 }
 

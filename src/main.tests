@@ -4,7 +4,7 @@ import tasks
 import server/db { Schema }
 import server/scenarios { anonymous }
 import server/test_db
-import ./helpers { add_account, add_publisher, analyst, conflict, item, units_of }
+import ./helpers { add_account, add_publisher, analyst, conflict, fields, item, units_of }
 
 with scenarios
 with Keys, KeyChecks = helpers.fake_keys()
@@ -266,8 +266,8 @@ test "commission is released as windows pass, and a late return lowers its month
     _ = shop.order("2", ann.id, "2027-01-05", 1, 1_000)
     _ = shop.ship("2", "2027-01-06", 1)
     february = ann.close("2027-02")
-    expect ["debt_before", "total", "due", "debt_after"].map(field => february.json_at(field))
-      == ["60.00", "100.00", "40.00", "0.00"]
+    expect fields(february, ["debt_before", "total", "due", "debt_after"])
+      == "60.00 100.00 40.00 0.00"
   })
 }
 
@@ -312,5 +312,24 @@ test "months close once, in order, after they end, and their terms are then fixe
     expect conflict(ann.set_terms("2026-12", `[{"from":0,"rate":1}]`)) == "month_closed"
     expect ann.set_terms("2027-01", `[{"from":0,"rate":1}]`).status() == 200
     expect ann.get("statements/2027-01/entries").status() == 404
+  })
+}
+
+test "the balance shows a correction until the next statement makes it" {
+  with_server(() => {
+    (ann, shop) = (add_publisher("ann"), add_account("shop", "shop"))
+    figures: List<Str> = ["stated", "recalculated", "correction", "accrued", "debt"]
+    expect fields(ann.get("balance"), figures) == "0.00 0.00 0.00 0.00 0.00"
+
+    _ = shop.order("1", ann.id, "2026-10-05", 5, 200)
+    _ = shop.ship("1", "2026-10-06", 5)
+    _ = shop.order("2", ann.id, "2027-01-05", 1, 100)
+    _ = shop.ship("2", "2027-01-06", 1)
+    _ = ann.close("2026-11")
+    expect fields(ann.get("balance"), figures) == "100.00 100.00 0.00 5.00 0.00"
+    _ = shop.refund("1", "2027-02-20", 1)
+    expect fields(ann.get("balance"), figures) == "100.00 40.00 -60.00 5.00 0.00"
+    _ = ann.close("2026-12")
+    expect fields(ann.get("balance"), figures) == "40.00 40.00 0.00 5.00 60.00"
   })
 }
