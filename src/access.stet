@@ -48,12 +48,12 @@ pub fn sign_in(request: http.SignInRequest, admin_token: keys.Key) -> auth.SignI
 
 pub data InPublisher { publisher: Int }
 
-// Lets a caller read the records of the publisher in the path: that publisher, or an analyst.
+// Lets a caller read and query the records of the publisher in the path. It's for that publisher,
+// or an analyst.
 pub check Books { pub readonly publisher: Int }
 
 pub Books is verbs.Caller<Text> {
   checks = ["that publisher, or an analyst"]
-  may_write = false
 
   fn admit(take by: MaybeStaff<Text>, given: InPublisher, edit tx: Tx) -> Books {
     if by.staff is none and by.caller.id != "{given.publisher}" { fail error.not_found() }
@@ -68,10 +68,14 @@ pub check EditableBooks { pub readonly books: Books }
 pub EditableBooks is verbs.Caller<Text> {
   checks = ["analyst"]
 
-  fn admit(take _by: Analyst, given: InPublisher, edit tx: Tx) -> EditableBooks {
-    lock_publisher(edit tx, given.publisher)
-    EditableBooks { books: Books { publisher: given.publisher } }
+  fn admit(take by: Analyst, given: InPublisher, edit tx: Tx) -> EditableBooks {
+    edit_books(edit tx, by, given.publisher)
   }
+}
+
+pub fn edit_books(edit tx: Tx, _: Analyst, publisher: Int) -> EditableBooks {
+  lock_publisher(edit tx, publisher)
+  EditableBooks { books: Books { publisher } }
 }
 
 fn is_publisher(edit tx: Tx, id: Int) -> Bool {
@@ -126,6 +130,8 @@ Orders is tables.Shared {
 }
 
 pub fn orders(_: Shop) -> Table<Orders> { Orders.rows() }
+
+pub fn all_orders(_: Analyst) -> Table<Orders> { Orders.rows() }
 
 pub fn referred_orders(books: Books) -> sql.Rows<Orders> {
   Orders.rows().where("publisher_id = {books.publisher}").read_only()
@@ -210,4 +216,17 @@ pub fn entries(books: Books) -> sql.Rows<Entries> {
 
 pub fn new_entries(editable: EditableBooks) -> Table<Entries> {
   Entries.rows().restrict_to("publisher_id = {editable.books.publisher}")
+}
+
+pub type Queries {}
+
+Queries is tables.Shared {
+  name = "query"
+  fixed = ["publisher_id", "order_id"]
+}
+
+pub fn queries(_: Analyst) -> Table<Queries> { Queries.rows() }
+
+pub fn own_queries(books: Books) -> Table<Queries> {
+  Queries.rows().restrict_to("publisher_id = {books.publisher}")
 }

@@ -61,9 +61,7 @@ fn check_can_close(month: YearMonth, history: [Terms], last_closed: YearMonth?, 
     }
   }
 
-  if not history.any(each => each.from_month <= month) {
-    fail error.conflict("That publisher has no terms for that month.", code: "no_terms")
-  }
+  terms.check_covered(history, month)
 }
 
 // ## Drawing it up

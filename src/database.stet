@@ -139,5 +139,22 @@ pub Migrations is db.Schema {
     db_rules.on_delete("standing_is_kept", "standing", "false"),
     db_rules.on_update("entry_is_fixed", "entry", "false"),
     db_rules.on_delete("entry_is_kept", "entry", "false"),
+    db.step(
+      "create_query",
+      """
+        create table query (
+          id bigserial primary key,
+          publisher_id bigint not null references account,
+          order_id text not null,
+          note text not null,
+          asked_at timestamptz not null,
+          status text not null,
+          answer text,
+          answered_at timestamptz);
+        create unique index query_open_once on query (publisher_id, order_id) where status = 'open';
+        create index query_by_publisher on query (publisher_id, id);
+        create index query_by_status on query (status, id)
+        """,
+    ),
   ]
 }

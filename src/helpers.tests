@@ -145,3 +145,9 @@ pub fn Account.settle(self, month: Str) -> Text {
 pub fn fields(reply: Reply, paths: [Str]) -> Text {
   paths.map(path => reply.json_at(path)).join(" ")
 }
+
+pub fn Account.ask(self, order: Str) -> Reply {
+  @client.post(@path("queries"), json.object().put("order_id", order).finish())
+}
+
+pub fn accept(query: Int) -> Reply { analyst().post("/queries/{query}/accept", "\{}") }

@@ -11,6 +11,7 @@ import server/http
 import ./access { Role }
 import ./accounts
 import ./database
+import ./queries
 import ./balance
 import ./statements
 import ./closing
@@ -30,6 +31,7 @@ fn add_routes(edit router: http.Router<Text>) {
   closing.add_routes(edit router)
   statements.add_routes(edit router)
   balance.add_routes(edit router)
+  queries.add_routes(edit router)
   router.health("/healthz", () => true)
 }
 

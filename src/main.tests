@@ -4,7 +4,7 @@ import tasks
 import server/db { Schema }
 import server/scenarios { anonymous }
 import server/test_db
-import ./helpers { add_account, add_publisher, analyst, conflict, fields, item, units_of }
+import ./helpers { accept, add_account, add_publisher, analyst, conflict, fields, item, units_of }
 
 with scenarios
 with Keys, KeyChecks = helpers.fake_keys()
@@ -331,5 +331,68 @@ test "the balance shows a correction until the next statement makes it" {
     expect fields(ann.get("balance"), figures) == "100.00 40.00 -60.00 5.00 0.00"
     _ = ann.close("2026-12")
     expect fields(ann.get("balance"), figures) == "40.00 40.00 0.00 5.00 60.00"
+  })
+}
+
+// ## Missing orders
+
+test "a missing order that's accepted counts in its own month, on the next statement" {
+  with_server(() => {
+    (ann, shop) = (add_publisher("ann"), add_account("shop", "shop"))
+    _ = shop.order("1", ann.id, "2026-10-05", 1, 600)
+    _ = shop.order("2", none, "2026-10-05", 3, 200)
+    _ = shop.ship("1", "2026-10-06", 1)
+    _ = shop.ship("2", "2026-10-06", 3)
+    _ = shop.refund("2", "2026-10-20", 1)
+    expect ann.settle("2026-11") == "2026-10 release 30.00"
+
+    expect conflict(ann.ask("1")) == "already_credited"
+    query = ann.ask("2").int_at("id")
+    expect conflict(ann.ask("2")) == "already_asked"
+    expect ann.client.post("/queries/{query}/accept", `{}`).status() == 403
+    expect analyst().get("/queries?status=open").int_at("items.size") == 1
+    expect accept(query).text_at("status") == "accepted"
+    expect conflict(accept(query)) == "already_decided"
+    expect analyst().get("/queries?status=open").int_at("items.size") == 0
+    expect ann.settle("2026-12") == "2026-10 rate_change 30.00, 2026-10 release 40.00"
+
+    // The shop's first report is still known for a repeat.
+    expect shop.order("2", none, "2026-10-05", 3, 200).int_at("publisher_id") == ann.id
+  })
+}
+
+test "a query about an order that can't be credited stays open until it's rejected" {
+  with_server(() => {
+    (ann, bo, shop) = (add_publisher("ann"), add_publisher("bo"), add_account("shop", "shop"))
+    _ = shop.order("bo's", bo.id, "2026-10-05", 1, 10)
+    _ = shop.order("early", none, "2026-09-05", 1, 10)
+    for (order, code) in [
+      ("bo's", "credited_to_another"),
+      ("early", "no_terms"),
+      ("new", "unknown_order"),
+    ] {
+      query = ann.ask(order).int_at("id")
+      expect conflict(accept(query)) == code
+      expect analyst().post("/queries/{query}/reject", `{"answer":"Not yours."}`).status() == 200
+    }
+
+    expect ann.get("queries?status=rejected").text_at("items.2.answer") == "Not yours."
+    expect bo.get("queries").int_at("items.size") == 0
+    expect bo.client.post(ann.path("queries"), `{"order_id":"1"}`).status() == 404
+
+    // They may ask again, and the order may then arrive with its referral.
+    again = ann.ask("new").int_at("id")
+    _ = shop.order("new", ann.id, "2026-10-05", 1, 10)
+    expect accept(again).status() == 200
+  })
+}
+
+test "when two publishers' queries are accepted at once, only one gets the order" {
+  with_server(() => {
+    publishers = [add_publisher("ann"), add_publisher("bo")]
+    _ = add_account("shop", "shop").order("1", none, "2026-10-05", 1, 10)
+    asked = publishers.map(publisher => publisher.ask("1").int_at("id"))
+    expect tasks.map(asked, query => accept(query).status()).sorted() == [200, 409]
+    expect publishers.count(publisher => publisher.get("orders/1").status() == 200) == 1
   })
 }

@@ -45,8 +45,16 @@ fn set_terms(editable: EditableBooks, edit tx: Tx, month: YearMonth, new: NewTer
 // Terms are never removed, so this stays true with no lock.
 pub fn check_agreed(edit tx: Tx, shop: Shop, publisher: Int, month: YearMonth) {
   if not (access.first_month(edit tx, shop, publisher) is some(first) and first <= month) {
-    fail error.conflict("That publisher has no terms for the order's month.", code: "no_terms")
+    fail no_terms()
   }
+}
+
+pub fn check_covered(all_terms: [Terms], month: YearMonth) {
+  if not all_terms.any(each => each.from_month <= month) { fail no_terms() }
+}
+
+fn no_terms() -> error.Error {
+  error.conflict("That publisher has no terms for that month.", code: "no_terms")
 }
 
 // Returns all of a publisher's terms, oldest first.
