@@ -110,6 +110,8 @@ pub fn terms(books: Books) -> sql.Rows<Terms> {
   Terms.rows().where("publisher_id = {books.publisher}").read_only()
 }
 
+pub fn all_terms(_: Analyst) -> sql.Rows<Terms> { Terms.rows().read_only() }
+
 pub fn editable_terms(editable: EditableBooks) -> Table<Terms> {
   Terms.rows().restrict_to("publisher_id = {editable.books.publisher}")
 }
@@ -173,10 +175,14 @@ pub data Sale is Row {
   stated: Price,
 }
 
-pub fn referred_sales(books: Books) -> sql.Rows<Sale> {
+pub fn referred_sales(books: Books) -> sql.Rows<Sale> { sales_in(referred_orders(books)) }
+
+pub fn all_sales(_: Analyst) -> sql.Rows<Sale> { sales_in(Orders.rows().read_only()) }
+
+fn sales_in(chosen: sql.Rows<Orders>) -> sql.Rows<Sale> {
   """
     select orders.publisher_id, orders.month, orders.placed_at, unit.*
-    from {Units.rows()} join {referred_orders(books)} on orders.id = unit.order_id
+    from {Units.rows()} join {chosen} on orders.id = unit.order_id
     """
 }
 

@@ -11,6 +11,7 @@ import server/http
 import ./access { Role }
 import ./accounts
 import ./database
+import ./reports
 import ./queries
 import ./balance
 import ./statements
@@ -32,6 +33,7 @@ fn add_routes(edit router: http.Router<Text>) {
   statements.add_routes(edit router)
   balance.add_routes(edit router)
   queries.add_routes(edit router)
+  reports.add_routes(edit router)
   router.health("/healthz", () => true)
 }
 

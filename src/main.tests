@@ -396,3 +396,35 @@ test "when two publishers' queries are accepted at once, only one gets the order
     expect publishers.count(publisher => publisher.get("orders/1").status() == 200) == 1
   })
 }
+
+// ## Reports
+
+test "analysts see pending commission, and the cost after returns" {
+  with_server(() => {
+    (ann, bo, shop) = (add_publisher("ann"), add_publisher("bo"), add_account("shop", "shop"))
+    _ = bo.set_terms("2027-02", `[{"from":0,"rate":0.2}]`)
+    _ = shop.order("1", ann.id, "2027-01-05", 8, 200)
+    _ = shop.ship("1", "2027-01-06", 6)
+    _ = shop.cancel("1", "2027-01-07", 1)
+    _ = shop.refund("1", "2027-01-10", 1)
+    _ = shop.exchange("1", "2027-01-11", 1, "a", "b", 150)
+    _ = shop.order("2", bo.id, "2027-01-05", 1, 100)
+    _ = shop.order("3", bo.id, "2027-02-05", 1, 100)
+    _ = shop.order("4", none, "2027-02-05", 1, 100)
+
+    expect analyst().get("/reports/cost?publisher_id={ann.id}").json_at("total")
+      == `{"ordered_sales":1600.00,"canceled_sales":200.00,"returned_sales":200.00,`
+        + `"exchanged_down":50.00,"net_sales":1150.00,"pending_sales":350.00,`
+        + `"commission_as_ordered":160.00,"earned_commission":40.00,`
+        + `"pending_commission":75.00,"true_cost":115.00}`
+
+    report = analyst().get("/reports/cost")
+    expect fields(report, ["months.0.true_cost", "months.1.true_cost"]) == "120.00 20.00"
+    expect fields(report, ["publishers.0.true_cost", "publishers.1.true_cost"]) == "115.00 25.00"
+    expect fields(report, ["total.true_cost", "total.pending_commission"]) == "140.00 100.00"
+    expect analyst().get("/reports/cost?from=2027-02").json_at("total.true_cost") == "20.00"
+    expect analyst().get("/reports/cost?to=2027-01").json_at("total.true_cost") == "120.00"
+    expect ann.client.get("/reports/cost").status() == 403
+    expect shop.client.get("/reports/cost").status() == 403
+  })
+}

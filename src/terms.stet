@@ -7,7 +7,7 @@ import server/db { Page, Tx }
 import server/http
 import server/owned
 import server/verbs { Verbs }
-import ./access { Books, EditableBooks, Shop }
+import ./access { Analyst, Books, EditableBooks, Shop }
 import ./rates { Tiers }
 
 pub fn add_routes(edit router: http.Router<Text>) {
@@ -17,7 +17,7 @@ pub fn add_routes(edit router: http.Router<Text>) {
 
 data NewTerms is Json { tiers: Tiers }
 pub data Terms is Json { from_month: YearMonth, tiers: Tiers }
-data TermsRow is Row { from_month: YearMonth, tiers: json.AsText<Tiers> }
+data TermsRow is Row { publisher_id: Int, from_month: YearMonth, tiers: json.AsText<Tiers> }
 
 fn TermsRow.terms(self) -> Terms { Terms { from_month: @from_month, tiers: @tiers.value } }
 
@@ -61,6 +61,16 @@ fn no_terms() -> error.Error {
 pub fn history(edit tx: Tx, books: Books) -> List<Terms> {
   tx.all<TermsRow>("select * from {access.terms(books)} order by from_month")
     .map(row => row.terms())
+}
+
+// Returns each publisher's history, by their id.
+pub fn histories(edit tx: Tx, analyst: Analyst) -> Map<Int, List<Terms>> {
+  var found = Map<Int, List<Terms>>()
+  for row in tx.all<TermsRow>("select * from {access.all_terms(analyst)} order by from_month") {
+    found.get_or_insert(row.publisher_id, []).push(row.terms())
+  }
+
+  found
 }
 
 pub fn tiers_in(oldest_first: [Terms], sale_month: YearMonth) -> Tiers {

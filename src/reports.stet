@@ -1,0 +1,67 @@
+// The analysts' view of pending commission and true cost, by the month of the sale.
+import format
+import json { Json }
+import sql { Row }
+import time { YearMonth }
+import server/db { Tx }
+import server/http
+import server/verbs { Verbs }
+import ./access { Analyst }
+import ./costs { Cost, Sales }
+import ./earnings
+import ./terms
+import ./units { State }
+
+pub fn add_routes(edit router: http.Router<Text>) { router.query("GET /reports/cost", show_cost) }
+
+data Filter is http.Query {
+  from: YearMonth? = none,
+  to: YearMonth? = none,
+  publisher_id: Int? = none,
+}
+
+data MonthCost is Json { sale_month: YearMonth, cost: format.Flat<Cost> }
+data PublisherCost is Json { publisher_id: Int, cost: format.Flat<Cost> }
+data Report is Json { total: Cost, months: List<MonthCost>, publishers: List<PublisherCost> }
+
+data MonthOfSales is Row { publisher_id: Int, month: YearMonth, sales: Sales }
+
+fn show_cost(analyst: Analyst, edit tx: Tx, filter: Filter) -> Report {
+  var rows = access.all_sales(analyst)
+  if filter.from is some(from) { rows = rows.where("month >= {from}") }
+  if filter.to is some(to) { rows = rows.where("month <= {to}") }
+  if filter.publisher_id is some(id) { rows = rows.where("publisher_id = {id}") }
+
+  payable = earnings.payable_value(Clock.now())
+  found = tx.all<MonthOfSales>("""
+    select publisher_id, month,
+      sum(ordered_price) as ordered,
+      coalesce(sum(ordered_price) filter (where state = {State.canceled}), 0) as canceled,
+      coalesce(sum(ordered_price) filter (where state = {State.returned}), 0) as returned,
+      sum({payable}) as payable,
+      sum(value - {payable}) as waiting
+    from {rows} where publisher_id is not null
+    group by publisher_id, month
+    """)
+
+  histories = terms.histories(edit tx, analyst)
+  var total = Cost {}, by_month = Map<YearMonth, Cost>(), by_publisher = Map<Int, Cost>()
+  for each in found {
+    history = histories.get(each.publisher_id) else panic("a publisher with orders has terms")
+    cost = costs.cost_of(terms.tiers_in(history, each.month), each.sales)
+    total.add(cost)
+    by_month.get_or_insert(each.month, Cost {}).add(cost)
+    by_publisher.get_or_insert(each.publisher_id, Cost {}).add(cost)
+  }
+
+  months = by_month.map((sale_month, cost) => MonthCost { sale_month, cost: format.Flat(cost) })
+  publishers = by_publisher.map((publisher_id, cost) => {
+    PublisherCost { publisher_id, cost: format.Flat(cost) }
+  })
+
+  Report {
+    total,
+    months: months.sorted_by(each => each.sale_month),
+    publishers: publishers.sorted_by(each => each.publisher_id),
+  }
+}
