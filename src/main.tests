@@ -5,6 +5,7 @@ import server/db { Schema }
 import server/scenarios { anonymous }
 import server/test_db
 import ./helpers { accept, add_account, add_publisher, analyst, conflict, fields, item, units_of }
+import ./model
 
 with scenarios
 with Keys, KeyChecks = helpers.fake_keys()
@@ -427,4 +428,12 @@ test "analysts see pending commission, and the cost after returns" {
     expect ann.client.get("/reports/cost").status() == 403
     expect shop.client.get("/reports/cost").status() == 403
   })
+}
+
+// ## The rules as a whole
+
+test "over a random season, statements and reports agree with a plain model" {
+  set_time_limit(5m)
+  seed = each(0..12)
+  with_server(() => model.play_season(u64(seed)))
 }
