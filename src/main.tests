@@ -1,8 +1,10 @@
 // These tests run the real server beside an empty database, on a simulated network and clock. The
 // clock starts on 2027-03-01, just after 09:00.
+import json
 import tasks
+import server/access_test { Customer }
 import server/db { Schema }
-import server/scenarios { anonymous }
+import server/scenarios { anonymous, becomes_true }
 import server/test_db
 import ./helpers { accept, add_account, add_publisher, analyst, conflict, fields, item, units_of }
 import ./model
@@ -272,6 +274,26 @@ test "commission is released as windows pass, and a late return lowers its month
   })
 }
 
+test "each line of an order has its own entry, after the order's own window" {
+  with_server(() => {
+    (ann, shop) = (add_publisher("ann"), add_account("shop", "shop"))
+    lines = `[{"id":"a","sku":"boots","quantity":2,"price":80},`
+      + `{"id":"b","sku":"laces","quantity":3,"price":4}]`
+    order = json.object()
+      .put("id", "1")
+      .put("publisher_id", ann.id)
+      .put("return_days", 14)
+      .put("placed_at", "2026-10-05T12:00:00Z")
+      .raw("lines", lines)
+    expect shop.client.post("/orders", order.finish()).status() == 201
+    _ = shop.report("1", "shipments", "s", "2026-10-06", "{item("a", 1)},{item("b", 3)}")
+    expect ann.settle("2026-10") == "2026-10 release 4.00, 2026-10 release 0.60"
+    expect ann.get("statements/2026-10/entries").json_at("items.1")
+      == `{"number":2,"sale_month":"2026-10","kind":"release","order_id":"1","line":"b",`
+        + `"quantity":3,"volume":12.00,"rate":0.0500,"amount":0.60}`
+  })
+}
+
 test "a window that ends at midnight belongs to the month that's starting" {
   with_server(() => {
     (ann, shop) = (add_publisher("ann"), add_account("shop", "shop"))
@@ -436,4 +458,115 @@ test "over a random season, statements and reports agree with a plain model" {
   set_time_limit(5m)
   seed = each(0..12)
   with_server(() => model.play_season(u64(seed)))
+}
+
+// Has Ann earn 100.00 in November, on five units of order 1.
+fn november_earnings() -> (helpers.Account, helpers.Account) {
+  (ann, shop) = (add_publisher("ann"), add_account("shop", "shop"))
+  _ = shop.order("1", ann.id, "2026-10-05", 5, 200)
+  _ = shop.ship("1", "2026-10-06", 5)
+  (ann, shop)
+}
+
+test "a return and a missing order that race with a close are each counted once" {
+  set_time_limit(5m)
+  with_server(() => {
+    (ann, shop) = november_earnings()
+    _ = shop.order("2", none, "2026-10-05", 1, 100)
+    _ = shop.ship("2", "2026-10-06", 1)
+    query = ann.ask("2").int_at("id")
+    statuses = simulate(only: [], () => tasks.map_index(3, i => match i {
+      0 => ann.close("2026-11").status()
+      1 => shop.refund("1", "2026-11-20", 1).status()
+      else => accept(query).status()
+    }))
+
+    expect statuses == [201, 201, 200]
+    expect ann.close("2026-12").status() == 201
+    expect fields(ann.get("balance"), ["stated", "correction"]) == "45.00 0.00"
+  })
+}
+
+test "a close that's interrupted is saved whole or not at all" {
+  set_time_limit(5m)
+  with_server(() => {
+    (ann, _) = november_earnings()
+    _ = simulate(() => ann.close("2026-11"))
+    expect becomes_true(5m, () => ann.close("2026-11").end is :status(409))
+    expect ann.entries("2026-11") == "2026-10 release 100.00"
+    expect ann.settle("2026-12") == ""
+  })
+}
+
+test "the database refuses to change a closed statement or a referral" {
+  with_server(() => {
+    (ann, _) = november_earnings()
+    expect ann.settle("2026-11") == "2026-10 release 100.00"
+    with db.Pool = db.new_pool(), db.Db = test_db.of_scene() {
+      expect db.execute("update statement set due = 0") fails _
+      expect db.execute("update standing set rate = 0") fails _
+      expect db.execute("update entry set line = 'b'") fails _
+      expect db.execute("delete from entry") fails _
+      expect db.execute("delete from standing") fails _
+      expect db.execute("update orders set publisher_id = null") fails _
+      expect db.execute("""
+        insert into entry (publisher_id, month, number, sale_month, kind, volume, rate, amount)
+        select publisher_id, month, 2, sale_month, kind, volume, rate, amount from entry
+        """) fails _
+
+      // This shows that those were refused by their rules.
+      _ = db.execute("update account set name = 'Ann' where name = 'ann'")
+    }
+  })
+}
+
+// The access test can't recognize a leak of numbers alone.
+test "a publisher's figures are hidden from other publishers and from the shop" {
+  with_server(() => {
+    (ann, shop) = november_earnings()
+    bo = add_publisher("bo")
+    _ = ann.close("2026-11")
+    for path in ["balance", "statements", "statements/2026-11", "statements/2026-11/entries"] {
+      expect bo.client.get(ann.path(path)).status() == 404
+      expect shop.client.get(ann.path(path)).status() == 404
+    }
+
+    expect bo.settle("2026-11") == ""
+    expect fields(bo.get("balance"), ["stated", "recalculated", "accrued"]) == "0.00 0.00 0.00"
+  })
+}
+
+fn set_up_publisher(name: Str) -> Customer {
+  publisher = add_publisher(name)
+  shop = add_account("shop for {name}", "shop")
+  for order in ["{name}-1", "{name}-2"] {
+    _ = shop.order(order, publisher.id, "2026-10-05", 2, 100)
+    _ = shop.ship(order, "2026-10-06", 1)
+    _ = publisher.ask("missing-{order}")
+  }
+
+  _ = publisher.set_terms("2027-01", `[{"from":0,"rate":0.07}]`)
+  for month in ["2026-11", "2026-12"] { _ = publisher.close(month) }
+  for path in ["orders/{name}-1", "statements/2026-11", "statements/2026-11/entries"] {
+    _ = publisher.get(path)
+  }
+
+  Customer {
+    people: [publisher.client],
+    staff: [analyst()],
+    staff_only: [
+      "/accounts/*",
+      "/orders/*",
+      "/queries/*",
+      "/reports/*",
+      "PUT /publishers/:publisher/terms/:month",
+      "POST /publishers/:publisher/statements",
+    ],
+  }
+}
+
+// This finds each route by itself, and fails if one publisher can see or change another's data.
+test "each route keeps publishers apart" {
+  set_time_limit(5m)
+  access_test.run(with_server, set_up_publisher)
 }
