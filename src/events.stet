@@ -9,10 +9,10 @@ import server/verbs { Verbs }
 import ./access { Shop }
 import ./inputs { Quantity, Reference, Sku, max_lines }
 import ./orders { Line, Order }
-import ./units { Movement, Price }
+import ./units { Movement, Price, Unit }
 
 pub fn add_routes(edit router: http.Router<Text>) {
-  router.with(http.Options { max_body: 1 << 20 }, group => {
+  router.with(http.Options { max_body: 1 << 20, cpu: 2s }, group => {
     group.change("POST /orders/:id/shipments", add_shipment)
     group.change("POST /orders/:id/cancellations", add_cancellation)
     group.change("POST /orders/:id/returns", add_return)
@@ -130,10 +130,22 @@ fn record(
     return orders.reply(edit tx, shop, 200, order.id)
   }
 
-  before = orders.load_units(edit tx, shop, order.id)
-  var after = copy before
+  changed = moved(orders.load_units(edit tx, shop, order.id), movements, event.at)
+  tx.execute("""
+    insert into {events} (order_id, kind, id, at, report)
+    values ({order.id}, {event.kind}, {event.id}, {event.at}, {event.report})
+    """)
+
+  orders.add_lines(edit tx, shop, order.id, new_lines)
+  orders.save_units(edit tx, shop, order.id, changed)
+  orders.reply(edit tx, shop, 201, order.id)
+}
+
+// Returns the units that the movements change. Each movement looks only at its own line's.
+fn moved(before: [Unit], movements: [Movement], at: Moment) -> List<Unit> {
+  var by_line = before.group_by(unit => unit.line)
   for index, movement in movements {
-    if not units.move(edit after, movement, event.at) {
+    if not units.move(edit by_line.get_or_insert(movement.line, []), movement, at) {
       fail error.conflict(
         "At that time, items[{index}] had too few units that were {movement.change.needs()}.",
         code: "too_few_units",
@@ -141,12 +153,6 @@ fn record(
     }
   }
 
-  tx.execute("""
-    insert into {events} (order_id, kind, id, at, report)
-    values ({order.id}, {event.kind}, {event.id}, {event.at}, {event.report})
-    """)
-
-  orders.add_lines(edit tx, shop, order.id, new_lines)
-  orders.save_units(edit tx, shop, order.id, before, after)
-  orders.reply(edit tx, shop, 201, order.id)
+  // Units are numbered from 1.
+  by_line.values().flat_map(line => line.filter(unit => unit != before[unit.number - 1]))
 }

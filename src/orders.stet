@@ -113,13 +113,9 @@ pub fn load_units(edit tx: Tx, shop: Shop, order_id: Str) -> List<Unit> {
   tx.all<Unit>("select * from {access.units(shop)} where order_id = {order_id} order by number")
 }
 
-pub fn save_units(edit tx: Tx, shop: Shop, order_id: Str, before: [Unit], after: [Unit]) {
-  var changed = List<UnitRow>()
-  for i, unit in after {
-    if unit != before[i] { changed.push(UnitRow { order_id, unit }) }
-  }
-
-  _ = tx.insert_all(access.units(shop), changed, on_conflict: """
+pub fn save_units(edit tx: Tx, shop: Shop, order_id: Str, changed: [Unit]) {
+  rows = changed.map(unit => UnitRow { order_id, unit })
+  _ = tx.insert_all(access.units(shop), rows, on_conflict: """
     (order_id, number) do update set
       line = excluded.line, value = excluded.value, state = excluded.state, since = excluded.since,
       shipment = excluded.shipment, payable_at = excluded.payable_at

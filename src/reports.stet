@@ -12,7 +12,10 @@ import ./earnings
 import ./terms
 import ./units { State }
 
-pub fn add_routes(edit router: http.Router<Text>) { router.query("GET /reports/cost", show_cost) }
+pub fn add_routes(edit router: http.Router<Text>) {
+  options = http.Options { time_limit: 5m, cpu: 10s }
+  router.with(options, group => group.query("GET /reports/cost", show_cost))
+}
 
 data Filter is http.Query {
   from: YearMonth? = none,

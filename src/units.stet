@@ -117,7 +117,7 @@ fn Movement.fits(self, unit: Unit, at: Moment) -> Bool {
     and (@shipment is none or unit.shipment == @shipment)
 }
 
-// Returns false, and changes nothing, if too few of the order's units fit.
+// Returns false, and changes nothing, if too few of the units fit.
 pub fn move(edit units: List<Unit>, movement: Movement, at: Moment) -> Bool {
   claim result or units == old units
 

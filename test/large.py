@@ -1,0 +1,119 @@
+#!/usr/bin/env python3
+"""Runs the built server with the largest orders that it takes, while months close around them.
+
+ORDERS sets how many there are. Each has 1,000 lines and 10,000 units.
+"""
+import json
+import os
+import subprocess
+import time
+import urllib.error
+import urllib.request
+from concurrent.futures import ThreadPoolExecutor
+from decimal import Decimal
+
+ADMIN = "a token for this script only"
+ORDERS = int(os.environ.get("ORDERS", 4))
+PRICE = 10_000_000
+LINES = [f"{n:0100}" for n in range(1000)]
+slowest = {}
+
+
+def call(method, path, body=None, name=None):
+    request = urllib.request.Request(
+        os.environ["URL"] + path,
+        None if body is None else json.dumps(body).encode(),
+        {"authorization": f"Bearer {ADMIN}", "content-type": "application/json"},
+        method=method,
+    )
+    start = time.monotonic()
+    try:
+        with urllib.request.urlopen(request, timeout=600) as reply:
+            text = reply.read()
+    except urllib.error.HTTPError as refusal:
+        raise AssertionError(f"{method} {path}: {refusal.code} {refusal.read()}") from None
+    if name:
+        slowest[name] = max(slowest.get(name, 0), time.monotonic() - start)
+    return json.loads(text, parse_float=Decimal)
+
+
+def wait_until_up():
+    for _ in range(600):
+        try:
+            return urllib.request.urlopen(os.environ["URL"] + "/healthz", timeout=5).close()
+        except OSError:
+            time.sleep(0.1)
+    raise AssertionError("the server didn't start")
+
+
+def report(order, kind, day, item):
+    body = {"id": day, "at": f"{day}T12:00:00Z", "items": [item(line) for line in LINES]}
+    call("POST", f"/orders/{order}/{kind}", body, kind)
+
+
+def sell(publisher, order):
+    lines = [{"id": line, "sku": "s" * 200, "quantity": 10, "price": PRICE} for line in LINES]
+    placed = {"id": order, "publisher_id": publisher, "placed_at": "2024-01-05T12:00:00Z"}
+    call("POST", "/orders", {**placed, "lines": lines}, "order")
+    report(order, "cancellations", "2024-01-06", lambda line: {"line": line, "quantity": 1})
+    report(order, "shipments", "2024-01-06", lambda line: {"line": line, "quantity": 9})
+
+
+def take_back(order):
+    report(order, "returns", "2024-03-01", lambda line: {"line": line, "quantity": 4})
+    report(order, "exchanges", "2024-03-02", lambda line: {
+        "line": line,
+        "quantity": 1,
+        "replacement": {"line": "x" + line[1:], "sku": "s" * 200, "price": PRICE},
+    })
+
+
+def add_up_entries(books, month):
+    total, after = 0, ""
+    while True:
+        page = call("GET", f"{books}/statements/{month}/entries?after={after}", name="entries")
+        total += sum(entry["amount"] for entry in page["items"])
+        after = page.get("next")
+        if not after:
+            return total
+
+
+def main():
+    publisher = call("POST", "/accounts", {"name": "big", "role": "publisher"})["id"]
+    books = f"/publishers/{publisher}"
+    shipped, kept = ORDERS * 9_000 * PRICE, ORDERS * 5_000 * PRICE
+    tiers = [{"from": 0, "rate": 0.05}, {"from": shipped, "rate": 0.1}]
+    call("PUT", f"{books}/terms/2024-01", {"tiers": tiers})
+
+    def close(month):
+        total = call("POST", f"{books}/statements", {"month": month}, "close")["total"]
+        assert add_up_entries(books, month) == total
+        return total
+
+    orders = [f"order-{n}" for n in range(ORDERS)]
+    with ThreadPoolExecutor(4) as pool:
+        list(pool.map(lambda order: sell(publisher, order), orders))
+        stated = close("2024-02")
+        assert stated == shipped // 10
+
+        returns = pool.map(take_back, orders)
+        stated += close("2024-03")
+        list(returns)
+
+    stated += close("2024-04")
+    assert stated == kept // 20
+    balance = call("GET", f"{books}/balance", name="balance")
+    assert balance["stated"] == balance["recalculated"] == stated
+    assert call("GET", "/reports/cost", name="report")["total"]["true_cost"] == stated
+    assert len(call("GET", f"{books}/orders/order-0", name="show order")["lines"]) == 2000
+    for name, seconds in slowest.items():
+        print(f"{name}: {seconds:.2f} s")
+
+
+server = subprocess.Popen([os.environ["PROGRAM"]], env={**os.environ, "ADMIN_TOKEN": ADMIN})
+try:
+    wait_until_up()
+    main()
+finally:
+    server.terminate()
+    server.wait()
