@@ -357,6 +357,19 @@ test "the balance shows a correction until the next statement makes it" {
   })
 }
 
+test "an exchange that's reported after its unit was paid for still earns only once" {
+  with_server(() => {
+    (ann, shop) = (add_publisher("ann"), add_account("shop", "shop"))
+    _ = shop.order("1", ann.id, "2026-10-05", 1, 100)
+    _ = shop.ship("1", "2026-10-06", 1)
+    expect ann.settle("2026-11") == "2026-10 release 5.00"
+    _ = shop.exchange("1", "2026-10-20", 1, "a", "b", 100)
+    _ = shop.ship("1", "2026-12-15", 1, "b")
+    expect ann.settle("2026-12") == "2026-10 recovery -5.00"
+    expect ann.settle("2027-01") == "2026-10 release 5.00"
+  })
+}
+
 // ## Missing orders
 
 test "a missing order that's accepted counts in its own month, on the next statement" {
@@ -407,6 +420,20 @@ test "a query about an order that can't be credited stays open until it's reject
     again = ann.ask("new").int_at("id")
     _ = shop.order("new", ann.id, "2026-10-05", 1, 10)
     expect accept(again).status() == 200
+  })
+}
+
+test "a publisher can't have more than 1,000 open queries" {
+  with_server(() => {
+    ann = add_publisher("ann")
+    with db.Pool = db.new_pool(), db.Db = test_db.of_scene() {
+      _ = db.execute("""
+        insert into query (publisher_id, order_id, note, asked_at, status)
+        select {ann.id}, n::text, '', now(), 'open' from generate_series(1, 999) n
+        """)
+    }
+
+    expect tasks.map(["x", "y"], order => ann.ask(order).status()).sorted() == [201, 409]
   })
 }
 

@@ -102,7 +102,7 @@ fn World.claim_missing_order(edit self) {
 
 fn money(reply: Reply, path: Str) -> Money { json.decode<Money>(reply.json_at(path)) }
 
-// Reports run ahead of the statements in some seasons, and trail them in others.
+// The seed also sets how quickly the days pass.
 pub fn play_season(seed: u64) {
   var rng = random.new(seed)
   var month = YearMonth { year: 2026, month: 10 }
