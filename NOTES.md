@@ -27,3 +27,32 @@ SPEC.md leaves these open. Each is followed by what the service does today.
 5. A return never raises a publisher's rate or commission.
 6. Nothing counts twice, however often it's sent, and no order earns for two publishers.
 7. A publisher sees only their own business, and can't change what they're paid.
+
+## Other rules
+- There's one currency. A line's `price` is for one unit, and is what commission is paid on, so the
+  shop takes off discounts and tax first.
+- The return window is the order's `return_days`, or 30, in days of 24 hours. A unit is payable from
+  the moment that it ends. Returns and exchanges are still taken after that.
+- A statement covers the windows that ended in its month or before. It counts every return,
+  cancellation and exchange that's known when it's closed, even one that happened after its month.
+- A month can be closed once it has ended, and months close in order. A publisher's first statement
+  may be for any month that they had terms in, and covers all before it. Nothing closes by itself.
+- A month's commission is rounded once, with half a cent going up. So an entry can be a cent away
+  from its own volume times its rate, and a recovery a cent away from its release.
+- Tiers start from 0, and no tier pays less than the one below. Terms can be set or replaced for any
+  month after the publisher's last statement.
+- An order is refused if its publisher had no terms in its month. It can be sent with no publisher.
+- A return or an exchange that names no shipment takes the units last shipped before it.
+- A unit that's exchanged inside its window gets a new window when its replacement ships. One that's
+  exchanged later stays payable, unless its replacement is canceled or returned.
+- If an exchange inside the window is reported after a statement has paid for the unit, that
+  commission is recovered, unless the new window has passed too. It's released again when it has.
+- A report is refused whole if its units weren't there to ship, cancel or take back at its time. So
+  a return that arrives ahead of its shipment has to be sent again. No time may be more than five
+  minutes in the future.
+- An order or a report that's sent again gets 200 and changes nothing. A different one under the
+  same id gets 409. A report's id only has to be unique for its kind and its order.
+- A query can be accepted only if the shop has reported the order and no other publisher has it. A
+  publisher may have 1,000 open queries, and one for each order.
+- `true_cost` supposes that all that's pending will be kept. `commission_as_ordered` is what the
+  same orders would have cost if nothing had fallen through.

@@ -1,3 +1,88 @@
 # Affiliate commission statements
 
-An HTTP service on Postgres that works out what a shop owes the publishers who refer its sales.
+An HTTP service on Postgres that works out what a shop owes the publishers who refer its sales. The
+shop reports orders, shipments, cancellations, returns and exchanges. Each unit becomes payable once
+its return window has passed, at a rate that's set by the volume of the month it was ordered in.
+Analysts close a statement for each publisher each month, and whatever changes afterward is put
+right on the next one. NOTES.md has the rules, and the choices made where the spec is silent.
+
+## Running it
+It needs Postgres 14 or later. `stet release` builds the server into out/, and it then reads
+DATABASE_URL, ADMIN_TOKEN, HOST, PORT and HOSTS (the names that it answers to). To build it and
+serve a development database at http://127.0.0.1:8080:
+
+    export ADMIN_TOKEN=$(openssl rand -hex 16)
+    stet run
+
+In another shell with the same ADMIN_TOKEN, add a publisher, sell five pairs of boots for them, and
+close a month. The statement has 100.00 due.
+
+    api() { curl -s -H "Authorization: Bearer $ADMIN_TOKEN" "127.0.0.1:8080$@"; echo; }
+    api /accounts --json '{"name": "Boot Blog", "role": "publisher"}'
+    api /publishers/2/terms/2026-01 -X PUT --json '{"tiers": [{"from": 0, "rate": 0.05}, {"from": 1000, "rate": 0.10}]}'
+    api /orders --json '{"id": "1001", "publisher_id": 2, "placed_at": "2026-01-05T10:00:00Z",
+      "lines": [{"id": "1", "sku": "boots", "quantity": 5, "price": 200.00}]}'
+    api /orders/1001/shipments --json '{"id": "s1", "at": "2026-01-06T10:00:00Z", "items": [{"line": "1", "quantity": 5}]}'
+    api /publishers/2/statements --json '{"month": "2026-02"}'
+
+One pair comes back late. The next statement recovers its 20.00, and 40.00 more because January has
+dropped to 5%.
+
+    api /orders/1001/returns --json '{"id": "r1", "at": "2026-03-10T10:00:00Z", "items": [{"line": "1", "quantity": 1}]}'
+    api /publishers/2/statements --json '{"month": "2026-03"}'
+    api /publishers/2/statements/2026-03/entries
+
+## Routes
+Every route but `GET /healthz` takes a bearer token. An account is a `publisher`, the `shop` or an
+`analyst`, and an analyst can call everything. ADMIN_TOKEN is the first analyst's. A publisher can
+call those marked "publisher" under their own id. Lists take `limit` and `after`, and return `items`
+and `next`. A refusal is `{"error", "code"}`. Amounts have two places, and a rate of 0.05 is 5%.
+
+| Route | Who | What it takes or gives |
+|-|-|-|
+| `POST`, `GET /accounts` | analyst | `{name, role}` |
+| `POST /accounts/:id/token` | analyst | A new token, which ends the last |
+| `PUT /publishers/:id/terms/:month` | analyst | `{tiers: [{from, rate}]}`, for orders from that month on |
+| `POST /orders` | shop | `{id, publisher_id?, placed_at, return_days?, lines: [{id, sku, quantity, price}]}` |
+| `POST /orders/:id/shipments`, `/cancellations` | shop | `{id, at, items: [{line, quantity}]}` |
+| `POST /orders/:id/returns` | shop | The same, and an item may name its `shipment` |
+| `POST /orders/:id/exchanges` | shop | As a return, and each item has a `replacement: {line, sku, price}`. That's a new line, which ships like any other |
+| `GET /orders/:id` | shop | The order, and what has become of its units |
+| `GET /publishers/:id/terms`, `/orders?month=`, `/orders/:order` | publisher | Their terms, and the orders credited to them |
+| `POST /publishers/:id/statements` | analyst | `{month}`, which it closes |
+| `GET /publishers/:id/statements`, `/:month`, `/:month/entries` | publisher | Totals, what's `due`, and each `release`, `recovery` and `rate_change` |
+| `GET /publishers/:id/balance` | publisher | What's been `stated`, the same months `recalculated`, the `correction` to come, and what has `accrued` since |
+| `POST`, `GET /publishers/:id/queries` | publisher | `{order_id, note?}`, about a missing order |
+| `GET /queries?status=` | analyst | `open`, `accepted` or `rejected` |
+| `POST /queries/:id/accept`, `/reject` | analyst | `{answer?}` |
+| `GET /reports/cost?from=&to=&publisher_id=` | analyst | Sales, what fell through, earned and pending commission, and `true_cost`, in all, by month and by publisher |
+
+An order can have 1,000 lines and 10,000 units, at up to 10,000,000.00 each. On four cores, closing
+a month of 500,000 lines took 30 s and 250 MB. Reports on that publisher's orders wait meanwhile,
+and enough of them would hold up other requests, so close a very large month at a quiet time.
+
+## What's proved, checked and tested
+**Proved,** about the arithmetic:
+- A month earns the best rate that its volume has reached, to the nearest cent, and less volume
+  never earns a higher rate or more commission.
+- Given the lines that a month has lost and gained, a statement's entries bring what was stated for
+  it to exactly its fresh calculation. A recovery never pays, and a release never charges.
+- What's due is never negative, and no debt is lost or taken twice in working it out.
+- Only a shipment gives a unit a time to be payable, which is the end of the window that it's given.
+  A unit that's returned or canceled counts for nothing, and is never moved again.
+- An exchange adds no unit, and a unit never counts for more than it was ordered at. One that's
+  exchanged inside its window waits for its replacement, and one that's exchanged later keeps the
+  time when it became payable.
+- Given a month's sales, its pending commission is never negative, and with what's earned makes up
+  the true cost.
+
+**Checked at run time:**
+- Before each statement is saved, the publisher's statements with it are compared with a fresh
+  calculation from their units, and it's refused if they differ.
+- The database refuses to change or delete a closed statement or its entries, to let its total
+  differ from its entries, or to move an order from one publisher to another.
+
+**Only tested:** all of the SQL, including which units are payable by a date and which lines have
+changed; matching a report to units; choosing a month's terms; repeats, races and interrupted
+closes; queries; and who may see what. Random seasons of sales are compared with a plain model, and
+test/large.py runs the largest orders through the built server.

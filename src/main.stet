@@ -1,5 +1,8 @@
 // An API on Postgres that works out affiliates' commission, and issues their statements. Any number
 // of copies can share the database. NOTES.md has the rules that must always hold.
+//
+// The rules are pure functions, in rates, units, settlement and costs. access says who may reach
+// which rows, database has the tables, and the other modules have the routes.
 
 import cores
 import keys
