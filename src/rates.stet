@@ -45,7 +45,14 @@ pub fn share(volume: Volume, rate: Rate) -> Money {
 
 // The fresh calculation of one month. It's rounded once, so it doesn't depend on how the volume
 // was split among lines and statements.
-pub fn commission(tiers: Tiers, volume: Volume) -> Money { share(volume, rate_for(tiers, volume)) }
+pub fn commission(tiers: Tiers, volume: Volume) -> Money {
+  claim any tier in tiers { tier.from <= volume and result == share(volume, tier.rate) }
+  claim every tier in tiers {
+    if tier.from <= volume { share(volume, tier.rate) <= result }
+  }
+
+  share(volume, rate_for(tiers, volume))
+}
 
 pub proof fn less_volume_never_earns_more(tiers: Tiers, less: Volume, more: Volume) {
   require less <= more
