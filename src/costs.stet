@@ -34,9 +34,6 @@ pub fn cost_of(tiers: Tiers, sales: Sales) -> Cost {
   claim result.pending_commission >= 0 and result.true_cost <= result.commission_as_ordered
 
   net = sales.payable + sales.waiting
-  proof rates.less_volume_never_earns_more(tiers, sales.payable, net)
-  proof rates.less_volume_never_earns_more(tiers, net, sales.ordered)
-
   (earned, true_cost) = (commission(tiers, sales.payable), commission(tiers, net))
   Cost {
     ordered_sales: sales.ordered,
