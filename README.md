@@ -36,7 +36,8 @@ dropped to 5%.
 Every route but `GET /healthz` takes a bearer token. An account is a `publisher`, the `shop` or an
 `analyst`, and an analyst can call everything. ADMIN_TOKEN is the first analyst's. A publisher can
 call those marked "publisher" under their own id. Lists take `limit` and `after`, and return `items`
-and `next`. A refusal is `{"error", "code"}`. Amounts have two places, and a rate of 0.05 is 5%.
+and `next`. A refusal is `{"error", "code"}`, with a `field` if one input didn't fit. Amounts have
+two places, and a rate of 0.05 is 5%.
 
 | Route | Who | What it takes or gives |
 |-|-|-|
