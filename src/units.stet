@@ -59,31 +59,41 @@ pub table Change.needs(self) -> State {
   :exchange(_)        => :shipped
 }
 
+// All that a change does to a unit.
+spec fn Unit.becomes(self, next: Unit, change: Change, at: Moment) -> Bool {
+  is_same_unit = next.number == @number
+    and next.ordered_line == @ordered_line
+    and next.ordered_price == @ordered_price
+  has_fallen_through = next.line == @line and next.value == 0 and next.payable_at is none
+
+  is_same_unit and next.since == at and match change {
+    // A shipment starts a window, unless the unit has already been through one.
+    :ship(shipment) => next.state is :shipped
+      and next.shipment == some(shipment.id)
+      and next.line == @line
+      and next.value == @value
+      and next.payable_at is some(from)
+      and from == (@payable_at else (at + shipment.window))
+    :cancel => next.state is :canceled and has_fallen_through
+    :refund => next.state is :returned and has_fallen_through
+
+    // Inside its window, it has to wait for its replacement to ship. Once that has passed, it isn't
+    // released all over again.
+    :exchange(replacement) => next.state is :awaiting_shipment
+      and next.shipment is none
+      and next.line == replacement.line
+      and next.value == min(@ordered_price, replacement.price)
+      and if @payable_at is some(from) and from <= at {
+        next.payable_at == @payable_at
+      } else {
+        next.payable_at is none
+      }
+  }
+}
+
 fn Unit.after(self, change: Change, at: Moment) -> Unit {
   require @state == change.needs()
-
-  // Only a shipment can make a unit payable, and then not until its window has passed.
-  claim if result.payable_at is some(payable_at) and @payable_at != some(payable_at) {
-    change is :ship(shipment) and payable_at == at + shipment.window
-  }
-
-  claim if change is :ship(_) { result.payable_at is not none and result.value == @value }
-  claim if change is :cancel | :refund { result.value == 0 }
-  claim if change is :exchange(replacement) {
-    result.value == min(@ordered_price, replacement.price)
-  }
-
-  // Once its window has passed, a unit that's exchanged isn't released all over again.
-  claim if @payable_at is some(payable_at)
-      and payable_at <= at
-      and change is :ship(_) | :exchange(_) {
-    result.payable_at == @payable_at
-  }
-
-  // One that's exchanged before then has to wait for its replacement to ship.
-  claim if @payable_at is some(payable_at) and at < payable_at and change is :exchange(_) {
-    result.payable_at is none
-  }
+  claim @becomes(result, change, at)
 
   match change {
     :ship(shipment) => Unit {
@@ -117,8 +127,56 @@ fn Movement.fits(self, unit: Unit, at: Moment) -> Bool {
     and (@shipment is none or unit.shipment == @shipment)
 }
 
+// Only what's waiting can be shipped or canceled, and only what has gone out can come back.
+spec fn Movement.may_take(self, unit: Unit, at: Moment) -> Bool {
+  is_there = match @change {
+    :ship(_) | :cancel => unit.state is :awaiting_shipment
+    :refund | :exchange(_) => unit.state is :shipped
+  }
+
+  is_there
+    and unit.line == @line
+    and unit.since <= at
+    and if @shipment is some(named) { unit.shipment == some(named) }
+}
+
+// Returns the positions of the units that fit, in the order that they're taken. The last to be
+// shipped come back first. That leaves the earlier ones for a return that happened before this one,
+// but is reported after it.
+fn Movement.candidates(self, units: [Unit], at: Moment) -> List<Int> {
+  claim result.size == units.count(unit => @may_take(unit, at))
+  claim every i in result { 0 <= i < units.size and @may_take(units[i], at) }
+  claim every i, unit in units {
+    if @may_take(unit, at) { result.has(i) }
+  }
+
+  claim every late in 0..result.size {
+    every early in 0..late { is_taken_before(units, result[early], result[late]) }
+  }
+
+  var fitting = List<Int>()
+  for i, unit in units {
+    invariant every earlier in fitting { earlier < i }
+    invariant every late in 0..fitting.size {
+      every early in 0..late { fitting[early] < fitting[late] }
+    }
+
+    if @fits(unit, at) { fitting.push(i) }
+  }
+
+  fitting.sort_by(i => at - units[i].since)
+  fitting
+}
+
+spec fn is_taken_before(units: [Unit], i: Int, j: Int) -> Bool {
+  units.get(i) is some(first)
+    and units.get(j) is some(second)
+    and (second.since < first.since or (second.since == first.since and i < j))
+}
+
 // Returns false, and changes nothing, if too few of the units fit.
 pub fn move(edit units: List<Unit>, movement: Movement, at: Moment) -> Bool {
+  claim result == ((old units).count(unit => movement.may_take(unit, at)) >= movement.quantity)
   claim result or units == old units
 
   // No unit is added or lost, or earns for another line, and one that fell through stays so.
@@ -131,16 +189,59 @@ pub fn move(edit units: List<Unit>, movement: Movement, at: Moment) -> Bool {
     if unit.state is :returned | :canceled { units[i] == unit }
   }
 
-  var fitting = List<Int>()
-  for i, unit in units {
-    if movement.fits(unit, at) { fitting.push(i) }
+  // It moves just as many units as it was asked to, and only ones that fit.
+  claim if result {
+    range_list(0, units.size).count(i => units[i] != (old units)[i]) == movement.quantity
   }
 
+  claim every i, unit in old units {
+    units[i] == unit
+      or (movement.may_take(unit, at) and unit.becomes(units[i], movement.change, at))
+  }
+
+  // It takes the units that were shipped last, and of those that tie, the first.
+  claim every i, taken in old units {
+    every j, left in old units {
+      if units[i] != taken and units[j] == left and movement.may_take(left, at) {
+        left.since < taken.since or (left.since == taken.since and i < j)
+      }
+    }
+  }
+
+  // Only a shipment can make a unit payable, and then not until its window has passed.
+  claim every i, unit in old units {
+    if units[i].payable_at is some(from) and unit.payable_at != some(from) {
+      movement.change is :ship(shipment) and from == at + shipment.window
+    }
+  }
+
+  // A return or a cancellation never adds to a month's volume.
+  claim if movement.change is :refund | :cancel {
+    every i, unit in old units { units[i].value <= unit.value }
+  }
+
+  fitting = movement.candidates(units, at)
   if fitting.size < movement.quantity { return false }
 
-  // The last to be shipped come back first. That leaves the earlier ones for a return that happened
-  // before this one, but is reported after it.
-  fitting.sort_by(i => at - units[i].since)
-  for i in fitting[..movement.quantity] { units[i] = units[i].after(movement.change, at) }
+  for done, i in fitting[..movement.quantity] {
+    invariant units.size == (old units).size
+    invariant every k in 0..done {
+      (old units)[fitting[k]].becomes(units[fitting[k]], movement.change, at)
+    }
+
+    invariant every j, unit in old units { fitting[..done].has(j) or units[j] == unit }
+    invariant range_list(0, units.size).count(j => units[j] != (old units)[j]) == done
+
+    spec before = units
+    units[i] = units[i].after(movement.change, at)
+    prove before[i] == (old units)[i] and units[i] != before[i]
+    proof count_differs_at(
+      range_list(0, units.size),
+      i,
+      j => units[j] != (old units)[j],
+      j => before[j] != (old units)[j],
+    )
+  }
+
   true
 }
