@@ -9,7 +9,7 @@ import server/verbs { Verbs }
 import ./access { Shop }
 import ./inputs { Quantity, Reference, Sku, max_lines }
 import ./orders { Line, Order }
-import ./units { Movement, Price, Unit }
+import ./units { Movement, Price }
 
 pub fn add_routes(edit router: http.Router<Text>) {
   router.with(http.Options { max_body: 1 << 20, cpu: 2s }, group => {
@@ -130,7 +130,14 @@ fn record(
     return orders.reply(edit tx, shop, 200, order.id)
   }
 
-  changed = moved(orders.load_units(edit tx, shop, order.id), movements, event.at)
+  before = orders.load_units(edit tx, shop, order.id)
+  changed = units.moved(before, movements, event.at) catch units.TooFew { index } {
+    fail error.conflict(
+      "At that time, items[{index}] had too few units that were {movements[index].change.needs()}.",
+      code: "too_few_units",
+    )
+  }
+
   tx.execute("""
     insert into {events} (order_id, kind, id, at, report)
     values ({order.id}, {event.kind}, {event.id}, {event.at}, {event.report})
@@ -139,20 +146,4 @@ fn record(
   orders.add_lines(edit tx, shop, order.id, new_lines)
   orders.save_units(edit tx, shop, order.id, changed)
   orders.reply(edit tx, shop, 201, order.id)
-}
-
-// Returns the units that the movements change. Each movement looks only at its own line's.
-fn moved(before: [Unit], movements: [Movement], at: Moment) -> List<Unit> {
-  var by_line = before.group_by(unit => unit.line)
-  for index, movement in movements {
-    if not units.move(edit by_line.get_or_insert(movement.line, []), movement, at) {
-      fail error.conflict(
-        "At that time, items[{index}] had too few units that were {movement.change.needs()}.",
-        code: "too_few_units",
-      )
-    }
-  }
-
-  // Units are numbered from 1.
-  by_line.values().flat_map(line => line.filter(unit => unit != before[unit.number - 1]))
 }

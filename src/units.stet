@@ -175,7 +175,7 @@ spec fn is_taken_before(units: [Unit], i: Int, j: Int) -> Bool {
 }
 
 // Returns false, and changes nothing, if too few of the units fit.
-pub fn move(edit units: List<Unit>, movement: Movement, at: Moment) -> Bool {
+fn move(edit units: List<Unit>, movement: Movement, at: Moment) -> Bool {
   claim result == ((old units).count(unit => movement.may_take(unit, at)) >= movement.quantity)
   claim result or units == old units
 
@@ -244,4 +244,71 @@ pub fn move(edit units: List<Unit>, movement: Movement, at: Moment) -> Bool {
   }
 
   true
+}
+
+// ## A whole report
+
+// The position of a movement that found too few units.
+pub data TooFew { index: Int }
+
+spec fn Unit.is_changed(self, before: [Unit]) -> Bool {
+  not (before.get(@number - 1) is some(was) and was == self)
+}
+
+// One of the movements could take this unit as it was, and has made it what it is.
+spec fn Unit.was_moved(self, before: [Unit], movements: [Movement], at: Moment) -> Bool {
+  before.get(@number - 1) is some(was) and any movement in movements {
+    movement.may_take(was, at) and was.becomes(self, movement.change, at)
+  }
+}
+
+// Returns the units that one report's movements change. `before` is all of the order's units.
+pub fn moved(before: [Unit], movements: [Movement], at: Moment) -> List<Unit> {
+  require every i, unit in before { unit.number == i + 1 }
+  require every movement in movements { movement.change.needs() == movements[0].change.needs() }
+
+  claim if succeeds { result.size == movements.sum(movement => movement.quantity) }
+  claim if succeeds {
+    every unit in result { unit.was_moved(before, movements, at) }
+  }
+
+  // Each movement looks only at its own line's units.
+  var by_line = before.group_by(unit => unit.line)
+  for index, movement in movements {
+    invariant every _, line in by_line {
+      every unit in line {
+        1 <= unit.number <= before.size
+          and if unit.is_changed(before) { unit.was_moved(before, movements, at) }
+      }
+    }
+
+    invariant by_line.values().sum(line => line.count(unit => unit.is_changed(before)))
+      == movements[..index].sum(each => each.quantity)
+
+    edit line = by_line.get_or_insert(movement.line, [])
+    spec was = line
+    if not move(edit line, movement, at) { fail TooFew { index } }
+    prove every i in 0..line.size {
+      if line[i] != was[i] { line[i].is_changed(before) and not was[i].is_changed(before) }
+    }
+
+    prove every n in 0..=line.size {
+      line[..n].count(unit => unit.is_changed(before))
+        == was[..n].count(unit => unit.is_changed(before))
+          + range_list(0, n).count(i => line[i] != was[i])
+    }
+
+    prove line.count(unit => unit.is_changed(before))
+      == was.count(unit => unit.is_changed(before)) + movement.quantity
+  }
+
+  var changed = List<Unit>()
+  lines = by_line.values()
+  for done, line in lines {
+    invariant changed.size == lines[..done].sum(each => each.count(unit => unit.is_changed(before)))
+
+    changed.append(line.filter(unit => unit != before[unit.number - 1]))
+  }
+
+  changed
 }
