@@ -23,6 +23,11 @@ pub fn add_routes(edit router: http.Router<Text>) {
 data Closing is Json { month: YearMonth }
 
 fn close(editable: EditableBooks, edit tx: Tx, closing: Closing) -> Created<StatementView> {
+  // What's saved carries on from the statement that was found to be the last.
+  claim before save(_, _, saved, _) {
+    last statements.latest(_, _) returned found and saved.follows(found)
+  }
+
   (books, month, now) = (editable.books, closing.month, Clock.now())
   history = terms.history(edit tx, books)
   last = statements.latest(edit tx, books)
@@ -30,7 +35,7 @@ fn close(editable: EditableBooks, edit tx: Tx, closing: Closing) -> Created<Stat
 
   cutoff = earnings.end_of(month)
   draft = draw_up(edit tx, books, history, cutoff)
-  statement = draft.statement(month, now, debt_before: last?.debt_after else 0)
+  statement = draft.statement(month, now, last)
 
   // A wrong statement could never be taken back, so compare it with the fresh calculation first.
   fresh = earnings.total(earnings.calculate(edit tx, books, cutoff))
@@ -49,6 +54,14 @@ fn close(editable: EditableBooks, edit tx: Tx, closing: Closing) -> Created<Stat
 
 // A publisher's first statement may be for any month, and covers those before it.
 fn check_can_close(month: YearMonth, history: [Terms], last_closed: YearMonth?, now: Moment) {
+  // A month can be closed just if it's over, it's the next one, and the publisher had terms in it.
+  claim succeeds
+    == (now >= earnings.end_of(month)
+      and (if last_closed is some(last) {
+        12 * month.year + month.month == 12 * last.year + last.month + 1
+      })
+      and any each in history { each.from_month <= month })
+
   if now < earnings.end_of(month) {
     fail error.conflict("That month hasn't ended.", code: "month_not_over")
   }
@@ -124,7 +137,13 @@ fn Draft.sum_of(self, kind: Kind) -> Money {
   @entries.sum(each => if each.entry.kind == kind { each.entry.amount } else { 0 })
 }
 
-fn Draft.statement(self, month: YearMonth, now: Moment, debt_before: Money) -> Statement {
+// `last` is the publisher's statement before this one.
+fn Draft.statement(self, month: YearMonth, now: Moment, last: Statement?) -> Statement {
+  claim result.month == month and result.follows(last)
+  claim result.total == @entries.sum(each => each.entry.amount)
+  claim result.total == result.released + result.recovered + result.rate_changes
+
+  debt_before = last?.debt_after else 0
   total = @entries.sum(each => each.entry.amount)
   payout = settlement.pay_out(debt_before, total)
   Statement {

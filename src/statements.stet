@@ -33,6 +33,20 @@ pub data Statement is Json, Row {
   debt_after: Money,
 }
 
+// It starts with the debt that the last one left, and pays just what its total has over that.
+pub spec fn Statement.follows(self, last: Statement?) -> Bool {
+  @debt_before == (last?.debt_after else 0)
+    and @due == max(@total - @debt_before, 0)
+    and @debt_after == max(@debt_before - @total, 0)
+}
+
+// Over all of a publisher's statements, what's been due is what they've earned, plus any debt that
+// the last one shows.
+pub proof fn payments_add_up(all: [Statement]) {
+  require every i, statement in all { statement.follows(all.get(i - 1)) }
+  claim all.sum(each => each.due) == all.sum(each => each.total) + (all.last()?.debt_after else 0)
+}
+
 // `sale_months` has each month of sales that the statement changed, as it left it.
 pub data StatementView is Json { statement: format.Flat<Statement>, sale_months: List<Earned> }
 

@@ -50,6 +50,8 @@ pub fn check_agreed(edit tx: Tx, shop: Shop, publisher: Int, month: YearMonth) {
 }
 
 pub fn check_covered(all_terms: [Terms], month: YearMonth) {
+  claim succeeds == any each in all_terms { each.from_month <= month }
+
   if not all_terms.any(each => each.from_month <= month) { fail no_terms() }
 }
 
@@ -57,24 +59,56 @@ fn no_terms() -> error.Error {
   error.conflict("That publisher has no terms for that month.", code: "no_terms")
 }
 
-// Returns all of a publisher's terms, oldest first.
 pub fn history(edit tx: Tx, books: Books) -> List<Terms> {
-  tx.all<TermsRow>("select * from {access.terms(books)} order by from_month")
-    .map(row => row.terms())
+  tx.all<TermsRow>("select * from {access.terms(books)}").map(row => row.terms())
 }
 
 // Returns each publisher's history, by their id.
 pub fn histories(edit tx: Tx, analyst: Analyst) -> Map<Int, List<Terms>> {
   var found = Map<Int, List<Terms>>()
-  for row in tx.all<TermsRow>("select * from {access.all_terms(analyst)} order by from_month") {
+  for row in tx.all<TermsRow>("select * from {access.all_terms(analyst)}") {
     found.get_or_insert(row.publisher_id, []).push(row.terms())
   }
 
   found
 }
 
-pub fn tiers_in(oldest_first: [Terms], sale_month: YearMonth) -> Tiers {
-  terms = oldest_first.last_where(each => each.from_month <= sale_month)
-    else panic("a referred order's month has terms")
-  terms.tiers
+// `history` may be in any order.
+pub fn tiers_in(history: [Terms], sale_month: YearMonth) -> Tiers {
+  // They're the tiers of the last terms to have begun by that month.
+  claim any chosen in history {
+    chosen.tiers == result and chosen.from_month <= sale_month and every other in history {
+      other.from_month <= chosen.from_month or other.from_month > sale_month
+    }
+  }
+
+  begun = history.filter(each => each.from_month <= sale_month)
+  latest = begun.max_by(each => each.from_month) else panic("a referred order's month has terms")
+  latest.tiers
+}
+
+// Whatever terms are set or replaced for later months, an earlier month earns what it did.
+pub proof fn later_terms_change_nothing(before: [Terms], after: [Terms], sale_month: YearMonth) {
+  require any each in before { each.from_month <= sale_month }
+  require every a in before {
+    every b in before { a.from_month != b.from_month or a.tiers == b.tiers }
+  }
+
+  require every each in before { each.from_month > sale_month or after.has(each) }
+  require every each in after { each.from_month > sale_month or before.has(each) }
+  claim tiers_in(before, sale_month) == tiers_in(after, sale_month)
+}
+
+test "terms apply from their own month, whatever order they're listed in" {
+  listed: List<(time.Year, time.Month, rates.Rate)> = [
+    (2027, 1, 0.03),
+    (2026, 10, 0.01),
+    (2026, 12, 0.02),
+  ]
+  history = listed.map(((year, month, rate)) => {
+    Terms { from_month: YearMonth { year, month }, tiers: [rates.Tier { from: 0, rate }] }
+  })
+
+  months = YearMonth { year: 2026, month: 10 }.through(YearMonth { year: 2027, month: 2 })
+  expect months.map(month => tiers_in(history, month)[0].rate) == [0.01, 0.01, 0.02, 0.03, 0.03]
 }
