@@ -8,6 +8,7 @@ import server/db { Tx }
 import server/http { Created }
 import server/verbs { Verbs }
 import ./access { Books, EditableBooks }
+import ./audit
 import ./earnings { Earned, payable_value }
 import ./rates { Money }
 import ./settlement { Kind, LineChange, Standing }
@@ -28,6 +29,15 @@ fn close(editable: EditableBooks, edit tx: Tx, closing: Closing) -> Created<Stat
     last statements.latest(_, _) returned found and saved.follows(found)
   }
 
+  // It's only committed if it then passes the audit.
+  claim if succeeds {
+    after save(_, _, saved, _) returned _ {
+      any audit.check(_, audited, month) returned _ {
+        audited.publisher == editable.books.publisher and month == saved.month
+      }
+    }
+  }
+
   (books, month, now) = (editable.books, closing.month, Clock.now())
   history = terms.history(edit tx, books)
   last = statements.latest(edit tx, books)
@@ -36,19 +46,13 @@ fn close(editable: EditableBooks, edit tx: Tx, closing: Closing) -> Created<Stat
   cutoff = earnings.end_of(month)
   draft = draw_up(edit tx, books, history, cutoff)
   statement = draft.statement(month, now, last)
-
-  // A wrong statement could never be taken back, so compare it with the fresh calculation first.
-  fresh = earnings.total(earnings.calculate(edit tx, books, cutoff))
-  if statements.total(edit tx, books) + statement.total != fresh {
-    panic("a publisher's statements add up to the fresh calculation")
-  }
-
   save(edit tx, editable, statement, draft)
   tx.execute("""
     update {access.editable_units(editable)} set stated = {payable_value(cutoff)}
     where stated <> {payable_value(cutoff)}
     """)
 
+  audit.check(edit tx, books, month)
   Created(statements.show_statement(books, edit tx, month))
 }
 

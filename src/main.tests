@@ -1,6 +1,7 @@
 // These tests run the real server beside an empty database, on a simulated network and clock. The
 // clock starts on 2027-03-01, just after 09:00.
 import json
+import sql
 import tasks
 import server/access_test { Customer }
 import server/db { Schema }
@@ -555,6 +556,32 @@ test "a close that's interrupted is saved whole or not at all" {
     expect becomes_true(5m, () => ann.close("2026-11").end is :status(409))
     expect ann.entries("2026-11") == "2026-10 release 100.00"
     expect ann.settle("2026-12") == ""
+  })
+}
+
+// Sends a statement of the test's own to the server's database.
+fn tamper(statement: sql.Statement) {
+  with db.Pool = db.new_pool(), db.Db = test_db.of_scene() { _ = db.execute(statement) }
+}
+
+test "a statement is refused if any month of sales is wrong, even when the total is right" {
+  with_server(() => {
+    (ann, shop) = (add_publisher("ann"), add_account("shop", "shop"))
+    for (order, day) in [("1", "2026-10-05"), ("2", "2026-11-05")] {
+      _ = shop.order(order, ann.id, day, 1, 100)
+      _ = shop.ship(order, day, 1)
+    }
+
+    expect ann.settle("2026-11") == "2026-10 release 5.00"
+
+    // October's unit would now be paid twice, and November's not at all.
+    tamper("update unit set stated = 100 - stated")
+    refused = ann.close("2026-12")
+    expect refused.status() == 500 and refused.text_at("code") == "does_not_add_up"
+    expect ann.get("statements").int_at("items.size") == 1
+
+    tamper("update unit set stated = 100 - stated")
+    expect ann.settle("2026-12") == "2026-11 release 5.00"
   })
 }
 
