@@ -156,5 +156,52 @@ pub Migrations is db.Schema {
         create index query_by_status on query (status, id)
         """,
     ),
+    db.step(
+      "check_payout",
+      """
+        alter table statement add constraint statement_pays_out check (
+          due = greatest(total - debt_before, 0) and debt_after = greatest(debt_before - total, 0))
+        """,
+    ),
+    db_rules.always(
+      "statement_carries_debt",
+      "statement",
+      """
+        debt_before = coalesce(
+          (select earlier.debt_after from statement earlier
+            where earlier.publisher_id = statement.publisher_id and earlier.month < statement.month
+            order by earlier.month desc limit 1),
+          0)
+        """,
+    ),
+    db_rules.on_insert(
+      "statement_is_next",
+      "statement",
+      """
+        coalesce(
+          (select (max(other.month) || '-01')::date + interval '1 month' = (new.month || '-01')::date
+            from statement other
+            where other.publisher_id = new.publisher_id and other.month <> new.month),
+          true)
+        """,
+    ),
+    db_rules.on_insert(
+      "terms_start_after_closes",
+      "terms",
+      """
+        not exists (select 1 from statement
+          where publisher_id = new.publisher_id and month >= new.from_month)
+        """,
+    ),
+    db_rules.on_update(
+      "closed_terms_are_fixed",
+      "terms",
+      """
+        new.publisher_id = old.publisher_id and new.from_month = old.from_month
+          and not exists (select 1 from statement
+            where publisher_id = new.publisher_id and month >= new.from_month)
+        """,
+    ),
+    db_rules.on_delete("terms_are_kept", "terms", "false"),
   ]
 }

@@ -607,6 +607,59 @@ test "the database refuses to change a closed statement or a referral" {
   })
 }
 
+fn expect_refused(rule: Str, statement: sql.Statement) {
+  var why = "it wasn't refused"
+  tamper(statement) catch e { why = "{e.detail()}" }
+  expect why.contains(rule)
+}
+
+// Adds a statement with no entries for Ann.
+fn empty_statement(month: Str, debt_before: Int, due: Int, debt_after: Int) -> sql.Statement {
+  """
+    insert into statement (publisher_id, month, closed_at, released, recovered, rate_changes, total,
+      debt_before, due, debt_after)
+    select id, {month}, now(), 0, 0, 0, 0, {debt_before}, {due}, {debt_after}
+    from account where name = 'ann'
+    """
+}
+
+test "the database refuses a statement that doesn't carry on from the last one" {
+  with_server(() => {
+    (ann, shop) = november_earnings()
+    expect_refused("statement_carries_debt", empty_statement("2026-11", 60, 0, 60))
+    _ = ann.close("2026-11")
+    _ = shop.refund("1", "2026-12-20", 1)
+    expect ann.close("2026-12").json_at("debt_after") == "60.00"
+
+    expect_refused("statement_carries_debt", empty_statement("2027-01", 0, 0, 0))
+    expect_refused("statement_pays_out", empty_statement("2027-01", 60, 0, 0))
+    expect_refused("statement_pays_out", empty_statement("2027-01", 60, 5, 65))
+    expect_refused("statement_is_next", empty_statement("2027-02", 60, 0, 60))
+    expect_refused("statement_is_next", empty_statement("2026-10", 0, 0, 0))
+    tamper(empty_statement("2027-01", 60, 0, 60))
+    expect ann.close("2027-02").json_at("debt_before") == "60.00"
+  })
+}
+
+test "the database refuses to change the terms of a closed month" {
+  with_server(() => {
+    (ann, _) = november_earnings()
+    _ = ann.set_terms("2026-12", `[{"from":0,"rate":0.07}]`)
+    _ = ann.close("2026-11")
+    expect_refused(
+      "terms_start_after_closes",
+      "insert into terms select publisher_id, '2026-11', tiers from terms limit 1",
+    )
+    expect_refused("closed_terms_are_fixed", "update terms set tiers = '[]'")
+    expect_refused(
+      "closed_terms_are_fixed",
+      "update terms set from_month = '2027-01' where from_month = '2026-10'",
+    )
+    expect_refused("terms_are_kept", "delete from terms")
+    expect ann.set_terms("2026-12", `[{"from":0,"rate":0.08}]`).status() == 200
+  })
+}
+
 // The access test can't recognize a leak of numbers alone.
 test "a publisher's figures are hidden from other publishers and from the shop" {
   with_server(() => {
