@@ -165,13 +165,25 @@ fn Draft.statement(self, month: YearMonth, now: Moment, last: Statement?) -> Sta
 
 // ## Saving it
 
-data StatementRow is Row { publisher_id: Int, statement: Statement }
+data StatementRow is Row {
+  publisher_id: Int,
+  statement: Statement,
+  entry_count: Int,
+  standing_count: Int,
+}
+
 data StandingRow is Row { publisher_id: Int, month: YearMonth, earned: Earned }
 data EntryRow is Row { publisher_id: Int, month: YearMonth, entry: NumberedEntry }
 
 fn save(edit tx: Tx, editable: EditableBooks, statement: Statement, draft: Draft) {
   (publisher_id, month) = (editable.books.publisher, statement.month)
-  tx.insert(access.new_statements(editable), StatementRow { publisher_id, statement })
+  tx.insert(access.new_statements(editable), StatementRow {
+    publisher_id,
+    statement,
+    entry_count: draft.entries.size,
+    standing_count: draft.sale_months.size,
+  })
+
   standings = draft.sale_months.map(earned => StandingRow { publisher_id, month, earned })
   _ = tx.insert_all(access.new_standings(editable), standings)
   entries = draft.entries.map(entry => EntryRow { publisher_id, month, entry })

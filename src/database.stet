@@ -203,5 +203,45 @@ pub Migrations is db.Schema {
         """,
     ),
     db_rules.on_delete("terms_are_kept", "terms", "false"),
+
+    // A statement says how many entries and standings it has, so none can be added later. Its rule
+    // against updates is lifted just to fill those in.
+    db_rules.drop("statement_is_fixed"),
+    db.step(
+      "count_statement_rows",
+      """
+        alter table statement
+          add entry_count integer not null default 0, add standing_count integer not null default 0;
+        update statement set
+          entry_count = (select count(*) from entry
+            where publisher_id = statement.publisher_id and month = statement.month),
+          standing_count = (select count(*) from standing
+            where publisher_id = statement.publisher_id and month = statement.month)
+        """,
+    ),
+    db_rules.on_update("statement_never_changes", "statement", "false"),
+    db_rules.always(
+      "statement_has_its_standings",
+      "statement",
+      """
+        standing_count = (select count(*) from standing
+          where publisher_id = statement.publisher_id and month = statement.month)
+        """,
+    ),
+
+    // Each rule on `entry` slows a large close, so this one takes in statement_adds_up.
+    db_rules.always(
+      "statement_has_its_entries",
+      "statement",
+      """
+        (entry_count, total, released, recovered, rate_changes) = (
+          select count(*), coalesce(sum(amount), 0),
+            coalesce(sum(amount) filter (where kind = 'release'), 0),
+            coalesce(sum(amount) filter (where kind = 'recovery'), 0),
+            coalesce(sum(amount) filter (where kind = 'rate_change'), 0)
+          from entry where publisher_id = statement.publisher_id and month = statement.month)
+        """,
+    ),
+    db_rules.drop("statement_adds_up"),
   ]
 }

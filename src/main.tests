@@ -613,12 +613,69 @@ fn expect_refused(rule: Str, statement: sql.Statement) {
   expect why.contains(rule)
 }
 
+test "nothing can be added to a closed statement, even if it adds up to nothing" {
+  with_server(() => {
+    (ann, _) = november_earnings()
+    _ = ann.close("2026-11")
+    expect_refused(
+      "statement_has_its_entries",
+      """
+        insert into entry (publisher_id, month, number, sale_month, kind, volume, rate, amount)
+        select publisher_id, month, added.number, sale_month, kind, volume, rate, added.amount
+        from entry, (values (2, 5), (3, -5)) as added (number, amount)
+        """,
+    )
+    expect_refused(
+      "statement_has_its_standings",
+      """
+        insert into standing select publisher_id, month, '2026-11', 0, 0, 0 from standing
+        """,
+    )
+    expect_refused("statement_never_changes", "update statement set entry_count = entry_count")
+    expect ann.entries("2026-11") == "2026-10 release 100.00"
+  })
+}
+
+test "the database refuses a statement whose subtotals aren't those of its entries" {
+  with_server(() => {
+    _ = add_publisher("ann")
+    expect_refused(
+      "statement_has_its_entries",
+      """
+        insert into statement (publisher_id, month, closed_at, released, recovered, rate_changes,
+          total, debt_before, due, debt_after, entry_count, standing_count)
+        select id, '2026-11', now(), 5, -5, 0, 0, 0, 0, 0, 0, 0 from account where name = 'ann'
+        """,
+    )
+  })
+}
+
+test "statements that were closed before they had counts are given them" {
+  earlier = database.Migrations.steps[..15]  // through create_query
+  closed: sql.Sql = """
+    insert into account (name, role) values ('ann', 'publisher');
+    with statements as (
+      insert into statement values
+        (2, '2026-11', now(), 5, 0, 0, 5, 0, 5, 0), (2, '2026-12', now(), 0, 0, 0, 0, 0, 0, 0)),
+    standings as (insert into standing values (2, '2026-11', '2026-10', 100, 0.05, 5))
+    insert into entry values
+      (2, '2026-11', 1, '2026-10', 'release', '1', 'a', 1, 60, 0.05, 3),
+      (2, '2026-11', 2, '2026-10', 'release', '1', 'b', 1, 40, 0.05, 2)
+    """
+
+  test_db.run(main, earlier, inserts: [closed], () => {
+    expect analyst().get("/publishers/2/statements/2026-11").json_at("due") == "5.00"
+    expect test_db.rows("select entry_count || ' ' || standing_count from statement order by month")
+      == [[some("2 1")], [some("0 0")]]
+  })
+}
+
 // Adds a statement with no entries for Ann.
 fn empty_statement(month: Str, debt_before: Int, due: Int, debt_after: Int) -> sql.Statement {
   """
     insert into statement (publisher_id, month, closed_at, released, recovered, rate_changes, total,
-      debt_before, due, debt_after)
-    select id, {month}, now(), 0, 0, 0, 0, {debt_before}, {due}, {debt_after}
+      debt_before, due, debt_after, entry_count, standing_count)
+    select id, {month}, now(), 0, 0, 0, 0, {debt_before}, {due}, {debt_after}, 0, 0
     from account where name = 'ann'
     """
 }
