@@ -9,6 +9,7 @@ import server/scenarios { anonymous, becomes_true, set_peer }
 import server/test_db
 import ./helpers { accept, add_account, add_publisher, analyst, conflict, fields, item, units_of }
 import ./model
+import ./races
 
 with scenarios
 with Keys, KeyChecks = helpers.fake_keys()
@@ -545,6 +546,56 @@ test "a return and a missing order that race with a close are each counted once"
     expect statuses == [201, 201, 200]
     expect ann.close("2026-12").status() == 201
     expect fields(ann.get("balance"), ["stated", "correction"]) == "45.00 0.00"
+  })
+}
+
+test "a balance that's read during a close or a return is from before it or after it" {
+  set_time_limit(2m)
+  with_server(() => if each(true, false) {
+    expect races.balance_with_close() == ["0.00 0.00 0.00 100.00", "100.00 100.00 0.00 0.00"]
+  } else {
+    expect races.balance_with_return() == ["100.00 100.00 0.00 0.00", "100.00 40.00 -60.00 0.00"]
+  })
+}
+
+test "a cost report that's read during a close or a return is from before it or after it" {
+  set_time_limit(2m)
+  with_server(() => if each(true, false) {
+    expect races.report_with_close() == ["0.00 100.00 100.00"]
+  } else {
+    expect races.report_with_return() == ["0.00 100.00 100.00", "200.00 40.00 40.00"]
+  })
+}
+
+test "terms that race with a close are either used by it or refused" {
+  set_time_limit(2m)
+  with_server(() => {
+    expect races.terms_with_close() == ["200 200.00 0.00", "409 100.00 0.00"]
+  })
+}
+
+test "a return or a missing order that races with a close is on that statement or the next" {
+  set_time_limit(2m)
+  with_server(() => if each(true, false) {
+    expect races.return_with_close() == ["40.00 0.00 0.00", "100.00 -60.00 -60.00"]
+  } else {
+    expect races.accept_with_close() == ["110.00 0.00 0.00", "100.00 10.00 10.00"]
+  })
+}
+
+test "two closes at once pay for a unit once" {
+  set_time_limit(2m)
+  with_server(() => if each(true, false) {
+    expect races.close_with_close("2026-11") == [`"month_closed" 100.00`, `100.00 "month_closed"`]
+  } else {
+    expect races.close_with_close("2026-12") == [`"month_closed" 100.00`, "100.00 0.00"]
+  })
+}
+
+test "a return that races with its own repeat counts once" {
+  set_time_limit(2m)
+  with_server(() => {
+    expect races.return_with_its_repeat() == ["200 201 200.00", "201 200 200.00"]
   })
 }
 
