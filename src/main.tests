@@ -8,8 +8,8 @@ import server/db { Schema }
 import server/scenarios { anonymous, becomes_true, set_peer }
 import server/test_db
 import ./helpers { accept, add_account, add_publisher, analyst, conflict, fields, item, units_of }
-import ./model
 import ./races
+import ./season
 
 with scenarios
 with Keys, KeyChecks = helpers.fake_keys()
@@ -519,7 +519,7 @@ test "analysts see pending commission, and the cost after returns" {
 test "over a random season, statements and reports agree with a plain model" {
   set_time_limit(5m)
   seed = each(0..12)
-  with_server(() => model.play_season(u64(seed)))
+  with_server(() => season.play(u64(seed)))
 }
 
 // Has Ann earn 100.00 in November, on five units of order 1.

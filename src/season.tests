@@ -1,0 +1,386 @@
+// Plays five random months on both the server and the model, and compares them at each step.
+import json
+import random { Rng }
+import time { YearMonth }
+import server/scenarios { Reply }
+import ./helpers { Account, accept, add_account, analyst, conflict }
+import ./model { Item, Kind, Order, Part, Publisher, Report, Tier }
+import ./rates { Money, Rate }
+
+const months = YearMonth { year: 2026, month: 10 }.through(YearMonth { year: 2027, month: 2 })
+const prices: [Int] = [0, 10, 1_999, 25_000, 33_333, 50_000]
+const windows: [Int] = [0, 1, 14, 30, 30, 60]
+
+const tier_lists: List<List<Tier>> = [
+  [Tier { from: 0, rate: 500 }, Tier { from: 100_000, rate: 1_000 }],
+  [Tier { from: 0, rate: 333 }, Tier { from: 70_000, rate: 1_250 }],
+  [Tier { from: 0, rate: 0 }, Tier { from: 25_000, rate: 199 }, Tier { from: 50_000, rate: 725 }],
+]
+
+// Nothing happens after this, since the server's clock is at the start of March.
+const last_day = months[months.size - 1].last_day().start_of_day()
+
+fn one_of<T: Copy>(choices: [T], edit rng: Rng) -> T { copy choices[rng.below(choices.size)] }
+
+fn cents(reply: Reply, path: Str) -> Int { json.decode<Money>(reply.json_at(path)).units }
+
+fn end_of(month: YearMonth) -> Moment {
+  (month.plus_months(1) else panic("it's a near month")).first_day().start_of_day()
+}
+
+// A publisher, and what their statements have said so far.
+type Books {
+  account: Account,
+  publisher: Publisher,
+  closed: List<(YearMonth, Text)> = [],  // each with its statement and entries, as first read
+  entered: Map<YearMonth, Int> = Map(),  // by the month of the sale
+  paid: Int = 0,
+  debt: Int = 0,
+}
+
+type Sent { order: Int, report: Report, was_taken: Bool = false }
+
+type World {
+  shop: Account,
+  books: List<Books>,
+  today: Moment,
+  orders: List<Order> = [],
+  order_bodies: List<Text> = [],
+  sent: List<Sent> = [],
+}
+
+// ## Orders and reports
+
+// Returns the first moment of today, its noon or its last moment, so that times often tie.
+fn World.now(self, edit rng: Rng) -> Moment { @today + one_of([0h, 12h, 24h - 1us], edit rng) }
+
+fn World.order(edit self, id: Str, edit rng: Rng) {
+  // Some orders are reported late, even after their month has closed.
+  at = max(
+    @now(edit rng) - 24h * one_of([0, 0, 0, 35], edit rng),
+    months[0].first_day().start_of_day(),
+  )
+  publisher = @books.get(rng.below(5) / 2)?.publisher.id
+  var order = Order {
+    id,
+    publisher,
+    sold_in: time.date(at).year_month(),
+    days: one_of(windows, edit rng),
+    items: [],
+  }
+
+  var lines = List<Text>()
+  for line in ["a", "b", "c"][..1 + rng.below(3)] {
+    (price, quantity) = (one_of(prices, edit rng), 1 + rng.below(4))
+    order.items.grow_by(quantity, Item {
+      first_line: line,
+      first_price: price,
+      line,
+      price,
+      since: at,
+    })
+
+    lines.push(
+      json.object()
+        .put("id", line)
+        .put("sku", "x")
+        .put("quantity", quantity)
+        .put("price", Money.units(price))
+        .finish()
+    )
+  }
+
+  var body = json.object().put("id", id).put("placed_at", at).raw("lines", "[{lines.join(",")}]")
+  if order.days != 30 { body = body.put("return_days", order.days) }
+  if publisher is some(referrer) { body = body.put("publisher_id", referrer) }
+  @order_bodies.push(body.finish())
+  @orders.push(order)
+  expect_order(@shop.client.post("/orders", @order_bodies[@orders.size - 1]), 201, order)
+}
+
+// Makes up a report that suits some of an order's items. It may ask for too many, or be too early.
+fn World.report(edit self, id: Str, edit rng: Rng) {
+  var live = List<(Int, Item)>()
+  for i, each in @orders {
+    for item in each.items {
+      if item.place is :warehouse | :customer { live.push((i, item)) }
+    }
+  }
+
+  (order, first) = copy rng.choice(live) else return
+  kind: Kind = if first.place is :customer {
+    one_of([Kind.returns, :exchanges], edit rng)
+  } else if rng.below(8) == 0 {
+    :cancellations
+  } else {
+    :shipments
+  }
+
+  alike = @orders[order].items.filter(item => item.place == first.place)
+  var parts = List<Part>()
+  for n in 0..one_of([1, 1, 2, 3], edit rng) {
+    item = if n == 0 { first } else { one_of(alike, edit rng) }
+    left = alike.count(other => other.line == item.line)
+      - parts.sum(part => if part.line == item.line { part.quantity } else { 0 })
+    if left <= 0 and rng.below(8) > 0 { continue }
+
+    most = if kind is :shipments { left } else { min(left, 2) }
+    parts.push(Part {
+      line: item.line,
+      quantity: if rng.below(16) == 0 { max(left, 0) + 1 } else { 1 + rng.below(max(most, 1)) },
+      shipment: if rng.below(2) == 0 { item.shipment } else { none },
+      new_line: "{id}-{n}",
+      new_price: one_of(prices, edit rng),
+    })
+  }
+
+  at = match rng.below(6) {
+    0 => @now(edit rng) - 24h * rng.below(30)
+    1 => min((first.window_ends else first.since) - 1us * rng.below(2), last_day)
+    else => max(@now(edit rng), first.since)
+  }
+
+  @sent.push(Sent { order, report: Report { kind, id, at, parts } })
+  @send(@sent.size - 1)
+}
+
+fn World.post(self, order: Order, report: Report) -> Reply {
+  items = report.parts.map(part => {
+    var item = json.object().put("line", part.line).put("quantity", part.quantity)
+    if part.shipment is some(shipment) { item = item.put("shipment", shipment) }
+    if report.kind is :exchanges {
+      new = json.object()
+        .put("line", part.new_line)
+        .put("sku", "x")
+        .put("price", Money.units(part.new_price))
+      item = item.object("replacement", new)
+    }
+
+    item.finish()
+  })
+
+  @shop.report(order.id, report.kind.name, report.id, "{report.at}", items.join(","))
+}
+
+// Sends a report, which may have been taken or refused before.
+fn World.send(edit self, index: Int) {
+  sent = @sent[index]
+  order = @orders[sent.order]
+  reply = @post(order, sent.report)
+  if sent.was_taken {
+    expect_order(reply, 200, order)
+    altered = Report { ..sent.report, at: sent.report.at + 1us }
+    expect conflict(@post(order, altered)) == "id_reused"
+  } else if order.after(sent.report) is some(changed) {
+    expect_order(reply, 201, changed)
+    @orders[sent.order] = changed
+    @sent[index].was_taken = true
+  } else {
+    expect conflict(reply) == "too_few_units"
+    expect_order(@shop.client.get("/orders/{order.id}"), 200, order)
+  }
+}
+
+data ShownUnits is json.Json {
+  line: Text,
+  ordered_line: Text,
+  quantity: Int,
+  value: Money,
+  state: Text,
+  shipment: Text?,
+  payable_at: Moment?,
+}
+
+table state_name(place: model.Place) -> Str {
+  :warehouse => "awaiting_shipment"
+  :customer  => "shipped"
+  :returned  => "returned"
+  :canceled  => "canceled"
+}
+
+fn expect_order(reply: Reply, status: Int, order: Order) {
+  expect reply.status() == status
+  expect json.parse(reply.body).at("publisher_id").opt_int() == order.publisher
+
+  // The server groups units that are alike, in the order of the first of each.
+  var groups = List<ShownUnits>()
+  for item in order.items {
+    one = ShownUnits {
+      line: item.line,
+      ordered_line: item.first_line,
+      quantity: 1,
+      value: Money.units(item.worth()),
+      state: state_name(item.place),
+      shipment: item.shipment,
+      payable_at: item.window_ends,
+    }
+
+    match groups.find_where(group => (ShownUnits { ..group, quantity: 1 }) == one) {
+      some(i) => groups[i].quantity += 1
+      none => groups.push(one)
+    }
+  }
+
+  expect json.decode<List<ShownUnits>>(reply.json_at("units")) == groups
+}
+
+fn World.repeat_order(self, edit rng: Rng) {
+  i = rng.below(@orders.size)
+  expect_order(@shop.client.post("/orders", @order_bodies[i]), 200, @orders[i])
+}
+
+// A publisher asks for an order, which may be nobody's, another's or already theirs.
+fn World.query(edit self, edit rng: Rng) {
+  account = @books[rng.below(@books.size)].account
+  edit order = @orders[rng.below(@orders.size)]
+  asked = account.ask(order.id)
+  if order.publisher == account.id {
+    expect conflict(asked) == "already_credited"
+  } else if order.publisher is none {
+    expect accept(asked.int_at("id")).status() == 200
+    order.publisher = account.id
+  } else {
+    expect conflict(accept(asked.int_at("id"))) == "credited_to_another"
+    expect analyst().post("/queries/{asked.int_at("id")}/reject", `{}`).status() == 200
+  }
+}
+
+// ## Terms and statements
+
+fn Books.set_terms(edit self, month: YearMonth, tiers: List<Tier>) {
+  listed = tiers.map(tier => {
+    json.object().put("from", Money.units(tier.from)).put("rate", Rate.units(tier.rate)).finish()
+  })
+
+  reply = @account.set_terms("{month}", "[{listed.join(",")}]")
+  if @closed.any(((closed, _)) => closed >= month) {
+    expect conflict(reply) == "month_closed"
+  } else {
+    expect reply.status() == 200
+    @publisher.terms[month] = tiers
+  }
+}
+
+fn Books.total(self, orders: [Order], value: fn(Item) -> Int) -> Int {
+  months.sum(month => @publisher.commission(orders, month, value))
+}
+
+fn payable(item: Item, before: Moment) -> Int {
+  if item.is_payable_before(before) { item.worth() } else { 0 }
+}
+
+fn Books.read_statement(self, month: YearMonth) -> Text {
+  @account.get("statements/{month}").body + @account.get("statements/{month}/entries").body
+}
+
+fn Books.close(edit self, orders: [Order], month: YearMonth) {
+  statement = @account.close("{month}")
+  expect statement.status() == 201
+  @closed.push((month, @read_statement(month)))
+
+  var total = 0
+  for entry in json.parse(@account.get("statements/{month}/entries").body).at("items").items() {
+    amount = entry.at("amount").decode<Money>().units
+    @entered.get_or_insert(entry.at("sale_month").decode<YearMonth>(), 0) += amount
+    total += amount
+    if entry.at("order_id").opt_text() is some(id) {
+      expect orders.any(order => order.id == id and order.publisher == @publisher.id)
+    }
+  }
+
+  for sold_in in months {
+    expect (@entered.get(sold_in) else 0)
+      == @publisher.commission(orders, sold_in, item => payable(item, end_of(month)))
+  }
+
+  // They're paid up to what they've earned, and never past it.
+  earned = @total(orders, item => payable(item, end_of(month)))
+  expect cents(statement, "total") == total and cents(statement, "debt_before") == @debt
+  expect cents(statement, "due") == max(earned - @paid, 0)
+  @paid = max(@paid, earned)
+  @debt = @paid - earned
+  expect cents(statement, "debt_after") == @debt
+}
+
+fn Books.compare_figures(self, orders: [Order]) {
+  stated = @entered.values().sum()
+  earned = @total(orders, item => payable(item, Clock.now()))
+  fresh = match @closed.last() {
+    some((month, _)) => @total(orders, item => payable(item, end_of(month)))
+    none => 0
+  }
+
+  balance = @account.get("balance")
+  expect ["stated", "recalculated", "correction", "accrued", "debt"].map(
+    name => cents(balance, name)
+  ) == [stated, fresh, fresh - stated, earned - fresh, @debt]
+
+  report = analyst().get("/reports/cost?publisher_id={@publisher.id}")
+  true_cost = @total(orders, item => item.worth())
+  expect cents(report, "total.true_cost") == true_cost
+  expect cents(report, "total.earned_commission") == earned
+  expect cents(report, "total.pending_commission") == true_cost - earned
+  expect cents(report, "total.commission_as_ordered") == @total(orders, item => item.first_price)
+}
+
+// The seed also sets how quickly the days pass.
+pub fn play(seed: u64) {
+  var rng = random.new(seed), all_books = List<Books>()
+  for name in ["ann", "bo"] {
+    account = add_account(name, "publisher")
+    var books = Books { account, publisher: Publisher { id: account.id, terms: Map() } }
+    for month in [months[0], months[2]] { books.set_terms(month, one_of(tier_lists, edit rng)) }
+    all_books.push(books)
+  }
+
+  var world = World {
+    shop: add_account("shop", "shop"),
+    books: all_books,
+    today: months[0].first_day().start_of_day(),
+  }
+
+  for round, month in months {
+    for step in 0..40 {
+      id = "{round}-{step}"
+      if step % 8 == 0 { world.order(id, edit rng) } else { world.report(id, edit rng) }
+      match rng.below(24) {
+        0..=3 => if not world.sent.is_empty() { world.send(rng.below(world.sent.size)) }
+        4 => world.repeat_order(edit rng)
+        5 => world.query(edit rng)
+        6 => world.books[rng.below(2)].set_terms(
+          one_of(months, edit rng),
+          one_of(tier_lists, edit rng),
+        )
+        else => {}
+      }
+
+      world.today = min(world.today + 24h * rng.below(2 + Int(seed % 3)), last_day)
+    }
+
+    for i, edit books in world.books {
+      books.compare_figures(world.orders)
+
+      // Bo's first statement may be for a later month, and cover those before it.
+      if i == 0 or round >= seed % 4 { books.close(world.orders, month) }
+      books.compare_figures(world.orders)
+    }
+
+    report = analyst().get("/reports/cost")
+    expect cents(report, "total.true_cost")
+      == world.books.sum(books => books.total(world.orders, item => item.worth()))
+    expect cents(report, "total.earned_commission")
+      == world.books.sum(books => books.total(world.orders, item => payable(item, Clock.now())))
+  }
+
+  // A season in which little was taken, or nothing refused, would show little.
+  taken = world.sent.filter(sent => sent.was_taken)
+  expect 80 <= taken.size < world.sent.size
+  expect Kind.all.all(kind => taken.any(sent => sent.report.kind == kind))
+  expect taken.count(sent => sent.report.parts.size > 1) >= 10
+
+  for books in world.books {
+    for (month, as_first_read) in books.closed {
+      expect books.read_statement(month) == as_first_read
+    }
+  }
+}
