@@ -243,5 +243,16 @@ pub Migrations is db.Schema {
         """,
     ),
     db_rules.drop("statement_adds_up"),
+
+    // A query's id is now random, so lists go by when it was asked.
+    db.step(
+      "index_query_by_time",
+      """
+        create index query_by_time on query (asked_at, id);
+        create index query_by_publisher_and_time on query (publisher_id, asked_at, id);
+        create index query_by_status_and_time on query (status, asked_at, id);
+        drop index query_by_publisher, query_by_status
+        """,
+    ),
   ]
 }

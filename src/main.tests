@@ -5,10 +5,12 @@ import sql
 import tasks
 import server/access_test { Customer }
 import server/db { Schema }
-import server/scenarios { anonymous, becomes_true, set_peer }
+import server/scenarios { Reply, anonymous, becomes_true, set_peer }
 import server/test_db
+import server/two_worlds
 import ./helpers { accept, add_account, add_publisher, analyst, conflict, fields, item, units_of }
 import ./races
+import ./rates { Money }
 import ./season
 
 with scenarios
@@ -458,6 +460,22 @@ test "a query about an order that can't be credited stays open until it's reject
   })
 }
 
+test "queries are listed oldest first, a page at a time" {
+  with_server(() => {
+    ann = add_publisher("ann")
+    orders: List<Text> = ["e", "a", "d", "b", "c"]
+    for order in orders { _ = ann.ask(order) }
+    for (client, path) in [(ann.client, ann.path("queries")), (analyst(), "/queries")] {
+      first = client.get("{path}?limit=3")
+      second = client.get("{path}?limit=3&after={first.text_at("next")}")
+      listed = [first, second].flat_map(
+        page => json.parse(page.body).at("items").items().map(query => query.at("order_id").text())
+      )
+      expect listed == orders
+    }
+  })
+}
+
 test "a publisher can't have more than 1,000 open queries" {
   with_server(() => {
     ann = add_publisher("ann")
@@ -781,6 +799,68 @@ test "a publisher's figures are hidden from other publishers and from the shop" 
 
     expect bo.settle("2026-11") == ""
     expect fields(bo.get("balance"), ["stated", "recalculated", "accrued"]) == "0.00 0.00 0.00"
+  })
+}
+
+// Each of these runs its scene with and without a secret, and compares all that outsiders are sent.
+
+// Gives a publisher an order, a statement and a query, so that each of their routes has a reply.
+fn do_business(
+  publisher: helpers.Account,
+  shop: helpers.Account,
+  order: Str,
+  price: Money,
+) -> Reply {
+  _ = shop.order(order, publisher.id, "2026-10-05", 5, price)
+  _ = shop.ship(order, "2026-10-06", 5)
+  _ = publisher.close("2026-11")
+  _ = shop.refund(order, "2026-12-05", 1)
+  _ = publisher.close("2026-12")
+  publisher.ask("missing")
+}
+
+test "nothing that a publisher is sent depends on another's business" {
+  set_time_limit(5m)
+  two_worlds.run(with_server, worlds => {
+    (ann, bo, shop) = (add_publisher("ann"), add_publisher("bo"), add_account("shop", "shop"))
+    _ = worlds.secretly(owner: ann.client, outsiders: [bo.client, anonymous()], () => {
+      _ = ann.set_terms("2026-10", `[{"from":0,"rate":0.2}]`)
+      do_business(ann, shop, "ann-1", 200)
+    })
+
+    _ = do_business(bo, shop, "bo-1", 100)
+    worlds.also_get([bo.path("queries?limit=1"), bo.path("orders?month=2026-10&limit=1")])
+  })
+}
+
+test "a query doesn't tell a publisher whether an order exists, or whose it is" {
+  set_time_limit(5m)
+  is_referred = each(true, false)
+  two_worlds.run(with_server, worlds => {
+    (ann, bo, shop) = (add_publisher("ann"), add_publisher("bo"), add_account("shop", "shop"))
+    _ = worlds.secretly(owner: shop.client, outsiders: [bo.client], () => {
+      shop.order("wanted", if is_referred { some(ann.id) } else { none }, "2026-10-05", 1, 100)
+    })
+
+    query = bo.ask("wanted").int_at("id")
+    expect conflict(bo.ask("wanted")) == "already_asked"
+    expect analyst().post("/queries/{query}/reject", `{}`).status() == 200
+    expect bo.ask("wanted").status() == 201
+  })
+}
+
+test "the shop can't tell what a publisher is paid" {
+  set_time_limit(5m)
+  two_worlds.run(with_server, worlds => {
+    (ann, shop) = november_earnings()
+    _ = worlds.secretly(owner: ann.client, outsiders: [shop.client], () => {
+      _ = ann.set_terms("2026-10", `[{"from":0,"rate":0.2}]`)
+      ann.close("2026-11")
+    })
+
+    expect shop.refund("1", "2026-12-05", 1).status() == 201
+    expect shop.exchange("1", "2026-12-06", 1, "a", "b", 100).status() == 201
+    expect shop.cancel("1", "2026-12-07", 1, "b").status() == 201
   })
 }
 

@@ -1,5 +1,6 @@
 // A publisher asks about an order that they believe they referred, and an analyst decides. Asking
 // tells them nothing about an order that isn't theirs, not even whether it exists.
+import clock
 import error
 import json { Json }
 import sql { Row }
@@ -22,6 +23,7 @@ pub fn add_routes(edit router: http.Router<Text>) {
 }
 
 const max_open = 1_000
+const max_id = 999_999_999_999_999  // Any JSON reader keeps 15 digits.
 
 type Note = Text where it.char_count() <= 2_000
 
@@ -54,9 +56,12 @@ fn ask(books: Books, edit tx: Tx, new: NewQuery) -> Created<Query> {
     fail error.conflict("You have {max_open} queries waiting.", code: "too_many_queries")
   }
 
+  // If ids came from a counter, the gaps in a publisher's own would count other publishers'
+  // queries.
+  id = 1 + clock.random_id(max_id)
   added = tx.execute_one<Query>("""
-    insert into {queries} (publisher_id, order_id, note, asked_at, status)
-    values ({books.publisher}, {new.order_id}, {new.note}, {Clock.now()}, 'open')
+    insert into {queries} (id, publisher_id, order_id, note, asked_at, status)
+    values ({id}, {books.publisher}, {new.order_id}, {new.note}, {Clock.now()}, 'open')
     on conflict (publisher_id, order_id) where status = 'open' do nothing returning *
     """)
 
@@ -73,7 +78,7 @@ fn list(
   paging: Paging,
 ) -> Page<Query> {
   if filter.status is some(status) { rows = rows.where("status = {status}") }
-  tx.page<Query>(rows, "id", paging.page())
+  tx.page<Query>(rows, "asked_at, id", paging.page())
 }
 
 fn list_own(books: Books, edit tx: Tx, filter: Filter, paging: Paging) -> Page<Query> {
