@@ -24,6 +24,16 @@ import ./events
 import ./orders
 import ./terms
 
+// A route loads and saves an order's units only after it has locked that order and its publisher,
+// in the same transaction.
+claim before orders.load_units(_, _, order_id) inside db.change {
+  any orders.lock(_, _, _) returned order { order.id == order_id }
+}
+
+claim before orders.save_units(_, _, order_id, _) inside db.change {
+  any orders.lock(_, _, _) returned order { order.id == order_id }
+}
+
 fn add_routes(edit router: http.Router<Text>) {
   // Whatever a route adds has a key of its own, such as the shop's number for it, which recognizes
   // a repeat however late it comes.

@@ -873,6 +873,14 @@ fn set_up_publisher(name: Str) -> Customer {
     _ = publisher.ask("missing-{order}")
   }
 
+  // The access test copies these, to try each field.
+  _ = shop.order("{name}-3", publisher.id, "2026-10-05", 20, 100)
+  _ = shop.ship("{name}-3", "2026-10-06", 10)
+  _ = shop.report("{name}-3", "cancellations", "c", "2026-10-07", "{item("a", 1)},{item("a", 1)}")
+  shipped = `{"line":"a","quantity":1,"shipment":"2026-10-06"}`
+  _ = shop.report("{name}-3", "returns", "r", "2026-10-07", "{shipped},{shipped}")
+  _ = analyst().get("/reports/cost?from=2026-10&to=2026-12")
+
   _ = publisher.set_terms("2027-01", `[{"from":0,"rate":0.07}]`)
   for month in ["2026-11", "2026-12"] { _ = publisher.close(month) }
   for path in ["orders/{name}-1", "statements/2026-11", "statements/2026-11/entries"] {
@@ -882,6 +890,15 @@ fn set_up_publisher(name: Str) -> Customer {
   Customer {
     people: [publisher.client],
     staff: [analyst()],
+
+    // A publisher can't change anything that their pay depends on.
+    never_changes: [
+      ([publisher.client], "select * from terms"),
+      ([publisher.client], "select * from orders"),
+      ([publisher.client], "select * from unit"),
+      ([publisher.client], "select * from statement"),
+      ([publisher.client], "select * from query where status <> 'open'"),
+    ],
     staff_only: [
       "/accounts/*",
       "/orders/*",
@@ -896,5 +913,5 @@ fn set_up_publisher(name: Str) -> Customer {
 // This finds each route by itself, and fails if one publisher can see or change another's data.
 test "each route keeps publishers apart" {
   set_time_limit(5m)
-  access_test.run(with_server, set_up_publisher)
+  access_test.run(with_server, set_up_publisher, read_rows: test_db.rows)
 }

@@ -104,6 +104,10 @@ pub fn add_lines(edit tx: Tx, shop: Shop, order_id: Str, lines: [Line]) {
 
 // Locks the order and then its publisher, if it has one.
 pub fn lock(edit tx: Tx, shop: Shop, id: Str) -> Order {
+  claim if succeeds and result.publisher_id is some(publisher) {
+    access.lock_publisher(id: publisher) returned _
+  }
+
   order = error.found(tx.find_for_update<Order>(access.orders(shop), id))
   if order.publisher_id is some(publisher) { access.lock_publisher(edit tx, publisher) }
   order
