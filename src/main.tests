@@ -224,6 +224,20 @@ test "a return takes the units last shipped before it, unless it names a shipmen
   })
 }
 
+test "a report's items are matched in the order that they're listed" {
+  with_server(() => {
+    shop = add_account("shop", "shop")
+    _ = shop.order("1", none, "2027-01-05", 2, 10)
+    for day in ["2027-01-06", "2027-01-08"] { _ = shop.ship("1", day, 1) }
+
+    (unnamed, last) = (item("a", 1), `{"line":"a","quantity":1,"shipment":"2027-01-08"}`)
+    expect conflict(shop.report("1", "returns", "r", "2027-01-10", "{unnamed},{last}"))
+      == "too_few_units"
+    expect units_of(shop.report("1", "returns", "r", "2027-01-10", "{last},{unnamed}"))
+      == "1 a returned, 1 a returned"
+  })
+}
+
 test "a retry doesn't return a second unit, even if a reply is lost" {
   with_server(() => {
     shop = add_account("shop", "shop")
@@ -879,7 +893,13 @@ fn set_up_publisher(name: Str) -> Customer {
   _ = shop.report("{name}-3", "cancellations", "c", "2026-10-07", "{item("a", 1)},{item("a", 1)}")
   shipped = `{"line":"a","quantity":1,"shipment":"2026-10-06"}`
   _ = shop.report("{name}-3", "returns", "r", "2026-10-07", "{shipped},{shipped}")
+  swapped = `{"line":"a","quantity":1,"shipment":"2026-10-06",`
+    + `"replacement":{"line":"b","sku":"other boots","price":100}}`
+  _ = shop.report("{name}-3", "exchanges", "x", "2026-10-07", swapped)
   _ = analyst().get("/reports/cost?from=2026-10&to=2026-12")
+  for order in ["{name}-4", "{name}-5"] { _ = shop.order(order, none, "2026-10-05", 1, 100) }
+  _ = accept(publisher.ask("{name}-4").int_at("id"))
+  _ = publisher.ask("{name}-5")
 
   _ = publisher.set_terms("2027-01", `[{"from":0,"rate":0.07}]`)
   for month in ["2026-11", "2026-12"] { _ = publisher.close(month) }
