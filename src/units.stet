@@ -156,7 +156,6 @@ fn Movement.candidates(self, units: [Unit], at: Moment) -> List<Int> {
 
   var fitting = List<Int>()
   for i, unit in units {
-    invariant every earlier in fitting { earlier < i }
     invariant every late in 0..fitting.size {
       every early in 0..late { fitting[early] < fitting[late] }
     }
@@ -224,12 +223,13 @@ fn move(edit units: List<Unit>, movement: Movement, at: Moment) -> Bool {
   if fitting.size < movement.quantity { return false }
 
   for done, i in fitting[..movement.quantity] {
-    invariant units.size == (old units).size
     invariant every k in 0..done {
       (old units)[fitting[k]].becomes(units[fitting[k]], movement.change, at)
     }
 
     invariant every j, unit in old units { fitting[..done].has(j) or units[j] == unit }
+
+    // No position comes twice, so each pass changes one more unit.
     invariant range_list(0, units.size).count(j => units[j] != (old units)[j]) == done
 
     spec before = units
