@@ -13,6 +13,9 @@ SPEC.md leaves these open. Each is followed by what the service does today.
   ordered and the price of the item that the customer now has.
 - **What if the shop gives a replacement an order number of its own?** It still has to report it as
   an exchange on the original order. Sent as a new order, it can't be told from a new sale.
+- **What if a return names a shipment whose units an earlier, unnamed return took?** It's refused,
+  even if the line has other units out, and nothing is recovered until it's sent again with no
+  shipment. A report's items are matched in order, so the same can happen within one report.
 - **What does "always add up" mean between a late return and the next close?** Closed statements
   can't change, so the difference is shown as a correction, and goes on the next statement.
 - **What if recoveries exceed a statement's earnings?** Nothing is due, and the debt is set against
@@ -37,12 +40,14 @@ SPEC.md leaves these open. Each is followed by what the service does today.
   cancellation and exchange that's known when it's closed, even one that happened after its month.
 - A month can be closed once it has ended, and months close in order. A publisher's first statement
   may be for any month that they had terms in, and covers all before it. Nothing closes by itself.
+- A close that fails its audit gets 500 with the code `does_not_add_up`, and saves nothing.
 - A month's commission is rounded once, with half a cent going up. So an entry can be a cent away
   from its own volume times its rate, and a recovery a cent away from its release.
 - Tiers start from 0, and no tier pays less than the one below. Terms can be set or replaced for any
   month after the publisher's last statement.
 - An order is refused if its publisher had no terms in its month. It can be sent with no publisher.
-- A return or an exchange that names no shipment takes the units last shipped before it.
+- A return or an exchange that names no shipment takes the units last shipped before it. Where units
+  tie, any report takes those that come first in the order.
 - A unit that's exchanged inside its window gets a new window when its replacement ships. One that's
   exchanged later stays payable, unless its replacement is canceled or returned.
 - If an exchange inside the window is reported after a statement has paid for the unit, that
@@ -54,5 +59,7 @@ SPEC.md leaves these open. Each is followed by what the service does today.
   same id gets 409. A report's id only has to be unique for its kind and its order.
 - A query can be accepted only if the shop has reported the order and no other publisher has it. A
   publisher may have 1,000 open queries, and one for each order.
+- A query's id is a random number of up to 15 digits, so that it doesn't count other publishers'
+  queries. Queries are listed oldest first. Accounts' ids do come from one counter.
 - `true_cost` supposes that all that's pending will be kept. `commission_as_ordered` is what the
   same orders would have cost if nothing had fallen through.

@@ -66,24 +66,53 @@ and enough of them would hold up other requests, so close a very large month at 
 **Proved,** about the arithmetic:
 - A month earns the best rate that its volume has reached, to the nearest cent, and less volume
   never earns a higher rate or more commission.
+- Of the terms that were loaded, a month uses the last to have begun by then. So terms for a later
+  month never change its tiers.
 - Given the lines that a month has lost and gained, a statement's entries bring what was stated for
   it to exactly its fresh calculation. A recovery never pays, and a release never charges.
-- What's due is never negative, and no debt is lost or taken twice in working it out.
+- A statement's total is the sum of its entries. It starts with the debt of the statement that was
+  loaded as the last, and what's due is just what its total has over that debt. So over any run of
+  statements from the first, what's been due is their totals plus the debt that's left.
+- Given when a month ends and which was closed last, it passes the test for closing just if it's
+  over, it's the next, and the publisher had terms in it.
+- Given a month's sales, its pending commission is never negative, and with what's earned makes up
+  the true cost.
+
+**Proved,** about an order's units, given the units that were loaded and a report's items:
+- A report that's taken changes exactly as many units as its items ask for. Each was on an item's
+  line, in the right state by that time, and in the item's shipment if it names one.
+- Of the units that an item is matched against, it takes those shipped last, and it's refused only
+  if too few fit. That it's matched against all of its line's units is only tested.
 - Only a shipment gives a unit a time to be payable, which is the end of the window that it's given.
   A unit that's returned or canceled counts for nothing, and is never moved again.
 - An exchange adds no unit, and a unit never counts for more than it was ordered at. One that's
   exchanged inside its window waits for its replacement, and one that's exchanged later keeps the
   time when it became payable.
-- Given a month's sales, its pending commission is never negative, and with what's earned makes up
-  the true cost.
+
+**Proved,** about the order of calls. What their SQL does is only tested.
+- A report loads and saves an order's units only after it has asked for the locks on that order and
+  its publisher, in the same transaction.
+- A close succeeds only if the audit below has passed since its statement was saved.
 
 **Checked at run time:**
-- Before each statement is saved, the publisher's statements with it are compared with a fresh
-  calculation from their units, and it's refused if they differ.
-- The database refuses to change or delete a closed statement or its entries, to let its total
-  differ from its entries, or to move an order from one publisher to another.
+- Before a statement is committed, src/audit.stet works out each month of sales again in SQL, with
+  its own cutoff, choice of terms, tiers and rounding. The close is refused unless the saved entries
+  agree. The audit trusts each unit's saved value and window, and src/access.stet's choice of which
+  rows are the publisher's.
+- The database refuses to change or delete a closed statement, its entries or its months of sales,
+  or to add to them. It refuses a statement whose totals differ from its entries, that isn't for
+  the month after the last, or whose debt or amount due doesn't follow from the last.
+- It also refuses to set or change the terms of a closed month, to delete any terms, or to move an
+  order from one publisher to another.
 
 **Only tested:** all of the SQL, including which units are payable by a date and which lines have
-changed; matching a report to units; choosing a month's terms; repeats, races and interrupted
-closes; queries; and who may see what. Random seasons of sales are compared with a plain model, and
-test/large.py runs the largest orders through the built server.
+changed; reading a request into a report's items and window; repeats, races and interrupted closes;
+queries; and who may see what.
+- Random seasons with two publishers, and reports that are late, early or repeated, are compared
+  with a plain model at each step (src/season.tests).
+- A close is raced with a read, a return, a change of terms, an accepted query and a second close,
+  and a return with a read and its own repeat, at each offset of one statement (src/races.tests).
+- Scenes are run with and without a secret, and the replies compared. None to a publisher depends
+  on another's business, or on whether an order that they query exists, and none to the shop on
+  what a publisher is paid. How long a reply takes isn't compared.
+- test/large.py runs the largest orders through the built server.
