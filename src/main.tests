@@ -238,6 +238,31 @@ test "a report's items are matched in the order that they're listed" {
   })
 }
 
+test "a return isn't refused because an earlier one was matched to its unit" {
+  with_server(() => {
+    (ann, shop) = (add_publisher("ann"), add_account("shop", "shop"))
+    for order in ["named", "together", "late"] {
+      _ = shop.order(order, ann.id, "2027-01-05", 2, 100)
+      _ = shop.ship(order, "2027-01-06", 1)
+    }
+
+    (unnamed, last) = (item("a", 1), `{"line":"a","quantity":1,"shipment":"2027-01-20"}`)
+    _ = shop.ship("named", "2027-01-20", 1)
+    _ = shop.refund("named", "2027-01-25", 1)
+    expect shop.report("named", "returns", "r", "2027-01-26", last).status() == 201
+
+    _ = shop.ship("together", "2027-01-20", 1)
+    expect shop.report("together", "returns", "r", "2027-01-26", "{unnamed},{last}").status() == 201
+
+    // This return arrives ahead of its own shipment, and of the other unit's return.
+    _ = shop.refund("late", "2027-01-25", 1)
+    _ = shop.ship("late", "2027-01-20", 1)
+    expect shop.refund("late", "2027-01-10", 1).status() == 201
+
+    expect ann.settle("2027-02") == ""
+  })
+}
+
 test "a retry doesn't return a second unit, even if a reply is lost" {
   with_server(() => {
     shop = add_account("shop", "shop")
