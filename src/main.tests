@@ -579,6 +579,12 @@ test "over a random season, statements and reports agree with a plain model" {
   with_server(() => season.play(u64(seed)))
 }
 
+test "every true return is taken, in whatever order the reports arrive" {
+  set_time_limit(5m)
+  seed = each(0..6)
+  with_server(() => season.play_stories(u64(seed)))
+}
+
 // Has Ann earn 100.00 in November, on five units of order 1.
 fn november_earnings() -> (helpers.Account, helpers.Account) {
   (ann, shop) = (add_publisher("ann"), add_account("shop", "shop"))

@@ -25,7 +25,18 @@ pub fn Item.is_payable_before(self, time: Moment) -> Bool {
   @window_ends is some(end) and end < time
 }
 
-pub data Order { id: Text, publisher: Int?, sold_in: YearMonth, days: Int, items: List<Item> }
+// One unit going out, or being said to have come back.
+pub data Trip { line: Text, shipment: Text?, at: Moment }
+
+pub data Order {
+  id: Text,
+  publisher: Int?,
+  sold_in: YearMonth,
+  days: Int,
+  items: List<Item>,
+  taken_back: List<Trip> = [],     // how each unit that has come back went out
+  reported_back: List<Trip> = [],  // what the returns and exchanges said
+}
 
 // ## Reports
 
@@ -44,6 +55,19 @@ pub data Report { kind: Kind, id: Text, at: Moment, parts: List<Part> }
 // Returns the order after a report, or none if its units weren't there.
 pub fn Order.after(self, report: Report) -> Order? {
   var order = copy self
+  if report.kind.takes_from is :customer {
+    for part in report.parts {
+      trip = Trip { line: part.line, shipment: part.shipment, at: report.at }
+      order.reported_back.grow_by(part.quantity, trip)
+    }
+  }
+
+  if order.after_in_turn(report) is some(changed) { return changed }
+  if report.kind is :returns { order.after_any_way(report) } else { none }
+}
+
+fn Order.after_in_turn(self, report: Report) -> Order? {
+  var order = copy self
   for part in report.parts {
     for _ in 0..part.quantity {
       var chosen: Int? = none
@@ -57,11 +81,46 @@ pub fn Order.after(self, report: Report) -> Order? {
         }
       }
 
-      order.items[try chosen].undergo(report, part, @days)
+      order.apply(try chosen, report, part)
     }
   }
 
   order
+}
+
+// Takes back each unit that some report could account for, from the last shipped to the first.
+fn Order.after_any_way(self, report: Report) -> Order? {
+  var order = copy self
+  for i in List.filled_by(@items.size, n => n).sorted_by(n => report.at - @items[n].since) {
+    item = @items[i]
+    part = report.parts.first_where(each => each.line == item.line) else continue
+    out = order.taken_back.filter(trip => trip.line == item.line) + [item.trip()]
+    if item.place is :customer and can_account_for(out, @reported_back) {
+      order.apply(i, report, part)
+    }
+  }
+
+  if order.taken_back.size == @reported_back.size { order } else { none }
+}
+
+// Tries every way to give each unit that went out a report of its own.
+fn can_account_for(out: [Trip], back: [Trip]) -> Bool {
+  first = out.first() else return true
+  for i, trip in back {
+    fits = trip.line == first.line
+      and trip.at >= first.at
+      and (trip.shipment is none or trip.shipment == first.shipment)
+    if fits and can_account_for(out[1..], back[..i] + back[i + 1..]) { return true }
+  }
+
+  false
+}
+
+fn Item.trip(self) -> Trip { Trip { line: @line, shipment: @shipment, at: @since } }
+
+fn Order.apply(edit self, i: Int, report: Report, part: Part) {
+  if report.kind.takes_from is :customer { @taken_back.push(@items[i].trip()) }
+  @items[i].undergo(report, part, @days)
 }
 
 fn Item.undergo(edit self, report: Report, part: Part, days: Int) {

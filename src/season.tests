@@ -69,30 +69,34 @@ fn World.order(edit self, id: Str, edit rng: Rng) {
     items: [],
   }
 
-  var lines = List<Text>()
   for line in ["a", "b", "c"][..1 + rng.below(3)] {
     (price, quantity) = (one_of(prices, edit rng), 1 + rng.below(4))
-    order.items.grow_by(quantity, Item {
-      first_line: line,
-      first_price: price,
-      line,
-      price,
-      since: at,
-    })
-
-    lines.push(
-      json.object()
-        .put("id", line)
-        .put("sku", "x")
-        .put("quantity", quantity)
-        .put("price", Money.units(price))
-        .finish()
-    )
+    order.items.grow_by(quantity, ordered(line, price, at))
   }
 
-  var body = json.object().put("id", id).put("placed_at", at).raw("lines", "[{lines.join(",")}]")
+  @place(order)
+}
+
+fn ordered(line: Str, price: Int, at: Moment) -> Item {
+  Item { first_line: line, first_price: price, line, price, since: at }
+}
+
+fn World.place(edit self, order: Order) {
+  lines = order.items.chunks_by(item => item.line).map(alike => {
+    json.object()
+      .put("id", alike[0].line)
+      .put("sku", "x")
+      .put("quantity", alike.size)
+      .put("price", Money.units(alike[0].price))
+      .finish()
+  })
+
+  var body = json.object()
+    .put("id", order.id)
+    .put("placed_at", order.items[0].since)
+    .raw("lines", "[{lines.join(",")}]")
   if order.days != 30 { body = body.put("return_days", order.days) }
-  if publisher is some(referrer) { body = body.put("publisher_id", referrer) }
+  if order.publisher is some(referrer) { body = body.put("publisher_id", referrer) }
   @order_bodies.push(body.finish())
   @orders.push(order)
   expect_order(@shop.client.post("/orders", @order_bodies[@orders.size - 1]), 201, order)
@@ -381,6 +385,67 @@ pub fn play(seed: u64) {
   for books in world.books {
     for (month, as_first_read) in books.closed {
       expect books.read_statement(month) == as_first_read
+    }
+  }
+}
+
+// ## True stories
+
+// Makes up what really became of an order's units, as the reports that the shop would send. Times
+// are few, so they often tie, and half of the items name their shipment.
+fn true_story(order: Order, edit rng: Rng) -> List<Report> {
+  var reports = List<Report>()
+  for n, item in order.items {
+    (shipment, day) = one_of([("s1", 0), ("s2", 1), ("s3", 1), ("s4", 2)], edit rng)
+    shipped = item.since + 24h * day
+    part = Part { line: item.line, quantity: 1, shipment: none, new_line: "x{n}", new_price: 100 }
+    add_part(edit reports, Report { kind: :shipments, id: shipment, at: shipped, parts: [part] })
+    if rng.below(6) == 0 { continue }
+
+    at = shipped + 24h * rng.below(3)
+    add_part(edit reports, Report {
+      kind: if rng.below(6) == 0 { :exchanges } else { :returns },
+      id: "{at} {rng.below(2)}",
+      at,
+      parts: [Part { ..part, shipment: if rng.below(2) == 0 { shipment } else { none } }],
+    })
+  }
+
+  reports
+}
+
+fn add_part(edit reports: List<Report>, new: Report) {
+  match reports.find_where(report => report.kind == new.kind and report.id == new.id) {
+    some(i) => reports[i].parts.extend(new.parts)
+    none => reports.push(new)
+  }
+}
+
+// Sends each story's reports in a random order, and then sends again those that were refused.
+pub fn play_stories(seed: u64) {
+  var rng = random.new(seed)
+  today = months[0].first_day().start_of_day()
+  var world = World { shop: add_account("shop", "shop"), books: [], today }
+  for n in 0..20 {
+    items = List.filled(5, ordered("a", 100, today)) + List.filled(2, ordered("b", 100, today))
+    order = Order { id: "{n}", publisher: none, sold_in: months[0], days: 1, items }
+    world.place(order)
+
+    var story = true_story(order, edit rng)
+    rng.shuffle(edit story)
+    world.sent = story.map(report => Sent { order: n, report })
+    for _ in 0..2 {
+      for i in 0..story.size {
+        if not world.sent[i].was_taken { world.send(i) }
+      }
+    }
+
+    expect world.sent.all(sent => sent.was_taken or sent.report.kind is :exchanges)
+
+    // Each return is then sent under a new id, and is taken only if it could be true as well.
+    for report in story.filter(each => each.kind is :returns) {
+      world.sent.push(Sent { order: n, report: Report { ..report, id: "{report.id} again" } })
+      world.send(world.sent.size - 1)
     }
   }
 }
