@@ -13,9 +13,10 @@ SPEC.md leaves these open. Each is followed by what the service does today.
   ordered and the price of the item that the customer now has.
 - **What if the shop gives a replacement an order number of its own?** It still has to report it as
   an exchange on the original order. Sent as a new order, it can't be told from a new sale.
-- **What if a return names a shipment whose units an earlier, unnamed return took?** It's refused,
-  even if the line has other units out, and nothing is recovered until it's sent again with no
-  shipment. A report's items are matched in order, so the same can happen within one report.
+- **What if an exchange needs a unit that an earlier report with no shipment was matched to?** It's
+  refused, even if the line has other units out, since the unit that's chosen decides when it's
+  paid for. If it named a shipment, it can be sent again with none. An exchange's items are matched
+  in order, so the same can happen within one report.
 - **What does "always add up" mean between a late return and the next close?** Closed statements
   can't change, so the difference is shown as a correction, and goes on the next statement.
 - **What if recoveries exceed a statement's earnings?** Nothing is due, and the debt is set against
@@ -48,13 +49,16 @@ SPEC.md leaves these open. Each is followed by what the service does today.
 - An order is refused if its publisher had no terms in its month. It can be sent with no publisher.
 - A return or an exchange that names no shipment takes the units last shipped before it. Where units
   tie, any report takes those that come first in the order.
+- A return is refused only if it can't be true along with the order's other reports. If it needs a
+  unit that one with no shipment was matched to, it takes the last shipped that that report could
+  have meant instead. An exchange that was matched earlier keeps its window.
 - A unit that's exchanged inside its window gets a new window when its replacement ships. One that's
   exchanged later stays payable, unless its replacement is canceled or returned.
 - If an exchange inside the window is reported after a statement has paid for the unit, that
   commission is recovered, unless the new window has passed too. It's released again when it has.
 - A report is refused whole if its units weren't there to ship, cancel or take back at its time. So
-  a return that arrives ahead of its shipment has to be sent again. No time may be more than five
-  minutes in the future.
+  a return that arrives ahead of its shipment may have to be sent again. No time may be more than
+  five minutes in the future.
 - An order or a report that's sent again gets 200 and changes nothing. A different one under the
   same id gets 409. A report's id only has to be unique for its kind and its order.
 - A query can be accepted only if the shop has reported the order and no other publisher has it. A

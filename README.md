@@ -106,10 +106,12 @@ and enough of them would hold up other requests, so close a very large month at 
   order from one publisher to another.
 
 **Only tested:** all of the SQL, including which units are payable by a date and which lines have
-changed; reading a request into a report's items and window; repeats, races and interrupted closes;
-queries; and who may see what.
+changed; reading a request into a report's items and window; finding other units for a return whose
+own were matched to an earlier report; repeats, races and interrupted closes; queries; and who may
+see what.
 - Random seasons with two publishers, and reports that are late, early or repeated, are compared
   with a plain model at each step (src/season.tests).
+- True stories of an order's units are reported in a random order, and every return has to be taken.
 - A close is raced with a read, a return, a change of terms, an accepted query and a second close,
   and a return with a read and its own repeat, at each offset of one statement (src/races.tests).
 - Scenes are run with and without a secret, and the replies compared. None to a publisher depends

@@ -9,6 +9,7 @@ import server/verbs { Verbs }
 import ./access { Shop }
 import ./inputs { Quantity, Reference, Sku, max_lines }
 import ./orders { Line, Order }
+import ./rematch { History, Trip }
 import ./units { Movement, Price }
 
 pub fn add_routes(edit router: http.Router<Text>) {
@@ -99,7 +100,7 @@ fn add_exchange(
 type Kind = shipment | cancellation | refund | exchange
 Kind is sql.Row
 
-data Event { kind: Kind, id: Text, at: Moment, report: Text }
+data Event is sql.Row { kind: Kind, id: Text, at: Moment, report: Text }
 
 fn Report.event<T: Json>(self, kind: Kind) -> Event {
   Event { kind, id: @id, at: @at, report: json.encode(self) }
@@ -130,20 +131,47 @@ fn record(
     return orders.reply(edit tx, shop, 200, order.id)
   }
 
-  before = orders.load_units(edit tx, shop, order.id)
-  changed = units.moved(before, movements, event.at) catch units.TooFew { index } {
-    fail error.conflict(
-      "At that time, items[{index}] had too few units that were {movements[index].change.needs()}.",
-      code: "too_few_units",
-    )
-  }
-
   tx.execute("""
     insert into {events} (order_id, kind, id, at, report)
     values ({order.id}, {event.kind}, {event.id}, {event.at}, {event.report})
     """)
 
+  before = orders.load_units(edit tx, shop, order.id)
+  changed = units.moved(before, movements, event.at) catch units.TooFew { index } {
+    refusal = error.conflict(
+      "At that time, items[{index}] had too few units that were {movements[index].change.needs()}.",
+      code: "too_few_units",
+    )
+
+    if event.kind is not :refund { fail refusal }
+    rematch.returned(before, history(edit tx, shop, order), movements) else fail refusal
+  }
+
   orders.add_lines(edit tx, shop, order.id, new_lines)
   orders.save_units(edit tx, shop, order.id, changed)
   orders.reply(edit tx, shop, 201, order.id)
+}
+
+fn history(edit tx: Tx, shop: Shop, order: Order) -> History {
+  var found = History {}
+  for event in tx.all<Event>("select * from {access.events(shop)} where order_id = {order.id}") {
+    // Every kind of item has the fields that a return's needs.
+    report = json.try_decode<Report<ReturnedItem>>(event.report) else panic("a report reads back")
+    for item in report.items {
+      trip = Trip {
+        line: item.line,
+        quantity: item.quantity,
+        shipment: item.shipment,
+        at: event.at,
+      }
+
+      match event.kind {
+        :shipment => found.sent.push(Trip { ..trip, shipment: event.id })
+        :refund | :exchange => found.came_back.push(trip)
+        :cancellation => {}
+      }
+    }
+  }
+
+  found
 }

@@ -224,17 +224,19 @@ test "a return takes the units last shipped before it, unless it names a shipmen
   })
 }
 
-test "a report's items are matched in the order that they're listed" {
+test "an exchange's items are matched in the order that they're listed" {
   with_server(() => {
     shop = add_account("shop", "shop")
     _ = shop.order("1", none, "2027-01-05", 2, 10)
     for day in ["2027-01-06", "2027-01-08"] { _ = shop.ship("1", day, 1) }
 
-    (unnamed, last) = (item("a", 1), `{"line":"a","quantity":1,"shipment":"2027-01-08"}`)
-    expect conflict(shop.report("1", "returns", "r", "2027-01-10", "{unnamed},{last}"))
+    unnamed = `{"line":"a","quantity":1,"replacement":{"line":"b","sku":"x","price":10}}`
+    last = `{"line":"a","quantity":1,"shipment":"2027-01-08",`
+      + `"replacement":{"line":"c","sku":"x","price":10}}`
+    expect conflict(shop.report("1", "exchanges", "x", "2027-01-10", "{unnamed},{last}"))
       == "too_few_units"
-    expect units_of(shop.report("1", "returns", "r", "2027-01-10", "{last},{unnamed}"))
-      == "1 a returned, 1 a returned"
+    expect units_of(shop.report("1", "exchanges", "x", "2027-01-10", "{last},{unnamed}"))
+      == "1 b awaiting_shipment, 1 c awaiting_shipment"
   })
 }
 

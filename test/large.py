@@ -68,6 +68,18 @@ def take_back(order):
     })
 
 
+def return_what_was_guessed():
+    """The last return names the shipment that the first was matched to, on every line."""
+    lines = [{"id": line, "sku": "s", "quantity": 10, "price": PRICE} for line in LINES]
+    call("POST", "/orders", {"id": "guessed", "placed_at": "2024-01-05T12:00:00Z", "lines": lines})
+    for day in ["2024-01-06", "2024-01-07"]:
+        report("guessed", "shipments", day, lambda line: {"line": line, "quantity": 5})
+    report("guessed", "returns", "2024-01-08", lambda line: {"line": line, "quantity": 5})
+    named = {"quantity": 5, "shipment": "2024-01-07"}
+    report("guessed", "returns", "2024-01-09", lambda line: {"line": line, **named})
+    assert {group["state"] for group in call("GET", "/orders/guessed")["units"]} == {"returned"}
+
+
 def add_up_entries(books, month):
     total, after = 0, ""
     while True:
@@ -106,6 +118,7 @@ def main():
     assert balance["stated"] == balance["recalculated"] == stated
     assert call("GET", "/reports/cost", name="report")["total"]["true_cost"] == stated
     assert len(call("GET", f"{books}/orders/order-0", name="show order")["lines"]) == 2000
+    return_what_was_guessed()
     for name, seconds in slowest.items():
         print(f"{name}: {seconds:.2f} s")
 
