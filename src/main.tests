@@ -664,6 +664,17 @@ test "a return that races with its own repeat counts once" {
   })
 }
 
+test "a publisher's queries don't wait for their close, and so can't hold up anyone else" {
+  with_server(() => {
+    (ann, _) = november_earnings()
+    bo = add_publisher("bo")
+    races.during_long_close(ann, () => {
+      expect tasks.map_index(20, n => ann.ask("missing-{n}").status()).all(status => status == 201)
+      expect bo.get("balance").status() == 200
+    })
+  })
+}
+
 test "a close that's interrupted is saved whole or not at all" {
   set_time_limit(5m)
   with_server(() => {

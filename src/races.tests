@@ -1,6 +1,8 @@
 // Races two requests at every offset. A simulation tries only a few orders of requests this long.
 import tasks
+import server/db
 import server/scenarios { Reply, set_peer, wait }
+import server/test_db
 import ./helpers { Account, add_account, add_publisher, analyst, fields }
 
 // How long the database takes over each statement during a race.
@@ -145,5 +147,24 @@ pub fn return_with_its_repeat() -> List<Text> {
       () => shop.refund(order, "2026-12-20", 1),
     )
     "{first.status()} {second.status()} {cost_of(ann).json_at("total.returned_sales")}"
+  })
+}
+
+// Stops a close of November as it saves its entries, with all of its locks, until `meanwhile` ends.
+pub fn during_long_close(publisher: Account, meanwhile: concurrent fn()) {
+  _ = tasks.map_index(2, i => if i == 0 {
+    wait(1s)
+    expect publisher.close("2026-11").status() == 201
+  } else {
+    var database = test_db.of_scene()
+    database.idle_transaction_timeout = none
+    with db.Pool = db.new_pool(), db.Db = take database {
+      db.transaction_no_retry(tx => {
+        _ = tx.execute_and_count("lock table entry in share mode")
+        wait(2s)
+        meanwhile()
+        expect publisher.get("statements/2026-11").status() == 404
+      })
+    }
   })
 }
