@@ -74,7 +74,7 @@ pub EditableBooks is verbs.Caller<Text> {
 }
 
 pub fn edit_books(edit tx: Tx, _: Analyst, publisher: Int) -> EditableBooks {
-  lock_publisher(edit tx, publisher)
+  lock_account(edit tx, publisher)
   EditableBooks { books: Books { publisher } }
 }
 
@@ -83,8 +83,12 @@ fn is_publisher(edit tx: Tx, id: Int) -> Bool {
 }
 
 // Whatever changes what a publisher has earned takes this lock first, so it comes wholly before or
-// wholly after the closing of a statement. A plain `for update` would block foreign keys too.
-pub fn lock_publisher(edit tx: Tx, id: Int) {
+// wholly after the closing of a statement. A request that waits for a close holds a connection that
+// everyone shares, so a publisher may not ask for it.
+pub fn lock_publisher(edit tx: Tx, _: Shop, id: Int) { lock_account(edit tx, id) }
+
+// A plain `for update` would block foreign keys too.
+fn lock_account(edit tx: Tx, id: Int) {
   _ = error.found(tx.one<Int>("select id from {publishers()} where id = {id} for no key update"))
 }
 

@@ -109,7 +109,7 @@ pub fn lock(edit tx: Tx, shop: Shop, id: Str) -> Order {
   }
 
   order = error.found(tx.find_for_update<Order>(access.orders(shop), id))
-  if order.publisher_id is some(publisher) { access.lock_publisher(edit tx, publisher) }
+  if order.publisher_id is some(publisher) { access.lock_publisher(edit tx, shop, publisher) }
   order
 }
 
