@@ -21,6 +21,8 @@ SPEC.md leaves these open. Each is followed by what the service does today.
   can't change, so the difference is shown as a correction, and goes on the next statement.
 - **What if recoveries exceed a statement's earnings?** Nothing is due, and the debt is set against
   later statements. The publisher isn't billed.
+- **Should the shop's reports wait for a close, or be refused?** They wait, for up to 30 s, so the
+  shop seldom has to send one again. Enough of them hold up everyone else until the close ends.
 
 ## Rules that must always hold
 1. A publisher's statements add up to what a fresh calculation of the same months gives.

@@ -59,8 +59,9 @@ two places, and a rate of 0.05 is 5%.
 | `GET /reports/cost?from=&to=&publisher_id=` | analyst | Sales, what fell through, earned and pending commission, and `true_cost`, in all, by month and by publisher |
 
 An order can have 1,000 lines and 10,000 units, at up to 10,000,000.00 each. On four cores, closing
-a month of 500,000 lines took 30 s and 250 MB. Reports on that publisher's orders wait meanwhile,
-and enough of them would hold up other requests, so close a very large month at a quiet time.
+a month of 500,000 lines took 30 s and 250 MB. The shop's reports on that publisher's orders wait
+meanwhile, and 15 of them would hold up every other request, so close a very large month at a quiet
+time.
 
 ## What's proved, checked and tested
 **Proved,** about the arithmetic:

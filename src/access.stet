@@ -92,6 +92,13 @@ fn lock_account(edit tx: Tx, id: Int) {
   _ = error.found(tx.one<Int>("select id from {publishers()} where id = {id} for no key update"))
 }
 
+// A publisher's new queries take turns by this lock, which nothing holds for long.
+pub fn lock_queries(edit tx: Tx, books: Books) {
+  tx.execute("""
+    select pg_advisory_xact_lock(hashtextextended(current_schema() || '.query', {books.publisher}))
+    """)
+}
+
 // ## Tables
 
 pub type Table<T> = sql.Writable<T, sql.Everyone>

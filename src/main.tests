@@ -664,6 +664,13 @@ test "a return that races with its own repeat counts once" {
   })
 }
 
+test "a query that's sent again while it's being accepted is refused" {
+  set_time_limit(2m)
+  with_server(() => {
+    expect races.accept_with_same_query() == ["already_asked", "already_credited"]
+  })
+}
+
 test "a publisher's queries don't wait for their close, and so can't hold up anyone else" {
   with_server(() => {
     (ann, _) = november_earnings()

@@ -45,11 +45,7 @@ data Query is Json, Row {
 data NewQuery is Json { order_id: Reference, note: Note = "" }
 
 fn ask(books: Books, edit tx: Tx, new: NewQuery) -> Created<Query> {
-  access.lock_publisher(edit tx, books.publisher)
-  if tx.find<Order>(access.referred_orders(books), new.order_id) is not none {
-    fail error.conflict("That order is already credited to you.", code: "already_credited")
-  }
-
+  access.lock_queries(edit tx, books)
   queries = access.own_queries(books)
   open = row.required(tx.one<Int>("select count(*) from {queries} where status = 'open'"))
   if open >= max_open {
@@ -64,6 +60,11 @@ fn ask(books: Books, edit tx: Tx, new: NewQuery) -> Created<Query> {
     values ({id}, {books.publisher}, {new.order_id}, {new.note}, {Clock.now()}, 'open')
     on conflict (publisher_id, order_id) where status = 'open' do nothing returning *
     """)
+
+  // The insert waits if their last query about it is being accepted, so this has to come after.
+  if tx.find<Order>(access.referred_orders(books), new.order_id) is not none {
+    fail error.conflict("That order is already credited to you.", code: "already_credited")
+  }
 
   Created(added else fail error.conflict("You've asked about that order.", code: "already_asked"))
 }

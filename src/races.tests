@@ -139,6 +139,17 @@ pub fn accept_with_close() -> List<Text> {
   })
 }
 
+pub fn accept_with_same_query() -> List<Text> {
+  outcomes((offset, ann, shop, order) => {
+    missing = "{order}-missing"
+    _ = shop.order(missing, none, "2026-10-05", 1, 100)
+    query = ann.ask(missing).int_at("id")
+    (accepted, asked) = race(offset, () => helpers.accept(query), () => ann.ask(missing))
+    expect accepted.status() == 200
+    helpers.conflict(asked)
+  })
+}
+
 pub fn return_with_its_repeat() -> List<Text> {
   outcomes((offset, ann, shop, order) => {
     (first, second) = race(
