@@ -153,6 +153,15 @@ test "an order that can't be right is refused" {
   })
 }
 
+test "an order is refused if no path could name it" {
+  with_server(() => {
+    shop = add_account("shop", "shop")
+    for id in ["1001\n", "a\tb", "..;", "..\\x"] {
+      expect shop.order(id, none, "2027-01-05", 1, 5).status() == 400
+    }
+  })
+}
+
 // ## Shipments and cancellations
 
 test "each partial shipment starts its own return window" {
