@@ -162,6 +162,31 @@ test "an order is refused if no path could name it" {
   })
 }
 
+// Every ASCII character, and each short run of those that a path might treat specially.
+fn odd_ids() -> List<Text> {
+  marks: List<Text> = ["", ".", "..", ";", "\\", "/", " ", "?", "%2e", "é"]
+  runs = marks.flat_map(a => marks.flat_map(b => marks.map(c => a + b + c)))
+  ascii = List.filled_by(128, code => "a{Char(u8(code))}")
+  Set.of(runs + ascii).keys().filter(id => not id.is_empty())
+}
+
+test "an order is taken just if a path can name it" {
+  set_time_limit(2m)
+  with_server(() => {
+    shop = add_account("shop", "shop")
+    for id in odd_ids() {
+      placed = shop.order(id, none, "2027-01-05", 1, 5)
+      shown = shop.client.get("/orders/{id.percent_encode()}")
+      if placed.status() == 201 {
+        expect shown.status() == 200 and shown.text_at("id") == id
+      } else {
+        expect placed.status() == 400
+        expect id.has('/') or shown.text_at("code") == "odd_path"
+      }
+    }
+  })
+}
+
 // ## Shipments and cancellations
 
 test "each partial shipment starts its own return window" {
