@@ -61,6 +61,8 @@ SPEC.md leaves these open. Each is followed by what the service does today.
 - A report is refused whole if its units weren't there to ship, cancel or take back at its time. So
   a return that arrives ahead of its shipment may have to be sent again. No time may be more than
   five minutes in the future.
+- The shop's ids are 1 to 100 bytes, with no slash. An order's goes in paths, so it's also refused
+  if it has a control character, or could be read as `.` or `..`, as `..;` could.
 - An order or a report that's sent again gets 200 and changes nothing. A different one under the
   same id gets 409. A report's id only has to be unique for its kind and its order.
 - A query can be accepted only if the shop has reported the order and no other publisher has it. A

@@ -10,7 +10,7 @@ import server/http
 import server/owned
 import server/verbs { Verbs }
 import ./access { Books, Shop }
-import ./inputs { Quantity, Reference, Sku, max_lines, max_units }
+import ./inputs { OrderId, Quantity, Reference, Sku, max_lines, max_units }
 import ./terms
 import ./units { Price, State, Unit }
 
@@ -48,7 +48,7 @@ type NewLines = List<NewLine>
     "must be 1 to 1,000 lines, with at most 10,000 units in all"
 
 data NewOrder is Json {
-  id: Reference,
+  id: OrderId,
   publisher_id: Int? = none,
   placed_at: Moment,
   return_days: ReturnDays = 30,
