@@ -37,6 +37,13 @@ test "only analysts manage accounts, and a new token ends the last one" {
   })
 }
 
+test "the admin's token can't be replaced, since the setting would go on working" {
+  with_server(() => {
+    expect conflict(analyst().post("/accounts/1/token", "")) == "token_is_a_setting"
+    expect analyst().get("/accounts").status() == 200
+  })
+}
+
 test "every refusal has an error and a code" {
   with_server(() => {
     (ann, shop) = (add_publisher("ann"), add_account("shop", "shop"))
