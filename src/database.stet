@@ -254,5 +254,15 @@ pub Migrations is db.Schema {
         drop index query_by_publisher, query_by_status
         """,
     ),
+
+    // The admin's token is a setting, so a stored one would be a second.
+    db.step(
+      "admin_has_no_stored_token",
+      """
+        update account set token_hash = null where id = 1;
+        alter table account add constraint admin_has_no_stored_token
+          check (id <> 1 or token_hash is null)
+        """,
+    ),
   ]
 }

@@ -845,6 +845,19 @@ test "statements that were closed before they had counts are given them" {
   })
 }
 
+test "a token that was stored for the admin is ended, and no other is" {
+  earlier = database.Migrations.steps[..15]  // through create_query
+  stored: sql.Sql = """
+    insert into account (name, role) values ('ann', 'publisher');
+    update account set token_hash = name::bytea
+    """
+
+  test_db.run(main, earlier, inserts: [stored], () => {
+    expect test_db.rows("select name from account where token_hash is not null") == [[some("ann")]]
+    expect_refused("admin_has_no_stored_token", "update account set token_hash = name::bytea")
+  })
+}
+
 // Adds a statement with no entries for Ann.
 fn empty_statement(month: Str, debt_before: Int, due: Int, debt_after: Int) -> sql.Statement {
   """
