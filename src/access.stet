@@ -26,7 +26,7 @@ pub type Analyst = Staff<Text>
 pub type Shop = verbs.HasRole<Text, 1>
 
 // The first migration adds this account, which is an analyst's.
-const admin_id: Str = "1"
+pub const admin_id = 1
 
 data TokenOwner is Row { id: Int, role: Role }
 
@@ -37,7 +37,7 @@ pub fn sign_in(request: http.SignInRequest, admin_token: keys.Key) -> auth.SignI
   }
 
   if proof is not none {
-    return auth.by_proof_lookup(proof, _ => :found(copy admin_id, Int(Role.analyst)))
+    return auth.by_proof_lookup(proof, _ => :found("{admin_id}", Int(Role.analyst)))
   }
 
   auth.by_hash(request.bearer(), hash => {

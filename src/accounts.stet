@@ -35,6 +35,10 @@ fn add_account(analyst: Analyst, edit tx: Tx, new: NewAccount) -> Created<Accoun
 
 // The account's last token stops working.
 fn replace_token(analyst: Analyst, edit tx: Tx, id: Int) -> http.Response {
+  if id == access.admin_id {
+    fail error.conflict("To replace that token, change ADMIN_TOKEN.", code: "token_is_a_setting")
+  }
+
   token = auth.new_token()
   tx.must_change("update {access.accounts(analyst)} set token_hash = {token.hash} where id = {id}")
   http.json_with_token(201, "token", token)
