@@ -71,17 +71,18 @@ time.
   month never change its tiers.
 - Given the lines that a month has lost and gained, a statement's entries bring what was stated for
   it to exactly its fresh calculation. A recovery never pays, and a release never charges.
+  How that total is shared among the lines is only tested.
 - A statement's total is the sum of its entries. It starts with the debt of the statement that was
   loaded as the last, and what's due is just what its total has over that debt. So over any run of
   statements from the first, what's been due is their totals plus the debt that's left.
-- Given when a month ends and which was closed last, it passes the test for closing just if it's
-  over, it's the next, and the publisher had terms in it.
+- A month passes the test for closing just if it's over, it's the next, and the publisher had terms
+  in it. Finding when it ends, and that every close applies the test, are only tested.
 - Given a month's sales, its pending commission is never negative, and with what's earned makes up
   the true cost.
 
 **Proved,** about an order's units, given the units that were loaded and a report's items:
-- A report that's taken changes exactly as many units as its items ask for. Each was on an item's
-  line, in the right state by that time, and in the item's shipment if it names one.
+- A report that's taken changes exactly as many units as its items ask for in all. Each was on an
+  item's line, in the right state by that time, and in the item's shipment if it names one.
 - Of the units that an item is matched against, it takes those shipped last, and it's refused only
   if too few fit. That it's matched against all of its line's units is only tested.
 - Only a shipment gives a unit a time to be payable, which is the end of the window that it's given.
@@ -89,6 +90,10 @@ time.
 - An exchange adds no unit, and a unit never counts for more than it was ordered at. One that's
   exchanged inside its window waits for its replacement, and one that's exchanged later keeps the
   time when it became payable.
+
+If a return's units were matched to an earlier report, src/rematch.stet finds it others, which may
+be from another shipment or a later one. The first two rules don't cover that choice, which is only
+tested. That it finds the right number on each line is checked on every call.
 
 **Proved,** about the order of calls. What their SQL does is only tested.
 - A report loads and saves an order's units only after it has asked for the locks on that order and
@@ -104,12 +109,11 @@ time.
   or to add to them. It refuses a statement whose totals differ from its entries, that isn't for
   the month after the last, or whose debt or amount due doesn't follow from the last.
 - It also refuses to set or change the terms of a closed month, to delete any terms, or to move an
-  order from one publisher to another.
+  order from one publisher to another, and it stores no token for the first analyst.
 
 **Only tested:** all of the SQL, including which units are payable by a date and which lines have
-changed; reading a request into a report's items and window; finding other units for a return whose
-own were matched to an earlier report; repeats, races and interrupted closes; queries; and who may
-see what.
+changed; reading a request into a report's items and window; repeats, races and interrupted closes;
+queries; and who may see what.
 - Random seasons with two publishers, and reports that are late, early or repeated, are compared
   with a plain model at each step (src/season.tests).
 - True stories of an order's units are reported in a random order, and every return has to be taken.

@@ -4,10 +4,12 @@
 Read the spec, the code and the claims, and then ran the built server on Postgres. Tried odd ids,
 prices, times, months and page cursors; repeats; a kill during a close, and a restart; two copies on
 one database; reports of 1,000 items on a line of 10,000 units; 12,000 small orders; closes of up to
-1,500,000 lines (54 s), with other callers meanwhile; and each gap that README.md and NOTES.md name.
+5,000,000 lines (183 s), with other callers meanwhile; and each gap that README.md and NOTES.md name.
 No statement failed to add up, and no publisher saw another's business.
 
 ### Bugs found, worst first
+All four have been fixed.
+
 1. **A true return is refused, and the publisher keeps the commission.** Two units at 100.00 ship in
    s1 and s2. One comes back with no shipment named, and then the other, naming s2. Both are back,
    so nothing is owed. The second got 409, and the statement paid 5.00. So did one report with both
