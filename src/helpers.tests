@@ -40,11 +40,11 @@ pub fn Account.set_terms(self, month: Str, tiers: Str) -> Reply {
   analyst().put(@path("terms/{month}"), `{"tiers":` + tiers + "}")
 }
 
-// From 2026-10, they earn 5%, or 10% in a month whose volume reaches 1,000.
-pub fn add_publisher(name: Str) -> Account {
+// They earn 5%, or 10% in a month whose volume reaches 1,000.
+pub fn add_publisher(name: Str, since: Str = "2026-10") -> Account {
   publisher = add_account(name, "publisher")
   tiers = `[{"from":0,"rate":0.05},{"from":1000,"rate":0.10}]`
-  expect publisher.set_terms("2026-10", tiers).status() == 200
+  expect publisher.set_terms(since, tiers).status() == 200
   publisher
 }
 
@@ -99,11 +99,16 @@ pub fn Account.exchange(
   from: Str,
   to: Str,
   price: Money,
+  shipment: Str? = none,
 ) -> Reply {
+  @report(order, "exchanges", at, at, exchanged(quantity, from, to, price, shipment))
+}
+
+pub fn exchanged(quantity: Int, from: Str, to: Str, price: Money, shipment: Str? = none) -> Text {
   replacement = json.object().put("line", to).put("sku", "other boots").put("price", price)
-  exchanged =
-    json.object().put("line", from).put("quantity", quantity).object("replacement", replacement)
-  @report(order, "exchanges", at, at, exchanged.finish())
+  var body = json.object().put("line", from).put("quantity", quantity)
+  if shipment is some(named) { body = body.put("shipment", named) }
+  body.object("replacement", replacement).finish()
 }
 
 // Describes the order in a reply, as in "2 a shipped 2027-02-05, 1 a canceled". A date is when
@@ -139,6 +144,11 @@ pub fn Account.entries(self, month: Str) -> Text {
 pub fn Account.settle(self, month: Str) -> Text {
   expect @close(month).status() == 201
   @entries(month)
+}
+
+// Closes each month in turn, and returns their totals with spaces between them.
+pub fn Account.totals(self, months: [Str]) -> Text {
+  months.map(month => @close(month).json_at("total")).join(" ")
 }
 
 // Returns some of a reply's fields, with spaces between them.

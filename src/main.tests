@@ -8,7 +8,9 @@ import server/db { Schema }
 import server/scenarios { Reply, anonymous, becomes_true, set_peer }
 import server/test_db
 import server/two_worlds
-import ./helpers { accept, add_account, add_publisher, analyst, conflict, fields, item, units_of }
+import ./helpers {
+  accept, add_account, add_publisher, analyst, conflict, exchanged, fields, item, units_of,
+}
 import ./races
 import ./rates { Money }
 import ./season
@@ -265,22 +267,6 @@ test "a return takes the units last shipped before it, unless it names a shipmen
   })
 }
 
-test "an exchange's items are matched in the order that they're listed" {
-  with_server(() => {
-    shop = add_account("shop", "shop")
-    _ = shop.order("1", none, "2027-01-05", 2, 10)
-    for day in ["2027-01-06", "2027-01-08"] { _ = shop.ship("1", day, 1) }
-
-    unnamed = `{"line":"a","quantity":1,"replacement":{"line":"b","sku":"x","price":10}}`
-    last = `{"line":"a","quantity":1,"shipment":"2027-01-08",`
-      + `"replacement":{"line":"c","sku":"x","price":10}}`
-    expect conflict(shop.report("1", "exchanges", "x", "2027-01-10", "{unnamed},{last}"))
-      == "too_few_units"
-    expect units_of(shop.report("1", "exchanges", "x", "2027-01-10", "{last},{unnamed}"))
-      == "1 b awaiting_shipment, 1 c awaiting_shipment"
-  })
-}
-
 test "a return isn't refused because an earlier one was matched to its unit" {
   with_server(() => {
     (ann, shop) = (add_publisher("ann"), add_account("shop", "shop"))
@@ -357,6 +343,89 @@ test "a replacement counts for its own price, up to the price first ordered" {
     _ = shop.ship("1", "2027-01-11", 1, "b")
     expect shop.exchange("1", "2027-01-12", 1, "b", "c", 150).json_at("units.0.value") == "100.00"
     expect shop.cancel("1", "2027-01-13", 1, "c").json_at("units.0.value") == "0.00"
+  })
+}
+
+// Ann refers order 1, which is placed on 2026-01-05. One unit ships on each of `shipped`.
+fn january_order(
+  quantity: Int,
+  price: Money,
+  shipped: [Str],
+) -> (helpers.Account, helpers.Account) {
+  (ann, shop) = (add_publisher("ann", since: "2026-01"), add_account("shop", "shop"))
+  expect shop.order("1", ann.id, "2026-01-05", quantity, price).status() == 201
+  for day in shipped { expect shop.ship("1", day, 1).status() == 201 }
+  (ann, shop)
+}
+
+test "an exchange isn't refused because a return was matched to the shipment that it names" {
+  with_server(() => {
+    (ann, shop) = january_order(2, 100, ["2026-01-06", "2026-02-10"])
+    expect shop.refund("1", "2026-02-20", 1).status() == 201
+    for status in [201, 200] {
+      expect shop.exchange("1", "2026-02-25", 1, "a", "b", 60, "2026-02-10").status() == status
+    }
+
+    expect shop.ship("1", "2026-03-05", 1, "b").status() == 201
+    expect ann.totals(["2026-02", "2026-03", "2026-04"]) == "0.00 0.00 3.00"
+    expect shop.refund("1", "2026-05-04", 1, "b").status() == 201
+    expect ann.totals(["2026-05"]) == "-3.00"
+  })
+}
+
+test "an exchange that arrives out of order is taken, and dates from its own time" {
+  with_server(() => {
+    (ann, shop) = january_order(2, 100, ["2026-01-06"])
+    expect shop.refund("1", "2026-01-25", 1).status() == 201
+    expect shop.ship("1", "2026-01-20", 1).status() == 201
+    expect shop.exchange("1", "2026-01-10", 1, "a", "b", 60).status() == 201
+    expect conflict(shop.ship("1", "2026-01-10T11:59:59Z", 1, "b")) == "too_few_units"
+    expect conflict(shop.cancel("1", "2026-01-10T11:59:59Z", 1, "b")) == "too_few_units"
+    if each(true, false) {
+      expect units_of(shop.ship("1", "2026-01-12", 1, "b"))
+        == "1 a returned, 1 b shipped 2026-02-11"
+      expect ann.totals(["2026-02"]) == "3.00"
+    } else {
+      expect shop.cancel("1", "2026-01-10", 1, "b").status() == 201
+      expect ann.totals(["2026-02"]) == "0.00"
+    }
+  })
+}
+
+test "an exchange that can't be true is refused, and changes nothing" {
+  with_server(() => {
+    (ann, shop) = january_order(2, 100, ["2026-01-06", "2026-01-20"])
+    returned = shop.refund("1", "2026-01-10", 1)
+    expect returned.status() == 201
+    refused = shop.exchange("1", "2026-01-25", 1, "a", "b", 60, "2026-01-06")
+    expect conflict(refused) == "too_few_units"
+    expect shop.client.get("/orders/1").body == returned.body
+    expect ann.totals(["2026-02"]) == "5.00"
+  })
+}
+
+test "an exchange that had to be matched again is recovered until its new window passes" {
+  with_server(() => {
+    (ann, shop) = january_order(2, 100, ["2026-01-06", "2026-01-20"])
+    expect ann.totals(["2026-02"]) == "10.00"
+    expect shop.refund("1", "2026-03-02", 1).status() == 201
+    expect shop.exchange("1", "2026-03-03", 1, "a", "b", 100, "2026-01-20").status() == 201
+    expect shop.ship("1", "2026-03-05", 1, "b").status() == 201
+    expect ann.totals(["2026-03", "2026-04"]) == "-10.00 5.00"
+  })
+}
+
+test "an exchange's items are taken in any order, and keep their windows if they fit as listed" {
+  with_server(() => {
+    (_, shop) = january_order(2, 10, ["2026-01-06", "2026-01-08"])
+    (unnamed, last) = (exchanged(1, "a", "b", 10), exchanged(1, "a", "c", 10, "2026-01-08"))
+    if each(true, false) {
+      expect units_of(shop.report("1", "exchanges", "x", "2026-03-01", "{last},{unnamed}"))
+        == "1 b awaiting_shipment 2026-02-05, 1 c awaiting_shipment 2026-02-07"
+    } else {
+      expect units_of(shop.report("1", "exchanges", "x", "2026-03-01", "{unnamed},{last}"))
+        == "1 b awaiting_shipment, 1 c awaiting_shipment"
+    }
   })
 }
 
