@@ -691,7 +691,7 @@ test "over a random season, statements and reports agree with a plain model" {
   with_server(() => season.play(u64(seed)))
 }
 
-test "every true return is taken, in whatever order the reports arrive" {
+test "every true report is taken, in whatever order the reports arrive" {
   set_time_limit(5m)
   seed = each(0..6)
   with_server(() => season.play_stories(u64(seed)))

@@ -63,7 +63,7 @@ pub fn Order.after(self, report: Report) -> Order? {
   }
 
   if order.after_in_turn(report) is some(changed) { return changed }
-  if report.kind is :returns { order.after_any_way(report) } else { none }
+  if report.kind.takes_from is :customer { order.after_any_way(report) } else { none }
 }
 
 fn Order.after_in_turn(self, report: Report) -> Order? {
@@ -88,15 +88,34 @@ fn Order.after_in_turn(self, report: Report) -> Order? {
   order
 }
 
-// Takes back each unit that some report could account for, from the last shipped to the first.
-fn Order.after_any_way(self, report: Report) -> Order? {
-  var order = copy self
+// Picks each unit that some report could account for, from the last shipped to the first.
+fn Order.could_be_back(self, report: Report) -> List<Int> {
+  var picked = List<Int>()
   for i in List.filled_by(@items.size, n => n).sorted_by(n => report.at - @items[n].since) {
     item = @items[i]
-    part = report.parts.first_where(each => each.line == item.line) else continue
-    out = order.taken_back.filter(trip => trip.line == item.line) + [item.trip()]
-    if item.place is :customer and can_account_for(out, @reported_back) {
-      order.apply(i, report, part)
+    gone = @taken_back + picked.map(n => @items[n].trip())
+    out = gone.filter(trip => trip.line == item.line) + [item.trip()]
+    if item.place is :customer and can_account_for(out, @reported_back) { picked.push(i) }
+  }
+
+  picked
+}
+
+// A part gets the picked units from the shipment that it names, before any part gets others.
+fn Order.after_any_way(self, report: Report) -> Order? {
+  var order = copy self, parts = copy report.parts
+  picked = @could_be_back(report)
+  for any_shipment in [false, true] {
+    for edit part in parts {
+      for i in picked {
+        item = order.items[i]
+        fits = item.line == part.line and (any_shipment or item.shipment == part.shipment)
+        if fits and item.place is :customer and part.quantity > 0 {
+          order.apply(i, report, part)
+          order.items[i].window_ends = none
+          part.quantity -= 1
+        }
+      }
     }
   }
 

@@ -394,6 +394,7 @@ pub fn play(seed: u64) {
 // Makes up what really became of an order's units, as the reports that the shop would send. Times
 // are few, so they often tie, and half of the items name their shipment.
 fn true_story(order: Order, edit rng: Rng) -> List<Report> {
+  one_exchange_in = one_of([2, 6], edit rng)
   var reports = List<Report>()
   for n, item in order.items {
     (shipment, day) = one_of([("s1", 0), ("s2", 1), ("s3", 1), ("s4", 2)], edit rng)
@@ -403,12 +404,22 @@ fn true_story(order: Order, edit rng: Rng) -> List<Report> {
     if rng.below(6) == 0 { continue }
 
     at = shipped + 24h * rng.below(3)
+    kind: Kind = if rng.below(one_exchange_in) == 0 { :exchanges } else { :returns }
     add_part(edit reports, Report {
-      kind: if rng.below(6) == 0 { :exchanges } else { :returns },
+      kind,
       id: "{at} {rng.below(2)}",
       at,
       parts: [Part { ..part, shipment: if rng.below(2) == 0 { shipment } else { none } }],
     })
+
+    if kind is :exchanges {
+      reports.push(Report {
+        kind: one_of([Kind.shipments, :cancellations], edit rng),
+        id: part.new_line,
+        at: at + 24h * rng.below(2),
+        parts: [Part { ..part, line: part.new_line }],
+      })
+    }
   }
 
   reports
@@ -434,18 +445,25 @@ pub fn play_stories(seed: u64) {
     var story = true_story(order, edit rng)
     rng.shuffle(edit story)
     world.sent = story.map(report => Sent { order: n, report })
-    for _ in 0..2 {
-      for i in 0..story.size {
-        if not world.sent[i].was_taken { world.send(i) }
-      }
-    }
+    world.send_until_all_are_taken()
 
-    expect world.sent.all(sent => sent.was_taken or sent.report.kind is :exchanges)
-
-    // Each return is then sent under a new id, and is taken only if it could be true as well.
-    for report in story.filter(each => each.kind is :returns) {
-      world.sent.push(Sent { order: n, report: Report { ..report, id: "{report.id} again" } })
+    // Whatever came back is then sent under a new id, and is taken only if it could be true as
+    // well.
+    for report in story.filter(each => each.kind.takes_from is :customer) {
+      parts = report.parts.map(part => Part { ..part, new_line: "{part.new_line} again" })
+      again = Report { ..report, id: "{report.id} again", parts }
+      world.sent.push(Sent { order: n, report: again })
       world.send(world.sent.size - 1)
     }
+  }
+}
+
+// Each round has to take at least one more report.
+fn World.send_until_all_are_taken(edit self) {
+  var waiting = List.filled_by(@sent.size, i => i)
+  while not waiting.is_empty() {
+    for i in waiting { @send(i) }
+    expect waiting.any(i => @sent[i].was_taken)
+    waiting.retain(i => not @sent[i].was_taken)
   }
 }
