@@ -13,10 +13,9 @@ SPEC.md leaves these open. Each is followed by what the service does today.
   ordered and the price of the item that the customer now has.
 - **What if the shop gives a replacement an order number of its own?** It still has to report it as
   an exchange on the original order. Sent as a new order, it can't be told from a new sale.
-- **What if an exchange needs a unit that an earlier report with no shipment was matched to?** It's
-  refused, even if the line has other units out, since the unit that's chosen decides when it's
-  paid for. If it named a shipment, it can be sent again with none. An exchange's items are matched
-  in order, so the same can happen within one report.
+- **"An exchange never makes a unit payable sooner" than what?** Than the unit that really came back
+  would have been. A unit that stands in for it may have shipped after the exchange, and then its
+  `payable_at` can move earlier, to the end of the replacement's window.
 - **What does "always add up" mean between a late return and the next close?** Closed statements
   can't change, so the difference is shown as a correction, and goes on the next statement.
 - **What if recoveries exceed a statement's earnings?** Nothing is due, and the debt is set against
@@ -29,10 +28,13 @@ SPEC.md leaves these open. Each is followed by what the service does today.
 2. A closed statement never changes. What has to be put right is on the next one.
 3. We pay nothing for a unit until it has shipped and its return window has passed, and we get the
    commission back if the sale falls through.
-4. An exchange stays with the publisher who referred the order, and never earns a second commission.
+4. An exchange stays with the publisher who referred the order, and never earns a second commission
+   or makes a unit payable sooner.
 5. A return never raises a publisher's rate or commission.
 6. Nothing counts twice, however often it's sent, and no order earns for two publishers.
 7. A publisher sees only their own business, and can't change what they're paid.
+8. A true exchange is never lost. In whatever order an order's true reports arrive, all are taken
+   once those that were refused have been sent again.
 
 ## Other rules
 - There's one currency. A line's `price` is for one unit, and is what commission is paid on, so the
@@ -51,9 +53,13 @@ SPEC.md leaves these open. Each is followed by what the service does today.
 - An order is refused if its publisher had no terms in its month. It can be sent with no publisher.
 - A return or an exchange that names no shipment takes the units last shipped before it. Where units
   tie, any report takes those that come first in the order.
-- A return is refused only if it can't be true along with the order's other reports. If it needs a
-  unit that one with no shipment was matched to, it takes the last shipped that that report could
-  have meant instead. An exchange that was matched earlier keeps its window.
+- A return or an exchange is refused for too few units only if it can't be true along with the
+  order's other reports. If it needs a unit that an item with no shipment was matched to, it takes
+  the last shipped that that item could have meant instead. An exchange that was matched earlier
+  keeps its window.
+- When an exchange is matched that way, an item that names a shipment has the first call on the
+  units taken from it, and the rest go to the items in order. Its replacements can ship or be
+  canceled from the exchange's own time on.
 - A unit that's exchanged inside its window gets a new window when its replacement ships. One that's
   exchanged later stays payable, unless its replacement is canceled or returned.
 - If an exchange inside the window is reported after a statement has paid for the unit, that

@@ -63,6 +63,13 @@ a month of 500,000 lines took 30 s and 250 MB. The shop's reports on that publis
 meanwhile, and 15 of them would hold up every other request, so close a very large month at a quiet
 time.
 
+An exchange's items are matched to units in the order that they're listed. If one needs a unit that
+an earlier report or item with no `shipment` was matched to, the exchange is still taken, but we
+can't be sure of its units' windows. So every unit in it counts as exchanged inside its window,
+however late it was. It waits for its replacement to ship and for that window to pass, and whatever
+was paid for it is recovered until then. Naming the `shipment` in every return and exchange avoids
+this.
+
 ## What's proved, checked and tested
 **Proved,** about the arithmetic:
 - A month earns the best rate that its volume has reached, to the nearest cent, and less volume
@@ -91,9 +98,11 @@ time.
   exchanged inside its window waits for its replacement, and one that's exchanged later keeps the
   time when it became payable.
 
-If a return's units were matched to an earlier report, src/rematch.stet finds it others, which may
-be from another shipment or a later one. The first two rules don't cover that choice, which is only
-tested. That it finds the right number on each line is checked on every call.
+If a return's or an exchange's units were matched to an earlier report, src/rematch.stet finds it
+others, which may be from another shipment or a later one. The first two rules don't cover that
+choice, which is only tested. That it finds the right number on each line is checked on every call.
+A unit that's marked as such a stand-in is proved to wait for its replacement, however late it's
+exchanged.
 
 **Proved,** about the order of calls. What their SQL does is only tested.
 - A report loads and saves an order's units only after it has asked for the locks on that order and
@@ -116,7 +125,7 @@ changed; reading a request into a report's items and window; repeats, races and 
 queries; and who may see what.
 - Random seasons with two publishers, and reports that are late, early or repeated, are compared
   with a plain model at each step (src/season.tests).
-- True stories of an order's units are reported in a random order, and every return has to be taken.
+- True stories of an order's units are reported in a random order, and every report has to be taken.
 - A close is raced with a read, a return, a change of terms, an accepted query and a second close,
   and a return with a read and its own repeat, at each offset of one statement (src/races.tests).
 - Scenes are run with and without a secret, and the replies compared. None to a publisher depends

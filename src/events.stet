@@ -143,8 +143,8 @@ fn record(
       code: "too_few_units",
     )
 
-    if event.kind is not :refund { fail refusal }
-    rematch.returned(before, history(edit tx, shop, order), movements) else fail refusal
+    if event.kind is :shipment | :cancellation { fail refusal }
+    rematch.taken_back(before, history(edit tx, shop, order), movements, event.at) else fail refusal
   }
 
   orders.add_lines(edit tx, shop, order.id, new_lines)

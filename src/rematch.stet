@@ -1,37 +1,63 @@
-// A report that names no shipment is matched to units by a guess, and a later return may need one
-// of those. That return then takes a unit that the earlier report could have meant instead.
+// A report that names no shipment is matched to units by a guess, and a later return or exchange
+// may need one of those. It then takes a unit that the earlier report could have meant instead.
 import ./units { Movement, Unit }
 
 // One item of a report. It's units that went out in `shipment`, or that came back, in which case
 // the shop may not have said from which.
 pub data Trip { line: Text, quantity: Int, shipment: Text?, at: Moment }
 
-// All that's been reported about an order, including the return that's being matched.
+// All that's been reported about an order, including the report that's being matched.
 pub data History { sent: List<Trip> = [], came_back: List<Trip> = [] }
 
-// Returns the units that a return changes, or none if the reports can't all be true.
-pub fn returned(before: [Unit], history: History, returns: [Movement]) -> List<Unit>? {
+// Returns the units that a return or an exchange changes, or none if the reports can't all be true.
+pub fn taken_back(
+  before: [Unit],
+  history: History,
+  movements: [Movement],
+  at: Moment,
+) -> List<Unit>? {
   still_out = before.filter(unit => unit.state is :shipped).group_by(unit => unit.line)
   sent = history.sent.group_by(trip => trip.line)
   came_back = history.came_back.group_by(trip => trip.line)
 
   var stand_ins = List<Movement>()
-  for line, items in returns.group_by(movement => movement.line) {
+  for line, items in movements.group_by(movement => movement.line) {
     var parcels = parcels_of(try still_out.get(line), try sent.get(line))
     if not account_for(came_back[line], edit parcels) { return none }
     if parcels.sum(parcel => parcel.owed) != items.sum(item => item.quantity) {
       panic("the units that have come back are those of the earlier reports")
     }
 
-    for parcel in parcels.filter(each => each.owed > 0) {
-      Parcel { shipment, owed, .. } = parcel
-      stand_ins.push(Movement { line, quantity: owed, change: :refund, shipment })
+    stand_ins.append(share_out(parcels.filter(parcel => parcel.owed > 0), items))
+  }
+
+  units.moved(before, stand_ins, at) catch _ { panic("each stand-in is still out") }
+}
+
+// Shares what a line's parcels owe among its items, whose replacements may differ. An item that
+// names a shipment has the first call on it.
+fn share_out(take parcels: List<Parcel>, take items: List<Movement>) -> List<Movement> {
+  var shares = List<Movement>()
+  for from_any in [false, true] {
+    for edit item in items {
+      for edit parcel in parcels {
+        quantity = min(item.quantity, parcel.owed)
+        if quantity > 0 and (from_any or item.shipment == parcel.shipment) {
+          shares.push(Movement {
+            ..item,
+            quantity,
+            shipment: parcel.shipment,
+            takes_stand_ins: true,
+          })
+
+          item.quantity -= quantity
+          parcel.owed -= quantity
+        }
+      }
     }
   }
 
-  // A stand-in may have been shipped after this return, since it's really another report's.
-  latest = try before.map(unit => unit.since).max()
-  units.moved(before, stand_ins, latest) catch _ { panic("each stand-in is still out") }
+  shares
 }
 
 // One line's units in one shipment.

@@ -59,14 +59,26 @@ pub table Change.needs(self) -> State {
   :exchange(_)        => :shipped
 }
 
-// All that a change does to a unit.
-spec fn Unit.becomes(self, next: Unit, change: Change, at: Moment) -> Bool {
+// A change to some of one line's units. If `shipment` is given, they have to have gone out in it.
+pub data Movement {
+  line: Text,
+  quantity: Size,
+  change: Change,
+  shipment: Text? = none,
+
+  // The units stand in for those that really came back, which an earlier report was matched to. So
+  // they may have been shipped after this report, and their windows can't be trusted.
+  takes_stand_ins: Bool = false,
+}
+
+// All that a movement does to a unit.
+spec fn Unit.becomes(self, next: Unit, movement: Movement, at: Moment) -> Bool {
   is_same_unit = next.number == @number
     and next.ordered_line == @ordered_line
     and next.ordered_price == @ordered_price
   has_fallen_through = next.line == @line and next.value == 0 and next.payable_at is none
 
-  is_same_unit and next.since == at and match change {
+  is_same_unit and next.since == at and match movement.change {
     // A shipment starts a window, unless the unit has already been through one.
     :ship(shipment) => next.state is :shipped
       and next.shipment == some(shipment.id)
@@ -78,12 +90,12 @@ spec fn Unit.becomes(self, next: Unit, change: Change, at: Moment) -> Bool {
     :refund => next.state is :returned and has_fallen_through
 
     // Inside its window, it has to wait for its replacement to ship. Once that has passed, it isn't
-    // released all over again.
+    // released all over again. A stand-in always counts as inside its window.
     :exchange(replacement) => next.state is :awaiting_shipment
       and next.shipment is none
       and next.line == replacement.line
       and next.value == min(@ordered_price, replacement.price)
-      and if @payable_at is some(from) and from <= at {
+      and if @payable_at is some(from) and from <= at and not movement.takes_stand_ins {
         next.payable_at == @payable_at
       } else {
         next.payable_at is none
@@ -91,11 +103,11 @@ spec fn Unit.becomes(self, next: Unit, change: Change, at: Moment) -> Bool {
   }
 }
 
-fn Unit.after(self, change: Change, at: Moment) -> Unit {
-  require @state == change.needs()
-  claim @becomes(result, change, at)
+fn Unit.after(self, movement: Movement, at: Moment) -> Unit {
+  require @state == movement.change.needs()
+  claim @becomes(result, movement, at)
 
-  match change {
+  match movement.change {
     :ship(shipment) => Unit {
       ..self,
       state: :shipped,
@@ -112,32 +124,26 @@ fn Unit.after(self, change: Change, at: Moment) -> Unit {
       shipment: none,
       line: replacement.line,
       value: min(@ordered_price, replacement.price),
-      payable_at: if @is_payable(at) { @payable_at } else { none },
+      payable_at: if @is_payable(at) and not movement.takes_stand_ins { @payable_at } else { none },
     }
   }
 }
 
-// A change to some of one line's units. If `shipment` is given, they have to have gone out in it.
-pub data Movement { line: Text, quantity: Size, change: Change, shipment: Text? = none }
-
 fn Movement.fits(self, unit: Unit, at: Moment) -> Bool {
   unit.line == @line
     and unit.state == @change.needs()
-    and unit.since <= at
+    and (unit.since <= at or (@takes_stand_ins and unit.state is :shipped))
     and (@shipment is none or unit.shipment == @shipment)
 }
 
 // Only what's waiting can be shipped or canceled, and only what has gone out can come back.
 spec fn Movement.may_take(self, unit: Unit, at: Moment) -> Bool {
   is_there = match @change {
-    :ship(_) | :cancel => unit.state is :awaiting_shipment
-    :refund | :exchange(_) => unit.state is :shipped
+    :ship(_) | :cancel => unit.state is :awaiting_shipment and unit.since <= at
+    :refund | :exchange(_) => unit.state is :shipped and (unit.since <= at or @takes_stand_ins)
   }
 
-  is_there
-    and unit.line == @line
-    and unit.since <= at
-    and if @shipment is some(named) { unit.shipment == some(named) }
+  is_there and unit.line == @line and if @shipment is some(named) { unit.shipment == some(named) }
 }
 
 // Returns the positions of the units that fit, in the order that they're taken. The last to be
@@ -194,8 +200,7 @@ fn move(edit units: List<Unit>, movement: Movement, at: Moment) -> Bool {
   }
 
   claim every i, unit in old units {
-    units[i] == unit
-      or (movement.may_take(unit, at) and unit.becomes(units[i], movement.change, at))
+    units[i] == unit or (movement.may_take(unit, at) and unit.becomes(units[i], movement, at))
   }
 
   // It takes the units that were shipped last, and of those that tie, the first.
@@ -224,7 +229,7 @@ fn move(edit units: List<Unit>, movement: Movement, at: Moment) -> Bool {
 
   for done, i in fitting[..movement.quantity] {
     invariant every k in 0..done {
-      (old units)[fitting[k]].becomes(units[fitting[k]], movement.change, at)
+      (old units)[fitting[k]].becomes(units[fitting[k]], movement, at)
     }
 
     invariant every j, unit in old units { fitting[..done].has(j) or units[j] == unit }
@@ -233,7 +238,7 @@ fn move(edit units: List<Unit>, movement: Movement, at: Moment) -> Bool {
     invariant range_list(0, units.size).count(j => units[j] != (old units)[j]) == done
 
     spec before = units
-    units[i] = units[i].after(movement.change, at)
+    units[i] = units[i].after(movement, at)
     prove before[i] == (old units)[i] and units[i] != before[i]
     proof count_differs_at(
       range_list(0, units.size),
@@ -258,7 +263,7 @@ spec fn Unit.is_changed(self, before: [Unit]) -> Bool {
 // One of the movements could take this unit as it was, and has made it what it is.
 spec fn Unit.was_moved(self, before: [Unit], movements: [Movement], at: Moment) -> Bool {
   before.get(@number - 1) is some(was) and any movement in movements {
-    movement.may_take(was, at) and was.becomes(self, movement.change, at)
+    movement.may_take(was, at) and was.becomes(self, movement, at)
   }
 }
 
