@@ -429,6 +429,50 @@ test "an exchange's items are taken in any order, and keep their windows if they
   })
 }
 
+// A shipment that has the other unit of line a, and some of the replacement b.
+fn ship_with_replacement(shop: helpers.Account, at: Str, quantity: Int = 1) -> Reply {
+  shop.report("1", "shipments", "s2", at, "{item("a", 1)},{item("b", quantity)}")
+}
+
+test "an exchange and the shipment that has its replacement don't wait for each other" {
+  with_server(() => {
+    (ann, shop) = january_order(2, 100, ["2026-01-06"])
+
+    // This is really the second unit. Until that has shipped, it's matched to the exchange's.
+    expect shop.refund("1", "2026-01-25", 1).status() == 201
+    expect conflict(shop.exchange("1", "2026-01-10", 1, "a", "b", 60)) == "too_few_units"
+    expect ship_with_replacement(shop, "2026-01-20").status() == 201
+    expect units_of(shop.exchange("1", "2026-01-10", 1, "a", "b", 60))
+      == "1 a returned, 1 b shipped 2026-02-19"
+    expect ship_with_replacement(shop, "2026-01-20").status() == 200
+    expect ann.totals(["2026-02"]) == "3.00"
+  })
+}
+
+test "a shipment is refused for an unknown line, unless an exchange may be waiting for it" {
+  with_server(() => {
+    (_, shop) = january_order(3, 100, ["2026-01-06", "2026-01-07"])
+    _ = shop.refund("1", "2026-01-19", 1)
+    _ = shop.exchange("1", "2026-01-25", 1, "a", "c", 100, "2026-01-06")
+    expect conflict(ship_with_replacement(shop, "2026-01-20")) == "too_few_units"
+    expect conflict(ship_with_replacement(shop, "2026-01-04")) == "too_few_units"
+    expect ship_with_replacement(shop, "2026-01-19").status() == 201
+  })
+}
+
+test "an exchange can't be true if its replacement had already shipped, or more of it than it makes" {
+  with_server(() => {
+    (_, shop) = january_order(4, 100, ["2026-01-06", "2026-01-07", "2026-01-08"])
+    _ = shop.refund("1", "2026-01-25", 1)
+    shipped = ship_with_replacement(shop, "2026-01-20", 2)
+    expect conflict(shop.exchange("1", "2026-01-21", 2, "a", "b", 60)) == "too_few_units"
+    expect conflict(shop.exchange("1", "2026-01-20", 1, "a", "b", 60)) == "too_few_units"
+    expect shop.client.get("/orders/1").body == shipped.body
+    expect units_of(shop.exchange("1", "2026-01-20", 2, "a", "b", 60))
+      == "2 b shipped 2026-02-19, 1 a returned, 1 a shipped 2026-02-19"
+  })
+}
+
 // ## Statements
 
 test "commission is released as windows pass, and a late return lowers its month's tier" {
