@@ -738,7 +738,13 @@ test "over a random season, statements and reports agree with a plain model" {
 test "every true report is taken, in whatever order the reports arrive" {
   set_time_limit(5m)
   seed = each(0..6)
-  with_server(() => season.play_stories(u64(seed)))
+  with_server(() => season.play_stories(u64(seed), season.true_story))
+}
+
+test "every true report is taken, even if replacements share reports with other units" {
+  set_time_limit(5m)
+  seed = each(0..6)
+  with_server(() => season.play_stories(u64(seed), season.tangled_story))
 }
 
 // Has Ann earn 100.00 in November, on five units of order 1.

@@ -142,7 +142,7 @@ fn Order.apply(edit self, i: Int, report: Report, part: Part) {
   @items[i].undergo(report, part, @days)
 }
 
-fn Item.undergo(edit self, report: Report, part: Part, days: Int) {
+pub fn Item.undergo(edit self, report: Report, part: Part, days: Int) {
   @since = report.at
   match report.kind {
     :shipments => {

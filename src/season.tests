@@ -393,7 +393,7 @@ pub fn play(seed: u64) {
 
 // Makes up what really became of an order's units, as the reports that the shop would send. Times
 // are few, so they often tie, and half of the items name their shipment.
-fn true_story(order: Order, edit rng: Rng) -> List<Report> {
+pub fn true_story(order: Order, edit rng: Rng) -> List<Report> {
   one_exchange_in = one_of([2, 6], edit rng)
   var reports = List<Report>()
   for n, item in order.items {
@@ -432,8 +432,56 @@ fn add_part(edit reports: List<Report>, new: Report) {
   }
 }
 
+// Makes up a story a report at a time. Each is about any of the units that were there, so
+// replacements share reports with the other lines, and are exchanged in their turn.
+pub fn tangled_story(order: Order, edit rng: Rng) -> List<Report> {
+  var items = copy order.items, at = order.items[0].since, reports = List<Report>()
+  for step in 0..12 {
+    at += 24h * rng.below(2)
+    kind: Kind = if step % 2 == 0 {
+      if rng.below(8) == 0 { :cancellations } else { :shipments }
+    } else {
+      one_of([Kind.exchanges, :exchanges, :returns], edit rng)
+    }
+
+    var report = Report { kind, id: "{step}", at, parts: [] }
+    for edit item in items {
+      if item.place != kind.takes_from or rng.below(2) == 0 { continue }
+      part = add_unit(edit report, item, edit rng)
+      item.undergo(report, part, order.days)
+    }
+
+    if not report.parts.is_empty() { reports.push(report) }
+  }
+
+  reports
+}
+
+// Returns the part that has the unit, which it shares with any others that are described alike.
+fn add_unit(edit report: Report, item: Item, edit rng: Rng) -> Part {
+  shipment = if rng.below(2) == 0 { item.shipment } else { none }
+  for edit part in report.parts {
+    if part.line == item.line and part.shipment == shipment {
+      part.quantity += 1
+      return part
+    }
+  }
+
+  new_line = "{report.id}-{report.parts.size}"
+  new = Part {
+    line: item.line,
+    quantity: 1,
+    shipment,
+    new_line,
+    new_price: one_of([0, 60, 150], edit rng),
+  }
+
+  report.parts.push(new)
+  new
+}
+
 // Sends each story's reports in a random order, and then sends again those that were refused.
-pub fn play_stories(seed: u64) {
+pub fn play_stories(seed: u64, tell: fn(Order, edit Rng) -> List<Report>) {
   var rng = random.new(seed)
   today = months[0].first_day().start_of_day()
   var world = World { shop: add_account("shop", "shop"), books: [], today }
@@ -442,7 +490,7 @@ pub fn play_stories(seed: u64) {
     order = Order { id: "{n}", publisher: none, sold_in: months[0], days: 1, items }
     world.place(order)
 
-    var story = true_story(order, edit rng)
+    var story = tell(order, edit rng)
     rng.shuffle(edit story)
     world.sent = story.map(report => Sent { order: n, report })
     world.send_until_all_are_taken()
