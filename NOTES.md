@@ -1,8 +1,14 @@
 # Notes
 
 ## Open questions
-SPEC.md leaves these open. Each is followed by what the service does today.
+SPEC.md and the tickets leave these open. Each is followed by what the service does today.
 
+- **What if an exchange and its replacement's shipment each need the other first?** That happens if
+  the box also has a unit whose return was reported early, with no shipment named. To keep rule 8,
+  a shipment may have lines that don't exist yet, if a return or an exchange that named no shipment
+  could have meant one of its other units. Those items ship when an exchange makes their line. That
+  exchange is refused if it's dated after the shipment, or makes too few. The price is that a
+  mistyped line in such a shipment isn't refused, and ships nothing.
 - **Which month does a sale count in?** The month in which its order was placed, in UTC, however
   late it ships.
 - **What is monthly volume?** The value of that month's units that are payable and haven't come
@@ -64,9 +70,10 @@ SPEC.md leaves these open. Each is followed by what the service does today.
   exchanged later stays payable, unless its replacement is canceled or returned.
 - If an exchange inside the window is reported after a statement has paid for the unit, that
   commission is recovered, unless the new window has passed too. It's released again when it has.
-- A report is refused whole if its units weren't there to ship, cancel or take back at its time. So
-  a return that arrives ahead of its shipment may have to be sent again. No time may be more than
-  five minutes in the future.
+- A report is refused whole if its units weren't there to ship, cancel or take back at its time,
+  apart from the shipments in the first open question. So a report that arrives ahead of one that
+  it depends on may have to be sent again, once that one is taken. No time may be more than five
+  minutes in the future.
 - The shop's ids are 1 to 100 bytes, with no slash. An order's goes in paths, so it's also refused
   if it has a control character, or could be read as `.` or `..`, as `..;` could.
 - An order or a report that's sent again gets 200 and changes nothing. A different one under the

@@ -104,6 +104,10 @@ choice, which is only tested. That it finds the right number on each line is che
 A unit that's marked as such a stand-in is proved to wait for its replacement, however late it's
 exchanged.
 
+Nor does the first rule cover a shipment that's taken ahead of an exchange, as NOTES.md describes.
+Holding its replacements, and shipping them when the exchange comes, are only tested
+(src/early.stet).
+
 **Proved,** about the order of calls. What their SQL does is only tested.
 - A report loads and saves an order's units only after it has asked for the locks on that order and
   its publisher, in the same transaction.

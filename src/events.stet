@@ -7,10 +7,11 @@ import server/db { Tx }
 import server/http
 import server/verbs { Verbs }
 import ./access { Shop }
+import ./early
 import ./inputs { Quantity, Reference, Sku, max_lines }
 import ./orders { Line, Order }
 import ./rematch { History, Trip }
-import ./units { Movement, Price }
+import ./units { Movement, Price, Unit }
 
 pub fn add_routes(edit router: http.Router<Text>) {
   router.with(http.Options { max_body: 1 << 20, cpu: 2s }, group => {
@@ -30,7 +31,7 @@ data UnsentItem is Json { line: Reference, quantity: Quantity }
 
 fn add_shipment(shop: Shop, edit tx: Tx, id: Reference, new: Report<UnsentItem>) -> http.Response {
   order = orders.lock(edit tx, shop, id)
-  shipment = units.Shipment { id: new.id, window: 24h * order.return_days }
+  shipment = units.Shipment { id: new.id, window: order.window() }
   movements = new.items.map(item => {
     Movement { line: item.line, quantity: item.quantity, change: :ship(shipment) }
   })
@@ -137,24 +138,50 @@ fn record(
     """)
 
   before = orders.load_units(edit tx, shop, order.id)
-  changed = units.moved(before, movements, event.at) catch units.TooFew { index } {
-    refusal = error.conflict(
+  var changed = units.moved(before, movements, event.at) catch units.TooFew { index } {
+    matched_another_way(edit tx, shop, order, event, before, movements) else fail error.conflict(
       "At that time, items[{index}] had too few units that were {movements[index].change.needs()}.",
       code: "too_few_units",
     )
-
-    if event.kind is :shipment | :cancellation { fail refusal }
-    rematch.taken_back(before, history(edit tx, shop, order), movements, event.at) else fail refusal
   }
 
   orders.add_lines(edit tx, shop, order.id, new_lines)
+  if event.kind is :exchange {
+    changed = early.ship_replacements(changed, history(edit tx, shop, order), order.window())
+      else fail error.conflict(
+        "A shipment has more of a replacement than this exchange had made by its time.",
+        code: "too_few_units",
+      )
+  }
+
   orders.save_units(edit tx, shop, order.id, changed)
   orders.reply(edit tx, shop, 201, order.id)
 }
 
+// For a report whose items didn't each find their units in turn.
+fn matched_another_way(
+  edit tx: Tx,
+  shop: Shop,
+  order: Order,
+  event: Event,
+  before: [Unit],
+  movements: [Movement],
+) -> List<Unit>? {
+  match event.kind {
+    :shipment => {
+      lines = orders.line_ids(edit tx, shop, order.id)
+      early.ship_known_lines(before, history(edit tx, shop, order), lines, movements, event.at)
+    }
+    :refund | :exchange =>
+      rematch.taken_back(before, history(edit tx, shop, order), movements, event.at)
+    :cancellation => none
+  }
+}
+
 fn history(edit tx: Tx, shop: Shop, order: Order) -> History {
+  events = access.events(shop)
   var found = History {}
-  for event in tx.all<Event>("select * from {access.events(shop)} where order_id = {order.id}") {
+  for event in tx.all<Event>("select * from {events} where order_id = {order.id} order by at, id") {
     // Every kind of item has the fields that a return's needs.
     report = json.try_decode<Report<ReturnedItem>>(event.report) else panic("a report reads back")
     for item in report.items {

@@ -469,7 +469,7 @@ test "an exchange can't be true if its replacement had already shipped, or more 
     expect conflict(shop.exchange("1", "2026-01-20", 1, "a", "b", 60)) == "too_few_units"
     expect shop.client.get("/orders/1").body == shipped.body
     expect units_of(shop.exchange("1", "2026-01-20", 2, "a", "b", 60))
-      == "2 b shipped 2026-02-19, 1 a returned, 1 a shipped 2026-02-19"
+      == "1 a shipped 2026-02-05, 2 b shipped 2026-02-19, 1 a returned"
   })
 }
 

@@ -36,6 +36,8 @@ pub data Order {
   items: List<Item>,
   taken_back: List<Trip> = [],     // how each unit that has come back went out
   reported_back: List<Trip> = [],  // what the returns and exchanges said
+  new_lines: List<Text> = [],      // that exchanges have made
+  early: List<Report> = [],        // the parts of shipments that came before their lines
 }
 
 // ## Reports
@@ -62,8 +64,46 @@ pub fn Order.after(self, report: Report) -> Order? {
     }
   }
 
-  if order.after_in_turn(report) is some(changed) { return changed }
-  if report.kind.takes_from is :customer { order.after_any_way(report) } else { none }
+  in_turn = order.after_in_turn(report)
+  match report.kind {
+    :shipments => in_turn else order.after_early_shipment(report)
+    :cancellations => in_turn
+    :returns => in_turn else order.after_any_way(report)
+    :exchanges => {
+      exchanged = try (in_turn else order.after_any_way(report))
+      exchanged.with_new_lines(report.parts.map(part => part.new_line))
+    }
+  }
+}
+
+// A shipment may have lines that don't exist yet, if one of its units may already have been
+// reported back with no shipment named.
+fn Order.after_early_shipment(self, report: Report) -> Order? {
+  may_be_back = @reported_back.any(trip => {
+    trip.shipment is none
+      and report.at <= trip.at
+      and report.parts.any(part => part.line == trip.line)
+  })
+
+  if not may_be_back { return none }
+  lines = @items.map(item => item.first_line) + @new_lines
+  var order = try @after_in_turn(report.only(part => lines.has(part.line)))
+  order.early.push(report.only(part => not lines.has(part.line)))
+  order
+}
+
+fn Order.with_new_lines(self, lines: [Text]) -> Order? {
+  var order = copy self
+  order.new_lines.extend(lines)
+  for shipment in @early.sorted_by(each => (each.at, each.id[..])) {
+    order = try order.after_in_turn(shipment.only(part => lines.has(part.line)))
+  }
+
+  order
+}
+
+fn Report.only(self, is_kept: fn(Part) -> Bool) -> Report {
+  Report { ..self, parts: @parts.filter(is_kept) }
 }
 
 fn Order.after_in_turn(self, report: Report) -> Order? {

@@ -33,6 +33,8 @@ pub data Order is Row {
 
 pub Order is Json { writes_null = true }
 
+pub fn Order.window(self) -> Duration { 24h * @return_days }
+
 pub data Line is Json, Row { id: Text, sku: Text, quantity: Int, price: Price }
 
 data LineRow is Row { order_id: Text, line: Line }
@@ -98,6 +100,10 @@ pub fn add_lines(edit tx: Tx, shop: Shop, order_id: Str, lines: [Line]) {
   if tx.insert_all(access.lines(shop), rows, on_conflict: "(order_id, id) do nothing") < rows.size {
     fail error.conflict("Each line of an order needs its own id.", code: "line_id_taken")
   }
+}
+
+pub fn line_ids(edit tx: Tx, shop: Shop, order_id: Str) -> Set<Text> {
+  Set.of(tx.all<Text>("select id from {access.lines(shop)} where order_id = {order_id}"))
 }
 
 // ## Changing an order

@@ -180,7 +180,7 @@ spec fn is_taken_before(units: [Unit], i: Int, j: Int) -> Bool {
 }
 
 // Returns false, and changes nothing, if too few of the units fit.
-fn move(edit units: List<Unit>, movement: Movement, at: Moment) -> Bool {
+pub fn move(edit units: List<Unit>, movement: Movement, at: Moment) -> Bool {
   claim result == ((old units).count(unit => movement.may_take(unit, at)) >= movement.quantity)
   claim result or units == old units
 
