@@ -473,6 +473,38 @@ test "an exchange can't be true if its replacement had already shipped, or more 
   })
 }
 
+test "a free replacement takes nothing back, until it's returned or canceled" {
+  with_server(() => {
+    (ann, shop) = january_order(5, 200, [])
+    expect shop.ship("1", "2026-01-06", 5).status() == 201
+    expect ann.totals(["2026-02"]) == "100.00"
+
+    figures: List<Text> = [ann.path("balance"), "/reports/cost"]
+    before = figures.map(path => analyst().get(path).body)
+    expect shop.exchange("1", "2026-03-02", 1, "a", "b", 0).status() == 201
+    is_shipped = each(true, false)
+    if is_shipped { expect shop.ship("1", "2026-03-03", 1, "b").status() == 201 }
+    expect figures.map(path => analyst().get(path).body) == before
+    expect ann.totals(["2026-03"]) == "0.00" and ann.entries("2026-03") == ""
+
+    kind = if is_shipped { "returns" } else { "cancellations" }
+    expect shop.report("1", kind, "last", "2026-04-10", item("b", 1)).status() == 201
+    expect ann.totals(["2026-04"]) == "-60.00"
+  })
+}
+
+test "a free replacement counts for what it replaces, and gets a window like any other" {
+  with_server(() => {
+    (ann, shop) = january_order(1, 100, ["2026-01-06"])
+    expect shop.exchange("1", "2026-01-10", 1, "a", "b", 60).status() == 201
+    expect shop.ship("1", "2026-01-12", 1, "b").status() == 201
+    expect shop.exchange("1", "2026-01-20", 1, "b", "c", 0).status() == 201
+    expect shop.ship("1", "2026-02-10", 1, "c").status() == 201
+    expect ann.totals(["2026-02", "2026-03"]) == "0.00 3.00"
+    expect shop.exchange("1", "2026-04-01", 1, "c", "d", 0.01).json_at("units.0.value") == "0.01"
+  })
+}
+
 // ## Statements
 
 test "commission is released as windows pass, and a late return lowers its month's tier" {
@@ -856,6 +888,20 @@ test "a close that's interrupted is saved whole or not at all" {
 // Sends a statement of the test's own to the server's database.
 fn tamper(statement: sql.Statement) {
   with db.Pool = db.new_pool(), db.Db = test_db.of_scene() { _ = db.execute(statement) }
+}
+
+test "a free replacement that was saved as counting for nothing stays so" {
+  with_server(() => {
+    (ann, shop) = january_order(1, 100, ["2026-01-06"])
+    _ = shop.exchange("1", "2026-01-10", 1, "a", "b", 0)
+    tamper("update unit set value = 0")
+
+    expect shop.exchange("1", "2026-01-10", 1, "a", "b", 0).status() == 200
+    _ = shop.ship("1", "2026-01-11", 1, "b")
+    _ = shop.exchange("1", "2026-01-12", 1, "b", "c", 0)
+    expect units_of(shop.ship("1", "2026-01-13", 1, "c")) == "1 c shipped 2026-02-12"
+    expect ann.settle("2026-02") == ""
+  })
 }
 
 test "a statement is refused if any month of sales is wrong, even when the total is right" {
