@@ -192,7 +192,8 @@ pub fn Item.undergo(edit self, report: Report, part: Part, days: Int) {
     :cancellations => (@place, @window_ends) = (:canceled, none)
     :returns => (@place, @window_ends) = (:returned, none)
     :exchanges => {
-      (@place, @shipment, @line, @price) = (:warehouse, none, part.new_line, part.new_price)
+      (@place, @shipment, @line) = (:warehouse, none, part.new_line)
+      if part.new_price > 0 { @price = part.new_price }
       if @window_ends is some(end) and report.at < end { @window_ends = none }
     }
   }

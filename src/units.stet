@@ -107,6 +107,10 @@ fn Unit.after(self, movement: Movement, at: Moment) -> Unit {
   require @state == movement.change.needs()
   claim @becomes(result, movement, at)
 
+  // Only a sale that falls through loses all its worth, and a free replacement loses none.
+  claim if @value > 0 and result.value == 0 { result.state is :returned | :canceled }
+  claim if movement.change is :exchange(new) and new.price == 0 { result.value == @value }
+
   match movement.change {
     :ship(shipment) => Unit {
       ..self,
