@@ -16,7 +16,7 @@ SPEC.md and the tickets leave these open. Each is followed by what the service d
   tier that's reached applies to the whole month, and not just to the part above its threshold.
 - **When does a return window start?** At shipment, since deliveries aren't reported.
 - **What if a replacement has another price?** The unit earns on the lower of the price first
-  ordered and the price of the item that the customer now has.
+  ordered and the price of the item that the customer now has, unless that's 0.00 (rule 9).
 - **What if the shop gives a replacement an order number of its own?** It still has to report it as
   an exchange on the original order. Sent as a new order, it can't be told from a new sale.
 - **"An exchange never makes a unit payable sooner" than what?** Than the unit that really came back
@@ -41,6 +41,8 @@ SPEC.md and the tickets leave these open. Each is followed by what the service d
 7. A publisher sees only their own business, and can't change what they're paid.
 8. A true exchange is never lost. In whatever order an order's true reports arrive, all are taken
    once those that were refused have been sent again.
+9. A free replacement that the customer keeps leaves the publisher with the same commission in the
+   end.
 
 ## Other rules
 - There's one currency. A line's `price` is for one unit, and is what commission is paid on, so the
@@ -68,6 +70,8 @@ SPEC.md and the tickets leave these open. Each is followed by what the service d
   canceled from the exchange's own time on.
 - A unit that's exchanged inside its window gets a new window when its replacement ships. One that's
   exchanged later stays payable, unless its replacement is canceled or returned.
+- A replacement at exactly 0.00 leaves the unit counting for what it did just before that exchange.
+  One that was saved before this rule left its unit counting for nothing, and that stands.
 - If an exchange inside the window is reported after a statement has paid for the unit, that
   commission is recovered, unless the new window has passed too. It's released again when it has.
 - A report is refused whole if its units weren't there to ship, cancel or take back at its time,

@@ -97,6 +97,8 @@ this.
 - An exchange adds no unit, and a unit never counts for more than it was ordered at. One that's
   exchanged inside its window waits for its replacement, and one that's exchanged later keeps the
   time when it became payable.
+- A replacement at 0.00 doesn't change what its unit counts for, and nor does shipping it. Only a
+  return or a cancellation takes away all that a unit counts for.
 
 If a return's or an exchange's units were matched to an earlier report, src/rematch.stet finds it
 others, which may be from another shipment or a later one. The first two rules don't cover that

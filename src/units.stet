@@ -94,7 +94,8 @@ spec fn Unit.becomes(self, next: Unit, movement: Movement, at: Moment) -> Bool {
     :exchange(replacement) => next.state is :awaiting_shipment
       and next.shipment is none
       and next.line == replacement.line
-      and next.value == min(@ordered_price, replacement.price)
+      and next.value
+        == (if replacement.price == 0 { @value } else { min(@ordered_price, replacement.price) })
       and if @payable_at is some(from) and from <= at and not movement.takes_stand_ins {
         next.payable_at == @payable_at
       } else {
@@ -127,7 +128,7 @@ fn Unit.after(self, movement: Movement, at: Moment) -> Unit {
       since: at,
       shipment: none,
       line: replacement.line,
-      value: min(@ordered_price, replacement.price),
+      value: if replacement.price == 0 { @value } else { min(@ordered_price, replacement.price) },
       payable_at: if @is_payable(at) and not movement.takes_stand_ins { @payable_at } else { none },
     }
   }
