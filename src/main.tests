@@ -602,6 +602,23 @@ test "months close once, in order, after they end, and their terms are then fixe
   })
 }
 
+test "no month of the year 0000 can be closed" {
+  with_server(() => {
+    ann = add_publisher("ann", since: "0000-01")
+    for month in ["0000-01", "0000-12"] {
+      refused = ann.close(month)
+      expect refused.status() == 400 and refused.text_at("code") == "bad_month"
+    }
+
+    expect ann.get("statements").int_at("items.size") == 0
+    expect ann.close("2026-01").status() == 201
+
+    // It's 400 even where another month would get 409.
+    expect ann.close("0000-06").status() == 400
+    expect add_publisher("bo").close("0000-06").status() == 400
+  })
+}
+
 test "the balance shows a correction until the next statement makes it" {
   with_server(() => {
     (ann, shop) = (add_publisher("ann"), add_account("shop", "shop"))
