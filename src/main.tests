@@ -619,6 +619,27 @@ test "no month of the year 0000 can be closed" {
   })
 }
 
+test "each route that takes a month has a proper answer, at every edge of the calendar" {
+  with_server(() => {
+    for year in [0, 1, 99, 100, 999, 1582, 1969, 1970, 2000, 2026, 2262, 9999] {
+      for month in [1, 2, 12].map(n => "{year.zero_pad(4)}-{n.zero_pad(2)}") {
+        publisher = add_publisher(month, since: month)
+        closing = if year == 0 { 400 } else if year < 2027 { 201 } else { 409 }
+        expect publisher.close(month).status() == closing
+        for path in ["statements/{month}", "statements/{month}/entries"] {
+          expect publisher.get(path).status() == (if closing == 201 { 200 } else { 404 })
+        }
+
+        for path in ["terms", "balance", "orders?month={month}"] {
+          expect publisher.get(path).status() == 200
+        }
+
+        expect analyst().get("/reports/cost?from={month}&to={month}").status() == 200
+      }
+    }
+  })
+}
+
 test "the balance shows a correction until the next statement makes it" {
   with_server(() => {
     (ann, shop) = (add_publisher("ann"), add_account("shop", "shop"))
