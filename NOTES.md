@@ -53,6 +53,7 @@ SPEC.md and the tickets leave these open. Each is followed by what the service d
   cancellation and exchange that's known when it's closed, even one that happened after its month.
 - A month can be closed once it has ended, and months close in order. A publisher's first statement
   may be for any month that they had terms in, and covers all before it. Nothing closes by itself.
+- Closing a month of the year 0000 gets 400 with the code `bad_month`, and saves nothing.
 - A close that fails its audit gets 500 with the code `does_not_add_up`, and saves nothing.
 - A month's commission is rounded once, with half a cent going up. So an entry can be a cent away
   from its own volume times its rate, and a recovery a cent away from its release.

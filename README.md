@@ -82,8 +82,9 @@ this.
 - A statement's total is the sum of its entries. It starts with the debt of the statement that was
   loaded as the last, and what's due is just what its total has over that debt. So over any run of
   statements from the first, what's been due is their totals plus the debt that's left.
-- A month passes the test for closing just if it's over, it's the next, and the publisher had terms
-  in it. Finding when it ends, and that every close applies the test, are only tested.
+- A month passes the test for closing just if it's after the year 0000, it's over, it's the next,
+  and the publisher had terms in it. Finding when it ends, and that every close applies the test,
+  are only tested.
 - Given a month's sales, its pending commission is never negative, and with what's earned makes up
   the true cost.
 

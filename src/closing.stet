@@ -58,13 +58,20 @@ fn close(editable: EditableBooks, edit tx: Tx, closing: Closing) -> Created<Stat
 
 // A publisher's first statement may be for any month, and covers those before it.
 fn check_can_close(month: YearMonth, history: [Terms], last_closed: YearMonth?, now: Moment) {
-  // A month can be closed just if it's over, it's the next one, and the publisher had terms in it.
+  // A month can be closed just if it's after the year 0000, it's over, it's the next one, and the
+  // publisher had terms in it.
   claim succeeds
-    == (now >= earnings.end_of(month)
+    == (month.year > 0
+      and now >= earnings.end_of(month)
       and (if last_closed is some(last) {
         12 * month.year + month.month == 12 * last.year + last.month + 1
       })
       and any each in history { each.from_month <= month })
+
+  // Postgres's dates have no year 0.
+  if month.year == 0 {
+    fail error.bad_request("No month of the year 0000 can be closed.", code: "bad_month")
+  }
 
   if now < earnings.end_of(month) {
     fail error.conflict("That month hasn't ended.", code: "month_not_over")
