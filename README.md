@@ -98,6 +98,8 @@ this.
 - An exchange adds no unit, and a unit never counts for more than it was ordered at. One that's
   exchanged inside its window waits for its replacement, and one that's exchanged later keeps the
   time when it became payable.
+- Given the same window for both shipments, a replacement is never payable sooner than the unit that
+  came back would have been.
 - A replacement at 0.00 doesn't change what its unit counts for, and nor does shipping it. Only a
   return or a cancellation takes away all that a unit counts for.
 

@@ -151,6 +151,30 @@ spec fn Movement.may_take(self, unit: Unit, at: Moment) -> Bool {
   is_there and unit.line == @line and if @shipment is some(named) { unit.shipment == some(named) }
 }
 
+// An exchange never makes a unit payable sooner. That's so of a stand-in too, whichever unit really
+// came back, since that one had shipped by the time of the exchange.
+pub proof fn exchange_is_never_sooner(
+  real: Unit,
+  taken: Unit,
+  exchange: Movement,
+  exchanged_at: Moment,
+  shipping: Movement,
+  shipped_at: Moment,
+) {
+  require exchange.change is :exchange(_) and exchange.may_take(taken, exchanged_at)
+  require real.since <= exchanged_at and (real == taken or exchange.takes_stand_ins)
+  require shipping.may_take(taken.after(exchange, exchanged_at), shipped_at)
+
+  // All of an order's shipments have the same window.
+  require shipping.change is :ship(shipment)
+    and real.payable_at is some(from)
+    and from <= real.since + shipment.window
+
+  claim real.payable_at is some(first)
+    and taken.after(exchange, exchanged_at).after(shipping, shipped_at).payable_at is some(last)
+    and first <= last
+}
+
 // Returns the positions of the units that fit, in the order that they're taken. The last to be
 // shipped come back first. That leaves the earlier ones for a return that happened before this one,
 // but is reported after it.
