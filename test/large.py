@@ -9,6 +9,7 @@ import subprocess
 import time
 import urllib.error
 import urllib.request
+from collections import Counter
 from concurrent.futures import ThreadPoolExecutor
 from decimal import Decimal
 
@@ -80,6 +81,30 @@ def return_what_was_guessed():
     assert {group["state"] for group in call("GET", "/orders/guessed")["units"]} == {"returned"}
 
 
+def exchange_what_was_guessed(order, line_of):
+    """The exchange arrives last, after a return that has its units and its replacements' shipment."""
+    counts = Counter(line_of(line) for line in LINES)
+    lines = [{"id": id, "sku": "s", "quantity": 10 * n, "price": PRICE} for id, n in counts.items()]
+    call("POST", "/orders", {"id": order, "placed_at": "2024-01-05T12:00:00Z", "lines": lines})
+
+    def five(line):
+        return {"line": line_of(line), "quantity": 5}
+
+    report(order, "shipments", "2024-01-06", five)
+    report(order, "returns", "2024-01-25", five)
+    for id, half in [("s2", LINES[:500]), ("s3", LINES[500:])]:
+        items = [*map(five, half), *({"line": "x" + line[1:], "quantity": 5} for line in half)]
+        body = {"id": id, "at": "2024-01-20T12:00:00Z", "items": items}
+        call("POST", f"/orders/{order}/shipments", body, "shipments")
+    report(order, "exchanges", "2024-01-10", lambda line: {
+        **five(line),
+        "replacement": {"line": "x" + line[1:], "sku": "s" * 200, "price": 0},
+    })
+    units = call("GET", f"/orders/{order}")["units"]
+    assert {(group["state"], group["value"]) for group in units} == {("returned", 0), ("shipped", PRICE)}
+    assert sum(group["quantity"] for group in units if group["state"] == "shipped") == 5_000
+
+
 def add_up_entries(books, month):
     total, after = 0, ""
     while True:
@@ -119,6 +144,8 @@ def main():
     assert call("GET", "/reports/cost", name="report")["total"]["true_cost"] == stated
     assert len(call("GET", f"{books}/orders/order-0", name="show order")["lines"]) == 2000
     return_what_was_guessed()
+    exchange_what_was_guessed("many-lines", lambda line: line)
+    exchange_what_was_guessed("one-line", lambda _: LINES[0])
     for name, seconds in slowest.items():
         print(f"{name}: {seconds:.2f} s")
 
