@@ -17,8 +17,6 @@ SPEC.md and the tickets leave these open. Each is followed by what the service d
 - **When does a return window start?** At shipment, since deliveries aren't reported.
 - **What if a replacement has another price?** The unit earns on the lower of the price first
   ordered and the price of the item that the customer now has, unless that's 0.00 (rule 9).
-- **What if the shop gives a replacement an order number of its own?** It still has to report it as
-  an exchange on the original order. Sent as a new order, it can't be told from a new sale.
 - **"An exchange never makes a unit payable sooner" than what?** Than the unit that really came back
   would have been. A unit that stands in for it may have shipped after the exchange, and then its
   `payable_at` can move earlier, to the end of the replacement's window.
@@ -26,8 +24,6 @@ SPEC.md and the tickets leave these open. Each is followed by what the service d
   can't change, so the difference is shown as a correction, and goes on the next statement.
 - **What if recoveries exceed a statement's earnings?** Nothing is due, and the debt is set against
   later statements. The publisher isn't billed.
-- **Should the shop's reports wait for a close, or be refused?** They wait, for up to 30 s, so the
-  shop seldom has to send one again. Enough of them hold up everyone else until the close ends.
 
 ## Rules that must always hold
 1. A publisher's statements add up to what a fresh calculation of the same months gives.
@@ -89,3 +85,10 @@ SPEC.md and the tickets leave these open. Each is followed by what the service d
   queries. Queries are listed oldest first. Accounts' ids do come from one counter.
 - `true_cost` supposes that all that's pending will be kept. `commission_as_ordered` is what the
   same orders would have cost if nothing had fallen through.
+
+The owner has settled the review's questions, with no change to the program:
+- The shop's reports wait for a close, for up to a request's 30 s, and aren't refused because of it.
+  Enough of them hold up everyone else until the close ends.
+- A replacement that's sent as a new order is a new sale, since only the shop can tell them apart.
+- Withdrawing a mistaken report, or changing an order's publisher, was left out of the ticket. There
+  is still no way to do either.

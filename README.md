@@ -63,6 +63,10 @@ a month of 500,000 lines took 30 s and 250 MB. The shop's reports on that publis
 meanwhile, and 15 of them would hold up every other request, so close a very large month at a quiet
 time.
 
+**The shop has to report a replacement as an exchange on the original order,** even if it gives it
+an order number of its own. Sent as a new order, it's a new sale, and earns a second commission. A
+warranty replacement can be priced at 0.00, which leaves its unit counting for what it did before.
+
 An exchange's items are matched to units in the order that they're listed. If one needs a unit that
 an earlier report or item with no `shipment` was matched to, the exchange is still taken, but we
 can't be sure of its units' windows. So every unit in it counts as exchanged inside its window,
@@ -97,7 +101,7 @@ this.
   A unit that's returned or canceled counts for nothing, and is never moved again.
 - An exchange adds no unit, and a unit never counts for more than it was ordered at. One that's
   exchanged inside its window waits for its replacement, and one that's exchanged later keeps the
-  time when it became payable.
+  time when it became payable, unless it's a stand-in (below).
 - Given the same window for both shipments, a replacement is never payable sooner than the unit that
   came back would have been.
 - A replacement at 0.00 doesn't change what its unit counts for, and nor does shipping it. Only a
@@ -107,7 +111,7 @@ If a return's or an exchange's units were matched to an earlier report, src/rema
 others, which may be from another shipment or a later one. The first two rules don't cover that
 choice, which is only tested. That it finds the right number on each line is checked on every call.
 A unit that's marked as such a stand-in is proved to wait for its replacement, however late it's
-exchanged.
+exchanged. That just those units are marked is only tested.
 
 Nor does the first rule cover a shipment that's taken ahead of an exchange, as NOTES.md describes.
 Holding its replacements, and shipping them when the exchange comes, are only tested
@@ -135,6 +139,7 @@ queries; and who may see what.
 - Random seasons with two publishers, and reports that are late, early or repeated, are compared
   with a plain model at each step (src/season.tests).
 - True stories of an order's units are reported in a random order, and every report has to be taken.
+  Some have replacements that share reports with other units, and are exchanged again.
 - A close is raced with a read, a return, a change of terms, an accepted query and a second close,
   and a return with a read and its own repeat, at each offset of one statement (src/races.tests).
 - Scenes are run with and without a secret, and the replies compared. None to a publisher depends

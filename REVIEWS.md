@@ -27,6 +27,8 @@ All four have been fixed.
    changing ADMIN_TOKEN doesn't end.
 
 ### For the owner to decide
+The owner has since decided all five, and NOTES.md has the rules.
+
 - **An exchange can be refused as in bug 1,** if an earlier report with no shipment took its unit.
   Which unit is exchanged decides when commission is paid, so accepting it needs a rule.
 - **The shop's reports can hold up everyone during a large close.** Twenty returns for that
@@ -43,7 +45,7 @@ All four have been fixed.
 - The audit trusts each unit's window. One that was changed by hand in the database was paid for
   without shipping. No route can do that.
 - A query about an order that exists took as long as one about an order that doesn't, over 400 each.
-- Closing the month 0000-01 gets 500, and saves nothing.
+- Closing the month 0000-01 gets 500, and saves nothing. (It now gets 400.)
 
 ### What the claims permit
 - `settle` could put an amount on the wrong line, as long as the month's total and the signs hold.
