@@ -3,12 +3,9 @@
 ## Open questions
 SPEC.md and the tickets leave these open. Each is followed by what the service does today.
 
-- **What if an exchange and its replacement's shipment each need the other first?** That happens if
-  the box also has a unit whose return was reported early, with no shipment named. To keep rule 8,
-  a shipment may have lines that don't exist yet, if a return or an exchange that named no shipment
-  could have meant one of its other units. Those items ship when an exchange makes their line. That
-  exchange is refused if it's dated after the shipment, or makes too few. The price is that a
-  mistyped line in such a shipment isn't refused, and ships nothing.
+- **Does "neither waits for the other" cover a close that's still running?** A decision waits for a
+  running close of either publisher, as the shop's reports do. Until it's saved, or its 30 s are up,
+  it may hold up the other's close and reports. No close needs the other publisher to have closed.
 - **Which month does a sale count in?** The month in which its order was placed, in UTC, however
   late it ships.
 - **What is monthly volume?** The value of that month's units that are payable and haven't come
@@ -17,28 +14,30 @@ SPEC.md and the tickets leave these open. Each is followed by what the service d
 - **When does a return window start?** At shipment, since deliveries aren't reported.
 - **What if a replacement has another price?** The unit earns on the lower of the price first
   ordered and the price of the item that the customer now has, unless that's 0.00 (rule 9).
-- **"An exchange never makes a unit payable sooner" than what?** Than the unit that really came back
-  would have been. A unit that stands in for it may have shipped after the exchange, and then its
-  `payable_at` can move earlier, to the end of the replacement's window.
 - **What does "always add up" mean between a late return and the next close?** Closed statements
   can't change, so the difference is shown as a correction, and goes on the next statement.
 - **What if recoveries exceed a statement's earnings?** Nothing is due, and the debt is set against
   later statements. The publisher isn't billed.
 
 ## Rules that must always hold
-1. A publisher's statements add up to what a fresh calculation of the same months gives.
+1. A publisher's statements add up to what a fresh calculation of the same months gives. However an
+   order has been declined or moved, once they've closed another month, that's what they'd have
+   earned had it been its present publisher's from the start, or nobody's if it's declined.
 2. A closed statement never changes. What has to be put right is on the next one.
 3. We pay nothing for a unit until it has shipped and its return window has passed, and we get the
    commission back if the sale falls through.
-4. An exchange stays with the publisher who referred the order, and never earns a second commission
-   or makes a unit payable sooner.
+4. An exchange stays with its order, whichever publisher has that, and never earns a second
+   commission or makes a unit payable sooner.
 5. A return never raises a publisher's rate or commission.
-6. Nothing counts twice, however often it's sent, and no order earns for two publishers.
+6. Nothing counts twice, however often it's sent, and no order earns for two publishers. One who has
+   lost an order gives back what it earned on their next statement.
 7. A publisher sees only their own business, and can't change what they're paid.
 8. A true exchange is never lost. In whatever order an order's true reports arrive, all are taken
    once those that were refused have been sent again.
 9. A free replacement that the customer keeps leaves the publisher with the same commission in the
    end.
+10. Only a decision moves an order between publishers, declines it or lifts a decline. No decision
+    is ever changed or deleted.
 
 ## Other rules
 - There's one currency. A line's `price` is for one unit, and is what commission is paid on, so the
@@ -72,23 +71,40 @@ SPEC.md and the tickets leave these open. Each is followed by what the service d
 - If an exchange inside the window is reported after a statement has paid for the unit, that
   commission is recovered, unless the new window has passed too. It's released again when it has.
 - A report is refused whole if its units weren't there to ship, cancel or take back at its time,
-  apart from the shipments in the first open question. So a report that arrives ahead of one that
+  apart from the early shipments described below. So a report that arrives ahead of one that
   it depends on may have to be sent again, once that one is taken. No time may be more than five
   minutes in the future.
 - The shop's ids are 1 to 100 bytes, with no slash. An order's goes in paths, so it's also refused
   if it has a control character, or could be read as `.` or `..`, as `..;` could.
 - An order or a report that's sent again gets 200 and changes nothing. A different one under the
   same id gets 409. A report's id only has to be unique for its kind and its order.
-- A query can be accepted only if the shop has reported the order and no other publisher has it. A
-  publisher may have 1,000 open queries, and one for each order.
+- A declined order keeps its publisher, but earns nothing and adds nothing to their volume. A month
+  whose orders are all declined or removed is left out of their balance's `sale_months`.
+- A moved order earns on its new publisher's terms, in the month that it was placed. An order with
+  no publisher can be credited too. A decision that's undone before a publisher's next close makes
+  no entry for them.
+- A decision that's sent again, by any analyst, gets 200 with the order as it is now. A different
+  one under that id gets 409. A `publisher_id` of null counts as left out.
+- A decision's `at` is when it was saved, and is always after that of the order's last decision.
+- A publisher may query their own declined order. A query can be accepted only if the shop has
+  reported the order, it isn't declined and no other publisher has it. A publisher may have 1,000
+  open queries, and one for each order.
 - A query's id is a random number of up to 15 digits, so that it doesn't count other publishers'
   queries. Queries are listed oldest first. Accounts' ids do come from one counter.
 - `true_cost` supposes that all that's pending will be kept. `commission_as_ordered` is what the
   same orders would have cost if nothing had fallen through.
 
-The owner has settled the review's questions, with no change to the program:
+The owner has settled these:
 - The shop's reports wait for a close, for up to a request's 30 s, and aren't refused because of it.
   Enough of them hold up everyone else until the close ends.
 - A replacement that's sent as a new order is a new sale, since only the shop can tell them apart.
-- Withdrawing a mistaken report, or changing an order's publisher, was left out of the ticket. There
-  is still no way to do either.
+- A mistaken report can't be withdrawn.
+- The choice on early shipments stands. An exchange and its replacement's shipment each need the
+  other first if the box also has a unit whose return was reported early, with no shipment named. To
+  keep rule 8, a shipment may have lines that don't exist yet, if a return or an exchange that named
+  no shipment could have meant one of its other units. Those items ship when an exchange makes their
+  line. That exchange is refused if it's dated after the shipment, or makes too few. The price is
+  that a mistyped line in such a shipment isn't refused, and ships nothing.
+- The choice on "payable sooner" stands. In rule 4, it means sooner than the unit that really came
+  back would have been. A unit that stands in for it may have shipped after the exchange, and then
+  its `payable_at` can move earlier, to the end of the replacement's window.
