@@ -150,10 +150,14 @@ pub fn referred_orders(books: Books) -> sql.Rows<Orders> {
   Orders.rows().where("publisher_id = {books.publisher}").read_only()
 }
 
+fn earning_orders(books: Books) -> sql.Rows<Orders> { referred_orders(books).where("not declined") }
+
 pub type Lines {}
 Lines is tables.Shared { name = "line" }
 
 pub fn lines(_: Shop) -> Table<Lines> { Lines.rows() }
+
+pub fn all_lines(_: Analyst) -> sql.Rows<Lines> { Lines.rows().read_only() }
 
 pub fn referred_lines(books: Books) -> sql.Rows<Lines> {
   Lines.rows().where("order_id in (select orders.id from {referred_orders(books)})").read_only()
@@ -168,17 +172,20 @@ Units is tables.Shared {
 
 pub fn units(_: Shop) -> Table<Units> { Units.rows() }
 
+pub fn all_units(_: Analyst) -> sql.Rows<Units> { Units.rows().read_only() }
+
 pub fn referred_units(books: Books) -> sql.Rows<Units> {
   Units.rows().where("order_id in (select orders.id from {referred_orders(books)})").read_only()
 }
 
 pub fn editable_units(editable: EditableBooks) -> Table<Units> {
-  Units.rows().where("order_id in (select orders.id from {referred_orders(editable.books)})")
+  Units.rows().where("order_id in (select orders.id from {earning_orders(editable.books)})")
 }
 
 // A unit, with the columns of its order that its commission depends on.
 pub data Sale is Row {
   publisher_id: Int?,
+  declined: Bool,
   month: YearMonth,
   placed_at: Moment,
   order_id: Text,
@@ -188,14 +195,33 @@ pub data Sale is Row {
 
 pub fn referred_sales(books: Books) -> sql.Rows<Sale> { sales_in(referred_orders(books)) }
 
+pub fn earning_sales(books: Books) -> sql.Rows<Sale> { sales_in(earning_orders(books)) }
+
 pub fn all_sales(_: Analyst) -> sql.Rows<Sale> { sales_in(Orders.rows().read_only()) }
 
 fn sales_in(chosen: sql.Rows<Orders>) -> sql.Rows<Sale> {
   """
-    select orders.publisher_id, orders.month, orders.placed_at, unit.*
+    select orders.publisher_id, orders.declined, orders.month, orders.placed_at, unit.*
     from {Units.rows()} join {chosen} on orders.id = unit.order_id
     """
 }
+
+// What a publisher's statements have counted for orders that no longer earn for them.
+pub type LostUnits {}
+LostUnits is tables.Shared { name = "lost_unit" }
+
+pub fn lost_units(books: Books) -> sql.Rows<LostUnits> {
+  LostUnits.rows().where("publisher_id = {books.publisher}").read_only()
+}
+
+pub fn editable_lost_units(editable: EditableBooks) -> Table<LostUnits> {
+  LostUnits.rows().restrict_to("publisher_id = {editable.books.publisher}")
+}
+
+pub type Decisions {}
+Decisions is tables.Shared { name = "decision" }
+
+pub fn decisions(_: Analyst) -> Table<Decisions> { Decisions.rows() }
 
 pub type Events {}
 Events is tables.Shared { name = "event" }

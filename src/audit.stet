@@ -40,10 +40,12 @@ pub fn check(edit tx: Tx, books: Books, closed: YearMonth) {
   months = tx.all<Comparison>("""
     with counted as (
       select month as sale_month, stated,
-        case when payable_at < (
+        case when not declined and payable_at < (
           select (({closed}::text || '-01')::date + interval '1 month') at time zone 'UTC')
         then value else 0 end as value
-      from {access.referred_sales(books)}),
+      from {access.referred_sales(books)}
+      union all
+      select month, stated, 0 from {access.lost_units(books)}),
     sold as (
       select sale_month, sum(value) as volume, count(*) filter (where stated <> value) as misstated
       from counted group by sale_month),
@@ -54,11 +56,12 @@ pub fn check(edit tx: Tx, books: Books, closed: YearMonth) {
       from {access.standings(books)} order by sale_month, month desc)
     select sale_month,
       coalesce(sold.volume, 0) as volume,
-      (select round(sold.volume * max((tier ->> 'rate')::numeric), 2)
+      case when sold.volume is null then 0 else (
+        select round(sold.volume * max((tier ->> 'rate')::numeric), 2)
         from jsonb_array_elements((
           select tiers from {access.terms(books)} where from_month <= sold.sale_month
           order by from_month desc limit 1)) as tier
-        where (tier ->> 'from')::numeric <= sold.volume) as commission,
+        where (tier ->> 'from')::numeric <= sold.volume) end as commission,
       coalesce(sold.misstated, 0) as misstated_units,
       coalesce(entered.amount, 0) as entered,
       coalesce(standings.volume, 0) as standing_volume,

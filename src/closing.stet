@@ -1,5 +1,6 @@
 // Closes a publisher's month. Each unit records the value that statements have counted for it, and
-// a new statement has an entry wherever that differs from its payable value.
+// a new statement has an entry wherever that differs from its payable value. It also recovers all
+// that was counted for the units that they've lost (src/handover.stet).
 import error
 import json { Json }
 import sql { Row }
@@ -51,6 +52,7 @@ fn close(editable: EditableBooks, edit tx: Tx, closing: Closing) -> Created<Stat
     update {access.editable_units(editable)} set stated = {payable_value(cutoff)}
     where stated <> {payable_value(cutoff)}
     """)
+  tx.execute("delete from {access.editable_lost_units(editable)}")
 
   audit.check(edit tx, books, month)
   Created(statements.show_statement(books, edit tx, month))
@@ -102,7 +104,9 @@ fn draw_up(edit tx: Tx, books: Books, history: [Terms], cutoff: Moment) -> Draft
       count(*) as quantity, abs(sum(gain)) as volume
     from (
       select month, order_id, ordered_line, {payable_value(cutoff)} - stated as gain
-      from {access.referred_sales(books)}) as compared
+      from {access.earning_sales(books)}
+      union all
+      select month, order_id, ordered_line, -stated from {access.lost_units(books)}) as compared
     where gain <> 0
     group by month, is_gain, order_id, ordered_line
     order by month, is_gain, order_id, ordered_line

@@ -264,5 +264,53 @@ pub Migrations is db.Schema {
           check (id <> 1 or token_hash is null)
         """,
     ),
+
+    // An older build would pay for declined orders, so it mustn't start.
+    db.step(
+      "create_decision",
+      """
+        alter table orders add declined boolean not null default false;
+
+        create table decision (
+          order_id text not null references orders,
+          id text not null,
+          action text not null,
+          publisher_id bigint references account,
+          reason text not null,
+          at timestamptz not null,
+          analyst_id bigint not null references account,
+          previous_publisher_id bigint references account,
+          primary key (order_id, id),
+          unique (order_id, at));
+
+        create table lost_unit (
+          publisher_id bigint not null references account,
+          order_id text not null,
+          number integer not null,
+          month text collate "C" not null,
+          ordered_line text not null,
+          stated numeric(10, 2) not null check (stated > 0),
+          primary key (publisher_id, order_id, number))
+        """,
+    ).block_rollback(),
+    db_rules.on_update("decision_is_fixed", "decision", "false"),
+    db_rules.on_delete("decision_is_kept", "decision", "false"),
+
+    // Once an order has a publisher, the only update is the one that its last decision calls for.
+    db_rules.on_update(
+      "only_a_decision_moves_an_order",
+      "orders",
+      """
+        (old.publisher_id is null and not new.declined) or (
+          (new.id, new.placed_at, new.month, new.return_days, new.report)
+            = (old.id, old.placed_at, old.month, old.return_days, old.report)
+          and (new.publisher_id, new.declined) <> (old.publisher_id, old.declined)
+          and (old.publisher_id, new.publisher_id, new.declined) = (
+            select previous_publisher_id, coalesce(publisher_id, previous_publisher_id),
+              action = 'decline'
+            from decision where order_id = new.id order by at desc limit 1))
+        """,
+    ),
+    db_rules.drop("referral_is_final"),
   ]
 }

@@ -31,7 +31,7 @@ data MonthVolume is Row { month: YearMonth, volume: Volume }
 pub fn calculate(edit tx: Tx, books: Books, cutoff: Moment) -> List<Earned> {
   history = terms.history(edit tx, books)
   months = tx.all<MonthVolume>("""
-    select month, sum({payable_value(cutoff)}) as volume from {access.referred_sales(books)}
+    select month, sum({payable_value(cutoff)}) as volume from {access.earning_sales(books)}
     where placed_at < {cutoff} group by month order by month
     """)
 

@@ -161,3 +161,17 @@ pub fn Account.ask(self, order: Str) -> Reply {
 }
 
 pub fn accept(query: Int) -> Reply { analyst().post("/queries/{query}/accept", "\{}") }
+
+pub fn decision(id: Str, action: Str, publisher: Int?, reason: Str = "We looked into it.") -> Text {
+  var body = json.object().put("id", id).put("action", action)
+  if publisher is some(named) { body = body.put("publisher_id", named) }
+  body.put("reason", reason).finish()
+}
+
+pub fn decide(order: Str, body: Str) -> Reply { analyst().post("/orders/{order}/decisions", body) }
+
+pub fn decline(order: Str, id: Str) -> Reply { decide(order, decision(id, "decline", none)) }
+
+pub fn Account.credit(self, order: Str, id: Str) -> Reply {
+  decide(order, decision(id, "credit", @id))
+}

@@ -14,6 +14,7 @@ import server/http
 import ./access { Role }
 import ./accounts
 import ./database
+import ./decisions
 import ./refusals
 import ./reports
 import ./queries
@@ -43,6 +44,7 @@ fn add_routes(edit router: http.Router<Text>) {
   terms.add_routes(edit router)
   orders.add_routes(edit router)
   events.add_routes(edit router)
+  decisions.add_routes(edit router)
   closing.add_routes(edit router)
   statements.add_routes(edit router)
   balance.add_routes(edit router)

@@ -9,7 +9,8 @@ import server/scenarios { Reply, anonymous, becomes_true, set_peer }
 import server/test_db
 import server/two_worlds
 import ./helpers {
-  accept, add_account, add_publisher, analyst, conflict, exchanged, fields, item, units_of,
+  accept, add_account, add_publisher, analyst, conflict, decide, decision, decline, exchanged,
+  fields, item, units_of,
 }
 import ./races
 import ./rates { Money }
@@ -794,6 +795,186 @@ test "analysts see pending commission, and the cost after returns" {
     expect analyst().get("/reports/cost?to=2027-01").json_at("total.true_cost") == "120.00"
     expect ann.client.get("/reports/cost").status() == 403
     expect shop.client.get("/reports/cost").status() == 403
+  })
+}
+
+// ## Decisions
+
+// In January 2026, Ann refers orders 1 and 2, and Bo order 3.
+fn three_orders() -> (helpers.Account, helpers.Account, helpers.Account) {
+  (ann, bo) = (add_publisher("ann", since: "2026-01"), add_account("bo", "publisher"))
+  shop = add_account("shop", "shop")
+  _ = bo.set_terms("2026-01", `[{"from":0,"rate":0.04},{"from":500,"rate":0.08}]`)
+  sales: List<(Text, Int, Int, Money)> = [
+    ("1", ann.id, 4, 200),
+    ("2", ann.id, 2, 100),
+    ("3", bo.id, 1, 400),
+  ]
+  for (order, publisher, quantity, price) in sales {
+    expect shop.order(order, publisher, "2026-01-05T10:00:00Z", quantity, price).status() == 201
+    expect shop.ship(order, "2026-01-06T10:00:00Z", quantity).status() == 201
+  }
+
+  (ann, bo, shop)
+}
+
+fn three_paid_orders() -> (helpers.Account, helpers.Account, helpers.Account) {
+  (ann, bo, shop) = three_orders()
+  expect ann.totals(["2026-02"]) == "100.00" and bo.totals(["2026-02"]) == "16.00"
+  (ann, bo, shop)
+}
+
+test "a declined order is recovered, and paid again once it's credited" {
+  with_server(() => {
+    (ann, _, _) = three_paid_orders()
+    declined = decline("2", "d1")
+    expect declined.status() == 201 and declined.body == ann.get("orders/2").body
+    expect fields(declined, ["publisher_id", "declined"]) == "{ann.id} true"
+    expect fields(ann.get("orders"), ["items.0.declined", "items.1.declined"]) == "false true"
+    expect ann.get("balance").json_at("correction") == "-60.00"
+    expect ann.settle("2026-03") == "2026-01 recovery -20.00, 2026-01 rate_change -40.00"
+    expect fields(ann.get("statements/2026-03"), ["total", "debt_after"]) == "-60.00 60.00"
+
+    closed = ["2026-02", "2026-02/entries", "2026-03", "2026-03/entries"]
+    before = closed.map(path => ann.get("statements/{path}").body)
+    expect ann.credit("2", "d2").status() == 201
+    repeated = decline("2", "d1")
+    expect repeated.status() == 200 and repeated.json_at("declined") == "false"
+    expect fields(ann.close("2026-04"), ["total", "due", "debt_after"]) == "60.00 0.00 0.00"
+    expect closed.map(path => ann.get("statements/{path}").body) == before
+  })
+}
+
+test "a moved order earns on its new publisher's terms, and is hidden from the last" {
+  with_server(() => {
+    (ann, bo, shop) = three_paid_orders()
+    expect bo.credit("2", "d1").status() == 201
+    again = shop.order("2", ann.id, "2026-01-05T10:00:00Z", 2, 100)
+    expect again.status() == 200 and again.int_at("publisher_id") == bo.id
+    expect bo.settle("2026-03") == "2026-01 rate_change 16.00, 2026-01 release 16.00"
+    expect ann.get("balance").json_at("correction") == "-60.00"
+    expect ann.totals(["2026-03"]) == "-60.00"
+    expect ann.get("orders/2").status() == 404
+    expect fields(ann.get("orders"), ["items.size", "items.0.id"]) == `1 "1"`
+
+    report = analyst().get("/reports/cost")
+    expect fields(report, ["publishers.0.ordered_sales", "publishers.1.ordered_sales"])
+      == "800.00 600.00"
+    expect fields(report, ["publishers.0.true_cost", "publishers.1.true_cost"]) == "40.00 48.00"
+  })
+}
+
+test "each publisher gives back just what their own statements counted" {
+  with_server(() => {
+    (ann, bo, shop) = three_paid_orders()
+    _ = bo.credit("2", "d1")
+    expect bo.totals(["2026-03"]) == "32.00"
+    expect shop.refund("2", "2026-04-02T10:00:00Z", 1).status() == 201
+    _ = ann.credit("2", "d2")
+    expect ann.settle("2026-03") == "2026-01 recovery -10.00, 2026-01 rate_change -45.00"
+    expect ann.get("statements/2026-03/entries").int_at("items.0.quantity") == 1
+    expect bo.settle("2026-04") == "2026-01 recovery -16.00, 2026-01 rate_change -16.00"
+    expect bo.get("statements/2026-04/entries").int_at("items.0.quantity") == 2
+  })
+}
+
+test "decisions that are undone before a close make no entries" {
+  with_server(() => {
+    (ann, bo, _) = three_paid_orders()
+    for reply in [decline("2", "d1"), bo.credit("2", "d2"), ann.credit("2", "d3")] {
+      expect reply.status() == 201
+    }
+
+    expect ann.settle("2026-03") == "" and bo.settle("2026-03") == ""
+  })
+}
+
+test "an exchange goes with its order" {
+  with_server(() => {
+    (ann, bo, shop) = three_paid_orders()
+    _ = bo.credit("2", "d1")
+    expect shop.exchange("2", "2026-01-20T10:00:00Z", 1, "a", "b", 100).status() == 201
+    expect shop.ship("2", "2026-03-10T10:00:00Z", 1, "b").status() == 201
+    expect bo.totals(["2026-03", "2026-04"]) == "24.00 8.00"
+    expect ann.totals(["2026-03", "2026-04"]) == "-60.00 0.00"
+  })
+}
+
+test "a publisher can lose a month's only order, and be credited with one that was nobody's" {
+  with_server(() => {
+    (ann, bo, shop) = three_paid_orders()
+    _ = if each(true, false) { decline("3", "d1") } else { ann.credit("3", "d1") }
+    expect fields(bo.get("balance"), ["correction", "sale_months"]) == "-16.00 []"
+    expect bo.totals(["2026-03", "2026-04"]) == "-16.00 0.00"
+
+    _ = shop.order("4", none, "2026-01-05", 1, 500)
+    _ = shop.ship("4", "2026-01-06", 1)
+    expect conflict(decline("4", "d1")) == "not_credited"
+    expect bo.credit("4", "d1").status() == 201
+    expect bo.settle("2026-05") == "2026-01 release 40.00"
+  })
+}
+
+test "a decision that can't be made is refused, and isn't saved" {
+  with_server(() => {
+    (ann, bo, shop) = three_paid_orders()
+    for caller in [ann, bo, shop] {
+      refused = caller.client.post("/orders/2/decisions", decision("d1", "credit", bo.id))
+      expect refused.status() == 403
+    }
+
+    expect decline("4", "d1").status() == 404
+    for (body, field) in [
+      (decision("d1", "decline", none, ""), "reason"),
+      (decision("d1", "decline", none, "x".repeat(2_001)), "reason"),
+      (decision("d1", "credit", none), "publisher_id"),
+      (decision("d1", "decline", ann.id), "publisher_id"),
+      (decision("d1", "move", bo.id), "action"),
+      (decision("d/1", "decline", none), "id"),
+    ] {
+      refused = decide("2", body)
+      expect refused.status() == 400 and refused.text_at("field") == field
+    }
+
+    expect decide("2", decision("d1", "decline", none, "a{Char(0)}")).status() == 400
+    expect conflict(ann.credit("2", "d1")) == "already_credited"
+    for account in [add_publisher("cy", since: "2026-02").id, shop.id, -1, Int.max_value()] {
+      expect conflict(decide("2", decision("d1", "credit", account))) == "no_terms"
+    }
+
+    expect decline("2", "d1").status() == 201
+    expect conflict(decline("2", "d2")) == "not_credited"
+    expect conflict(decide("2", decision("d1", "decline", none, "Another."))) == "id_reused"
+    expect conflict(shop.credit("2", "d1")) == "id_reused"
+    expect decide("1", decision("d1", "decline", none, "é".repeat(2_000))).status() == 201
+  })
+}
+
+test "the database lets a referred order change only as its last decision says" {
+  with_server(() => {
+    (ann, bo, shop) = three_paid_orders()
+    _ = shop.order("4", none, "2026-01-05", 1, 500)
+    _ = bo.credit("2", "d1")
+    _ = ann.credit("2", "d2")
+    _ = decline("3", "d1")
+
+    rule = "only_a_decision_moves_an_order"
+    for id in ["1", "2", "3"] {
+      expect_refused(rule, "update orders set publisher_id = {bo.id} where id = {id}")
+      expect_refused(rule, "update orders set publisher_id = {ann.id} where id = {id}")
+      expect_refused(rule, "update orders set publisher_id = null where id = {id}")
+      expect_refused(rule, "update orders set declined = not declined where id = {id}")
+      expect_refused(rule, "update orders set month = '2026-02' where id = {id}")
+    }
+
+    expect_refused(rule, "update orders set declined = true where id = '4'")
+    expect_refused("decision_is_fixed", "update decision set reason = 'Another.'")
+    expect_refused("decision_is_kept", "delete from decision")
+
+    // A decision doesn't let anything else change along with it.
+    tamper("insert into decision values ('1', 'd1', 'decline', null, 'Fraud.', now(), 1, {ann.id})")
+    expect_refused(rule, "update orders set declined = true, return_days = 0 where id = '1'")
+    tamper("update orders set declined = true where id = '1'")
   })
 }
 

@@ -9,7 +9,7 @@ import server/db { Page, Tx }
 import server/http
 import server/owned
 import server/verbs { Verbs }
-import ./access { Books, Shop }
+import ./access { Analyst, Books, Shop }
 import ./inputs { OrderId, Quantity, Reference, Sku, max_lines, max_units }
 import ./terms
 import ./units { Price, State, Unit }
@@ -26,6 +26,7 @@ pub fn add_routes(edit router: http.Router<Text>) {
 pub data Order is Row {
   id: Text,
   publisher_id: Int?,
+  declined: Bool,
   placed_at: Moment,
   month: YearMonth,
   return_days: Int,
@@ -34,6 +35,11 @@ pub data Order is Row {
 pub Order is Json { writes_null = true }
 
 pub fn Order.window(self) -> Duration { 24h * @return_days }
+
+// Returns the publisher whose volume the order adds to.
+pub fn Order.earns_for(self) -> Int? {
+  if @declined { none } else { @publisher_id }
+}
 
 pub data Line is Json, Row { id: Text, sku: Text, quantity: Int, price: Price }
 
@@ -171,6 +177,11 @@ fn show_order(shop: Shop, edit tx: Tx, id: Reference) -> OrderView {
 
 pub fn reply(edit tx: Tx, shop: Shop, status: u16, id: Reference) -> http.Response {
   http.json(status, json.encode(show_order(shop, edit tx, id)))
+}
+
+pub fn reply_to_analyst(edit tx: Tx, analyst: Analyst, status: u16, order: Order) -> http.Response {
+  shown = view(edit tx, order, access.all_lines(analyst), access.all_units(analyst))
+  http.json(status, json.encode(shown))
 }
 
 fn show_referred_order(books: Books, edit tx: Tx, id: Reference) -> OrderView {

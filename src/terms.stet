@@ -63,6 +63,12 @@ pub fn history(edit tx: Tx, books: Books) -> List<Terms> {
   tx.all<TermsRow>("select * from {access.terms(books)}").map(row => row.terms())
 }
 
+// It's empty if there's no such publisher.
+pub fn history_of(edit tx: Tx, analyst: Analyst, publisher: Int) -> List<Terms> {
+  tx.all<TermsRow>("select * from {access.all_terms(analyst)} where publisher_id = {publisher}")
+    .map(row => row.terms())
+}
+
 // Returns each publisher's history, by their id.
 pub fn histories(edit tx: Tx, analyst: Analyst) -> Map<Int, List<Terms>> {
   var found = Map<Int, List<Terms>>()
