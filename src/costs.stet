@@ -8,6 +8,7 @@ pub data Sales is Row {
   ordered: Volume,
   canceled: Volume,
   returned: Volume,
+  declined: Volume,  // what the units of declined orders would have counted for
   payable: Volume,
   waiting: Volume,  // to ship, or for a window to pass
 }
@@ -17,6 +18,7 @@ pub data Cost is Json {
   canceled_sales: Money = 0,
   returned_sales: Money = 0,
   exchanged_down: Money = 0,  // lost to cheaper replacements
+  declined_sales: Money = 0,
   net_sales: Money = 0,
   pending_sales: Money = 0,          // the part of `net_sales` that isn't payable yet
   commission_as_ordered: Money = 0,  // had nothing fallen through
@@ -39,7 +41,8 @@ pub fn cost_of(tiers: Tiers, sales: Sales) -> Cost {
     ordered_sales: sales.ordered,
     canceled_sales: sales.canceled,
     returned_sales: sales.returned,
-    exchanged_down: sales.ordered - sales.canceled - sales.returned - net,
+    exchanged_down: sales.ordered - sales.canceled - sales.returned - sales.declined - net,
+    declined_sales: sales.declined,
     net_sales: net,
     pending_sales: sales.waiting,
     commission_as_ordered: commission(tiers, sales.ordered),
@@ -54,6 +57,7 @@ pub fn Cost.add(edit self, other: Cost) {
   @canceled_sales += other.canceled_sales
   @returned_sales += other.returned_sales
   @exchanged_down += other.exchanged_down
+  @declined_sales += other.declined_sales
   @net_sales += other.net_sales
   @pending_sales += other.pending_sales
   @commission_as_ordered += other.commission_as_ordered

@@ -783,8 +783,8 @@ test "analysts see pending commission, and the cost after returns" {
 
     expect analyst().get("/reports/cost?publisher_id={ann.id}").json_at("total")
       == `{"ordered_sales":1600.00,"canceled_sales":200.00,"returned_sales":200.00,`
-        + `"exchanged_down":50.00,"net_sales":1150.00,"pending_sales":350.00,`
-        + `"commission_as_ordered":160.00,"earned_commission":40.00,`
+        + `"exchanged_down":50.00,"declined_sales":0.00,"net_sales":1150.00,`
+        + `"pending_sales":350.00,"commission_as_ordered":160.00,"earned_commission":40.00,`
         + `"pending_commission":75.00,"true_cost":115.00}`
 
     report = analyst().get("/reports/cost")
@@ -912,6 +912,26 @@ test "a publisher can lose a month's only order, and be credited with one that w
     expect conflict(decline("4", "d1")) == "not_credited"
     expect bo.credit("4", "d1").status() == 201
     expect bo.settle("2026-05") == "2026-01 release 40.00"
+  })
+}
+
+test "a declined order's units leave the net sales, at what they'd have counted for" {
+  with_server(() => {
+    (ann, _, shop) = three_orders()
+    _ = decline("2", "d1")
+    expect ann.settle("2026-02") == "2026-01 release 40.00"
+    expect shop.refund("2", "2026-03-02T10:00:00Z", 1).status() == 201
+    expect analyst().get("/reports/cost?publisher_id={ann.id}").json_at("total")
+      == `{"ordered_sales":1000.00,"canceled_sales":0.00,"returned_sales":100.00,`
+        + `"exchanged_down":0.00,"declined_sales":100.00,"net_sales":800.00,`
+        + `"pending_sales":0.00,"commission_as_ordered":100.00,"earned_commission":40.00,`
+        + `"pending_commission":0.00,"true_cost":40.00}`
+
+    // This replacement is cheaper, and would be pending.
+    expect shop.exchange("2", "2026-01-20", 1, "a", "b", 60).status() == 201
+    expect fields(analyst().get("/reports/cost"), [
+      "months.0.exchanged_down", "months.0.declined_sales", "months.0.pending_sales",
+    ]) == "40.00 60.00 0.00"
   })
 }
 

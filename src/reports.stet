@@ -41,8 +41,9 @@ fn show_cost(analyst: Analyst, edit tx: Tx, filter: Filter) -> Report {
       sum(ordered_price) as ordered,
       coalesce(sum(ordered_price) filter (where state = {State.canceled}), 0) as canceled,
       coalesce(sum(ordered_price) filter (where state = {State.returned}), 0) as returned,
-      sum({payable}) as payable,
-      sum(value - {payable}) as waiting
+      coalesce(sum(value) filter (where declined), 0) as declined,
+      coalesce(sum({payable}) filter (where not declined), 0) as payable,
+      coalesce(sum(value - {payable}) filter (where not declined), 0) as waiting
     from {rows} where publisher_id is not null
     group by publisher_id, month
     """)
