@@ -150,7 +150,9 @@ pub fn referred_orders(books: Books) -> sql.Rows<Orders> {
   Orders.rows().where("publisher_id = {books.publisher}").read_only()
 }
 
-fn earning_orders(books: Books) -> sql.Rows<Orders> { referred_orders(books).where("not declined") }
+pub fn earning_orders(books: Books) -> sql.Rows<Orders> {
+  referred_orders(books).where("not declined")
+}
 
 pub type Lines {}
 Lines is tables.Shared { name = "line" }

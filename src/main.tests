@@ -935,6 +935,24 @@ test "a declined order's units leave the net sales, at what they'd have counted 
   })
 }
 
+test "a declined order can be queried, but accepting a query neither lifts that nor moves it" {
+  with_server(() => {
+    (ann, bo, _) = three_paid_orders()
+    _ = decline("2", "d1")
+    (anns, bos) = (ann.ask("2"), bo.ask("2"))
+    for asked in [anns, bos] {
+      expect asked.status() == 201
+      expect conflict(accept(asked.int_at("id"))) == "declined"
+    }
+
+    expect conflict(ann.ask("2")) == "already_asked"
+    _ = bo.credit("2", "d2")
+    expect accept(bos.int_at("id")).status() == 200
+    expect conflict(accept(anns.int_at("id"))) == "credited_to_another"
+    expect bo.totals(["2026-03"]) == "32.00"
+  })
+}
+
 test "a decision that can't be made is refused, and isn't saved" {
   with_server(() => {
     (ann, bo, shop) = three_paid_orders()

@@ -62,7 +62,7 @@ fn ask(books: Books, edit tx: Tx, new: NewQuery) -> Created<Query> {
     """)
 
   // The insert waits if their last query about it is being accepted, so this has to come after.
-  if tx.find<Order>(access.referred_orders(books), new.order_id) is not none {
+  if tx.find<Order>(access.earning_orders(books), new.order_id) is not none {
     fail error.conflict("That order is already credited to you.", code: "already_credited")
   }
 
@@ -98,6 +98,10 @@ fn accept(analyst: Analyst, edit tx: Tx, id: Int, decision: Decision) -> Query {
   all_orders = access.all_orders(analyst)
   order = tx.find_for_update<Order>(all_orders, query.order_id)
     else fail error.conflict("The shop hasn't reported that order.", code: "unknown_order")
+
+  if order.declined {
+    fail error.conflict("That order is declined.", code: "declined")
+  }
 
   editable = access.edit_books(edit tx, analyst, query.publisher_id)
   match order.publisher_id {
