@@ -225,6 +225,12 @@ Decisions is tables.Shared { name = "decision" }
 
 pub fn decisions(_: Analyst) -> Table<Decisions> { Decisions.rows() }
 
+pub fn decisions_touching(books: Books) -> sql.Rows<Decisions> {
+  Decisions.rows()
+    .where_any(["publisher_id = {books.publisher}", "previous_publisher_id = {books.publisher}"])
+    .read_only()
+}
+
 pub type Events {}
 Events is tables.Shared { name = "event" }
 

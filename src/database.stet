@@ -312,5 +312,12 @@ pub Migrations is db.Schema {
         """,
     ),
     db_rules.drop("referral_is_final"),
+    db.step(
+      "index_decision_by_publisher",
+      """
+        create index decision_by_publisher on decision (publisher_id, at, order_id);
+        create index decision_by_previous on decision (previous_publisher_id, at, order_id)
+        """,
+    ),
   ]
 }

@@ -1,12 +1,14 @@
 // An analyst declines an order, or credits it to a publisher. Nothing else can take an order from
 // the publisher who has it.
 import error
+import format
 import json { Json }
 import sql { Row }
-import server/db { Tx }
+import server/db { Page, Tx }
 import server/http
+import server/owned
 import server/verbs { Verbs }
-import ./access { Analyst }
+import ./access { Analyst, Books }
 import ./handover
 import ./inputs { Reference }
 import ./orders { Order }
@@ -14,6 +16,8 @@ import ./terms
 
 pub fn add_routes(edit router: http.Router<Text>) {
   router.change("POST /orders/:id/decisions", decide)
+  router.query("GET /orders/:id/decisions", list_decisions)
+  router.query("GET /publishers/:publisher/decisions", list_notices)
 }
 
 type Action = decline | credit
@@ -109,4 +113,56 @@ fn record(edit tx: Tx, analyst: Analyst, order: Order, decision: Decision) {
     analyst_id: analyst.id.to_int() else panic("a caller's id is their account's"),
     previous_publisher_id: order.publisher_id,
   })
+}
+
+// ## Who's told
+
+type Paging = owned.Wanted<100>
+
+data DecisionView {
+  decision: format.Flat<Decision>,
+  at: Moment,
+  analyst_id: Int,
+  previous_publisher_id: Int?,
+}
+
+DecisionView is Json { writes_null = true }
+
+fn list_decisions(
+  analyst: Analyst,
+  edit tx: Tx,
+  id: Reference,
+  paging: Paging,
+) -> Page<DecisionView> {
+  _ = error.found(tx.find<Order>(access.all_orders(analyst), id))
+  rows = access.decisions(analyst).where("order_id = {id}")
+  page = tx.page<SavedDecision>(rows, "at", paging.page())
+  items = page.items.map(saved => DecisionView {
+    decision: format.Flat(saved.decision),
+    at: saved.at,
+    analyst_id: saved.analyst_id,
+    previous_publisher_id: saved.previous_publisher_id,
+  })
+
+  Page { items, next: page.next }
+}
+
+type Effect = credited | declined | removed
+
+// What a publisher is told of a decision that touched them.
+data Notice is Json { order_id: Text, at: Moment, effect: Effect, reason: Text }
+
+fn SavedDecision.notice_to(self, publisher: Int) -> Notice {
+  effect: Effect = match @decision.action {
+    :decline => :declined
+    :credit => if @decision.publisher_id == publisher { :credited } else { :removed }
+  }
+
+  Notice { order_id: @order_id, at: @at, effect, reason: @decision.reason }
+}
+
+fn list_notices(books: Books, edit tx: Tx, paging: Paging) -> Page<Notice> {
+  // `next` shows the columns that a page is sorted by, so they have to be ones that a notice has.
+  page = tx.page<SavedDecision>(access.decisions_touching(books), "at, order_id", paging.page())
+  Page { items: page.items.map(saved => saved.notice_to(books.publisher)), next: page.next }
 }

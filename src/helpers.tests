@@ -175,3 +175,16 @@ pub fn decline(order: Str, id: Str) -> Reply { decide(order, decision(id, "decli
 pub fn Account.credit(self, order: Str, id: Str) -> Reply {
   decide(order, decision(id, "credit", @id))
 }
+
+// Reads a whole list, `limit` items at a time, and returns one field of each.
+pub fn listed(client: TestClient, path: Str, field: Str, limit: Int = 2) -> List<Text> {
+  var found = List<Text>(), after = ""
+  loop {
+    page = json.parse(client.get("{path}?limit={limit}&after={after}").body)
+    found.extend(page.at("items").items().map(each => each.at(field).text()))
+    after = page.at("next").opt_text() else return found
+  }
+}
+
+// Describes a publisher's list of decisions, as in "declined removed".
+pub fn Account.effects(self) -> Text { listed(@client, @path("decisions"), "effect").join(" ") }

@@ -694,6 +694,7 @@ test "a missing order that's accepted counts in its own month, on the next state
     expect conflict(accept(query)) == "already_decided"
     expect analyst().get("/queries?status=open").int_at("items.size") == 0
     expect ann.settle("2026-12") == "2026-10 rate_change 30.00, 2026-10 release 40.00"
+    expect ann.effects() == "" and analyst().get("/orders/2/decisions").json_at("items") == "[]"
 
     // The shop's first report is still known for a repeat.
     expect shop.order("2", none, "2026-10-05", 3, 200).int_at("publisher_id") == ann.id
@@ -842,6 +843,7 @@ test "a declined order is recovered, and paid again once it's credited" {
     expect repeated.status() == 200 and repeated.json_at("declined") == "false"
     expect fields(ann.close("2026-04"), ["total", "due", "debt_after"]) == "60.00 0.00 0.00"
     expect closed.map(path => ann.get("statements/{path}").body) == before
+    expect ann.effects() == "declined credited"
   })
 }
 
@@ -856,6 +858,8 @@ test "a moved order earns on its new publisher's terms, and is hidden from the l
     expect ann.totals(["2026-03"]) == "-60.00"
     expect ann.get("orders/2").status() == 404
     expect fields(ann.get("orders"), ["items.size", "items.0.id"]) == `1 "1"`
+    expect ann.effects() == "removed" and bo.effects() == "credited"
+    expect analyst().get("/orders/2/decisions").int_at("items.0.previous_publisher_id") == ann.id
 
     report = analyst().get("/reports/cost")
     expect fields(report, ["publishers.0.ordered_sales", "publishers.1.ordered_sales"])
@@ -886,6 +890,7 @@ test "decisions that are undone before a close make no entries" {
     }
 
     expect ann.settle("2026-03") == "" and bo.settle("2026-03") == ""
+    expect ann.effects() == "declined removed credited" and bo.effects() == "credited removed"
   })
 }
 
@@ -953,15 +958,61 @@ test "a declined order can be queried, but accepting a query neither lifts that 
   })
 }
 
+test "analysts see each decision as it was sent, and a publisher just its effect and reason" {
+  with_server(() => {
+    (ann, bo, shop) = three_orders()
+    cy = add_account("cy", "analyst")
+    _ = shop.order("4", none, "2026-01-05", 1, 500)
+    _ = cy.client.post("/orders/4/decisions", decision("z", "credit", ann.id, "Her link."))
+    _ = decide("4", decision("a", "credit", bo.id, "A later link."))
+    _ = decide("4", decision("m", "decline", none, "Fraud."))
+    expect decide("4", decision("z", "credit", ann.id, "Her link.")).status() == 200
+    expect helpers.listed(analyst(), "/orders/4/decisions", "id") == ["z", "a", "m"]
+
+    all = analyst().get("/orders/4/decisions")
+    times = [0, 1, 2].map(n => all.json_at("items.{n}.at"))
+    expect times[0].starts_with(`"2027-03-01T09:`)
+    expect all.json_at("items.0")
+      == `{"id":"z","action":"credit","publisher_id":2,"reason":"Her link.","at":`
+        + times[0]
+        + `,"analyst_id":5,"previous_publisher_id":null}`
+    expect all.json_at("items.2")
+      == `{"id":"m","action":"decline","reason":"Fraud.","at":`
+        + times[2]
+        + `,"analyst_id":1,"previous_publisher_id":3}`
+    expect ann.get("decisions").json_at("items.1")
+      == `{"order_id":"4","at":` + times[1] + `,"effect":"removed","reason":"A later link."}`
+    expect ann.effects() == "credited removed" and bo.effects() == "credited declined"
+  })
+}
+
+test "an order's decisions stay in order, even if the last was made by a clock that's ahead" {
+  with_server(() => {
+    (ann, bo, _) = three_orders()
+    tamper("""
+      insert into decision values ('2', 'd1', 'decline', null, 'Fraud.', now() + {1h}, 1, {ann.id})
+      """)
+    tamper("update orders set declined = true where id = '2'")
+    expect ann.credit("2", "d2").status() == 201 and bo.credit("2", "d3").status() == 201
+    expect ann.effects() == "declined credited removed"
+  })
+}
+
 test "a decision that can't be made is refused, and isn't saved" {
   with_server(() => {
     (ann, bo, shop) = three_paid_orders()
     for caller in [ann, bo, shop] {
       refused = caller.client.post("/orders/2/decisions", decision("d1", "credit", bo.id))
       expect refused.status() == 403
+      expect caller.client.get("/orders/2/decisions").status() == 403
+    }
+
+    for caller in [ann, shop] {
+      expect caller.client.get(bo.path("decisions")).status() == 404
     }
 
     expect decline("4", "d1").status() == 404
+    expect analyst().get("/orders/4/decisions").status() == 404
     for (body, field) in [
       (decision("d1", "decline", none, ""), "reason"),
       (decision("d1", "decline", none, "x".repeat(2_001)), "reason"),
@@ -980,6 +1031,7 @@ test "a decision that can't be made is refused, and isn't saved" {
       expect conflict(decide("2", decision("d1", "credit", account))) == "no_terms"
     }
 
+    expect analyst().get("/orders/2/decisions").int_at("items.size") == 0
     expect decline("2", "d1").status() == 201
     expect conflict(decline("2", "d2")) == "not_credited"
     expect conflict(decide("2", decision("d1", "decline", none, "Another."))) == "id_reused"
@@ -1390,6 +1442,33 @@ test "a query doesn't tell a publisher whether an order exists, or whose it is" 
   })
 }
 
+test "a publisher can't tell who an order went to, or what became of it" {
+  set_time_limit(5m)
+  two_worlds.run(with_server, worlds => {
+    (ann, shop) = november_earnings()
+    (bo, cy) = (add_publisher("bo"), add_publisher("cy"))
+    _ = ann.close("2026-11")
+    _ = worlds.secretly_either(
+      owner: analyst(),
+      outsiders: [ann.client],
+      () => bo.credit("1", "to bo"),
+      () => {
+        _ = cy.credit("1", "to cy")
+        _ = shop.refund("1", "2026-12-05", 1)
+        _ = cy.close("2026-11")
+        decline("1", "fraud")
+      },
+    )
+
+    expect ann.totals(["2026-12"]) == "-100.00"
+
+    // With a second decision, her list has a `next`.
+    _ = shop.order("2", ann.id, "2026-10-05", 1, 100)
+    _ = decline("2", "d1")
+    worlds.also_get([ann.path("decisions?limit=1")])
+  })
+}
+
 test "the shop can't tell what a publisher is paid" {
   set_time_limit(5m)
   two_worlds.run(with_server, worlds => {
@@ -1430,6 +1509,11 @@ fn set_up_publisher(name: Str) -> Customer {
 
   _ = publisher.set_terms("2027-01", `[{"from":0,"rate":0.07}]`)
   for month in ["2026-11", "2026-12"] { _ = publisher.close(month) }
+  for order in ["{name}-2", "{name}-3"] {
+    _ = decide(order, decision("d1", "decline", none, "{order} was a fraud."))
+  }
+
+  _ = decide("{name}-2", decision("d2", "credit", publisher.id, "{name} referred it."))
   for path in ["orders/{name}-1", "statements/2026-11", "statements/2026-11/entries"] {
     _ = publisher.get(path)
   }
@@ -1443,6 +1527,8 @@ fn set_up_publisher(name: Str) -> Customer {
       ([publisher.client], "select * from terms"),
       ([publisher.client], "select * from orders"),
       ([publisher.client], "select * from unit"),
+      ([publisher.client], "select * from lost_unit"),
+      ([publisher.client], "select * from decision"),
       ([publisher.client], "select * from statement"),
       ([publisher.client], "select * from query where status <> 'open'"),
     ],
