@@ -34,6 +34,7 @@ pub data Order {
   sold_in: YearMonth,
   days: Int,
   items: List<Item>,
+  is_declined: Bool = false,
   taken_back: List<Trip> = [],     // how each unit that has come back went out
   reported_back: List<Trip> = [],  // what the returns and exchanges said
   new_lines: List<Text> = [],      // that exchanges have made
@@ -199,6 +200,22 @@ pub fn Item.undergo(edit self, report: Report, part: Part, days: Int) {
   }
 }
 
+// ## Decisions
+
+// It declines the order if `credits` is none.
+pub data Decision { id: Text, credits: Int? }
+
+// Returns the order after a decision, or none if that's refused.
+pub fn Order.decided(self, decision: Decision) -> Order? {
+  if decision.credits is none {
+    if @publisher is none or @is_declined { return none }
+    return Order { ..self, is_declined: true }
+  }
+
+  if @publisher == decision.credits and not @is_declined { return none }
+  Order { ..self, publisher: decision.credits, is_declined: false }
+}
+
 // ## Commission
 
 pub data Tier { from: Int, rate: Int }
@@ -228,7 +245,9 @@ pub fn Publisher.commission(
 ) -> Int {
   var volume = 0
   for order in orders {
-    if order.publisher == @id and order.sold_in == sold_in { volume += order.items.sum(value) }
+    if order.publisher == @id and not order.is_declined and order.sold_in == sold_in {
+      volume += order.items.sum(value)
+    }
   }
 
   (volume * @rate(sold_in, volume) + 5_000) / 10_000

@@ -4,7 +4,7 @@ import random { Rng }
 import time { YearMonth }
 import server/scenarios { Reply }
 import ./helpers { Account, accept, add_account, analyst, conflict }
-import ./model { Item, Kind, Order, Part, Publisher, Report, Tier }
+import ./model { Decision, Item, Kind, Order, Part, Publisher, Report, Tier }
 import ./rates { Money, Rate }
 
 const months = YearMonth { year: 2026, month: 10 }.through(YearMonth { year: 2027, month: 2 })
@@ -32,8 +32,10 @@ fn end_of(month: YearMonth) -> Moment {
 type Books {
   account: Account,
   publisher: Publisher,
-  closed: List<(YearMonth, Text)> = [],  // each with its statement and entries, as first read
-  entered: Map<YearMonth, Int> = Map(),  // by the month of the sale
+  closed: List<(YearMonth, Text)> = [],    // each with its statement and entries, as first read
+  entered: Map<YearMonth, Int> = Map(),    // by the month of the sale
+  counted: Map<(Text, Int), Int> = Map(),  // by the order, and the item's position in it
+  told: List<Text> = [],                   // the effects of the decisions that touched them
   paid: Int = 0,
   debt: Int = 0,
 }
@@ -47,6 +49,7 @@ type World {
   orders: List<Order> = [],
   order_bodies: List<Text> = [],
   sent: List<Sent> = [],
+  decided: List<(Int, Decision)> = [],  // each with its order
 }
 
 // ## Orders and reports
@@ -205,6 +208,7 @@ table state_name(place: model.Place) -> Str {
 fn expect_order(reply: Reply, status: Int, order: Order) {
   expect reply.status() == status
   expect json.parse(reply.body).at("publisher_id").opt_int() == order.publisher
+  expect reply.json_at("declined") == "{order.is_declined}"
 
   // The server groups units that are alike, in the order of the first of each.
   var groups = List<ShownUnits>()
@@ -233,20 +237,59 @@ fn World.repeat_order(self, edit rng: Rng) {
   expect_order(@shop.client.post("/orders", @order_bodies[i]), 200, @orders[i])
 }
 
-// A publisher asks for an order, which may be nobody's, another's or already theirs.
+// A publisher asks for an order, which may be nobody's, another's, declined or already theirs.
 fn World.query(edit self, edit rng: Rng) {
   account = @books[rng.below(@books.size)].account
   edit order = @orders[rng.below(@orders.size)]
   asked = account.ask(order.id)
-  if order.publisher == account.id {
+  if order.publisher == account.id and not order.is_declined {
     expect conflict(asked) == "already_credited"
   } else if order.publisher is none {
     expect accept(asked.int_at("id")).status() == 200
     order.publisher = account.id
   } else {
-    expect conflict(accept(asked.int_at("id"))) == "credited_to_another"
+    code = if order.is_declined { "declined" } else { "credited_to_another" }
+    expect conflict(accept(asked.int_at("id"))) == code
     expect analyst().post("/queries/{asked.int_at("id")}/reject", `{}`).status() == 200
   }
+}
+
+// ## Decisions
+
+fn post_decision(order: Order, decision: Decision) -> Reply {
+  action = if decision.credits is none { "decline" } else { "credit" }
+  helpers.decide(order.id, helpers.decision(decision.id, action, decision.credits))
+}
+
+// Half are about the first few orders, so that those are paid for and then go back and forth.
+fn World.decide(edit self, id: Str, edit rng: Rng) {
+  i = rng.below(one_of([min(4, @orders.size), @orders.size], edit rng))
+  (order, decision) = (@orders[i], Decision { id, credits: @books.get(rng.below(3))?.publisher.id })
+  reply = post_decision(order, decision)
+  changed = order.decided(decision) else {
+    code = if decision.credits is none { "not_credited" } else { "already_credited" }
+    expect conflict(reply) == code
+    return
+  }
+
+  expect_order(reply, 201, changed)
+  for edit books in @books {
+    is_theirs = changed.publisher == books.publisher.id
+    expect books.account.get("orders/{order.id}").status() == (if is_theirs { 200 } else { 404 })
+    if is_theirs {
+      books.told.push(if changed.is_declined { "declined" } else { "credited" })
+    } else if order.publisher == books.publisher.id {
+      books.told.push("removed")
+    }
+  }
+
+  @orders[i] = changed
+  @decided.push((i, decision))
+}
+
+fn World.repeat_decision(self, edit rng: Rng) {
+  (i, decision) = rng.choice(@decided) else return
+  expect_order(post_decision(@orders[i], decision), 200, @orders[i])
 }
 
 // ## Terms and statements
@@ -277,21 +320,46 @@ fn Books.read_statement(self, month: YearMonth) -> Text {
   @account.get("statements/{month}").body + @account.get("statements/{month}/entries").body
 }
 
+// The quantity and the volume of each entry, by its kind, its order and its line.
+type LineEntries = Map<(Text, Text, Text), (Int, Int)>
+
+// Counts each item again, and returns the entries that the differences call for.
+fn Books.recount(edit self, orders: [Order], month: YearMonth) -> LineEntries {
+  var entries: LineEntries = Map()
+  for order in orders {
+    earns = order.publisher == @publisher.id and not order.is_declined
+    for n, item in order.items {
+      value = if earns { payable(item, end_of(month)) } else { 0 }
+      gain = value - (@counted.get((order.id, n)) else 0)
+      if gain == 0 { continue }
+
+      @counted[(order.id, n)] = value
+      kind: Text = if gain > 0 { "release" } else { "recovery" }
+      edit entry = entries.get_or_insert((kind, order.id, item.first_line), (0, 0))
+      entry = (entry.0 + 1, entry.1 + gain.abs())
+    }
+  }
+
+  entries
+}
+
 fn Books.close(edit self, orders: [Order], month: YearMonth) {
   statement = @account.close("{month}")
   expect statement.status() == 201
   @closed.push((month, @read_statement(month)))
 
-  var total = 0
+  var total = 0, lines: LineEntries = Map()
   for entry in json.parse(@account.get("statements/{month}/entries").body).at("items").items() {
     amount = entry.at("amount").decode<Money>().units
     @entered.get_or_insert(entry.at("sale_month").decode<YearMonth>(), 0) += amount
     total += amount
     if entry.at("order_id").opt_text() is some(id) {
-      expect orders.any(order => order.id == id and order.publisher == @publisher.id)
+      lines[(entry.at("kind").text(), id, entry.at("line").text())] =
+        (entry.at("quantity").int(), entry.at("volume").decode<Money>().units)
     }
   }
 
+  expect lines == @recount(orders, month)
   for sold_in in months {
     expect (@entered.get(sold_in) else 0)
       == @publisher.commission(orders, sold_in, item => payable(item, end_of(month)))
@@ -324,7 +392,13 @@ fn Books.compare_figures(self, orders: [Order]) {
   expect cents(report, "total.true_cost") == true_cost
   expect cents(report, "total.earned_commission") == earned
   expect cents(report, "total.pending_commission") == true_cost - earned
-  expect cents(report, "total.commission_as_ordered") == @total(orders, item => item.first_price)
+
+  as_ordered = orders.map(order => Order { ..order, is_declined: false })
+  declined = orders.filter(order => order.publisher == @publisher.id and order.is_declined)
+  expect cents(report, "total.commission_as_ordered")
+    == @total(as_ordered, item => item.first_price)
+  expect cents(report, "total.declined_sales")
+    == declined.sum(order => order.items.sum(item => item.worth()))
 }
 
 // The seed also sets how quickly the days pass.
@@ -355,13 +429,18 @@ pub fn play(seed: u64) {
           one_of(months, edit rng),
           one_of(tier_lists, edit rng),
         )
+        7..=11 => world.decide(id, edit rng)
+        12 => world.repeat_decision(edit rng)
         else => {}
       }
 
       world.today = min(world.today + 24h * rng.below(2 + Int(seed % 3)), last_day)
     }
 
-    for i, edit books in world.books {
+    // Either may close first, and orders change hands in between.
+    for i in one_of([[0, 1], [1, 0]], edit rng) {
+      world.decide("{round} before close {i}", edit rng)
+      edit books = world.books[i]
       books.compare_figures(world.orders)
 
       // Bo's first statement may be for a later month, and cover those before it.
@@ -381,8 +460,10 @@ pub fn play(seed: u64) {
   expect 80 <= taken.size < world.sent.size
   expect Kind.all.all(kind => taken.any(sent => sent.report.kind == kind))
   expect taken.count(sent => sent.report.parts.size > 1) >= 10
+  expect world.decided.size >= 20
 
   for books in world.books {
+    expect books.account.effects() == books.told.join(" ")
     for (month, as_first_read) in books.closed {
       expect books.read_statement(month) == as_first_read
     }
