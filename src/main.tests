@@ -1172,6 +1172,36 @@ test "a query that's sent again while it's being accepted is refused" {
   })
 }
 
+test "a move that races with either publisher's close is on that statement or the next" {
+  set_time_limit(2m)
+  with_server(() => if each(true, false) {
+    expect races.move_with_close(is_losers_close: true)
+      == ["0.00 0.00 0.00 100.00", "100.00 -100.00 -100.00 100.00"]
+  } else {
+    expect races.move_with_close(is_losers_close: false)
+      == ["100.00 0.00 0.00 0.00", "0.00 100.00 0.00 100.00"]
+  })
+}
+
+test "a move that races with a return or with another move comes wholly before it or after it" {
+  set_time_limit(2m)
+  with_server(() => if each(true, false) {
+    expect races.move_with_return() == ["false -100.00 40.00", "true -100.00 40.00"]
+  } else {
+    expect races.move_with_opposite_move()
+      == ["credited removed 100.00 100.00", "removed credited 100.00 100.00"]
+  })
+}
+
+test "a decision that races with its repeat or with an accepted query counts once" {
+  set_time_limit(2m)
+  with_server(() => if each(true, false) {
+    expect races.decline_with_its_repeat() == ["200 201 declined", "201 200 declined"]
+  } else {
+    expect races.credit_with_accept() == ["200 [removed]", "409 []"]
+  })
+}
+
 test "a publisher's queries don't wait for their close, and so can't hold up anyone else" {
   with_server(() => {
     (ann, _) = november_earnings()
@@ -1191,6 +1221,17 @@ test "a close that's interrupted is saved whole or not at all" {
     expect becomes_true(5m, () => ann.close("2026-11").end is :status(409))
     expect ann.entries("2026-11") == "2026-10 release 100.00"
     expect ann.settle("2026-12") == ""
+  })
+}
+
+test "a move that's interrupted is saved whole or not at all" {
+  set_time_limit(5m)
+  with_server(() => {
+    (ann, bo, _) = three_paid_orders()
+    _ = simulate(() => bo.credit("2", "d1"))
+    expect becomes_true(5m, () => bo.credit("2", "d1").end is :status(200))
+    expect ann.effects() == "removed"
+    expect ann.totals(["2026-03"]) == "-60.00" and bo.totals(["2026-03"]) == "32.00"
   })
 }
 
@@ -1231,6 +1272,15 @@ test "a statement is refused if any month of sales is wrong, even when the total
 
     tamper("update unit set stated = 100 - stated")
     expect ann.settle("2026-12") == "2026-11 release 5.00"
+  })
+}
+
+test "a statement is refused if it doesn't recover an order that its publisher has lost" {
+  with_server(() => {
+    (ann, bo, _) = three_paid_orders()
+    _ = if each(true, false) { decline("3", "d1") } else { ann.credit("3", "d1") }
+    tamper("delete from lost_unit")
+    expect bo.close("2026-03").text_at("code") == "does_not_add_up"
   })
 }
 
@@ -1316,6 +1366,29 @@ test "statements that were closed before they had counts are given them" {
     expect analyst().get("/publishers/2/statements/2026-11").json_at("due") == "5.00"
     expect test_db.rows("select entry_count || ' ' || standing_count from statement order by month")
       == [[some("2 1")], [some("0 0")]]
+  })
+}
+
+test "an order that was paid for before there were decisions can be moved" {
+  earlier = database.Migrations.steps[..15]  // through create_query
+  paid: sql.Sql = """
+    insert into account (name, role) values ('ann', 'publisher');
+    insert into terms values (2, '2026-10', '[\{"from":0,"rate":0.05}]');
+    insert into orders values ('1', 2, '2026-10-05Z', '2026-10', 30, '');
+    insert into line values ('1', 'a', 'boots', 1, 100);
+    insert into unit values
+      ('1', 1, 'a', 100, 'a', 100, 'shipped', '2026-10-06Z', 's', '2026-11-05Z', 100);
+    with statements as (insert into statement values (2, '2026-11', now(), 5, 0, 0, 5, 0, 5, 0)),
+    standings as (insert into standing values (2, '2026-11', '2026-10', 100, 0.05, 5))
+    insert into entry values (2, '2026-11', 1, '2026-10', 'release', '1', 'a', 1, 100, 0.05, 5)
+    """
+
+  test_db.run(main, earlier, inserts: [paid], () => {
+    (ann, bo) = (helpers.Account { id: 2, client: analyst() }, add_publisher("bo"))
+    expect ann.get("orders/1").json_at("declined") == "false"
+    expect bo.credit("1", "d1").status() == 201
+    expect ann.settle("2026-12") == "2026-10 recovery -5.00"
+    expect bo.settle("2026-12") == "2026-10 release 5.00"
   })
 }
 

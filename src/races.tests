@@ -161,6 +161,59 @@ pub fn return_with_its_repeat() -> List<Text> {
   })
 }
 
+// The order moves from Ann to Bo while one of them closes November. Both then close December.
+pub fn move_with_close(is_losers_close: Bool) -> List<Text> {
+  outcomes((offset, ann, _, order) => {
+    bo = add_publisher("bo{offset}")
+    closing = if is_losers_close { ann } else { bo }
+    (closed, moved) = race(offset, () => closing.close("2026-11"), () => bo.credit(order, "d1"))
+    expect moved.status() == 201
+    "{after_close(closing, closed)} {ann.totals(["2026-12"])} {bo.totals(["2026-12"])}"
+  })
+}
+
+pub fn move_with_return() -> List<Text> {
+  outcomes((offset, ann, shop, order) => {
+    bo = add_publisher("bo{offset}")
+    _ = ann.close("2026-11")
+    (moved, returned) =
+      race(offset, () => bo.credit(order, "d1"), () => shop.refund(order, "2026-12-20", 1))
+    expect moved.status() == 201 and returned.status() == 201
+    "{returned.int_at("publisher_id") == bo.id} {ann.totals(["2026-12"])} {bo.totals(["2026-12"])}"
+  })
+}
+
+// Ann and Bo each get the other's order. An outcome has Ann's list of decisions.
+pub fn move_with_opposite_move() -> List<Text> {
+  outcomes((offset, ann, shop, order) => {
+    bo = earner(shop, "bo{offset}")
+    (first, second) =
+      race(offset, () => bo.credit(order, "d1"), () => ann.credit("bo{offset}", "d1"))
+    expect first.status() == 201 and second.status() == 201
+    "{ann.effects()} {ann.totals(["2026-11"])} {bo.totals(["2026-11"])}"
+  })
+}
+
+pub fn decline_with_its_repeat() -> List<Text> {
+  outcomes((offset, ann, _, order) => {
+    (first, second) =
+      race(offset, () => helpers.decline(order, "d1"), () => helpers.decline(order, "d1"))
+    "{first.status()} {second.status()} {ann.effects()}"
+  })
+}
+
+// Ann's query is accepted as the order is credited to Bo, who has it in the end either way.
+pub fn credit_with_accept() -> List<Text> {
+  outcomes((offset, ann, shop, order) => {
+    (bo, missing) = (add_publisher("bo{offset}"), "{order}-missing")
+    _ = shop.order(missing, none, "2026-10-05", 1, 100)
+    query = ann.ask(missing).int_at("id")
+    (credited, accepted) = race(offset, () => bo.credit(missing, "d1"), () => helpers.accept(query))
+    expect credited.status() == 201 and bo.get("orders/{missing}").status() == 200
+    "{accepted.status()} [{ann.effects()}]"
+  })
+}
+
 // Stops a close of November as it saves its entries, with all of its locks, until `meanwhile` ends.
 pub fn during_long_close(publisher: Account, meanwhile: concurrent fn()) {
   _ = tasks.map_index(2, i => if i == 0 {
