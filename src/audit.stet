@@ -43,12 +43,12 @@ pub fn check(edit tx: Tx, books: Books, closed: YearMonth) {
         case when not declined and payable_at < (
           select (({closed}::text || '-01')::date + interval '1 month') at time zone 'UTC')
         then value else 0 end as value
-      from {access.referred_sales(books)}
-      union all
-      select month, stated, 0 from {access.lost_units(books)}),
+      from {access.referred_sales(books)}),
     sold as (
       select sale_month, sum(value) as volume, count(*) filter (where stated <> value) as misstated
       from counted group by sale_month),
+    lost as (
+      select month as sale_month, count(*) as units from {access.lost_units(books)} group by month),
     entered as (
       select sale_month, sum(amount) as amount from {access.entries(books)} group by sale_month),
     standings as (
@@ -62,11 +62,12 @@ pub fn check(edit tx: Tx, books: Books, closed: YearMonth) {
           select tiers from {access.terms(books)} where from_month <= sold.sale_month
           order by from_month desc limit 1)) as tier
         where (tier ->> 'from')::numeric <= sold.volume) end as commission,
-      coalesce(sold.misstated, 0) as misstated_units,
+      coalesce(sold.misstated, 0) + coalesce(lost.units, 0) as misstated_units,
       coalesce(entered.amount, 0) as entered,
       coalesce(standings.volume, 0) as standing_volume,
       coalesce(standings.commission, 0) as standing_commission
-    from sold full join entered using (sale_month) full join standings using (sale_month)
+    from sold full join lost using (sale_month)
+      full join entered using (sale_month) full join standings using (sale_month)
     """)
 
   if months.first_where(month => not month.agrees()) is some(wrong) {
