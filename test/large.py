@@ -115,6 +115,35 @@ def add_up_entries(books, month):
             return total
 
 
+def close(books, month):
+    total = call("POST", f"{books}/statements", {"month": month}, "close")["total"]
+    assert add_up_entries(books, month) == total
+    return total
+
+
+def move_what_was_paid_for(publisher, orders, stated):
+    """Each order leaves and comes back. It then goes to another publisher, and is declined."""
+    other = call("POST", "/accounts", {"name": "other", "role": "publisher"})["id"]
+    books, other_books = f"/publishers/{publisher}", f"/publishers/{other}"
+    call("PUT", f"{other_books}/terms/2024-01", {"tiers": [{"from": 0, "rate": 0.1}]})
+
+    def decide_all(id, **action):
+        body = {"id": id * 100, "reason": "\N{MANS SHOE}" * 2000, **action}
+        with ThreadPoolExecutor(4) as pool:
+            list(pool.map(lambda order: call("POST", f"/orders/{order}/decisions", body, "decision"), orders))
+
+    decide_all("1", action="decline")
+    decide_all("2", action="credit", publisher_id=publisher)
+    assert close(books, "2024-05") == 0
+    decide_all("3", action="credit", publisher_id=other)
+    assert close(other_books, "2024-05") == 2 * stated
+    decide_all("4", action="decline")
+    assert close(books, "2024-06") == -stated
+    assert close(other_books, "2024-06") == -2 * stated
+    assert len(call("GET", f"{books}/decisions", name="decisions")["items"]) == min(3 * ORDERS, 100)
+    assert len(call("GET", f"/orders/{orders[0]}/decisions", name="decisions")["items"]) == 4
+
+
 def main():
     publisher = call("POST", "/accounts", {"name": "big", "role": "publisher"})["id"]
     books = f"/publishers/{publisher}"
@@ -122,27 +151,23 @@ def main():
     tiers = [{"from": 0, "rate": 0.05}, {"from": shipped, "rate": 0.1}]
     call("PUT", f"{books}/terms/2024-01", {"tiers": tiers})
 
-    def close(month):
-        total = call("POST", f"{books}/statements", {"month": month}, "close")["total"]
-        assert add_up_entries(books, month) == total
-        return total
-
     orders = [f"order-{n}" for n in range(ORDERS)]
     with ThreadPoolExecutor(4) as pool:
         list(pool.map(lambda order: sell(publisher, order), orders))
-        stated = close("2024-02")
+        stated = close(books, "2024-02")
         assert stated == shipped // 10
 
         returns = pool.map(take_back, orders)
-        stated += close("2024-03")
+        stated += close(books, "2024-03")
         list(returns)
 
-    stated += close("2024-04")
+    stated += close(books, "2024-04")
     assert stated == kept // 20
     balance = call("GET", f"{books}/balance", name="balance")
     assert balance["stated"] == balance["recalculated"] == stated
     assert call("GET", "/reports/cost", name="report")["total"]["true_cost"] == stated
     assert len(call("GET", f"{books}/orders/order-0", name="show order")["lines"]) == 2000
+    move_what_was_paid_for(publisher, orders, stated)
     return_what_was_guessed()
     exchange_what_was_guessed("many-lines", lambda line: line)
     exchange_what_was_guessed("one-line", lambda _: LINES[0])
