@@ -35,6 +35,16 @@ pub fn cost_of(tiers: Tiers, sales: Sales) -> Cost {
   claim result.earned_commission + result.pending_commission == result.true_cost
   claim result.pending_commission >= 0 and result.true_cost <= result.commission_as_ordered
 
+  // All that was ordered is accounted for, once.
+  claim result.declined_sales == sales.declined
+    and result.net_sales == sales.payable + sales.waiting
+  claim result.ordered_sales
+    == result.canceled_sales
+      + result.returned_sales
+      + result.exchanged_down
+      + result.declined_sales
+      + result.net_sales
+
   net = sales.payable + sales.waiting
   (earned, true_cost) = (commission(tiers, sales.payable), commission(tiers, net))
   Cost {

@@ -77,6 +77,23 @@ fn Decision.is_well_formed(self) -> Bool { (@action is :credit) == (@publisher_i
 fn Decision.applied_to(self, order: Order) -> Order {
   require @is_well_formed()
 
+  claim succeeds == match @action {
+    :decline => order.publisher_id is not none and not order.declined
+    :credit => order.publisher_id != @publisher_id or order.declined
+  }
+
+  // A decline keeps the publisher, a credit lifts any decline, and nothing else changes.
+  claim if succeeds {
+    result == Order {
+      ..order,
+      publisher_id: @publisher_id else order.publisher_id,
+      declined: @action is :decline,
+    }
+  }
+
+  // The order never earns for anyone but the publisher that the analyst named.
+  claim if succeeds { result.earns_for() == @publisher_id }
+
   match @action {
     :decline => {
       if order.earns_for() is none {
@@ -159,6 +176,26 @@ fn SavedDecision.notice_to(self, publisher: Int) -> Notice {
   }
 
   Notice { order_id: @order_id, at: @at, effect, reason: @decision.reason }
+}
+
+// A publisher who had the order before a decision, or has it afterward, is told where they stand.
+pub proof fn notices_are_true(saved: SavedDecision, before: Order, after: Order, publisher: Int) {
+  require saved.decision.is_well_formed()
+  require saved.decision.applied_to(before) == after
+  require before.publisher_id == publisher or after.publisher_id == publisher
+  claim match saved.notice_to(publisher).effect {
+    :credited => after.publisher_id == publisher and not after.declined
+    :declined => after.publisher_id == publisher and after.declined
+    :removed => after.publisher_id != publisher
+  }
+}
+
+// Apart from its reason, a notice is the same whoever else had the order, got it or decided.
+pub proof fn notices_never_say_who(a: SavedDecision, b: SavedDecision, publisher: Int) {
+  require a.order_id == b.order_id and a.at == b.at
+  require a.decision.action == b.decision.action and a.decision.reason == b.decision.reason
+  require (a.decision.publisher_id == publisher) == (b.decision.publisher_id == publisher)
+  claim a.notice_to(publisher) == b.notice_to(publisher)
 }
 
 fn list_notices(books: Books, edit tx: Tx, paging: Paging) -> Page<Notice> {
