@@ -4,7 +4,8 @@ An HTTP service on Postgres that works out what a shop owes the publishers who r
 shop reports orders, shipments, cancellations, returns and exchanges. Each unit becomes payable once
 its return window has passed, at a rate that's set by the volume of the month it was ordered in.
 Analysts close a statement for each publisher each month, and whatever changes afterward is put
-right on the next one. NOTES.md has the rules, and the choices made where the spec is silent.
+right on the next one. They can also decline an order, or move it to another publisher. NOTES.md has
+the rules, and the choices made where the spec is silent.
 
 ## Running it
 It needs Postgres 14 or later. `stet release` builds the server into out/, and it then reads
@@ -48,7 +49,10 @@ two places, and a rate of 0.05 is 5%.
 | `POST /orders/:id/shipments`, `/cancellations` | shop | `{id, at, items: [{line, quantity}]}` |
 | `POST /orders/:id/returns` | shop | The same, and an item may name its `shipment` |
 | `POST /orders/:id/exchanges` | shop | As a return, and each item has a `replacement: {line, sku, price}`. That's a new line, which ships like any other |
-| `GET /orders/:id` | shop | The order, and what has become of its units |
+| `GET /orders/:id` | shop | The order, with its present `publisher_id`, whether it's `declined`, and what has become of its units |
+| `POST /orders/:id/decisions` | analyst | `{id, action, publisher_id?, reason}`, to `decline` the order or `credit` it to that publisher |
+| `GET /orders/:id/decisions` | analyst | Each as it was sent, with `at`, `analyst_id` and `previous_publisher_id` |
+| `GET /publishers/:id/decisions` | publisher | `{order_id, at, effect, reason}` for each that touched them. The effect is `credited`, `declined` or `removed` |
 | `GET /publishers/:id/terms`, `/orders?month=`, `/orders/:order` | publisher | Their terms, and the orders credited to them |
 | `POST /publishers/:id/statements` | analyst | `{month}`, which it closes |
 | `GET /publishers/:id/statements`, `/:month`, `/:month/entries` | publisher | Totals, what's `due`, and each `release`, `recovery` and `rate_change` |
@@ -56,12 +60,20 @@ two places, and a rate of 0.05 is 5%.
 | `POST`, `GET /publishers/:id/queries` | publisher | `{order_id, note?}`, about a missing order |
 | `GET /queries?status=` | analyst | `open`, `accepted` or `rejected` |
 | `POST /queries/:id/accept`, `/reject` | analyst | `{answer?}` |
-| `GET /reports/cost?from=&to=&publisher_id=` | analyst | Sales, what fell through, earned and pending commission, and `true_cost`, in all, by month and by publisher |
+| `GET /reports/cost?from=&to=&publisher_id=` | analyst | Sales, what fell through or was declined, earned and pending commission, and `true_cost`, in all, by month and by publisher |
 
 An order can have 1,000 lines and 10,000 units, at up to 10,000,000.00 each. On four cores, closing
-a month of 500,000 lines took 30 s and 250 MB. The shop's reports on that publisher's orders wait
+a month of 500,000 lines took 30 s and 250 MB. Reports and decisions on that publisher's orders wait
 meanwhile, and 15 of them would hold up every other request, so close a very large month at a quiet
 time.
+
+A declined order keeps its publisher, but earns nothing and adds nothing to their volume. A credited
+one earns on its new publisher's terms, in the month that it was placed. Whoever loses an order sees
+the correction in their balance at once, and their next statement recovers what they'd had for it.
+
+**Analysts: both publishers read a decision's `reason`,** the one who loses the order and the one who
+gains it, and it can never be changed or deleted. Nothing else tells either who the other is, so
+don't name them in it.
 
 **The shop has to report a replacement as an exchange on the original order,** even if it gives it
 an order number of its own. Sent as a new order, it's a new sale, and earns a second commission. A
@@ -90,7 +102,8 @@ this.
   and the publisher had terms in it. Finding when it ends, and that every close applies the test,
   are only tested.
 - Given a month's sales, its pending commission is never negative, and with what's earned makes up
-  the true cost.
+  the true cost. Its declined sales are in neither, nor in its net sales. Adding up those sales from
+  the units is only tested.
 
 **Proved,** about an order's units, given the units that were loaded and a report's items:
 - A report that's taken changes exactly as many units as its items ask for in all. Each was on an
@@ -117,6 +130,17 @@ Nor does the first rule cover a shipment that's taken ahead of an exchange, as N
 Holding its replacements, and shipping them when the exchange comes, are only tested
 (src/early.stet).
 
+**Proved,** about a decision, given the order that was loaded:
+- A decline is refused just if the order has no publisher or is declined. Apart from the check of
+  terms, a credit is refused just if the order is already that publisher's and isn't declined.
+- A decline keeps the order's publisher, and a credit makes it the named one's and lifts any
+  decline. Neither changes its dates or its return window.
+- A publisher who had the order or now has it gets the right `effect`. Apart from its reason, the
+  item in their list is the same whoever the other publisher or the analyst was.
+
+Saving a decision, choosing which are in a publisher's list, and finding what each publisher has to
+give back (src/handover.stet) are only tested. The audit below checks the money at every close.
+
 **Proved,** about the order of calls. What their SQL does is only tested.
 - A report loads and saves an order's units only after it has asked for the locks on that order and
   its publisher, in the same transaction.
@@ -124,25 +148,30 @@ Holding its replacements, and shipping them when the exchange comes, are only te
 
 **Checked at run time:**
 - Before a statement is committed, src/audit.stet works out each month of sales again in SQL, with
-  its own cutoff, choice of terms, tiers and rounding. The close is refused unless the saved entries
-  agree. The audit trusts each unit's saved value and window, and src/access.stet's choice of which
-  rows are the publisher's.
+  its own cutoff, choice of terms, tiers and rounding, from the orders that are now the publisher's
+  and aren't declined. The close is refused unless the saved entries agree. The audit trusts each
+  unit's saved value and window, and src/access.stet's choice of which rows are the publisher's.
 - The database refuses to change or delete a closed statement, its entries or its months of sales,
   or to add to them. It refuses a statement whose totals differ from its entries, that isn't for
   the month after the last, or whose debt or amount due doesn't follow from the last.
-- It also refuses to set or change the terms of a closed month, to delete any terms, or to move an
-  order from one publisher to another, and it stores no token for the first analyst.
+- It also refuses to set or change the terms of a closed month, or to delete any terms, and it
+  stores no token for the first analyst.
+- It refuses to change or delete a decision. Once an order has a publisher, it refuses any update of
+  it but the one that its last decision calls for.
 
 **Only tested:** all of the SQL, including which units are payable by a date and which lines have
 changed; reading a request into a report's items and window; repeats, races and interrupted closes;
 queries; and who may see what.
-- Random seasons with two publishers, and reports that are late, early or repeated, are compared
-  with a plain model at each step (src/season.tests).
+- Random seasons with two publishers, decisions, and reports that are late, early or repeated, are
+  compared with a plain model at each step (src/season.tests).
 - True stories of an order's units are reported in a random order, and every report has to be taken.
   Some have replacements that share reports with other units, and are exchanged again.
 - A close is raced with a read, a return, a change of terms, an accepted query and a second close,
   and a return with a read and its own repeat, at each offset of one statement (src/races.tests).
+  So is a decision, with either publisher's close, a return, a move the other way, an accepted query
+  and its own repeat.
 - Scenes are run with and without a secret, and the replies compared. None to a publisher depends
-  on another's business, or on whether an order that they query exists, and none to the shop on
-  what a publisher is paid. How long a reply takes isn't compared.
+  on another's business, on whether an order that they query exists, or on who got an order that
+  they lost and what became of it. None to the shop depends on what a publisher is paid. How long a
+  reply takes isn't compared.
 - test/large.py runs the largest orders through the built server.
