@@ -3,9 +3,6 @@
 ## Open questions
 SPEC.md and the tickets leave these open. Each is followed by what the service does today.
 
-- **Does "neither waits for the other" cover a close that's still running?** A decision waits for a
-  running close of either publisher, as the shop's reports do. Until it's saved, or its 30 s are up,
-  it may hold up the other's close and reports. No close needs the other publisher to have closed.
 - **Which month does a sale count in?** The month in which its order was placed, in UTC, however
   late it ships.
 - **What is monthly volume?** The value of that month's units that are payable and haven't come
@@ -38,6 +35,7 @@ SPEC.md and the tickets leave these open. Each is followed by what the service d
    end.
 10. Only a decision moves an order between publishers, declines it or lifts a decline. No decision
     is ever changed or deleted.
+11. A recovery's causes add up to its quantity and its volume, and never change what anyone is paid.
 
 ## Other rules
 - There's one currency. A line's `price` is for one unit, and is what commission is paid on, so the
@@ -52,6 +50,10 @@ SPEC.md and the tickets leave these open. Each is followed by what the service d
 - A close that fails its audit gets 500 with the code `does_not_add_up`, and saves nothing.
 - A month's commission is rounded once, with half a cent going up. So an entry can be a cent away
   from its own volume times its rate, and a recovery a cent away from its release.
+- A recovery's causes are those that fit when its statement was closed, whatever happens later. A
+  publisher who has lost an order to another is told `removed`, and never what became of it.
+- A recovery has no `causes` if it was closed by a build that didn't save them, or if any of its
+  units fits none, which takes a change to the database by hand.
 - Tiers start from 0, and no tier pays less than the one below. Terms can be set or replaced for any
   month after the publisher's last statement.
 - An order is refused if its publisher had no terms in its month. It can be sent with no publisher.
@@ -108,3 +110,9 @@ The owner has settled these:
 - The choice on "payable sooner" stands. In rule 4, it means sooner than the unit that really came
   back would have been. A unit that stands in for it may have shipped after the exchange, and then
   its `payable_at` can move earlier, to the end of the replacement's window.
+- "Neither waits for the other" is about the order of closes: no close needs the other publisher to
+  have closed. A decision waits for a running close of either publisher, as the shop's reports do.
+  Until it's saved, or its 30 s are up, it may hold up the other's close and reports.
+- The other choices on decisions stand, as they're given above. Among them, an order with no
+  publisher can be credited, a repeat from another analyst gets 200, and a month that has lost all
+  of its orders is left out of `sale_months`.
