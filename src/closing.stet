@@ -10,9 +10,10 @@ import server/http { Created }
 import server/verbs { Verbs }
 import ./access { Books, EditableBooks }
 import ./audit
+import ./causes { Cause }
 import ./earnings { Earned, payable_value }
 import ./rates { Money }
-import ./settlement { Kind, LineChange, Standing }
+import ./settlement { Kind, LineChange, Loss, LostPart, Standing }
 import ./statements { NumberedEntry, Statement, StatementView }
 import ./terms { Terms }
 
@@ -96,19 +97,23 @@ fn check_can_close(month: YearMonth, history: [Terms], last_closed: YearMonth?, 
 
 data Draft { entries: List<NumberedEntry> = [], sale_months: List<Earned> = [] }
 
-data Difference is Row { month: YearMonth, is_gain: Bool, change: LineChange }
+// What a line has gained, or what it has lost for one cause.
+data Difference is Row { month: YearMonth, is_gain: Bool, cause: Cause?, change: LineChange }
 
 fn draw_up(edit tx: Tx, books: Books, history: [Terms], cutoff: Moment) -> Draft {
   differences = tx.all<Difference>("""
-    select month, gain > 0 as is_gain, order_id, ordered_line as line,
+    select month, gain > 0 as is_gain, order_id, ordered_line as line, cause,
       count(*) as quantity, abs(sum(gain)) as volume
     from (
-      select month, order_id, ordered_line, {payable_value(cutoff)} - stated as gain
+      select month, order_id, ordered_line, {payable_value(cutoff)} - stated as gain,
+        case when {payable_value(cutoff)} < stated then {causes.of_unit(cutoff)} end as cause
       from {access.earning_sales(books)}
       union all
-      select month, order_id, ordered_line, -stated from {access.lost_units(books)}) as compared
+      select lost_unit.month, order_id, ordered_line, -stated, {causes.of_lost_unit()}
+      from {access.lost_units(books)}
+        left join {access.referred_orders(books)} on orders.id = lost_unit.order_id) as compared
     where gain <> 0
-    group by month, is_gain, order_id, ordered_line
+    group by month, is_gain, order_id, ordered_line, cause
     order by month, is_gain, order_id, ordered_line
     """)
 
@@ -119,7 +124,7 @@ fn draw_up(edit tx: Tx, books: Books, history: [Terms], cutoff: Moment) -> Draft
     settled = settlement.settle(
       terms.tiers_in(history, sale_month),
       standing_of(edit tx, books, sale_month),
-      lost: of_month[..losses].map(each => each.change),
+      lost: losses_by_line(of_month[..losses]),
       gained: of_month[losses..].map(each => each.change),
     )
 
@@ -137,6 +142,16 @@ fn draw_up(edit tx: Tx, books: Books, history: [Terms], cutoff: Moment) -> Draft
   }
 
   draft
+}
+
+fn losses_by_line(differences: [Difference]) -> List<Loss> {
+  differences.chunks_by(each => (each.change.order_id[..], each.change.line[..])).map(of_line => {
+    parts = of_line.map(each => {
+      LostPart { cause: each.cause, quantity: each.change.quantity, volume: each.change.volume }
+    })
+
+    Loss.of(of_line[0].change.order_id, of_line[0].change.line, parts)
+  })
 }
 
 fn standing_of(edit tx: Tx, books: Books, sale_month: YearMonth) -> Standing {

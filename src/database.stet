@@ -319,5 +319,8 @@ pub Migrations is db.Schema {
         create index decision_by_previous on decision (previous_publisher_id, at, order_id)
         """,
     ),
+
+    // It's null in the entries that are already closed, since their units may have changed again.
+    db.step("add_entry_causes", "alter table entry add causes jsonb").ignorable(),
   ]
 }

@@ -146,6 +146,31 @@ pub fn Account.settle(self, month: Str) -> Text {
   @entries(month)
 }
 
+// Describes an entry's causes, as in "returned 1 100.00; canceled 1 100.00". It's none only if
+// they're left out.
+pub fn causes_of(entry: json.Node) -> Text? {
+  causes = try entry.get("causes")
+  causes.items()
+    .map(each => {
+      "{each.at("cause").text()} {each.at("quantity").int()} {each.at("volume").decode<Money>()}"
+    })
+    .join("; ")
+}
+
+// Closes a month, and describes its entries with their causes, as in
+// "recovery -10.00 (returned 1 100.00), rate_change -20.00".
+pub fn Account.explain(self, month: Str) -> Text {
+  expect @close(month).status() == 201
+  json.parse(@get("statements/{month}/entries").body)
+    .at("items")
+    .items()
+    .map(entry => {
+      summary = "{entry.at("kind").text()} {entry.at("amount").decode<Money>()}"
+      if causes_of(entry) is some(causes) { "{summary} ({causes})" } else { summary }
+    })
+    .join(", ")
+}
+
 // Closes each month in turn, and returns their totals with spaces between them.
 pub fn Account.totals(self, months: [Str]) -> Text {
   months.map(month => @close(month).json_at("total")).join(" ")

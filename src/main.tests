@@ -1068,6 +1068,108 @@ test "the database lets a referred order change only as its last decision says" 
   })
 }
 
+// ## Why commission was recovered
+
+const ten_percent: Str = `[{"from":0,"rate":0.10}]`
+
+// Ann's February has released 50.00, for the five units at 100.00 of order 1.
+fn five_paid_units(
+  tiers: Str = ten_percent,
+) -> (helpers.Account, helpers.Account, helpers.Account) {
+  (ann, bo) = (add_account("ann", "publisher"), add_account("bo", "publisher"))
+  shop = add_account("shop", "shop")
+  _ = ann.set_terms("2026-01", tiers)
+  _ = bo.set_terms("2026-01", ten_percent)
+  _ = shop.order("1", ann.id, "2026-01-05T10:00:00Z", 5, 100)
+  _ = shop.ship("1", "2026-01-06T10:00:00Z", 5)
+  expect ann.explain("2026-02") == "release 50.00"
+  (ann, bo, shop)
+}
+
+test "a publisher and an analyst both read that units were returned" {
+  with_server(() => {
+    (ann, _, shop) = five_paid_units()
+    _ = shop.refund("1", "2026-03-02T10:00:00Z", 2)
+    _ = ann.close("2026-03")
+    for reader in [ann.client, analyst()] {
+      expect reader.get(ann.path("statements/2026-03/entries")).json_at("items")
+        == `[{"number":1,"sale_month":"2026-01","kind":"recovery","order_id":"1","line":"a",`
+          + `"quantity":2,"volume":200.00,"rate":0.1000,"amount":-20.00,`
+          + `"causes":[{"cause":"returned","quantity":2,"volume":200.00}]}]`
+    }
+  })
+}
+
+test "a unit that's exchanged for less after its window is exchanged down" {
+  with_server(() => {
+    (ann, _, shop) = five_paid_units()
+    _ = shop.exchange("1", "2026-03-02T10:00:00Z", 1, "a", "b", 60)
+    expect ann.explain("2026-03") == "recovery -4.00 (exchanged_down 1 40.00)"
+  })
+}
+
+test "a replacement is pending if its window hasn't passed by the end of the month" {
+  with_server(() => {
+    (ann, _, shop) = five_paid_units()
+    _ = shop.exchange("1", "2026-01-20T10:00:00Z", 1, "a", "b", 60)
+    _ = shop.ship("1", "2026-03-10T10:00:00Z", 1, "b")
+    expect ann.explain("2026-03") == "recovery -10.00 (replacement_pending 1 100.00)"
+    expect ann.explain("2026-04") == "release 6.00"
+  })
+}
+
+test "a cheaper replacement whose own window has passed is exchanged down" {
+  with_server(() => {
+    (ann, _, shop) = five_paid_units()
+    _ = shop.exchange("1", "2026-01-20T10:00:00Z", 1, "a", "b", 60)
+    _ = shop.ship("1", "2026-01-22T10:00:00Z", 1, "b")
+    expect ann.explain("2026-03") == "recovery -4.00 (exchanged_down 1 40.00)"
+  })
+}
+
+test "a line has one recovery, however many causes it has" {
+  with_server(() => {
+    (ann, _, shop) = five_paid_units()
+    items = "{exchanged(2, "a", "b", 75)},{exchanged(1, "a", "c", 100)}"
+    _ = shop.report("1", "exchanges", "x", "2026-03-02T10:00:00Z", items)
+    _ = shop.refund("1", "2026-03-02T10:00:00Z", 1)
+    _ = shop.cancel("1", "2026-03-03T10:00:00Z", 1, "c")
+    expect ann.explain("2026-03")
+      == "recovery -25.00 (returned 1 100.00; canceled 1 100.00; exchanged_down 2 50.00)"
+    entries = ann.get("statements/2026-03/entries")
+    expect fields(entries, ["items.0.quantity", "items.0.volume"]) == "4 250.00"
+  })
+}
+
+test "all of a declined order's units are declined, even one that was returned" {
+  with_server(() => {
+    (ann, _, shop) = five_paid_units()
+    expect shop.refund("1", "2026-03-02T10:00:00Z", 1).status() == 201
+    _ = decline("1", "d1")
+    expect ann.explain("2026-03") == "recovery -50.00 (declined 5 500.00)"
+  })
+}
+
+test "an order that's declined and then credited to another is removed" {
+  with_server(() => {
+    (ann, bo, _) = five_paid_units()
+    expect decline("1", "d1").status() == 201
+    _ = bo.credit("1", "d2")
+    expect ann.explain("2026-03") == "recovery -50.00 (removed 5 500.00)"
+    expect bo.explain("2026-03") == "release 50.00"
+  })
+}
+
+test "a replacement that comes back is returned, and the change of rate has no causes" {
+  with_server(() => {
+    (ann, _, shop) = five_paid_units(`[{"from":0,"rate":0.05},{"from":500,"rate":0.10}]`)
+    _ = shop.exchange("1", "2026-03-02T10:00:00Z", 1, "a", "b", 60)
+    _ = shop.ship("1", "2026-03-03T10:00:00Z", 1, "b")
+    _ = shop.refund("1", "2026-03-10T10:00:00Z", 1, "b")
+    expect ann.explain("2026-03") == "recovery -10.00 (returned 1 100.00), rate_change -20.00"
+  })
+}
+
 // ## The rules as a whole
 
 test "over a random season, statements and reports agree with a plain model" {

@@ -2,6 +2,7 @@
 // left it to where a fresh calculation puts it.
 import json { Json }
 import sql { Row }
+import ./causes { Cause, Portion }
 import ./rates { Money, Rate, Tiers, Volume, commission, rate_for, share }
 
 // Where the closed statements have left one month of sales.
@@ -12,12 +13,37 @@ pub fn Standing.commission(self) -> Money { share(@volume, @rate) }
 // Some of an order line's units that now count for more or for less, by `volume` in all.
 pub data LineChange is Row { order_id: Text, line: Text, quantity: Int, volume: Volume }
 
+// Those of a line's lost units that have one cause, or whose cause isn't known.
+pub data LostPart { cause: Cause?, quantity: Int, volume: Volume }
+
+// All that one line has lost.
+pub data Loss { change: LineChange, causes: List<Portion>? }
+
+// It has no causes unless every part has one, since they wouldn't add up.
+pub fn Loss.of(order_id: Str, line: Str, parts: [LostPart]) -> Loss {
+  change = LineChange {
+    order_id,
+    line,
+    quantity: parts.sum(part => part.quantity),
+    volume: parts.sum(part => part.volume),
+  }
+
+  var portions = List<Portion>()
+  for part in parts {
+    cause = part.cause else return Loss { change, causes: none }
+    portions.push(Portion { cause, quantity: part.quantity, volume: part.volume })
+  }
+
+  portions.sort_by(each => Int(each.cause))
+  Loss { change, causes: portions }
+}
+
 pub type Kind = recovery | rate_change | release
 pub Kind is Json
 pub Kind is Row
 
 // A change of rate has no order, and its `volume` is what's repriced. A recovery's `amount` is
-// negative.
+// negative, and only a recovery has `causes`.
 pub data Entry is Json, Row {
   kind: Kind,
   order_id: Text? = none,
@@ -26,6 +52,7 @@ pub data Entry is Json, Row {
   volume: Volume,
   rate: Rate,
   amount: Money,
+  causes: json.AsText<List<Portion>>? = none,
 }
 
 fn LineChange.entry(self, kind: Kind, rate: Rate, amount: Money) -> Entry {
@@ -40,21 +67,20 @@ fn LineChange.entry(self, kind: Kind, rate: Rate, amount: Money) -> Entry {
   }
 }
 
+fn Loss.entry(self, rate: Rate, amount: Money) -> Entry {
+  Entry { ..@change.entry(:recovery, rate, amount), causes: @causes.map(all => json.AsText(all)) }
+}
+
 pub data Settlement { entries: List<Entry>, standing: Standing }
 
 // Lines that were lost are recovered at the rate that they had earned. What's left is then brought
 // to the new rate, and lines that were gained are released at that. Each amount is the change in
 // the month's rounded total, so no cent is lost or made by rounding.
-pub fn settle(
-  tiers: Tiers,
-  stated: Standing,
-  lost: [LineChange],
-  gained: [LineChange],
-) -> Settlement {
-  require lost.sum(change => change.volume) <= stated.volume
+pub fn settle(tiers: Tiers, stated: Standing, lost: [Loss], gained: [LineChange]) -> Settlement {
+  require lost.sum(loss => loss.change.volume) <= stated.volume
 
   claim result.standing.volume
-    == stated.volume - lost.sum(change => change.volume) + gained.sum(change => change.volume)
+    == stated.volume - lost.sum(loss => loss.change.volume) + gained.sum(change => change.volume)
   claim result.standing.commission() == commission(tiers, result.standing.volume)
   claim stated.commission() + result.entries.sum(entry => entry.amount)
     == commission(tiers, result.standing.volume)
@@ -63,13 +89,13 @@ pub fn settle(
   claim every entry in result.entries { entry.has_right_sign() }
 
   var entries = List<Entry>(), volume = stated.volume
-  for at, change in lost {
-    invariant volume == stated.volume - lost[..at].sum(each => each.volume)
+  for at, loss in lost {
+    invariant volume == stated.volume - lost[..at].sum(each => each.change.volume)
     invariant stated.commission() + entries.sum(entry => entry.amount) == share(volume, stated.rate)
 
-    amount = share(volume - change.volume, stated.rate) - share(volume, stated.rate)
-    entries.push(change.entry(:recovery, stated.rate, amount))
-    volume -= change.volume
+    amount = share(volume - loss.change.volume, stated.rate) - share(volume, stated.rate)
+    entries.push(loss.entry(stated.rate, amount))
+    volume -= loss.change.volume
   }
 
   kept = volume

@@ -4,6 +4,8 @@ fn line(volume: Volume) -> LineChange {
   LineChange { order_id: "1", line: "a", quantity: 1, volume }
 }
 
+fn loss(volume: Volume) -> Loss { Loss { change: line(volume), causes: none } }
+
 fn Settlement.amounts(self) -> List<(Kind, Money)> {
   @entries.map(entry => (entry.kind, entry.amount))
 }
@@ -14,13 +16,13 @@ test "reaching a tier tops up what was released before" {
 }
 
 test "a late return is recovered as it was paid, and can lower the rest of its month" {
-  settled = settle(tiers, Standing { volume: 1_000, rate: 0.1 }, [line(200)], [])
+  settled = settle(tiers, Standing { volume: 1_000, rate: 0.1 }, [loss(200)], [])
   expect settled.amounts() == [(:recovery, -20), (:rate_change, -40)]
   expect settled.standing == Standing { volume: 800, rate: 0.05 }
 }
 
 test "a recovery is shown even if a release makes up for it" {
-  settled = settle(tiers, Standing { volume: 1_000, rate: 0.1 }, [line(200)], [line(200)])
+  settled = settle(tiers, Standing { volume: 1_000, rate: 0.1 }, [loss(200)], [line(200)])
   expect settled.amounts() == [(:recovery, -20), (:release, 20)]
 }
 
