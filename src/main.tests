@@ -1170,6 +1170,87 @@ test "a replacement that comes back is returned, and the change of rate has no c
   })
 }
 
+test "a replacement whose window ends at midnight is still pending in the month that's ending" {
+  (shipped, entries) = each(
+    ("2026-03-01T23:59:59.999999Z", "recovery -4.00 (exchanged_down 1 40.00)"),
+    ("2026-03-02T00:00:00Z", "recovery -10.00 (replacement_pending 1 100.00)"),
+  )
+
+  with_server(() => {
+    (ann, _, shop) = five_paid_units()
+    _ = shop.exchange("1", "2026-01-20", 1, "a", "b", 60)
+    expect shop.ship("1", shipped, 1, "b").status() == 201
+    expect ann.explain("2026-03") == entries
+  })
+}
+
+test "a recovery keeps its causes, whatever becomes of its units afterward" {
+  with_server(() => {
+    (ann, bo, shop) = five_paid_units()
+    _ = shop.exchange("1", "2026-03-02", 1, "a", "b", 60)
+    expect ann.explain("2026-03") == "recovery -4.00 (exchanged_down 1 40.00)"
+    as_first_read = ann.get("statements/2026-03/entries").body
+
+    _ = shop.cancel("1", "2026-03-03", 1, "b")
+    expect ann.explain("2026-04") == "recovery -6.00 (canceled 1 60.00)"
+    _ = bo.credit("1", "d1")
+    expect ann.explain("2026-05") == "recovery -40.00 (removed 4 400.00)"
+    expect ann.get("statements/2026-03/entries").body == as_first_read
+  })
+}
+
+test "an order that's moved and then declined is declined only for the publisher who has it" {
+  with_server(() => {
+    (ann, bo, shop) = five_paid_units()
+    _ = bo.credit("1", "d1")
+    expect bo.explain("2026-02") == "release 50.00"
+    expect shop.refund("1", "2026-03-02", 1).status() == 201
+    _ = decline("1", "d2")
+    expect ann.explain("2026-03") == "recovery -50.00 (removed 5 500.00)"
+    expect bo.explain("2026-03") == "recovery -50.00 (declined 5 500.00)"
+  })
+}
+
+test "a recovery has no causes if one of its units fits none" {
+  with_server(() => {
+    (ann, _, shop) = five_paid_units()
+    _ = shop.refund("1", "2026-03-02", 1)
+    tamper("update unit set value = 60 where number = 5")
+    expect ann.explain("2026-03") == "recovery -14.00"
+  })
+}
+
+test "a recovery that was closed before there were causes has none, and the next has its own" {
+  earlier = database.Migrations.steps[..15]  // through create_query
+  recovered: sql.Sql = """
+    insert into account (name, role) values ('ann', 'publisher');
+    insert into terms values (2, '2026-10', '[\{"from":0,"rate":0.05}]');
+    insert into orders values ('1', 2, '2026-10-05Z', '2026-10', 30, '');
+    insert into line values ('1', 'a', 'boots', 2, 100);
+    insert into unit values
+      ('1', 1, 'a', 100, 'a', 0, 'returned', '2026-12-05Z', 's', null, 0),
+      ('1', 2, 'a', 100, 'a', 0, 'returned', '2027-01-05Z', 's', null, 100);
+    with statements as (
+      insert into statement values
+        (2, '2026-11', now(), 10, 0, 0, 10, 0, 10, 0), (2, '2026-12', now(), 0, -5, 0, -5, 0, 0, 5)),
+    standings as (
+      insert into standing values
+        (2, '2026-11', '2026-10', 200, 0.05, 10), (2, '2026-12', '2026-10', 100, 0.05, 5))
+    insert into entry values
+      (2, '2026-11', 1, '2026-10', 'release', '1', 'a', 2, 200, 0.05, 10),
+      (2, '2026-12', 1, '2026-10', 'recovery', '1', 'a', 1, 100, 0.05, -5)
+    """
+
+  test_db.run(main, earlier, inserts: [recovered], () => {
+    ann = helpers.Account { id: 2, client: analyst() }
+    expect ann.explain("2027-01") == "recovery -5.00 (returned 1 100.00)"
+    expect ann.get("statements/2026-12/entries").json_at("items")
+      == `[{"number":1,"sale_month":"2026-10","kind":"recovery","order_id":"1","line":"a",`
+        + `"quantity":1,"volume":100.00,"rate":0.0500,"amount":-5.00}]`
+    expect_refused("entry_is_fixed", "update entry set causes = '[]'")
+  })
+}
+
 // ## The rules as a whole
 
 test "over a random season, statements and reports agree with a plain model" {
@@ -1640,7 +1721,7 @@ test "a publisher can't tell who an order went to, or what became of it" {
     // With a second decision, her list has a `next`.
     _ = shop.order("2", ann.id, "2026-10-05", 1, 100)
     _ = decline("2", "d1")
-    worlds.also_get([ann.path("decisions?limit=1")])
+    worlds.also_get([ann.path("decisions?limit=1"), ann.path("statements/2026-12/entries")])
   })
 }
 
