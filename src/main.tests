@@ -1271,6 +1271,12 @@ test "every true report is taken, even if replacements share reports with other 
   with_server(() => season.play_stories(u64(seed), season.tangled_story))
 }
 
+test "when reports arrive between closes, recoveries have the causes that a plain model gives" {
+  set_time_limit(5m)
+  seed = each(0..6)
+  with_server(() => season.play_late_stories(u64(seed)))
+}
+
 // Has Ann earn 100.00 in November, on five units of order 1.
 fn november_earnings() -> (helpers.Account, helpers.Account) {
   (ann, shop) = (add_publisher("ann"), add_account("shop", "shop"))

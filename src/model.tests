@@ -216,6 +216,27 @@ pub fn Order.decided(self, decision: Decision) -> Order? {
   Order { ..self, publisher: decision.credits, is_declined: false }
 }
 
+// ## Causes
+
+pub const causes: List<Text> = [
+  "removed", "declined", "returned", "canceled", "replacement_pending", "exchanged_down",
+]
+
+// Why an item counts for less on a publisher's statement, whose month ends at `end`.
+pub fn Order.cause(self, item: Item, publisher: Int, end: Moment) -> Text {
+  was_exchanged = @new_lines.has(item.line)
+  fits = [
+    @publisher != publisher,
+    @is_declined,
+    item.place is :returned,
+    was_exchanged and item.place is :canceled,
+    was_exchanged and not item.is_payable_before(end),
+    was_exchanged and item.is_payable_before(end) and item.price < item.first_price,
+  ]
+
+  causes[fits.find(true) else panic("every loss has a cause")]
+}
+
 // ## Commission
 
 pub data Tier { from: Int, rate: Int }

@@ -320,12 +320,24 @@ fn Books.read_statement(self, month: YearMonth) -> Text {
   @account.get("statements/{month}").body + @account.get("statements/{month}/entries").body
 }
 
-// The quantity and the volume of each entry, by its kind, its order and its line.
-type LineEntries = Map<(Text, Text, Text), (Int, Int)>
+// The quantity, the volume and the causes of each entry, by its kind, its order and its line.
+type LineEntries = Map<(Text, Text, Text), (Int, Int, Text?)>
+
+// `lost` has the cause and the volume of each item in a recovery.
+fn describe_causes(lost: [(Text, Int)]) -> Text {
+  var described = List<Text>()
+  for cause in model.causes {
+    alike = lost.filter(item => item.0 == cause)
+    if alike.is_empty() { continue }
+    described.push("{cause} {alike.size} {Money.units(alike.sum(item => item.1))}")
+  }
+
+  described.join("; ")
+}
 
 // Counts each item again, and returns the entries that the differences call for.
 fn Books.recount(edit self, orders: [Order], month: YearMonth) -> LineEntries {
-  var entries: LineEntries = Map()
+  var entries: LineEntries = Map(), lost_by_line = Map<(Text, Text), List<(Text, Int)>>()
   for order in orders {
     earns = order.publisher == @publisher.id and not order.is_declined
     for n, item in order.items {
@@ -335,8 +347,13 @@ fn Books.recount(edit self, orders: [Order], month: YearMonth) -> LineEntries {
 
       @counted[(order.id, n)] = value
       kind: Text = if gain > 0 { "release" } else { "recovery" }
-      edit entry = entries.get_or_insert((kind, order.id, item.first_line), (0, 0))
-      entry = (entry.0 + 1, entry.1 + gain.abs())
+      edit entry = entries.get_or_insert((kind, order.id, item.first_line), (0, 0, none))
+      entry = (entry.0 + 1, entry.1 + gain.abs(), none)
+      if gain < 0 {
+        edit lost = lost_by_line.get_or_insert((order.id, item.first_line), [])
+        lost.push((order.cause(item, @publisher.id, end_of(month)), -gain))
+        entry.2 = describe_causes(lost)
+      }
     }
   }
 
@@ -354,8 +371,11 @@ fn Books.close(edit self, orders: [Order], month: YearMonth) {
     @entered.get_or_insert(entry.at("sale_month").decode<YearMonth>(), 0) += amount
     total += amount
     if entry.at("order_id").opt_text() is some(id) {
-      lines[(entry.at("kind").text(), id, entry.at("line").text())] =
-        (entry.at("quantity").int(), entry.at("volume").decode<Money>().units)
+      lines[(entry.at("kind").text(), id, entry.at("line").text())] = (
+        entry.at("quantity").int(),
+        entry.at("volume").decode<Money>().units,
+        helpers.causes_of(entry),
+      )
     }
   }
 
@@ -584,6 +604,43 @@ pub fn play_stories(seed: u64, tell: fn(Order, edit Rng) -> List<Report>) {
       world.sent.push(Sent { order: n, report: again })
       world.send(world.sent.size - 1)
     }
+  }
+}
+
+// These stories are over in a few days, but their reports arrive a few at a time, between closes.
+// So one recovery often has several causes.
+pub fn play_late_stories(seed: u64) {
+  var rng = random.new(seed)
+  account = add_account("ann", "publisher")
+  var books = Books { account, publisher: Publisher { id: account.id, terms: Map() } }
+  books.set_terms(months[0], tier_lists[0])
+
+  today = end_of(months[0]) - 24h * 5
+  var world = World { shop: add_account("shop", "shop"), books: [], today }
+  var stories = List<List<Report>>()
+  for n in 0..20 {
+    items = List.filled(8, ordered("a", 100, today)) + List.filled(2, ordered("b", 100, today))
+    days = one_of([1, 2, 3], edit rng)
+    order = Order { id: "{n}", publisher: account.id, sold_in: months[0], days, items }
+    world.place(order)
+    stories.push(tangled_story(order, edit rng))
+  }
+
+  for round, month in months {
+    for order, story in stories {
+      for step, report in story {
+        if (step + 3) / 4 != round { continue }
+        world.sent.push(Sent { order, report })
+        world.send(world.sent.size - 1)
+      }
+    }
+
+    books.close(world.orders, month)
+  }
+
+  // The stories would show little if no cause ever came after another.
+  for cause in ["replacement_pending", "exchanged_down"] {
+    expect books.closed.any(((_, body)) => body.contains(`},{"cause":"` + cause))
   }
 }
 
