@@ -105,20 +105,63 @@ def exchange_what_was_guessed(order, line_of):
     assert sum(group["quantity"] for group in units if group["state"] == "shipped") == 5_000
 
 
-def add_up_entries(books, month):
-    total, after = 0, ""
+def entries(books, month):
+    after = ""
     while True:
         page = call("GET", f"{books}/statements/{month}/entries?after={after}", name="entries")
-        total += sum(entry["amount"] for entry in page["items"])
+        yield from page["items"]
         after = page.get("next")
         if not after:
-            return total
+            return
 
 
 def close(books, month):
     total = call("POST", f"{books}/statements", {"month": month}, "close")["total"]
-    assert add_up_entries(books, month) == total
+    entered = 0
+    for entry in entries(books, month):
+        entered += entry["amount"]
+        assert ("causes" in entry) == (entry["kind"] == "recovery")
+        if "causes" in entry:
+            assert sum(each["quantity"] for each in entry["causes"]) == entry["quantity"]
+            assert sum(each["volume"] for each in entry["causes"]) == entry["volume"]
+    assert entered == total
     return total
+
+
+def lose_for_every_cause(order):
+    def swap(prefix, quantity, price):
+        return lambda line: {
+            "line": line,
+            "quantity": quantity,
+            "replacement": {"line": prefix + line[1:], "sku": "s", "price": price},
+        }
+
+    report(order, "exchanges", "2024-01-20", swap("p", 3, PRICE))
+    report(order, "exchanges", "2024-03-01", swap("d", 3, 1))
+    report(order, "exchanges", "2024-03-02", swap("c", 2, PRICE))
+    report(order, "cancellations", "2024-03-03", lambda line: {"line": "c" + line[1:], "quantity": 2})
+    report(order, "returns", "2024-03-04", lambda line: {"line": line, "quantity": 1})
+
+
+def recover_for_every_cause():
+    """Each line has all four of the causes that one recovery can have together."""
+    publisher = call("POST", "/accounts", {"name": "unlucky", "role": "publisher"})["id"]
+    books = f"/publishers/{publisher}"
+    call("PUT", f"{books}/terms/2024-01", {"tiers": [{"from": 0, "rate": 0.1}]})
+    orders = [f"unlucky-{n}" for n in range(ORDERS)]
+    with ThreadPoolExecutor(4) as pool:
+        list(pool.map(lambda order: sell(publisher, order), orders))
+        close(books, "2024-02")
+        list(pool.map(lose_for_every_cause, orders))
+
+    close(books, "2024-03")
+    causes = [
+        {"cause": "returned", "quantity": 1, "volume": PRICE},
+        {"cause": "canceled", "quantity": 2, "volume": 2 * PRICE},
+        {"cause": "replacement_pending", "quantity": 3, "volume": 3 * PRICE},
+        {"cause": "exchanged_down", "quantity": 3, "volume": 3 * (PRICE - 1)},
+    ]
+    assert [entry["causes"] for entry in entries(books, "2024-03")] == [causes] * (ORDERS * 1000)
 
 
 def move_what_was_paid_for(publisher, orders, stated):
@@ -168,6 +211,7 @@ def main():
     assert call("GET", "/reports/cost", name="report")["total"]["true_cost"] == stated
     assert len(call("GET", f"{books}/orders/order-0", name="show order")["lines"]) == 2000
     move_what_was_paid_for(publisher, orders, stated)
+    recover_for_every_cause()
     return_what_was_guessed()
     exchange_what_was_guessed("many-lines", lambda line: line)
     exchange_what_was_guessed("one-line", lambda _: LINES[0])
