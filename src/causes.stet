@@ -12,6 +12,10 @@ pub Cause is Row
 // The units of a recovery that have one cause.
 pub data Portion is Json { cause: Cause, quantity: Int, volume: Volume }
 
+pub spec fn add_up_to(portions: [Portion], quantity: Int, volume: Volume) -> Bool {
+  portions.sum(each => each.quantity) == quantity and portions.sum(each => each.volume) == volume
+}
+
 pub type OfLostUnit {}
 
 // The cause of a lost unit, once it's left joined to the orders that are still its publisher's.

@@ -2,7 +2,7 @@
 // left it to where a fresh calculation puts it.
 import json { Json }
 import sql { Row }
-import ./causes { Cause, Portion }
+import ./causes { Cause, Portion, add_up_to }
 import ./rates { Money, Rate, Tiers, Volume, commission, rate_for, share }
 
 // Where the closed statements have left one month of sales.
@@ -17,10 +17,17 @@ pub data LineChange is Row { order_id: Text, line: Text, quantity: Int, volume: 
 pub data LostPart { cause: Cause?, quantity: Int, volume: Volume }
 
 // All that one line has lost.
-pub data Loss { change: LineChange, causes: List<Portion>? }
+pub type Loss { pub readonly change: LineChange, pub readonly causes: List<Portion>? }
+  claim if @causes is some(all) { add_up_to(all, @change.quantity, @change.volume) }
 
 // It has no causes unless every part has one, since they wouldn't add up.
 pub fn Loss.of(order_id: Str, line: Str, parts: [LostPart]) -> Loss {
+  // Every part is recovered, whatever its cause.
+  claim result.change.quantity == parts.sum(part => part.quantity)
+  claim result.change.volume == parts.sum(part => part.volume)
+
+  claim (result.causes is none) == any part in parts { part.cause is none }
+
   change = LineChange {
     order_id,
     line,
@@ -88,6 +95,14 @@ pub fn settle(tiers: Tiers, stated: Standing, lost: [Loss], gained: [LineChange]
   // A recovery never pays the publisher, and a release never charges them.
   claim every entry in result.entries { entry.has_right_sign() }
 
+  // Each loss gets one recovery, with its causes. No other entry has any, and they add up.
+  claim result.entries.count(entry => entry.kind is :recovery) == lost.size
+  claim every at, loss in lost {
+    result.entries.get(at) is some(entry) and entry.recovers(loss)
+  }
+
+  claim every entry in result.entries { entry.causes_add_up() }
+
   var entries = List<Entry>(), volume = stated.volume
   for at, loss in lost {
     invariant volume == stated.volume - lost[..at].sum(each => each.change.volume)
@@ -122,6 +137,21 @@ spec fn Entry.has_right_sign(self) -> Bool {
     :recovery => @amount <= 0
     :release => @amount >= 0
     :rate_change => true
+  }
+}
+
+spec fn Entry.recovers(self, loss: Loss) -> Bool {
+  @kind is :recovery
+    and @order_id == some(loss.change.order_id)
+    and @line == some(loss.change.line)
+    and @quantity == some(loss.change.quantity)
+    and @volume == loss.change.volume
+    and @causes?.value == loss.causes
+}
+
+spec fn Entry.causes_add_up(self) -> Bool {
+  if @causes is some(all) {
+    @kind is :recovery and @quantity is some(quantity) and add_up_to(all.value, quantity, @volume)
   }
 }
 
