@@ -55,7 +55,7 @@ two places, and a rate of 0.05 is 5%.
 | `GET /publishers/:id/decisions` | publisher | `{order_id, at, effect, reason}` for each that touched them. The effect is `credited`, `declined` or `removed` |
 | `GET /publishers/:id/terms`, `/orders?month=`, `/orders/:order` | publisher | Their terms, and the orders credited to them |
 | `POST /publishers/:id/statements` | analyst | `{month}`, which it closes |
-| `GET /publishers/:id/statements`, `/:month`, `/:month/entries` | publisher | Totals, what's `due`, and each `release`, `recovery` and `rate_change` |
+| `GET /publishers/:id/statements`, `/:month`, `/:month/entries` | publisher | Totals, what's `due`, and each `release`, `recovery` and `rate_change`. A recovery has its `causes` |
 | `GET /publishers/:id/balance` | publisher | What's been `stated`, the same months `recalculated`, the `correction` to come, and what has `accrued` since |
 | `POST`, `GET /publishers/:id/queries` | publisher | `{order_id, note?}`, about a missing order |
 | `GET /queries?status=` | analyst | `open`, `accepted` or `rejected` |
@@ -65,7 +65,7 @@ two places, and a rate of 0.05 is 5%.
 An order can have 1,000 lines and 10,000 units, at up to 10,000,000.00 each. On four cores, closing
 a month of 500,000 lines took 30 s and 250 MB. Reports and decisions on that publisher's orders wait
 meanwhile, and 15 of them would hold up every other request, so close a very large month at a quiet
-time.
+time. Recovering as many lines, each for four causes, took 55 s and 720 MB.
 
 A declined order keeps its publisher, but earns nothing and adds nothing to their volume. A credited
 one earns on its new publisher's terms, in the month that it was placed. Whoever loses an order sees
@@ -86,6 +86,29 @@ however late it was. It waits for its replacement to ship and for that window to
 was paid for it is recovered until then. Naming the `shipment` in every return and exchange avoids
 this.
 
+## For publishers: why commission was recovered
+A `recovery` on your statement takes back commission on one line of an order. Its `causes` say why:
+
+    "causes": [{"cause": "returned", "quantity": 1, "volume": 100.00},
+               {"cause": "exchanged_down", "quantity": 2, "volume": 50.00}]
+
+`quantity` is how many units had that cause, and `volume` is the sales that you lost on them, not
+the commission. They add up to the recovery's own quantity and volume. Each unit is counted once,
+under the first of these that fits, and they're listed in this order.
+
+| Cause | What happened | Will it be paid again? |
+|-|-|-|
+| `removed` | We credited the order to another publisher. Your list of decisions has the reason | Only if we credit it back to you |
+| `declined` | We declined the order, so it earns nothing. Your list of decisions has the reason | Only if we credit it to you again |
+| `returned` | The customer sent back the item, or its replacement | No |
+| `canceled` | The customer exchanged the item, and the replacement was canceled | No |
+| `replacement_pending` | The customer exchanged the item. By the end of the statement's month, the replacement hadn't shipped or was still in its return window | Yes, once it has shipped and that window has passed, if the customer keeps it. A cheaper replacement earns on its own price, unless it was free |
+| `exchanged_down` | The customer exchanged the item for a cheaper one. You still earn on that, and `volume` is just the difference | Only if they exchange it again for one that costs more |
+
+The causes are those that we knew of when the statement was closed, and they never change. If we
+can't tell why a recovery was made, as on statements from before we recorded that, it has no
+`causes`. Releases and changes of rate never have any.
+
 ## What's proved, checked and tested
 **Proved,** about the arithmetic:
 - A month earns the best rate that its volume has reached, to the nearest cent, and less volume
@@ -95,6 +118,10 @@ this.
 - Given the lines that a month has lost and gained, a statement's entries bring what was stated for
   it to exactly its fresh calculation. A recovery never pays, and a release never charges.
   How that total is shared among the lines is only tested.
+- Given what a line has lost for each cause, it gets one recovery, for all of that. The recovery's
+  causes add up to its quantity and its volume, and are left out just if one isn't known. No other
+  entry has causes. Finding each unit's cause, gathering a line's, putting them in order and saving
+  them are only tested.
 - A statement's total is the sum of its entries. It starts with the debt of the statement that was
   loaded as the last, and what's due is just what its total has over that debt. So over any run of
   statements from the first, what's been due is their totals plus the debt that's left.
@@ -165,7 +192,8 @@ queries; and who may see what.
 - Random seasons with two publishers, decisions, and reports that are late, early or repeated, are
   compared with a plain model at each step (src/season.tests).
 - True stories of an order's units are reported in a random order, and every report has to be taken.
-  Some have replacements that share reports with other units, and are exchanged again.
+  Some have replacements that share reports with other units, and are exchanged again. Others arrive
+  between closes, and each recovery's causes are compared with the model's, as in the seasons.
 - A close is raced with a read, a return, a change of terms, an accepted query and a second close,
   and a return with a read and its own repeat, at each offset of one statement (src/races.tests).
   So is a decision, with either publisher's close, a return, a move the other way, an accepted query
