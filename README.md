@@ -110,29 +110,31 @@ can't tell why a recovery was made, as on statements from before we recorded tha
 `causes`. Releases and changes of rate never have any.
 
 ## What's proved, checked and tested
+No proof covers the SQL. So for every rule that's proved, loading the right rows and saving the
+answer are only tested.
+
 **Proved,** about the arithmetic:
 - A month earns the best rate that its volume has reached, to the nearest cent, and less volume
   never earns a higher rate or more commission.
-- Of the terms that were loaded, a month uses the last to have begun by then. So terms for a later
-  month never change its tiers.
+- A month uses the last terms to have begun by then, so terms for a later month never change its
+  tiers.
 - Given the lines that a month has lost and gained, a statement's entries bring what was stated for
   it to exactly its fresh calculation. A recovery never pays, and a release never charges.
-  How that total is shared among the lines is only tested.
-- Given what a line has lost for each cause, it gets one recovery, for all of that. The recovery's
-  causes add up to its quantity and its volume, and are left out just if one isn't known. No other
-  entry has causes. Finding each unit's cause, gathering a line's, putting them in order and saving
-  them are only tested.
-- A statement's total is the sum of its entries. It starts with the debt of the statement that was
-  loaded as the last, and what's due is just what its total has over that debt. So over any run of
-  statements from the first, what's been due is their totals plus the debt that's left.
+  Each entry's own amount, and which line a release names, are only tested.
+- Given what a line has lost, it gets one recovery, for all of those units and their volume. The
+  recovery's causes add up to both, and are left out just if one isn't known. No other entry has
+  causes. That they're the right causes, each with its own share and in order, is only tested.
+- A statement's total is the sum of its entries. It starts with the last statement's debt, and
+  what's due is just what its total has over that debt. So all that a publisher has been due equals
+  their statements' totals plus the debt that's left.
 - A month passes the test for closing just if it's after the year 0000, it's over, it's the next,
   and the publisher had terms in it. Finding when it ends, and that every close applies the test,
   are only tested.
 - Given a month's sales, its pending commission is never negative, and with what's earned makes up
-  the true cost. Its declined sales are in neither, nor in its net sales. Adding up those sales from
-  the units is only tested.
+  the true cost. Only payable and waiting sales count toward these. Finding those sales, keeping
+  declined orders out of them, and adding up the report's totals are only tested.
 
-**Proved,** about an order's units, given the units that were loaded and a report's items:
+**Proved,** about an order's units, given a report's items:
 - A report that's taken changes exactly as many units as its items ask for in all. Each was on an
   item's line, in the right state by that time, and in the item's shipment if it names one.
 - Of the units that an item is matched against, it takes those shipped last, and it's refused only
@@ -142,22 +144,24 @@ can't tell why a recovery was made, as on statements from before we recorded tha
 - An exchange adds no unit, and a unit never counts for more than it was ordered at. One that's
   exchanged inside its window waits for its replacement, and one that's exchanged later keeps the
   time when it became payable, unless it's a stand-in (below).
-- Given the same window for both shipments, a replacement is never payable sooner than the unit that
-  came back would have been.
+- A replacement is never payable sooner than the unit that it replaces would have been, given the
+  same window for both. That needs the exchange to be matched to the unit that really came back, or
+  to a stand-in. One that names no shipment can be matched to an older unit, as when the later
+  shipment hasn't been reported yet, and can then be paid for too soon.
 - A replacement at 0.00 doesn't change what its unit counts for, and nor does shipping it. Only a
   return or a cancellation takes away all that a unit counts for.
 
-If a return's or an exchange's units were matched to an earlier report, src/rematch.stet finds it
-others, which may be from another shipment or a later one. The first two rules don't cover that
-choice, which is only tested. That it finds the right number on each line is checked on every call.
-A unit that's marked as such a stand-in is proved to wait for its replacement, however late it's
-exchanged. That just those units are marked is only tested.
+A return or an exchange may need a unit that an earlier report was matched to. It then takes a
+*stand-in*, which may be from another shipment or a later one (src/rematch.stet). The first two
+rules don't cover that choice, which is only tested. That it takes the right number on each line is
+checked on every call. An exchanged stand-in is proved to wait for its replacement, however late
+the exchange was. Which units count as stand-ins is only tested.
 
 Nor does the first rule cover a shipment that's taken ahead of an exchange, as NOTES.md describes.
 Holding its replacements, and shipping them when the exchange comes, are only tested
 (src/early.stet).
 
-**Proved,** about a decision, given the order that was loaded:
+**Proved,** about a decision:
 - A decline is refused just if the order has no publisher or is declined. Apart from the check of
   terms, a credit is refused just if the order is already that publisher's and isn't declined.
 - A decline keeps the order's publisher, and a credit makes it the named one's and lifts any
@@ -165,10 +169,10 @@ Holding its replacements, and shipping them when the exchange comes, are only te
 - A publisher who had the order or now has it gets the right `effect`. Apart from its reason, the
   item in their list is the same whoever the other publisher or the analyst was.
 
-Saving a decision, choosing which are in a publisher's list, and finding what each publisher has to
-give back (src/handover.stet) are only tested. The audit below checks the money at every close.
+Choosing which decisions are in a publisher's list, and finding what each publisher has to give back
+(src/handover.stet), are only tested. The audit below checks the money at every close.
 
-**Proved,** about the order of calls. What their SQL does is only tested.
+**Proved,** about the order of calls:
 - A report loads and saves an order's units only after it has asked for the locks on that order and
   its publisher, in the same transaction.
 - A close succeeds only if the audit below has passed since its statement was saved.
@@ -176,8 +180,9 @@ give back (src/handover.stet) are only tested. The audit below checks the money 
 **Checked at run time:**
 - Before a statement is committed, src/audit.stet works out each month of sales again in SQL, with
   its own cutoff, choice of terms, tiers and rounding, from the orders that are now the publisher's
-  and aren't declined. The close is refused unless the saved entries agree. The audit trusts each
-  unit's saved value and window, and src/access.stet's choice of which rows are the publisher's.
+  and aren't declined. The close is refused unless each month's entries add up to that. The audit
+  doesn't check single entries or their causes. It trusts each unit's saved value and window, and
+  src/access.stet's choice of which rows are the publisher's.
 - The database refuses to change or delete a closed statement, its entries or its months of sales,
   or to add to them. It refuses a statement whose totals differ from its entries, that isn't for
   the month after the last, or whose debt or amount due doesn't follow from the last.
