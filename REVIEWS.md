@@ -94,3 +94,53 @@ Each of these was seen, at 10% with a window of 30 days.
   or a wrong cause, since it compares only each month's totals.
 - `exchange_is_never_sooner` supposes that the right unit was matched, or that it's a stand-in. So
   it leaves out the first case above.
+
+## 2027-01-08, third review, where the second didn't look
+Read the spec, the code and the claims, and then ran the server on Postgres. Tried:
+- 54,000 random reports on 1,500 orders, most of which couldn't be true. Each was taken just if a
+  separate matching of units found that it could be, and none got 500.
+- 1,468 order ids made of escapes, quotes and odd Unicode, through paths, cursors and a close. Times
+  with offsets or nanoseconds at a month's end, a whole story in one instant, and odd prices.
+- 10,000 publishers and 1,000,000 orders over three years, with the orders loaded by SQL. The cost
+  report took 3 s, and closing 9,960 small publishers, eight at a time, took 40 s.
+- Declining and restoring orders of 10,000 units while Postgres's statistics were stale.
+- An upgrade from the build before decisions, with closed statements. The database's connections
+  cut during a close, and a caller who hangs up during one and then sends it again.
+- A publisher who floods the service with reads.
+
+### Bugs found
+None.
+
+### For the owner to decide
+Each of these was seen.
+
+1. **A large publisher can slow the service for everyone, just by reading their balance.** One with
+   500,000 orders of two units reads it in 2 s. While they kept 20 such requests going, another
+   publisher's balance and the shop's new orders took about 5 s each, and up to 10 s, where they
+   usually take under 10 ms. That's on four cores, shared with Postgres. It's the harm of the first
+   review's bug 2, but needs no close, and lasts as long as they like. It isn't counted as a bug,
+   since it's plain overload, and nobody else's request failed, even with 100 going. Should one
+   account be limited to a few requests at once? (For a quick trial, 100 shipped orders of 10,000
+   units and one close give waits of 1 to 3 s.)
+2. **An old copy that's left running in an upgrade pays for a declined order.** The build before
+   decisions (1bded2f) keeps serving once this one has migrated its database. An order of 500.00 at
+   10% was declined through the new copy, and the old one then closed February at 50.00, not 0.00.
+   In the new copy, March got 500 `does_not_add_up`, so no later month could close. Crediting the
+   order and declining it again let March close, at -50.00. Is such a build still running anywhere?
+   README.md doesn't say to stop it first.
+3. **A mistyped rate is fixed for good before any statement shows it.** Terms from January have 0.5
+   for 0.05, and an order of 500.00 ships on Jan 6 with a window of 30 days. January closes at 0.00,
+   and correcting its terms then gets 409 `month_closed`. February pays 250.00, not 25.00, even with
+   the right terms from February on. NOTES.md has that rule. Should there be a way to put it right?
+4. **One analyst can make a decision in another's name.** Any analyst can get another's new token
+   from `POST /accounts/:id/token`, unless it's the first analyst's. A decline that's sent with it
+   has the other's `analyst_id` for good. The other's old token stops working, so they may notice.
+   Should only the first analyst hand out analysts' tokens?
+
+### Gaps that need nothing
+- Two units are exchanged in one item, one inside its window and one past it, and then one of the
+  replacements is canceled. Whether the other is paid for in February or March depends on which of
+  the first two shipments was reported first. The amount is the same, no report says which was
+  canceled, and NOTES.md has the rule for ties.
+- Two items of an exchange can't share a replacement line. That gets 409 `line_id_taken`, whose
+  message says to give each its own.
