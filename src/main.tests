@@ -506,6 +506,80 @@ test "a free replacement counts for what it replaces, and gets a window like any
   })
 }
 
+// ## Exchanges that a later report puts in doubt
+
+// Ann is on 10%. One of her two units at 100.00 has shipped, on 2026-01-06.
+fn half_shipped_order() -> (helpers.Account, helpers.Account) {
+  (ann, shop) = january_order(2, 100, ["2026-01-06"])
+  expect ann.set_terms("2026-01", ten_percent).status() == 200
+  (ann, shop)
+}
+
+fn return_from(shop: helpers.Account, shipment: Str, at: Str) -> Reply {
+  named = json.object().put("line", "a").put("quantity", 1).put("shipment", shipment)
+  shop.report("1", "returns", at, at, named.finish())
+}
+
+test "an exchange waits for its replacement, once a return shows that it was inside its window" {
+  with_server(() => {
+    (ann, shop) = half_shipped_order()
+    expect shop.exchange("1", "2026-02-15", 1, "a", "b", 100).status() == 201
+    expect shop.ship("1", "2026-02-10", 1).status() == 201
+    expect return_from(shop, "2026-01-06", at: "2026-02-20").status() == 201
+    expect ann.totals(["2026-02", "2026-03"]) == "0.00 0.00"
+    expect shop.ship("1", "2026-04-02", 1, "b").status() == 201
+    expect ann.totals(["2026-04", "2026-05"]) == "0.00 10.00"
+  })
+}
+
+test "an exchange that was paid for too soon is recovered, until its replacement's window passes" {
+  with_server(() => {
+    (ann, shop) = half_shipped_order()
+    expect shop.exchange("1", "2026-02-15", 1, "a", "b", 100).status() == 201
+    expect ann.totals(["2026-02"]) == "10.00"
+    expect shop.ship("1", "2026-03-05", 1, "b").status() == 201
+    expect shop.ship("1", "2026-02-10", 1).status() == 201
+    expect return_from(shop, "2026-01-06", at: "2026-03-06").status() == 201
+    expect ann.explain("2026-03") == "recovery -10.00 (replacement_pending 1 100.00)"
+    expect ann.totals(["2026-04"]) == "10.00"
+  })
+}
+
+test "an exchange that another puts in doubt waits for its latest replacement" {
+  with_server(() => {
+    (ann, shop) = half_shipped_order()
+    expect shop.exchange("1", "2026-02-15", 1, "a", "b", 100).status() == 201
+    expect shop.ship("1", "2026-02-16", 1, "b").status() == 201
+    expect shop.exchange("1", "2026-02-20", 1, "b", "c", 60).status() == 201
+    expect shop.ship("1", "2026-02-10", 1).status() == 201
+    expect shop.exchange("1", "2026-02-25", 1, "a", "d", 30, "2026-01-06").status() == 201
+    expect ann.totals(["2026-02"]) == "0.00"
+    expect shop.ship("1", "2026-03-01", 1, "d").status() == 201
+    expect shop.ship("1", "2026-03-05", 1, "c").status() == 201
+    expect ann.totals(["2026-03", "2026-04"]) == "3.00 6.00"
+  })
+}
+
+test "an exchange stays payable if every window had passed by its time" {
+  with_server(() => {
+    (ann, shop) = half_shipped_order()
+    expect shop.ship("1", "2026-01-20", 1).status() == 201
+    expect shop.exchange("1", "2026-02-19", 1, "a", "b", 100).status() == 201
+    expect ann.totals(["2026-02"]) == "20.00"
+    expect return_from(shop, "2026-01-20", at: "2026-03-03").status() == 201
+    expect ann.explain("2026-03") == "recovery -10.00 (returned 1 100.00)"
+  })
+}
+
+test "an exchange's first match stands if nothing shows which unit it was" {
+  with_server(() => {
+    (ann, shop) = half_shipped_order()
+    expect shop.exchange("1", "2026-02-15", 1, "a", "b", 100).status() == 201
+    expect shop.ship("1", "2026-02-10", 1).status() == 201
+    expect ann.totals(["2026-02", "2026-03"]) == "10.00 10.00"
+  })
+}
+
 // ## Statements
 
 test "commission is released as windows pass, and a late return lowers its month's tier" {
