@@ -1345,6 +1345,12 @@ test "every true report is taken, even if replacements share reports with other 
   with_server(() => season.play_stories(u64(seed), season.tangled_story))
 }
 
+test "nothing is payable while the reports show that it's waiting, in whatever order they arrive" {
+  set_time_limit(5m)
+  seed = each(0..6)
+  with_server(() => season.play_doubtful_stories(u64(seed)))
+}
+
 test "when reports arrive between closes, recoveries have the causes that a plain model gives" {
   set_time_limit(5m)
   seed = each(0..6)

@@ -653,3 +653,98 @@ fn World.send_until_all_are_taken(edit self) {
     waiting.retain(i => not @sent[i].was_taken)
   }
 }
+
+// ## What the reports show
+
+// Returns what became of an order's items, for each way that its story could be true. No two
+// reports may have the same time. It doesn't know how the server matches reports to units.
+fn tellings(order: Order, story: [Report]) -> List<List<Item>> {
+  var ways: List<List<Item>> = [order.items]
+  for report in story.sorted_by(each => each.at) {
+    for part in report.parts.flat_map(each => List.filled(each.quantity, each)) {
+      var next = List<List<Item>>()
+      for items in ways {
+        for i, item in items {
+          if item.line != part.line or item.place != report.kind.takes_from { continue }
+          if part.shipment is not none and part.shipment != item.shipment { continue }
+
+          var changed = copy items
+          changed[i].undergo(report, part, order.days)
+          next.push_unique(changed)
+        }
+      }
+
+      ways = next
+    }
+  }
+
+  ways
+}
+
+// Whether, from `now` on, no line is shown with more payable units than these items give it.
+fn bear_out(items: [Item], shown: [ShownUnits], now: Moment) -> Bool {
+  shown.all(group => {
+    at = max(group.payable_at else now, now)
+    paid =
+      shown.filter(each => each.line == group.line and each.payable_at is some(from) and from <= at)
+    paid.sum(each => each.quantity)
+      <= items.count(item => item.line == group.line and item.is_payable_before(at + 1us))
+  })
+}
+
+// Makes up a story a unit at a time. The units go out ten days apart, and then there's a report
+// each day. So most exchanges come when one shipment's window has passed, and another's hasn't.
+fn staggered_story(order: Order, edit rng: Rng) -> List<Report> {
+  var items = copy order.items, at = order.items[0].since, reports = List<Report>()
+  for step in 0..items.size + 2 + rng.below(6) {
+    (i, days) = if step < items.size { (step, 10) } else { (rng.below(items.size), 1) }
+    at += 24h * days
+    edit item = items[i]
+    kind: Kind = match item.place {
+      :warehouse => if rng.below(8) == 0 { :cancellations } else { :shipments }
+      :customer => one_of([Kind.exchanges, :exchanges, :returns], edit rng)
+      :returned | :canceled => continue
+    }
+
+    var report = Report { kind, id: "{step}", at, parts: [] }
+    part = add_unit(edit report, item, edit rng)
+    item.undergo(report, part, order.days)
+    reports.push(report)
+  }
+
+  reports
+}
+
+// Puts reports in the order that they arrive, with half of the shipments a few places late. After a
+// plain shuffle, the refusals would put most shipments first again.
+fn delayed(story: [Report], edit rng: Rng) -> List<Report> {
+  var arrivals = List<(Int, Report)>()
+  for place, report in story {
+    is_held_up = report.kind is :shipments and rng.below(2) == 0
+    arrivals.push((place + rng.below(3) + (if is_held_up { 3 } else { 0 }), report))
+  }
+
+  arrivals.sorted_by(each => each.0).map(each => each.1)
+}
+
+// In whatever order a story's reports arrive, there has to be a way for them all to be true in
+// which nothing that we pay for is still waiting.
+pub fn play_doubtful_stories(seed: u64) {
+  var rng = random.new(seed)
+  today = months[0].first_day().start_of_day()
+  var world = World { shop: add_account("shop", "shop"), books: [], today }
+  for n in 0..60 {
+    items = List.filled(2 + rng.below(2), ordered("a", 100, today))
+    days = one_of([3, 10, 12], edit rng)
+    order = Order { id: "{n}", publisher: none, sold_in: months[0], days, items }
+    world.place(order)
+
+    story = staggered_story(order, edit rng)
+    world.sent = delayed(story, edit rng).map(report => Sent { order: n, report })
+    world.send_until_all_are_taken()
+
+    shown = json.decode<List<ShownUnits>>(world.shop.client.get("/orders/{n}").json_at("units"))
+    now = story[story.size - 1].at
+    expect tellings(order, story).any(telling => bear_out(telling, shown, now))
+  }
+}
