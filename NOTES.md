@@ -15,6 +15,9 @@ SPEC.md and the tickets leave these open. Each is followed by what the service d
   can't change, so the difference is shown as a correction, and goes on the next statement.
 - **What if recoveries exceed a statement's earnings?** Nothing is due, and the debt is set against
   later statements. The publisher isn't billed.
+- **Which window does an exchange keep, if it came after all of its line's windows?** That of its
+  first match, even if a later report shows that it was another unit. Both have passed by then, but
+  the unit can be on an earlier month's statement than the real one would have been.
 
 ## Rules that must always hold
 1. A publisher's statements add up to what a fresh calculation of the same months gives. However an
@@ -36,6 +39,8 @@ SPEC.md and the tickets leave these open. Each is followed by what the service d
 10. Only a decision moves an order between publishers, declines it or lifts a decline. No decision
     is ever changed or deleted.
 11. A recovery's causes add up to its quantity and its volume, and never change what anyone is paid.
+12. If an order's reports show that a unit was exchanged inside its window, it earns nothing until
+    its replacement has shipped and that window has passed, in whatever order they arrived.
 
 ## Other rules
 - There's one currency. A line's `price` is for one unit, and is what commission is paid on, so the
@@ -61,8 +66,8 @@ SPEC.md and the tickets leave these open. Each is followed by what the service d
   tie, any report takes those that come first in the order.
 - A return or an exchange is refused for too few units only if it can't be true along with the
   order's other reports. If it needs a unit that an item with no shipment was matched to, it takes
-  the last shipped that that item could have meant instead. An exchange that was matched earlier
-  keeps its window.
+  the last shipped that that item could have meant instead. README.md says which earlier exchanges
+  then have to wait. "Earlier" is by arrival, whatever their times.
 - When an exchange is matched that way, an item that names a shipment has the first call on the
   units taken from it, and the rest go to the items in order. Its replacements can ship or be
   canceled from the exchange's own time on.

@@ -83,8 +83,18 @@ An exchange's items are matched to units in the order that they're listed. If on
 an earlier report or item with no `shipment` was matched to, the exchange is still taken, but we
 can't be sure of its units' windows. So every unit in it counts as exchanged inside its window,
 however late it was. It waits for its replacement to ship and for that window to pass, and whatever
-was paid for it is recovered until then. Naming the `shipment` in every return and exchange avoids
-this.
+was paid for it is recovered until then.
+
+Such an exchange, or a return that's taken in the same way, also puts earlier exchanges in doubt.
+That covers each exchange item on its lines that named no shipment, if any shipment of that line
+reported so far had gone out, and was inside its window, at that exchange's time. The item's units
+then wait for their latest replacement to ship and for that window to pass, and are recovered until
+then.
+
+**Without such a report, the first match stands.** An exchange that arrives ahead of its unit's
+shipment can be matched to an older unit, and be paid for though its replacement never ships. An
+order that was saved before this rule changes only when another such report arrives. Naming the
+`shipment` in every return and exchange avoids all of this.
 
 ## For publishers: why commission was recovered
 A `recovery` on your statement takes back commission on one line of an order. Its `causes` say why:
@@ -147,7 +157,8 @@ answer are only tested.
 - A replacement is never payable sooner than the unit that it replaces would have been, given the
   same window for both. That needs the exchange to be matched to the unit that really came back, or
   to a stand-in. One that names no shipment can be matched to an older unit, as when the later
-  shipment hasn't been reported yet, and can then be paid for too soon.
+  shipment hasn't been reported yet, and can then be paid for too soon, unless a later report puts
+  it in doubt.
 - A replacement at 0.00 doesn't change what its unit counts for, and nor does shipping it. Only a
   return or a cancellation takes away all that a unit counts for.
 
@@ -156,6 +167,10 @@ A return or an exchange may need a unit that an earlier report was matched to. I
 rules don't cover that choice, which is only tested. That it takes the right number on each line is
 checked on every call. An exchanged stand-in is proved to wait for its replacement, however late
 the exchange was. Which units count as stand-ins is only tested.
+
+The rules above are about a report's own units, and leave out those of the earlier exchanges that it
+puts in doubt. Each of those is proved to end up as if its last exchange had taken a stand-in,
+whether or not its replacement has shipped. Finding them is only tested.
 
 Nor does the first rule cover a shipment that's taken ahead of an exchange, as NOTES.md describes.
 Holding its replacements, and shipping them when the exchange comes, are only tested
@@ -199,6 +214,8 @@ queries; and who may see what.
 - True stories of an order's units are reported in a random order, and every report has to be taken.
   Some have replacements that share reports with other units, and are exchanged again. Others arrive
   between closes, and each recovery's causes are compared with the model's, as in the seasons.
+- For stories whose shipments arrive late, every way of matching the reports to units is tried. In
+  one of them, all that the service would pay for after the last report has to be payable.
 - A close is raced with a read, a return, a change of terms, an accepted query and a second close,
   and a return with a read and its own repeat, at each offset of one statement (src/races.tests).
   So is a decision, with either publisher's close, a return, a move the other way, an accepted query

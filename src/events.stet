@@ -10,7 +10,7 @@ import ./access { Shop }
 import ./early
 import ./inputs { Quantity, Reference, Sku, max_lines }
 import ./orders { Line, Order }
-import ./rematch { History, Trip }
+import ./rematch { Changed, History, Trip }
 import ./units { Movement, Price, Unit }
 
 pub fn add_routes(edit router: http.Router<Text>) {
@@ -138,7 +138,7 @@ fn record(
     """)
 
   before = orders.load_units(edit tx, shop, order.id)
-  var changed = units.moved(before, movements, event.at) catch units.TooFew { index } {
+  var changed = Changed(units.moved(before, movements, event.at)) catch units.TooFew { index } {
     matched_another_way(edit tx, shop, order, event, before, movements) else fail error.conflict(
       "At that time, items[{index}] had too few units that were {movements[index].change.needs()}.",
       code: "too_few_units",
@@ -147,14 +147,15 @@ fn record(
 
   orders.add_lines(edit tx, shop, order.id, new_lines)
   if event.kind is :exchange {
-    changed = early.ship_replacements(changed, history(edit tx, shop, order), order.window())
+    reported = history(edit tx, shop, order)
+    changed.moved = early.ship_replacements(changed.moved, reported, order.window())
       else fail error.conflict(
         "A shipment has more of a replacement than this exchange had made by its time.",
         code: "too_few_units",
       )
   }
 
-  orders.save_units(edit tx, shop, order.id, changed)
+  orders.save_units(edit tx, shop, order.id, changed.moved + changed.reopened)
   orders.reply(edit tx, shop, 201, order.id)
 }
 
@@ -166,30 +167,39 @@ fn matched_another_way(
   event: Event,
   before: [Unit],
   movements: [Movement],
-) -> List<Unit>? {
+) -> Changed? {
   match event.kind {
     :shipment => {
       lines = orders.line_ids(edit tx, shop, order.id)
-      early.ship_known_lines(before, history(edit tx, shop, order), lines, movements, event.at)
+      reported = history(edit tx, shop, order)
+      Changed(try early.ship_known_lines(before, reported, lines, movements, event.at))
     }
     :refund | :exchange =>
-      rematch.taken_back(before, history(edit tx, shop, order), movements, event.at)
+      rematch.taken_back(before, history(edit tx, shop, order), movements, event.at, order.window())
     :cancellation => none
   }
+}
+
+// An item of any kind of report.
+data AnyItem is Json {
+  line: Reference,
+  quantity: Quantity,
+  shipment: Reference? = none,
+  replacement: NewItem? = none,
 }
 
 fn history(edit tx: Tx, shop: Shop, order: Order) -> History {
   events = access.events(shop)
   var found = History {}
   for event in tx.all<Event>("select * from {events} where order_id = {order.id} order by at, id") {
-    // Every kind of item has the fields that a return's needs.
-    report = json.try_decode<Report<ReturnedItem>>(event.report) else panic("a report reads back")
+    report = json.try_decode<Report<AnyItem>>(event.report) else panic("a report reads back")
     for item in report.items {
       trip = Trip {
         line: item.line,
         quantity: item.quantity,
         shipment: item.shipment,
         at: event.at,
+        new_line: item.replacement?.line,
       }
 
       match event.kind {

@@ -580,6 +580,62 @@ test "an exchange's first match stands if nothing shows which unit it was" {
   })
 }
 
+test "an exchange is in doubt from when a shipment goes out until its window ends" {
+  (at, units) = each(
+    ("2026-02-10T11:59:59.999999Z", "1 b awaiting_shipment 2026-02-06"),
+    ("2026-02-10T12:00:00Z", "1 b awaiting_shipment"),
+    ("2026-03-12T11:59:59.999999Z", "1 b awaiting_shipment"),
+    ("2026-03-12T12:00:00Z", "1 b awaiting_shipment 2026-02-06"),
+  )
+
+  with_server(() => {
+    (_, shop) = january_order(3, 100, ["2026-01-06", "2026-01-07"])
+    _ = shop.exchange("1", at, 1, "a", "b", 100)
+    _ = shop.ship("1", "2026-02-10", 1)
+    returned = return_from(shop, "2026-01-07", at: "2026-03-20")
+    expect units_of(returned).split_text(", ").has(units)
+  })
+}
+
+test "an exchange that named its shipment is never in doubt" {
+  with_server(() => {
+    (_, shop) = january_order(3, 100, ["2026-01-06", "2026-01-07"])
+    _ = shop.exchange("1", "2026-02-15", 1, "a", "b", 100, "2026-01-06")
+    _ = shop.exchange("1", "2026-02-16", 1, "a", "c", 100)
+    _ = shop.ship("1", "2026-02-10", 1)
+    expect units_of(return_from(shop, "2026-01-07", at: "2026-02-20"))
+      == "1 b awaiting_shipment 2026-02-05, 1 c awaiting_shipment, 1 a returned"
+  })
+}
+
+test "an exchange that's refused for its line's id puts nothing in doubt" {
+  with_server(() => {
+    (_, shop) = half_shipped_order()
+    _ = shop.exchange("1", "2026-02-15", 1, "a", "b", 100)
+    shipped = shop.ship("1", "2026-02-10", 1)
+    for line in ["a", "b"] {
+      expect conflict(shop.exchange("1", "2026-01-20", 1, "a", line, 100)) == "line_id_taken"
+    }
+
+    expect shop.client.get("/orders/1").body == shipped.body
+  })
+}
+
+test "an exchange that was saved as payable waits only once another report puts it in doubt" {
+  with_server(() => {
+    (_, shop) = january_order(4, 100, ["2026-01-06", "2026-01-07"])
+    _ = shop.exchange("1", "2026-02-15", 2, "a", "b", 100)
+    _ = shop.ship("1", "2026-02-10", 2)
+    expect return_from(shop, "2026-01-06", at: "2026-02-20").status() == 201
+    tamper("update unit set payable_at = '2026-02-05Z' where line = 'b'")
+
+    expect units_of(return_from(shop, "2026-01-06", at: "2026-02-20"))
+      == "2 b awaiting_shipment 2026-02-05, 1 a returned, 1 a shipped 2026-03-12"
+    expect units_of(return_from(shop, "2026-01-07", at: "2026-02-21"))
+      == "2 b awaiting_shipment, 2 a returned"
+  })
+}
+
 // ## Statements
 
 test "commission is released as windows pass, and a late return lowers its month's tier" {

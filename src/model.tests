@@ -15,6 +15,7 @@ pub data Item {
   place: Place = :warehouse,
   shipment: Text? = none,
   window_ends: Moment? = none,
+  exchanges: List<Trip> = [],  // as they were reported
 }
 
 pub fn Item.worth(self) -> Int {
@@ -144,7 +145,7 @@ fn Order.could_be_back(self, report: Report) -> List<Int> {
 
 // A part gets the picked units from the shipment that it names, before any part gets others.
 fn Order.after_any_way(self, report: Report) -> Order? {
-  var order = copy self, parts = copy report.parts
+  var order = @doubting_exchanges(report), parts = copy report.parts
   picked = @could_be_back(report)
   for any_shipment in [false, true] {
     for edit part in parts {
@@ -161,6 +162,25 @@ fn Order.after_any_way(self, report: Report) -> Order? {
   }
 
   if order.taken_back.size == @reported_back.size { order } else { none }
+}
+
+// An earlier exchange on the report's lines that named no shipment has to wait for its latest
+// replacement, if any of that line's shipments was inside its window at the time.
+fn Order.doubting_exchanges(self, report: Report) -> Order {
+  sent = @taken_back + @items.filter(item => item.place is :customer).map(item => item.trip())
+  var order = copy self
+  for edit item in order.items {
+    is_covered = item.exchanges.any(exchange => {
+      exchange.shipment is none
+        and report.parts.any(part => part.line == exchange.line)
+        and sent.any(out => out.line == exchange.line and 0s <= exchange.at - out.at < 24h * @days)
+    })
+
+    if is_covered and item.place is :warehouse { item.window_ends = none }
+    if is_covered and item.place is :customer { item.window_ends = item.since + 24h * @days }
+  }
+
+  order
 }
 
 // Tries every way to give each unit that went out a report of its own.
@@ -193,6 +213,7 @@ pub fn Item.undergo(edit self, report: Report, part: Part, days: Int) {
     :cancellations => (@place, @window_ends) = (:canceled, none)
     :returns => (@place, @window_ends) = (:returned, none)
     :exchanges => {
+      @exchanges.push(Trip { line: part.line, shipment: part.shipment, at: report.at })
       (@place, @shipment, @line) = (:warehouse, none, part.new_line)
       if part.new_price > 0 { @price = part.new_price }
       if @window_ends is some(end) and report.at < end { @window_ends = none }

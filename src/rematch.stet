@@ -1,13 +1,19 @@
 // A report that names no shipment is matched to units by a guess, and a later return or exchange
 // may need one of those. It then takes a unit that the earlier report could have meant instead.
+// That puts the guesses for earlier exchanges in doubt, so their units may have to wait again.
 import ./units { Movement, Unit }
 
 // One item of a report. It's units that went out in `shipment`, or that came back, in which case
-// the shop may not have said from which.
-pub data Trip { line: Text, quantity: Int, shipment: Text?, at: Moment }
+// the shop may not have said from which. Only an exchange's has a `new_line`.
+pub data Trip { line: Text, quantity: Int, shipment: Text?, at: Moment, new_line: Text? }
 
 // All that's been reported about an order, including the report that's being matched.
 pub data History { sent: List<Trip> = [], came_back: List<Trip> = [] }
+
+// The units that a report changes. It has `moved` its own, and `reopened` others.
+pub data Changed { moved: List<Unit>, reopened: List<Unit> }
+
+pub fn Changed.new(take moved: List<Unit>) -> Changed { Changed { moved, reopened: [] } }
 
 // Returns the units that a return or an exchange changes, or none if the reports can't all be true.
 pub fn taken_back(
@@ -15,12 +21,13 @@ pub fn taken_back(
   history: History,
   movements: [Movement],
   at: Moment,
-) -> List<Unit>? {
+  window: Duration,
+) -> Changed? {
   still_out = before.filter(unit => unit.state is :shipped).group_by(unit => unit.line)
   sent = history.sent.group_by(trip => trip.line)
   came_back = history.came_back.group_by(trip => trip.line)
 
-  var stand_ins = List<Movement>()
+  var stand_ins = List<Movement>(), in_doubt = List<Trip>()
   for line, items in movements.group_by(movement => movement.line) {
     var parcels = parcels_of(try still_out.get(line), try sent.get(line))
     if not account_for(came_back[line], edit parcels) { return none }
@@ -29,9 +36,29 @@ pub fn taken_back(
     }
 
     stand_ins.append(share_out(parcels.filter(parcel => parcel.owed > 0), items))
+    in_doubt.append(came_back[line].filter(trip => trip.is_in_doubt(parcels, window)))
   }
 
-  units.moved(before, stand_ins, at) catch _ { panic("each stand-in is still out") }
+  moved = units.moved(before, stand_ins, at) catch _ { panic("each stand-in is still out") }
+  (taken, lines) = (Set.of(moved.map(unit => unit.number)), replacement_lines(in_doubt, came_back))
+  doubted = before.filter(unit => lines.has(unit.line) and not taken.has(unit.number))
+  Changed { moved, reopened: doubted.map(unit => unit.reopened(window)) }
+}
+
+// Returns the lines that these items were exchanged for, and those that replaced them in turn.
+fn replacement_lines(items: [Trip], came_back: Map<Text, List<Trip>>) -> Set<Text> {
+  var found = Set<Text>(), waiting = items.filter_map(trip => trip.new_line)
+  while waiting.pop() is some(line) {
+    // The report that's being matched may reuse a line's id, and hasn't been refused for it yet.
+    if found.has(line) { continue }
+
+    found.add(line)
+    if came_back.get(line) is some(later) {
+      waiting.append(later.filter_map(trip => trip.new_line))
+    }
+  }
+
+  found
 }
 
 // Shares what a line's parcels owe among its items, whose replacements may differ. An item that
@@ -87,6 +114,11 @@ fn parcels_of(still_out: [Unit], sent: [Trip]) -> List<Parcel> {
 
 fn Trip.may_be_from(self, parcel: Parcel) -> Bool {
   parcel.at <= @at and (@shipment is none or @shipment == parcel.shipment)
+}
+
+// Whether its units were a guess, and it may have meant some that were inside their window.
+fn Trip.is_in_doubt(self, parcels: [Parcel], window: Duration) -> Bool {
+  @shipment is none and parcels.any(parcel => parcel.at <= @at < parcel.at + window)
 }
 
 // Matches each report to units that are already back, and then to ones that are still out. Those

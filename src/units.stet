@@ -134,6 +134,12 @@ fn Unit.after(self, movement: Movement, at: Moment) -> Unit {
   }
 }
 
+// Treats a unit as exchanged inside its window after all. It waits for its latest replacement to
+// ship, and for that window to pass.
+pub fn Unit.reopened(self, window: Duration) -> Unit {
+  Unit { ..self, payable_at: if @state is :shipped { @since + window } else { none } }
+}
+
 fn Movement.fits(self, unit: Unit, at: Moment) -> Bool {
   unit.line == @line
     and unit.state == @change.needs()
@@ -173,6 +179,26 @@ pub proof fn exchange_is_never_sooner(
   claim real.payable_at is some(first)
     and taken.after(exchange, exchanged_at).after(shipping, shipped_at).payable_at is some(last)
     and first <= last
+}
+
+// A unit that's reopened ends up just as a stand-in does, whether its replacement was reported
+// shipped before that or after.
+pub proof fn reopened_is_like_a_stand_in(
+  unit: Unit,
+  exchange: Movement,
+  exchanged_at: Moment,
+  shipping: Movement,
+  shipped_at: Moment,
+) {
+  require exchange.change is :exchange(_) and unit.state is :shipped
+  require shipping.change is :ship(_)
+
+  spec guessed = unit.after(exchange, exchanged_at)
+  spec stand_in = unit.after(Movement { ..exchange, takes_stand_ins: true }, exchanged_at)
+  claim shipping.change is :ship(shipment)
+    and guessed.reopened(shipment.window) == stand_in
+    and guessed.after(shipping, shipped_at).reopened(shipment.window)
+      == stand_in.after(shipping, shipped_at)
 }
 
 // Returns the positions of the units that fit, in the order that they're taken. The last to be

@@ -81,11 +81,15 @@ def return_what_was_guessed():
     assert {group["state"] for group in call("GET", "/orders/guessed")["units"]} == {"returned"}
 
 
-def exchange_what_was_guessed(order, line_of):
-    """The exchange arrives last, after a return that has its units and its replacements' shipment."""
+def place_unreferred(order, line_of):
     counts = Counter(line_of(line) for line in LINES)
     lines = [{"id": id, "sku": "s", "quantity": 10 * n, "price": PRICE} for id, n in counts.items()]
     call("POST", "/orders", {"id": order, "placed_at": "2024-01-05T12:00:00Z", "lines": lines})
+
+
+def exchange_what_was_guessed(order, line_of):
+    """The exchange arrives last, after a return that has its units and its replacements' shipment."""
+    place_unreferred(order, line_of)
 
     def five(line):
         return {"line": line_of(line), "quantity": 5}
@@ -103,6 +107,29 @@ def exchange_what_was_guessed(order, line_of):
     units = call("GET", f"/orders/{order}")["units"]
     assert {(group["state"], group["value"]) for group in units} == {("returned", 0), ("shipped", PRICE)}
     assert sum(group["quantity"] for group in units if group["state"] == "shipped") == 5_000
+
+
+def doubt_what_was_exchanged(order, line_of):
+    """The return shows that the exchange, which arrived ahead of its shipment, was inside its window."""
+    place_unreferred(order, line_of)
+
+    def five(line):
+        return {"line": line_of(line), "quantity": 5}
+
+    report(order, "shipments", "2024-01-06", five)
+    report(order, "exchanges", "2024-02-15", lambda line: {
+        **five(line),
+        "replacement": {"line": "x" + line[1:], "sku": "s" * 200, "price": PRICE},
+    })
+    report(order, "shipments", "2024-02-16", lambda line: {"line": "x" + line[1:], "quantity": 2})
+    report(order, "shipments", "2024-02-10", five)
+    report(order, "returns", "2024-02-20", lambda line: {**five(line), "shipment": "2024-01-06"})
+    units = call("GET", f"/orders/{order}")["units"]
+    assert {(group["state"], group.get("payable_at")) for group in units} == {
+        ("returned", None),
+        ("awaiting_shipment", None),
+        ("shipped", "2024-03-17T12:00:00.000Z"),
+    }
 
 
 def entries(books, month):
@@ -215,6 +242,8 @@ def main():
     return_what_was_guessed()
     exchange_what_was_guessed("many-lines", lambda line: line)
     exchange_what_was_guessed("one-line", lambda _: LINES[0])
+    doubt_what_was_exchanged("many-in-doubt", lambda line: line)
+    doubt_what_was_exchanged("one-in-doubt", lambda _: LINES[0])
     for name, seconds in slowest.items():
         print(f"{name}: {seconds:.2f} s")
 
