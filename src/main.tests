@@ -80,6 +80,31 @@ test "every refusal has an error and a code" {
   })
 }
 
+// ## Taking turns
+
+fn sell_and_read_balance(shop: helpers.Account, publisher: helpers.Account) {
+  expect shop.order("{Clock.now()}", publisher.id, "2027-01-05", 1, 1).status() == 201
+  expect publisher.get("balance").status() == 200
+}
+
+test "a publisher who keeps reading their balance doesn't slow the shop or another publisher" {
+  set_time_limit(2m)
+  count = each(20, 100)
+  with_server(() => {
+    (ann, shop) = november_earnings()
+    bo = add_publisher("bo")
+    _ = ann.close("2026-11")
+    slowdown = races.slowdown(
+      count,
+      request: () => { expect ann.get("balance").status() == 200 },
+      others: () => sell_and_read_balance(shop, bo),
+    )
+
+    expect slowdown < 1.2
+    expect tasks.map_index(20, _ => bo.get("balance").status()).all(status => status == 200)
+  })
+}
+
 // ## Terms
 
 test "analysts set a publisher's terms, and only that publisher can read them too" {

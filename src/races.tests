@@ -232,3 +232,29 @@ pub fn during_long_close(publisher: Account, meanwhile: concurrent fn()) {
     }
   })
 }
+
+// Returns how many times as long `others` takes, while `count` of `request` are kept going.
+pub fn slowdown(count: Int, request: concurrent fn(), others: concurrent fn()) -> F64 {
+  set_peer("sql", :slow(statement_time))
+  usual = time_of(others)
+
+  // The others start once the flood has had time to sign in.
+  head_start = statement_time * (5 + count / 8)
+  end = Clock.now() + head_start + usual * 2
+  times = tasks.map_index(count + 1, i => if i == 0 {
+    wait(head_start)
+    time_of(others)
+  } else {
+    while Clock.now() < end { request() }
+    0s
+  })
+
+  set_peer("sql", :ok)
+  times[0].float_seconds() / usual.float_seconds()
+}
+
+fn time_of(requests: concurrent fn()) -> Duration {
+  start = Clock.now()
+  requests()
+  Clock.now() - start
+}
