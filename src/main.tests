@@ -105,6 +105,42 @@ test "a publisher who keeps reading their balance doesn't slow the shop or anoth
   })
 }
 
+test "no flood of a publisher's requests slows anyone else, whatever its route" {
+  set_time_limit(2m)
+  (method, path, status) = each(
+    ("GET", "terms", 200),
+    ("GET", "orders", 200),
+    ("GET", "orders/1", 200),
+    ("GET", "orders/missing", 404),
+    ("GET", "decisions", 200),
+    ("GET", "statements", 200),
+    ("GET", "statements/2026-11", 200),
+    ("GET", "statements/2026-11/entries", 200),
+    ("GET", "balance", 200),
+    ("GET", "queries", 200),
+    ("POST", "queries", 409),
+  )
+
+  with_server(() => {
+    (ann, shop) = november_earnings()
+    bo = add_publisher("bo")
+    _ = ann.close("2026-11")
+    slowdown = races.slowdown(
+      60,
+      request: () => {
+        reply = if method == "GET" { ann.get(path) } else { ann.ask("1") }
+        expect reply.status() == status
+      },
+      others: () => {
+        sell_and_read_balance(shop, bo)
+        expect analyst().get(ann.path("balance")).status() == 200
+      },
+    )
+
+    expect slowdown < 1.2
+  })
+}
+
 // ## Terms
 
 test "analysts set a publisher's terms, and only that publisher can read them too" {
