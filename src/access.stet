@@ -20,30 +20,38 @@ pub type Role = publisher | shop | analyst
 pub Role is Json
 pub Role is Row
 
-pub type Analyst = Staff<Text>
+// The account that a request's token belongs to.
+pub data Identity { account: Int, role: Role }
+Identity is Row { account as "id" }
+
+pub type Analyst = Staff<Identity>
 
 // The shop's order system, or an analyst who reports something by hand.
-pub type Shop = verbs.HasRole<Text, 1>
+pub type Shop = verbs.HasRole<Identity, 1>
 
 // The first migration adds this account, which is an analyst's.
 pub const admin_id = 1
 
-data TokenOwner is Row { id: Int, role: Role }
-
 // The admin's token is a setting. Every other is stored, as its hash.
-pub fn sign_in(request: http.SignInRequest, admin_token: keys.Key) -> auth.SignIn<Text> {
+pub fn sign_in(request: http.SignInRequest, admin_token: keys.Key) -> auth.SignIn<Identity> {
   proof = auth.verify_key("ADMIN_TOKEN", request.bearer(), admin_token) catch e {
     return auth.key_unavailable(e)
   }
 
   if proof is not none {
-    return auth.by_proof_lookup(proof, _ => :found("{admin_id}", Int(Role.analyst)))
+    admin = Identity { account: admin_id, role: :analyst }
+    return auth.by_proof_lookup_with_id(proof, _ => found(admin), who => "{who.account}")
   }
 
-  auth.by_hash(request.bearer(), hash => {
-    owner = Accounts.whole().find_by_token<TokenOwner>("token_hash", hash) else return :unknown
-    :found("{owner.id}", Int(owner.role))
-  })
+  auth.by_hash_with_id(
+    request.bearer(),
+    hash => found(Accounts.whole().find_by_token<Identity>("token_hash", hash)),
+    who => "{who.account}",
+  )
+}
+
+fn found(owner: Identity?) -> auth.LookupResult<Identity> {
+  if owner is some(who) { :found(who, Int(who.role)) } else { :unknown }
 }
 
 pub data InPublisher { publisher: Int }
@@ -52,11 +60,11 @@ pub data InPublisher { publisher: Int }
 // or an analyst.
 pub check Books { pub readonly publisher: Int }
 
-pub Books is verbs.Caller<Text> {
+pub Books is verbs.Caller<Identity> {
   checks = ["that publisher, or an analyst"]
 
-  fn admit(take by: MaybeStaff<Text>, given: InPublisher, edit tx: Tx) -> Books {
-    if by.staff is none and by.caller.id != "{given.publisher}" { fail error.not_found() }
+  fn admit(take by: MaybeStaff<Identity>, given: InPublisher, edit tx: Tx) -> Books {
+    if by.staff is none and by.caller.id.account != given.publisher { fail error.not_found() }
     if not is_publisher(edit tx, given.publisher) { fail error.not_found() }
     Books { publisher: given.publisher }
   }
@@ -65,7 +73,7 @@ pub Books is verbs.Caller<Text> {
 // Lets an analyst change the records of the publisher in the path, and holds that publisher's lock.
 pub check EditableBooks { pub readonly books: Books }
 
-pub EditableBooks is verbs.Caller<Text> {
+pub EditableBooks is verbs.Caller<Identity> {
   checks = ["analyst"]
 
   fn admit(take by: Analyst, given: InPublisher, edit tx: Tx) -> EditableBooks {

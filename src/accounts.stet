@@ -9,7 +9,7 @@ import server/owned
 import server/verbs { Verbs }
 import ./access { Analyst, Role }
 
-pub fn add_routes(edit router: http.Router<Text>) {
+pub fn add_routes(edit router: http.Router<access.Identity>) {
   router.read("GET /accounts", list_accounts)
   router.change("POST /accounts", add_account)
   router.change("POST /accounts/:id/token", replace_token)

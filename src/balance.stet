@@ -9,7 +9,7 @@ import ./earnings { Earned }
 import ./rates { Money }
 import ./statements
 
-pub fn add_routes(edit router: http.Router<Text>) {
+pub fn add_routes(edit router: http.Router<access.Identity>) {
   router.query("GET /publishers/:publisher/balance", show_balance)
 }
 

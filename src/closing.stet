@@ -17,7 +17,7 @@ import ./settlement { Kind, LineChange, Loss, LostPart, Standing }
 import ./statements { NumberedEntry, Statement, StatementView }
 import ./terms { Terms }
 
-pub fn add_routes(edit router: http.Router<Text>) {
+pub fn add_routes(edit router: http.Router<access.Identity>) {
   // A large publisher's month has hundreds of thousands of entries, which are saved together.
   options = http.Options { time_limit: 10m, cpu: 10s, memory: 2 << 30 }
   router.with(options, group => group.change("POST /publishers/:publisher/statements", close))

@@ -14,7 +14,7 @@ import ./inputs { Reference }
 import ./orders { Order }
 import ./terms
 
-pub fn add_routes(edit router: http.Router<Text>) {
+pub fn add_routes(edit router: http.Router<access.Identity>) {
   router.change("POST /orders/:id/decisions", decide)
   router.query("GET /orders/:id/decisions", list_decisions)
   router.query("GET /publishers/:publisher/decisions", list_notices)
@@ -127,7 +127,7 @@ fn record(edit tx: Tx, analyst: Analyst, order: Order, decision: Decision) {
     order_id: order.id,
     decision,
     at,
-    analyst_id: analyst.id.to_int() else panic("a caller's id is their account's"),
+    analyst_id: analyst.id.account,
     previous_publisher_id: order.publisher_id,
   })
 }

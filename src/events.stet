@@ -13,7 +13,7 @@ import ./orders { Line, Order }
 import ./rematch { Changed, History, Trip }
 import ./units { Movement, Price, Unit }
 
-pub fn add_routes(edit router: http.Router<Text>) {
+pub fn add_routes(edit router: http.Router<access.Identity>) {
   router.with(http.Options { max_body: 1 << 20, cpu: 2s }, group => {
     group.change("POST /orders/:id/shipments", add_shipment)
     group.change("POST /orders/:id/cancellations", add_cancellation)

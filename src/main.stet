@@ -35,7 +35,7 @@ claim before orders.save_units(_, _, order_id, _) inside db.change {
   any orders.lock(_, _, _) returned order { order.id == order_id }
 }
 
-fn add_routes(edit router: http.Router<Text>) {
+fn add_routes(edit router: http.Router<access.Identity>) {
   // Whatever a route adds has a key of its own, such as the shop's number for it, which recognizes
   // a repeat however late it comes.
   router.ignore_idempotency_keys()

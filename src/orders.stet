@@ -14,7 +14,7 @@ import ./inputs { OrderId, Quantity, Reference, Sku, max_lines, max_units }
 import ./terms
 import ./units { Price, State, Unit }
 
-pub fn add_routes(edit router: http.Router<Text>) {
+pub fn add_routes(edit router: http.Router<access.Identity>) {
   router.with(http.Options { max_body: 1 << 20 }, group => group.change("POST /orders", add_order))
   router.query("GET /orders/:id", show_order)
   router.query("GET /publishers/:publisher/orders", list_referred_orders)

@@ -14,7 +14,7 @@ import ./inputs { Reference }
 import ./orders { Order }
 import ./terms
 
-pub fn add_routes(edit router: http.Router<Text>) {
+pub fn add_routes(edit router: http.Router<access.Identity>) {
   router.change("POST /publishers/:publisher/queries", ask)
   router.query("GET /publishers/:publisher/queries", list_own)
   router.query("GET /queries", list_all)

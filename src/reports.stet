@@ -12,7 +12,7 @@ import ./earnings
 import ./terms
 import ./units { State }
 
-pub fn add_routes(edit router: http.Router<Text>) {
+pub fn add_routes(edit router: http.Router<access.Identity>) {
   options = http.Options { time_limit: 5m, cpu: 10s }
   router.with(options, group => group.query("GET /reports/cost", show_cost))
 }

@@ -15,7 +15,7 @@ import ./earnings { Earned }
 import ./rates { Money }
 import ./settlement { Entry }
 
-pub fn add_routes(edit router: http.Router<Text>) {
+pub fn add_routes(edit router: http.Router<access.Identity>) {
   router.query("GET /publishers/:publisher/statements", list_statements)
   router.query("GET /publishers/:publisher/statements/:month", show_statement)
   router.query("GET /publishers/:publisher/statements/:month/entries", list_entries)

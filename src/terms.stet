@@ -10,7 +10,7 @@ import server/verbs { Verbs }
 import ./access { Analyst, Books, EditableBooks, Shop }
 import ./rates { Tiers }
 
-pub fn add_routes(edit router: http.Router<Text>) {
+pub fn add_routes(edit router: http.Router<access.Identity>) {
   router.query("GET /publishers/:publisher/terms", list_terms)
   router.change("PUT /publishers/:publisher/terms/:month", set_terms)
 }
