@@ -82,30 +82,27 @@ test "every refusal has an error and a code" {
 
 // ## Taking turns
 
-fn sell_and_read_balance(shop: helpers.Account, publisher: helpers.Account) {
-  expect shop.order("{Clock.now()}", publisher.id, "2027-01-05", 1, 1).status() == 201
-  expect publisher.get("balance").status() == 200
-}
-
-test "a publisher who keeps reading their balance doesn't slow the shop or another publisher" {
-  set_time_limit(2m)
+test "a publisher's slow reads of their balance don't hold up the shop or another publisher" {
   count = each(20, 100)
   with_server(() => {
     (ann, shop) = november_earnings()
     bo = add_publisher("bo")
     _ = ann.close("2026-11")
-    slowdown = races.slowdown(
+    races.during_flood(
       count,
+      "lock table statement",
       request: () => { expect ann.get("balance").status() == 200 },
-      others: () => sell_and_read_balance(shop, bo),
+      others: () => {
+        expect shop.order("2", bo.id, "2027-01-05", 1, 1).status() == 201
+        expect bo.get("orders/2").status() == 200
+      },
     )
 
-    expect slowdown < 1.2
     expect tasks.map_index(20, _ => bo.get("balance").status()).all(status => status == 200)
   })
 }
 
-test "no flood of a publisher's requests slows anyone else, whatever its route" {
+test "no flood of a publisher's requests holds up anyone else, whatever its route" {
   set_time_limit(2m)
   (method, path, status) = each(
     ("GET", "terms", 200),
@@ -125,19 +122,21 @@ test "no flood of a publisher's requests slows anyone else, whatever its route" 
     (ann, shop) = november_earnings()
     bo = add_publisher("bo")
     _ = ann.close("2026-11")
-    slowdown = races.slowdown(
+    races.during_flood(
       60,
+      "lock table terms, orders, decision, statement, query",
       request: () => {
         reply = if method == "GET" { ann.get(path) } else { ann.ask("1") }
         expect reply.status() == status
       },
+
+      // Each of these needs a transaction, but no table other than the accounts.
       others: () => {
-        sell_and_read_balance(shop, bo)
-        expect analyst().get(ann.path("balance")).status() == 200
+        expect analyst().post("/accounts", `{"name":"cy","role":"shop"}`).status() == 201
+        expect shop.get("terms").status() == 404
+        expect bo.get("orders?month=never").status() == 400
       },
     )
-
-    expect slowdown < 1.2
   })
 }
 

@@ -1,4 +1,5 @@
 // Races two requests at every offset. A simulation tries only a few orders of requests this long.
+import sql
 import tasks
 import server/db
 import server/scenarios { Reply, set_peer, wait }
@@ -220,41 +221,42 @@ pub fn during_long_close(publisher: Account, meanwhile: concurrent fn()) {
     wait(1s)
     expect publisher.close("2026-11").status() == 201
   } else {
-    var database = test_db.of_scene()
-    database.idle_transaction_timeout = none
-    with db.Pool = db.new_pool(), db.Db = take database {
-      db.transaction_no_retry(tx => {
-        _ = tx.execute_and_count("lock table entry in share mode")
-        wait(2s)
-        meanwhile()
-        expect publisher.get("statements/2026-11").status() == 404
-      })
-    }
+    while_locked("lock table entry in share mode", () => {
+      meanwhile()
+      expect publisher.get("statements/2026-11").status() == 404
+    })
   })
 }
 
-// Returns how many times as long `others` takes, while `count` of `request` are kept going.
-pub fn slowdown(count: Int, request: concurrent fn(), others: concurrent fn()) -> F64 {
-  set_peer("sql", :slow(statement_time))
-  usual = time_of(others)
-
-  // The others start once the flood has had time to sign in.
-  head_start = statement_time * (5 + count / 8)
-  end = Clock.now() + head_start + usual * 2
-  times = tasks.map_index(count + 1, i => if i == 0 {
-    wait(head_start)
-    time_of(others)
+// Sends `count` of `request` at once, and has them stall where they first use the table that `lock`
+// locks, as if that were slow to read. `others` has to be answered promptly meanwhile.
+pub fn during_flood(
+  count: Int,
+  lock: sql.Statement,
+  request: concurrent fn(),
+  others: concurrent fn(),
+) {
+  _ = tasks.map_index(count + 1, i => if i < count {
+    wait(1s)
+    request()
   } else {
-    while Clock.now() < end { request() }
-    0s
+    while_locked(lock, () => {
+      start = Clock.now()
+      others()
+      expect Clock.now() - start < 1s
+    })
   })
-
-  set_peer("sql", :ok)
-  times[0].float_seconds() / usual.float_seconds()
 }
 
-fn time_of(requests: concurrent fn()) -> Duration {
-  start = Clock.now()
-  requests()
-  Clock.now() - start
+// Takes the lock, and calls `meanwhile` two seconds later.
+fn while_locked(lock: sql.Statement, meanwhile: concurrent fn()) {
+  var database = test_db.of_scene()
+  database.idle_transaction_timeout = none
+  with db.Pool = db.new_pool(), db.Db = take database {
+    db.transaction_no_retry(tx => {
+      _ = tx.execute_and_count(lock)
+      wait(2s)
+      meanwhile()
+    })
+  }
 }
