@@ -41,6 +41,7 @@ SPEC.md and the tickets leave these open. Each is followed by what the service d
 11. A recovery's causes add up to its quantity and its volume, and never change what anyone is paid.
 12. If an order's reports show that a unit was exchanged inside its window, it earns nothing until
     its replacement has shipped and that window has passed, in whatever order they arrived.
+13. No publisher can hold up other callers by sending many requests.
 
 ## Other rules
 - There's one currency. A line's `price` is for one unit, and is what commission is paid on, so the

@@ -67,6 +67,11 @@ a month of 500,000 lines took 30 s and 250 MB. Reports and decisions on that pub
 meanwhile, and 15 of them would hold up every other request, so close a very large month at a quiet
 time. Recovering as many lines, each for four causes, took 55 s and 720 MB.
 
+**A publisher's requests run one at a time,** on each copy of the service, so that they can't hold up
+anyone else. One that has waited 20 s for its turn gets 429 `too_many_requests`, and changes nothing.
+If they send many hundreds at once, some get 503 `unavailable` instead. The shop and analysts aren't
+limited, even on a publisher's routes.
+
 A declined order keeps its publisher, but earns nothing and adds nothing to their volume. A credited
 one earns on its new publisher's terms, in the month that it was placed. Whoever loses an order sees
 the correction in their balance at once, and their next statement recovers what they'd had for it.
@@ -224,4 +229,6 @@ queries; and who may see what.
   on another's business, on whether an order that they query exists, or on who got an order that
   they lost and what became of it. None to the shop depends on what a publisher is paid. How long a
   reply takes isn't compared.
-- test/large.py runs the largest orders through the built server.
+- Other callers have to be answered while a flood stalls on each of a publisher's routes.
+- test/large.py runs the largest orders through the built server. slow/flood.py has a publisher with
+  1,000,000 units send it up to 3,000 requests at once, and is run by hand.

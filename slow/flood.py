@@ -100,7 +100,9 @@ async def main():
         for name, times in [("order", orders), ("balance", balances)]:
             print(f"  {name}: usually {statistics.median(times):.3f} s, at most {max(times):.3f} s")
             assert statistics.median(times) < 0.2
-        assert set(statuses) <= {200, 429}
+
+        # Past the server's 512 slots, a request can also run out of time in the library's queue.
+        assert set(statuses) <= ({200, 429} if at_once <= 512 else {200, 429, 503})
 
     for at_once in [20, 100, 3_000]:
         await flood(at_once)

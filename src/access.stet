@@ -24,6 +24,10 @@ pub Role is Row
 pub data Identity { account: Int, role: Role }
 Identity is Row { account as "id" }
 
+pub fn Identity.as_publisher(self) -> Int? {
+  if @role is :publisher { @account } else { none }
+}
+
 pub type Analyst = Staff<Identity>
 
 // The shop's order system, or an analyst who reports something by hand.

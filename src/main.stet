@@ -11,6 +11,7 @@ import system
 import server/config
 import server/db { Db, Tx }
 import server/http
+import server/slots
 import ./access { Role }
 import ./accounts
 import ./database
@@ -24,6 +25,7 @@ import ./closing
 import ./events
 import ./orders
 import ./terms
+import ./turns
 
 // A route loads and saves an order's units only after it has locked that order and its publisher,
 // in the same transaction.
@@ -76,16 +78,19 @@ fn main() {
   // Up to four cores serve requests. They share what's created above, and the database's
   // connections. Each has its own copy of anything that's created inside this call
   // (`stet doc SERVICE.cores`).
-  cores.each(config.core_count(port), _ => {
-    with Db = opened {
-      http.serve(
-        host,
-        port,
-        http_config,
-        request => access.sign_in(request, admin_token),
-        refusals.respond,
-        add_routes,
-      )
-    }
-  })
+  with slots.Slots = slots.SlotTable.new() {
+    cores.each(config.core_count(port), _ => {
+      with Db = opened {
+        http.serve(
+          host,
+          port,
+          http_config,
+          request => access.sign_in(request, admin_token),
+          refusals.respond,
+          add_routes,
+          order: turns.PublishersTakeTurns {},
+        )
+      }
+    })
+  }
 }

@@ -77,6 +77,7 @@ test "every refusal has an error and a code" {
     unavailable = analyst().get("/accounts")
     expect unavailable.status() == 503 and unavailable.text_at("code") == "unavailable"
     expect unavailable.header("retry-after").to_int() is not none
+    expect ann.get("balance").status() == 503 and ann.get("nowhere").status() == 404
   })
 }
 
@@ -136,6 +137,37 @@ test "no flood of a publisher's requests holds up anyone else, whatever its rout
         expect shop.get("terms").status() == 404
         expect bo.get("orders?month=never").status() == 400
       },
+    )
+  })
+}
+
+test "a publisher's request that waits too long for its turn is refused, and changes nothing" {
+  with_server(() => {
+    ann = add_publisher("ann")
+    set_peer("sql", :slow(200ms))
+    replies = tasks.map_index(40, n => ann.ask("{n}"))
+    set_peer("sql", :ok)
+
+    refused = replies.filter(reply => reply.status() != 201)
+    expect 0 < refused.size < 40
+    expect refused.all(
+      reply => reply.status() == 429 and reply.text_at("code") == "too_many_requests"
+    )
+    expect ann.get("queries").int_at("items.size") == 40 - refused.size
+  })
+}
+
+test "the shop's and an analyst's requests don't take turns" {
+  role = each("shop", "analyst")
+  with_server(() => {
+    (ann, _) = november_earnings()
+    client = add_account("cy", role).client
+    path = if role == "shop" { "/orders/1" } else { ann.path("orders/1") }
+    races.during_flood(
+      8,
+      "lock table line",
+      request: () => { expect client.get(path).status() == 200 },
+      others: () => { expect client.get("{path}-missing").status() == 404 },
     )
   })
 }
@@ -943,7 +975,9 @@ test "a publisher can't have more than 1,000 open queries" {
         """)
     }
 
-    expect tasks.map(["x", "y"], order => ann.ask(order).status()).sorted() == [201, 409]
+    // Her own requests take turns, but an analyst can race with her.
+    askers = [ann, each(ann, helpers.Account { id: ann.id, client: analyst() })]
+    expect tasks.map_index(2, n => askers[n].ask("new {n}").status()).sorted() == [201, 409]
   })
 }
 
