@@ -47,6 +47,30 @@ test "the admin's token can't be replaced, since the setting would go on working
   })
 }
 
+test "only the first analyst gets another analyst's token" {
+  with_server(() => {
+    (x, y) = (add_account("x", "analyst"), add_account("y", "analyst"))
+    refused = x.client.post("/accounts/{y.id}/token", "")
+    expect refused.status() == 403 and refused.text_at("code") == "forbidden"
+    expect y.client.get("/accounts").status() == 200
+
+    third = x.client.post("/accounts", `{"name":"z","role":"analyst"}`).int_at("id")
+    (ann, shop) = (add_publisher("ann"), add_account("shop", "shop"))
+    for (id, status) in [
+      (third, 403),
+      (1, 409),
+      (999, 404),
+      (ann.id, 201),
+      (shop.id, 201),
+      (x.id, 201),
+    ] {
+      expect x.client.post("/accounts/{id}/token", "").status() == status
+    }
+
+    expect analyst().post("/accounts/{y.id}/token", "").status() == 201
+  })
+}
+
 test "every refusal has an error and a code" {
   with_server(() => {
     (ann, shop) = (add_publisher("ann"), add_account("shop", "shop"))
