@@ -5,7 +5,7 @@ import sql
 import tasks
 import server/access_test { Customer }
 import server/db { Schema }
-import server/scenarios { Reply, anonymous, becomes_true, set_peer }
+import server/scenarios { Reply, TestClient, anonymous, becomes_true, set_peer }
 import server/test_db
 import server/two_worlds
 import ./helpers {
@@ -68,6 +68,43 @@ test "only the first analyst gets another analyst's token" {
     }
 
     expect analyst().post("/accounts/{y.id}/token", "").status() == 201
+  })
+}
+
+test "whatever tokens an analyst can collect, their decisions have their own name" {
+  with_server(() => {
+    (ann, admin) = (add_publisher("ann"), helpers.Account { id: 1, client: analyst() })
+    analysts = ["x", "y"].map(name => add_account(name, "analyst"))
+    collector = analysts[each(0, 1)]
+
+    // They use each token that they get to add accounts, and to ask for those that they haven't
+    // got.
+    var waiting: List<TestClient> = [collector.client], got = Set<Int>(), named = Set<Int>()
+    while waiting.pop() is some(client) {
+      order = "{got.size}-{waiting.size}"
+      expect admin.order(order, ann.id, "2026-10-05", 1, 1).status() == 201
+      if client.post("/orders/{order}/decisions", decision("d", "decline", none)).status() == 201 {
+        named.add(analyst().get("/orders/{order}/decisions").int_at("items.0.analyst_id"))
+      }
+
+      for role in access.Role.all {
+        _ = client.post(
+          "/accounts",
+          json.object().put("name", "new {role}").put("role", role.name).finish(),
+        )
+      }
+
+      for id in 1..=analyst().get("/accounts").int_at("items.size") {
+        if got.has(id) { continue }
+        reply = client.post("/accounts/{id}/token", "")
+        if reply.status() != 201 { continue }
+
+        got.add(id)
+        waiting.push(helpers.with_token("{id}", reply.text_at("token")))
+      }
+    }
+
+    expect named.keys() == [collector.id]
   })
 }
 
