@@ -18,6 +18,8 @@ SPEC.md and the tickets leave these open. Each is followed by what the service d
 - **Which window does an exchange keep, if it came after all of its line's windows?** That of its
   first match, even if a later report shows that it was another unit. Both have passed by then, but
   the unit can be on an earlier month's statement than the real one would have been.
+- **What about a token that one analyst got for another before rule 14?** It still works, since we
+  didn't save who asked for it. The first analyst can end it by giving that analyst a new one.
 
 ## Rules that must always hold
 1. A publisher's statements add up to what a fresh calculation of the same months gives. However an
@@ -42,6 +44,7 @@ SPEC.md and the tickets leave these open. Each is followed by what the service d
 12. If an order's reports show that a unit was exchanged inside its window, it earns nothing until
     its replacement has shipped and that window has passed, in whatever order they arrived.
 13. No publisher can hold up other callers by sending many requests.
+14. No analyst but the first can act in another analyst's name.
 
 ## Other rules
 - There's one currency. A line's `price` is for one unit, and is what commission is paid on, so the

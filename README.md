@@ -43,7 +43,7 @@ two places, and a rate of 0.05 is 5%.
 | Route | Who | What it takes or gives |
 |-|-|-|
 | `POST`, `GET /accounts` | analyst | `{name, role}` |
-| `POST /accounts/:id/token` | analyst | A new token, which ends the last. For the first analyst, change ADMIN_TOKEN instead |
+| `POST /accounts/:id/token` | analyst | A new token, which ends the last. Only the first analyst may get another analyst's. For the first analyst's own, change ADMIN_TOKEN instead |
 | `PUT /publishers/:id/terms/:month` | analyst | `{tiers: [{from, rate}]}`, for orders from that month on |
 | `POST /orders` | shop | `{id, publisher_id?, placed_at, return_days?, lines: [{id, sku, quantity, price}]}` |
 | `POST /orders/:id/shipments`, `/cancellations` | shop | `{id, at, items: [{line, quantity}]}` |

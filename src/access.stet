@@ -22,7 +22,7 @@ pub Role is Row
 
 // The account that a request's token belongs to.
 pub data Identity { account: Int, role: Role }
-Identity is Row { account as "id" }
+pub Identity is Row { account as "id" }
 
 pub fn Identity.as_publisher(self) -> Int? {
   if @role is :publisher { @account } else { none }
@@ -56,6 +56,11 @@ pub fn sign_in(request: http.SignInRequest, admin_token: keys.Key) -> auth.SignI
 
 fn found(owner: Identity?) -> auth.LookupResult<Identity> {
   if owner is some(who) { :found(who, Int(who.role)) } else { :unknown }
+}
+
+// Whoever has an analyst's token can make decisions in their name.
+pub fn may_have_token(analyst: Analyst, owner: Identity) -> Bool {
+  owner.role is not :analyst or owner == analyst.id or analyst.id.account == admin_id
 }
 
 pub data InPublisher { publisher: Int }

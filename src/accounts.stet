@@ -7,7 +7,7 @@ import server/db { Page, Tx }
 import server/http { Created }
 import server/owned
 import server/verbs { Verbs }
-import ./access { Analyst, Role }
+import ./access { Analyst, Identity, Role }
 
 pub fn add_routes(edit router: http.Router<access.Identity>) {
   router.read("GET /accounts", list_accounts)
@@ -37,6 +37,12 @@ fn add_account(analyst: Analyst, edit tx: Tx, new: NewAccount) -> Created<Accoun
 fn replace_token(analyst: Analyst, edit tx: Tx, id: Int) -> http.Response {
   if id == access.admin_id {
     fail error.conflict("To replace that token, change ADMIN_TOKEN.", code: "token_is_a_setting")
+  }
+
+  owner =
+    error.found(tx.one<Identity>("select id, role from {access.accounts(analyst)} where id = {id}"))
+  if not access.may_have_token(analyst, owner) {
+    fail error.new(403, "Only the first analyst may get another analyst's token.")
   }
 
   token = auth.new_token()
