@@ -1084,6 +1084,35 @@ test "analysts see pending commission, and the cost after returns" {
   })
 }
 
+test "analysts see the commission that we paid and haven't had back" {
+  with_server(() => {
+    (ann, bo, shop) = five_paid_units()
+    _ = bo.credit("1", "d1")
+    expect analyst().get("/reports/cost").json_at("total.debt") == "0.00"
+    expect ann.totals(["2026-03"]) == "-50.00"
+
+    only_debt =
+      `{"publisher_id":2,"ordered_sales":0.00,"canceled_sales":0.00,"returned_sales":0.00,`
+        + `"exchanged_down":0.00,"declined_sales":0.00,"net_sales":0.00,"pending_sales":0.00,`
+        + `"commission_as_ordered":0.00,"earned_commission":0.00,"pending_commission":0.00,`
+        + `"true_cost":0.00,"debt":50.00}`
+    report = analyst().get("/reports/cost")
+    expect report.json_at("publishers.0") == only_debt
+    expect fields(report, ["publishers.1.debt", "publishers.1.true_cost"]) == "0.00 50.00"
+    expect fields(report, ["total.debt", "total.true_cost"]) == "50.00 50.00"
+    expect not report.json_at("months.0").contains("debt")
+
+    later = analyst().get("/reports/cost?from=2026-06")
+    expect fields(later, ["publishers", "months", "total.debt"]) == "[{only_debt}] [] 50.00"
+    expect analyst().get("/reports/cost?publisher_id={bo.id}").json_at("total.debt") == "0.00"
+
+    _ = shop.order("2", ann.id, "2026-03-01", 1, 200)
+    _ = shop.ship("2", "2026-03-02", 1)
+    expect ann.totals(["2026-04"]) == "20.00"
+    expect analyst().get("/reports/cost").json_at("publishers.0.debt") == "30.00"
+  })
+}
+
 // ## Decisions
 
 // In January 2026, Ann refers orders 1 and 2, and Bo order 3.
