@@ -421,6 +421,34 @@ fn Books.compare_figures(self, orders: [Order]) {
     == declined.sum(order => order.items.sum(item => item.worth()))
 }
 
+// However the cost report is narrowed, it shows what each publisher has been paid past what their
+// statements have earned.
+fn World.compare_debts(self) {
+  for only in [none, some(@books[0].publisher.id), some(@books[1].publisher.id)] {
+    for (range, sold_in) in [
+      ("", months[..]),
+      ("to=2026-10", months[..1]),
+      ("from=2027-03", months[..0]),
+    ] {
+      var expected = List<(Int, Int)>()
+      for books in @books {
+        (id, overpaid) = (books.publisher.id, books.paid - books.entered.values().sum())
+        has_sales = @orders.any(order => order.publisher == id and sold_in.has(order.sold_in))
+        if (only else id) == id and (has_sales or overpaid > 0) { expected.push((id, overpaid)) }
+      }
+
+      filter = if only is some(id) { "&publisher_id={id}" } else { "" }
+      report = analyst().get("/reports/cost?{range}{filter}")
+      listed = json.parse(report.body).at("publishers").items().map(each => {
+        (each.at("publisher_id").int(), each.at("debt").decode<Money>().units)
+      })
+
+      expect listed == expected
+      expect cents(report, "total.debt") == expected.sum(each => each.1)
+    }
+  }
+}
+
 // The seed also sets how quickly the days pass.
 pub fn play(seed: u64) {
   var rng = random.new(seed), all_books = List<Books>()
@@ -468,6 +496,7 @@ pub fn play(seed: u64) {
       books.compare_figures(world.orders)
     }
 
+    world.compare_debts()
     report = analyst().get("/reports/cost")
     expect cents(report, "total.true_cost")
       == world.books.sum(books => books.total(world.orders, item => item.worth()))
