@@ -60,7 +60,7 @@ two places, and a rate of 0.05 is 5%.
 | `POST`, `GET /publishers/:id/queries` | publisher | `{order_id, note?}`, about a missing order |
 | `GET /queries?status=` | analyst | `open`, `accepted` or `rejected` |
 | `POST /queries/:id/accept`, `/reject` | analyst | `{answer?}` |
-| `GET /reports/cost?from=&to=&publisher_id=` | analyst | Sales, what fell through or was declined, earned and pending commission, and `true_cost`, in all, by month and by publisher |
+| `GET /reports/cost?from=&to=&publisher_id=` | analyst | Sales, what fell through or was declined, earned and pending commission, and `true_cost`, in all, by month and by publisher. The total and each publisher also have a `debt` |
 
 An order can have 1,000 lines and 10,000 units, at up to 10,000,000.00 each. On four cores, closing
 a month of 500,000 lines took 30 s and 250 MB. Reports and decisions on that publisher's orders wait
@@ -75,6 +75,10 @@ limited, even on a publisher's routes.
 A declined order keeps its publisher, but earns nothing and adds nothing to their volume. A credited
 one earns on its new publisher's terms, in the month that it was placed. Whoever loses an order sees
 the correction in their balance at once, and their next statement recovers what they'd had for it.
+
+In the cost report, a publisher's `debt` is commission that we paid and haven't had back. It's the
+`debt_after` of their last statement, and isn't part of `true_cost`. `publisher_id` narrows debts,
+but `from` and `to` don't, so a publisher with a debt is listed even with no sales.
 
 **Analysts: both publishers read a decision's `reason`,** the one who loses the order and the one who
 gains it, and it can never be changed or deleted. Nothing else tells either who the other is, so

@@ -260,6 +260,8 @@ pub fn statements(books: Books) -> sql.Rows<Statements> {
   Statements.rows().where("publisher_id = {books.publisher}").read_only()
 }
 
+pub fn all_statements(_: Analyst) -> sql.Rows<Statements> { Statements.rows().read_only() }
+
 pub fn new_statements(editable: EditableBooks) -> Table<Statements> {
   Statements.rows().restrict_to("publisher_id = {editable.books.publisher}")
 }

@@ -1071,7 +1071,7 @@ test "analysts see pending commission, and the cost after returns" {
       == `{"ordered_sales":1600.00,"canceled_sales":200.00,"returned_sales":200.00,`
         + `"exchanged_down":50.00,"declined_sales":0.00,"net_sales":1150.00,`
         + `"pending_sales":350.00,"commission_as_ordered":160.00,"earned_commission":40.00,`
-        + `"pending_commission":75.00,"true_cost":115.00}`
+        + `"pending_commission":75.00,"true_cost":115.00,"debt":0.00}`
 
     report = analyst().get("/reports/cost")
     expect fields(report, ["months.0.true_cost", "months.1.true_cost"]) == "120.00 20.00"
@@ -1244,7 +1244,7 @@ test "a declined order's units leave the net sales, at what they'd have counted 
       == `{"ordered_sales":1000.00,"canceled_sales":0.00,"returned_sales":100.00,`
         + `"exchanged_down":0.00,"declined_sales":100.00,"net_sales":800.00,`
         + `"pending_sales":0.00,"commission_as_ordered":100.00,"earned_commission":40.00,`
-        + `"pending_commission":0.00,"true_cost":40.00}`
+        + `"pending_commission":0.00,"true_cost":40.00,"debt":0.00}`
 
     // This replacement is cheaper, and would be pending.
     expect shop.exchange("2", "2026-01-20", 1, "a", "b", 60).status() == 201

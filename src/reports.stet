@@ -1,4 +1,5 @@
-// The analysts' view of pending commission and true cost, by the month of the sale.
+// The analysts' view of pending commission and true cost, by the month of the sale, and of what
+// publishers owe.
 import format
 import json { Json }
 import sql { Row }
@@ -9,6 +10,7 @@ import server/verbs { Verbs }
 import ./access { Analyst }
 import ./costs { Cost, Sales }
 import ./earnings
+import ./rates { Money }
 import ./terms
 import ./units { State }
 
@@ -24,8 +26,9 @@ data Filter is http.Query {
 }
 
 data MonthCost is Json { sale_month: YearMonth, cost: format.Flat<Cost> }
-data PublisherCost is Json { publisher_id: Int, cost: format.Flat<Cost> }
-data Report is Json { total: Cost, months: List<MonthCost>, publishers: List<PublisherCost> }
+data PublisherCost is Json { publisher_id: Int, cost: format.Flat<Cost>, debt: Money }
+data TotalCost is Json { cost: format.Flat<Cost>, debt: Money }
+data Report is Json { total: TotalCost, months: List<MonthCost>, publishers: List<PublisherCost> }
 
 data MonthOfSales is Row { publisher_id: Int, month: YearMonth, sales: Sales }
 
@@ -58,14 +61,36 @@ fn show_cost(analyst: Analyst, edit tx: Tx, filter: Filter) -> Report {
     by_publisher.get_or_insert(each.publisher_id, Cost {}).add(cost)
   }
 
+  debts = find_debts(edit tx, analyst, filter.publisher_id)
+  for debtor, _ in debts {
+    if not by_publisher.has(debtor) { by_publisher[debtor] = Cost {} }
+  }
+
   months = by_month.map((sale_month, cost) => MonthCost { sale_month, cost: format.Flat(cost) })
   publishers = by_publisher.map((publisher_id, cost) => {
-    PublisherCost { publisher_id, cost: format.Flat(cost) }
+    PublisherCost { publisher_id, cost: format.Flat(cost), debt: debts.get(publisher_id) else 0 }
   })
 
   Report {
-    total,
+    total: TotalCost { cost: format.Flat(total), debt: publishers.sum(each => each.debt) },
     months: months.sorted_by(each => each.sale_month),
     publishers: publishers.sorted_by(each => each.publisher_id),
   }
+}
+
+data Debt is Row { publisher_id: Int, debt_after: Money }
+
+// Returns the debt on each publisher's last statement, for those who have one.
+fn find_debts(edit tx: Tx, analyst: Analyst, only_publisher: Int?) -> Map<Int, Money> {
+  var rows = access.all_statements(analyst)
+  if only_publisher is some(id) { rows = rows.where("publisher_id = {id}") }
+
+  found = tx.all<Debt>("""
+    select * from (
+      select distinct on (publisher_id) publisher_id, debt_after from {rows}
+      order by publisher_id desc, month desc) as latest
+    where debt_after > 0
+    """)
+
+  Map.of(found, each => (each.publisher_id, each.debt_after))
 }

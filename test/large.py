@@ -210,6 +210,9 @@ def move_what_was_paid_for(publisher, orders, stated):
     decide_all("4", action="decline")
     assert close(books, "2024-06") == -stated
     assert close(other_books, "2024-06") == -2 * stated
+    assert call("GET", "/reports/cost", name="report")["total"]["debt"] == sum(
+        call("GET", f"{each}/balance")["debt"] for each in [books, other_books]
+    ) >= 3 * stated
     assert len(call("GET", f"{books}/decisions", name="decisions")["items"]) == min(3 * ORDERS, 100)
     assert len(call("GET", f"/orders/{orders[0]}/decisions", name="decisions")["items"]) == 4
 
