@@ -125,3 +125,6 @@ The owner has settled these:
 - The other choices on decisions stand, as they're given above. Among them, an order with no
   publisher can be credited, a repeat from another analyst gets 200, and a month that has lost all
   of its orders is left out of `sale_months`.
+- A closed month's terms stay fixed, even if they were mistyped, since publishers rely on them.
+- Older copies have to be stopped before an upgrade.
+- A close keeps its limit on memory, which README.md gives.

@@ -33,6 +33,9 @@ dropped to 5%.
     api /publishers/2/statements --json '{"month": "2026-03"}'
     api /publishers/2/statements/2026-03/entries
 
+**Stop every older copy before you upgrade.** One that's left running goes on serving by its own
+rules, and can close a wrong statement, which can never be changed.
+
 ## Routes
 Every route but `GET /healthz` takes a bearer token. An account is a `publisher`, the `shop` or an
 `analyst`, and an analyst can call everything. ADMIN_TOKEN is the first analyst's. A publisher can
@@ -66,6 +69,13 @@ An order can have 1,000 lines and 10,000 units, at up to 10,000,000.00 each. On 
 a month of 500,000 lines took 30 s and 250 MB. Reports and decisions on that publisher's orders wait
 meanwhile, and 15 of them would hold up every other request, so close a very large month at a quiet
 time. Recovering as many lines, each for four causes, took 55 s and 720 MB.
+
+**A close may use 2 GiB.** With line ids of 100 bytes, that's reached at roughly 3,000,000 released
+lines, or 1,400,000 that are each recovered for four causes. Past it, the close gets 500 and saves
+nothing, and that publisher's later months can't be closed either.
+
+**Analysts: check a publisher's terms before any close, even one at 0.00.** A closed month's terms
+can never be corrected, and go on setting the rate for its orders as they become payable.
 
 **A publisher's requests run one at a time,** on each copy of the service, so that they can't hold up
 anyone else. One that has waited 20 s for its turn gets 429 `too_many_requests`, and changes nothing.
@@ -217,7 +227,7 @@ Choosing which decisions are in a publisher's list, and finding what each publis
 
 **Only tested:** all of the SQL, including which units are payable by a date and which lines have
 changed; reading a request into a report's items and window; repeats, races and interrupted closes;
-queries; and who may see what.
+queries; the cost report's debts; a publisher's turns; who may get a token; and who may see what.
 - Random seasons with two publishers, decisions, and reports that are late, early or repeated, are
   compared with a plain model at each step (src/season.tests).
 - True stories of an order's units are reported in a random order, and every report has to be taken.

@@ -66,7 +66,8 @@ Read the spec, the code and the claims, and then ran the server on Postgres. Tri
 None.
 
 ### For the owner to decide
-Each of these was seen, at 10% with a window of 30 days.
+Each of these was seen, at 10% with a window of 30 days. The owner has since decided all three, and
+README.md has the rules.
 
 1. **A shipment that's reported late can get an exchanged unit paid for too soon.** Two units at
    100.00 ship in s1 on Jan 6 and s2 on Feb 10. One is exchanged on Feb 15, with no shipment named.
@@ -112,7 +113,7 @@ Read the spec, the code and the claims, and then ran the server on Postgres. Tri
 None.
 
 ### For the owner to decide
-Each of these was seen.
+Each of these was seen. The owner has since decided all four, and README.md has the rules.
 
 1. **A large publisher can slow the service for everyone, just by reading their balance.** One with
    500,000 orders of two units reads it in 2 s. While they kept 20 such requests going, another
