@@ -1,26 +1,5 @@
 # Notes
 
-## Open questions
-SPEC.md and the tickets leave these open. Each is followed by what the service does today.
-
-- **Which month does a sale count in?** The month in which its order was placed, in UTC, however
-  late it ships.
-- **What is monthly volume?** The value of that month's units that are payable and haven't come
-  back. So a rate can rise as more windows pass, and an order that never ships can't lift it. The
-  tier that's reached applies to the whole month, and not just to the part above its threshold.
-- **When does a return window start?** At shipment, since deliveries aren't reported.
-- **What if a replacement has another price?** The unit earns on the lower of the price first
-  ordered and the price of the item that the customer now has, unless that's 0.00 (rule 9).
-- **What does "always add up" mean between a late return and the next close?** Closed statements
-  can't change, so the difference is shown as a correction, and goes on the next statement.
-- **What if recoveries exceed a statement's earnings?** Nothing is due, and the debt is set against
-  later statements. The publisher isn't billed.
-- **Which window does an exchange keep, if it came after all of its line's windows?** That of its
-  first match, even if a later report shows that it was another unit. Both have passed by then, but
-  the unit can be on an earlier month's statement than the real one would have been.
-- **What about a token that one analyst got for another before rule 14?** It still works, since we
-  didn't save who asked for it. The first analyst can end it by giving that analyst a new one.
-
 ## Rules that must always hold
 1. A publisher's statements add up to what a fresh calculation of the same months gives. However an
    order has been declined or moved, once they've closed another month, that's what they'd have
@@ -47,6 +26,19 @@ SPEC.md and the tickets leave these open. Each is followed by what the service d
 14. No analyst but the first can act in another analyst's name.
 
 ## Other rules
+- A sale counts in the month in which its order was placed, in UTC, however late it ships.
+- A month's volume is the value of its units that are payable and haven't come back. So a rate can
+  rise as more windows pass, and an order that never ships can't lift it. The tier that's reached
+  applies to the whole month, and not just to the part above its threshold.
+- A return window starts at shipment, since deliveries aren't reported.
+- An exchanged unit earns on the lower of the price first ordered and the price of the item that the
+  customer now has, unless that's 0.00.
+- Between a late return and the next close, the difference is shown as a correction.
+- If recoveries exceed a statement's earnings, nothing is due, and the debt is set against later
+  statements. The publisher isn't billed.
+- An exchange that came after all of its line's windows keeps its first match, even if a later report
+  shows that it was another unit. So the unit can be on an earlier month's statement than the real
+  one would have been.
 - There's one currency. A line's `price` is for one unit, and is what commission is paid on, so the
   shop takes off discounts and tax first.
 - The return window is the order's `return_days`, or 30, in days of 24 hours. A unit is payable from

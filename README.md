@@ -36,6 +36,9 @@ dropped to 5%.
 **Stop every older copy before you upgrade.** One that's left running goes on serving by its own
 rules, and can close a wrong statement, which can never be changed.
 
+**After an upgrade from a build that let any analyst get another's token,** the first analyst should
+replace every other analyst's token. One that was taken under that build still works.
+
 ## Routes
 Every route but `GET /healthz` takes a bearer token. An account is a `publisher`, the `shop` or an
 `analyst`, and an analyst can call everything. ADMIN_TOKEN is the first analyst's. A publisher can
