@@ -141,7 +141,7 @@ pub fn Account.entries(self, month: Str) -> Text {
 }
 
 // Closes a month, and describes its entries.
-pub fn Account.settle(self, month: Str) -> Text {
+pub fn Account.close_for_entries(self, month: Str) -> Text {
   expect @close(month).status() == 201
   @entries(month)
 }
@@ -159,7 +159,7 @@ pub fn causes_of(entry: json.Node) -> Text? {
 
 // Closes a month, and describes its entries with their causes, as in
 // "recovery -10.00 (returned 1 100.00), rate_change -20.00".
-pub fn Account.explain(self, month: Str) -> Text {
+pub fn Account.close_for_causes(self, month: Str) -> Text {
   expect @close(month).status() == 201
   json.parse(@get("statements/{month}/entries").body)
     .at("items")
@@ -172,7 +172,7 @@ pub fn Account.explain(self, month: Str) -> Text {
 }
 
 // Closes each month in turn, and returns their totals with spaces between them.
-pub fn Account.totals(self, months: [Str]) -> Text {
+pub fn Account.close_for_totals(self, months: [Str]) -> Text {
   months.map(month => @close(month).json_at("total")).join(" ")
 }
 

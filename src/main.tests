@@ -442,7 +442,7 @@ test "a return isn't refused because an earlier one was matched to its unit" {
     _ = shop.ship("late", "2027-01-20", 1)
     expect shop.refund("late", "2027-01-10", 1).status() == 201
 
-    expect ann.settle("2027-02") == ""
+    expect ann.close_for_entries("2027-02") == ""
   })
 }
 
@@ -521,9 +521,9 @@ test "an exchange isn't refused because a return was matched to the shipment tha
     }
 
     expect shop.ship("1", "2026-03-05", 1, "b").status() == 201
-    expect ann.totals(["2026-02", "2026-03", "2026-04"]) == "0.00 0.00 3.00"
+    expect ann.close_for_totals(["2026-02", "2026-03", "2026-04"]) == "0.00 0.00 3.00"
     expect shop.refund("1", "2026-05-04", 1, "b").status() == 201
-    expect ann.totals(["2026-05"]) == "-3.00"
+    expect ann.close_for_totals(["2026-05"]) == "-3.00"
   })
 }
 
@@ -538,10 +538,10 @@ test "an exchange that arrives out of order is taken, and dates from its own tim
     if each(true, false) {
       expect units_of(shop.ship("1", "2026-01-12", 1, "b"))
         == "1 a returned, 1 b shipped 2026-02-11"
-      expect ann.totals(["2026-02"]) == "3.00"
+      expect ann.close_for_totals(["2026-02"]) == "3.00"
     } else {
       expect shop.cancel("1", "2026-01-10", 1, "b").status() == 201
-      expect ann.totals(["2026-02"]) == "0.00"
+      expect ann.close_for_totals(["2026-02"]) == "0.00"
     }
   })
 }
@@ -554,18 +554,18 @@ test "an exchange that can't be true is refused, and changes nothing" {
     refused = shop.exchange("1", "2026-01-25", 1, "a", "b", 60, "2026-01-06")
     expect conflict(refused) == "too_few_units"
     expect shop.client.get("/orders/1").body == returned.body
-    expect ann.totals(["2026-02"]) == "5.00"
+    expect ann.close_for_totals(["2026-02"]) == "5.00"
   })
 }
 
 test "an exchange that had to be matched again is recovered until its new window passes" {
   with_server(() => {
     (ann, shop) = january_order(2, 100, ["2026-01-06", "2026-01-20"])
-    expect ann.totals(["2026-02"]) == "10.00"
+    expect ann.close_for_totals(["2026-02"]) == "10.00"
     expect shop.refund("1", "2026-03-02", 1).status() == 201
     expect shop.exchange("1", "2026-03-03", 1, "a", "b", 100, "2026-01-20").status() == 201
     expect shop.ship("1", "2026-03-05", 1, "b").status() == 201
-    expect ann.totals(["2026-03", "2026-04"]) == "-10.00 5.00"
+    expect ann.close_for_totals(["2026-03", "2026-04"]) == "-10.00 5.00"
   })
 }
 
@@ -599,7 +599,7 @@ test "an exchange and the shipment that has its replacement don't wait for each 
     expect units_of(shop.exchange("1", "2026-01-10", 1, "a", "b", 60))
       == "1 a returned, 1 b shipped 2026-02-19"
     expect ship_with_replacement(shop, "2026-01-20").status() == 200
-    expect ann.totals(["2026-02"]) == "3.00"
+    expect ann.close_for_totals(["2026-02"]) == "3.00"
   })
 }
 
@@ -631,7 +631,7 @@ test "a free replacement takes nothing back, until it's returned or canceled" {
   with_server(() => {
     (ann, shop) = january_order(5, 200, [])
     expect shop.ship("1", "2026-01-06", 5).status() == 201
-    expect ann.totals(["2026-02"]) == "100.00"
+    expect ann.close_for_totals(["2026-02"]) == "100.00"
 
     figures: List<Text> = [ann.path("balance"), "/reports/cost"]
     before = figures.map(path => analyst().get(path).body)
@@ -639,11 +639,11 @@ test "a free replacement takes nothing back, until it's returned or canceled" {
     is_shipped = each(true, false)
     if is_shipped { expect shop.ship("1", "2026-03-03", 1, "b").status() == 201 }
     expect figures.map(path => analyst().get(path).body) == before
-    expect ann.totals(["2026-03"]) == "0.00" and ann.entries("2026-03") == ""
+    expect ann.close_for_totals(["2026-03"]) == "0.00" and ann.entries("2026-03") == ""
 
     kind = if is_shipped { "returns" } else { "cancellations" }
     expect shop.report("1", kind, "last", "2026-04-10", item("b", 1)).status() == 201
-    expect ann.totals(["2026-04"]) == "-60.00"
+    expect ann.close_for_totals(["2026-04"]) == "-60.00"
   })
 }
 
@@ -654,7 +654,7 @@ test "a free replacement counts for what it replaces, and gets a window like any
     expect shop.ship("1", "2026-01-12", 1, "b").status() == 201
     expect shop.exchange("1", "2026-01-20", 1, "b", "c", 0).status() == 201
     expect shop.ship("1", "2026-02-10", 1, "c").status() == 201
-    expect ann.totals(["2026-02", "2026-03"]) == "0.00 3.00"
+    expect ann.close_for_totals(["2026-02", "2026-03"]) == "0.00 3.00"
     expect shop.exchange("1", "2026-04-01", 1, "c", "d", 0.01).json_at("units.0.value") == "0.01"
   })
 }
@@ -679,9 +679,9 @@ test "an exchange waits for its replacement, once a return shows that it was ins
     expect shop.exchange("1", "2026-02-15", 1, "a", "b", 100).status() == 201
     expect shop.ship("1", "2026-02-10", 1).status() == 201
     expect return_from(shop, "2026-01-06", at: "2026-02-20").status() == 201
-    expect ann.totals(["2026-02", "2026-03"]) == "0.00 0.00"
+    expect ann.close_for_totals(["2026-02", "2026-03"]) == "0.00 0.00"
     expect shop.ship("1", "2026-04-02", 1, "b").status() == 201
-    expect ann.totals(["2026-04", "2026-05"]) == "0.00 10.00"
+    expect ann.close_for_totals(["2026-04", "2026-05"]) == "0.00 10.00"
   })
 }
 
@@ -689,12 +689,12 @@ test "an exchange that was paid for too soon is recovered, until its replacement
   with_server(() => {
     (ann, shop) = half_shipped_order()
     expect shop.exchange("1", "2026-02-15", 1, "a", "b", 100).status() == 201
-    expect ann.totals(["2026-02"]) == "10.00"
+    expect ann.close_for_totals(["2026-02"]) == "10.00"
     expect shop.ship("1", "2026-03-05", 1, "b").status() == 201
     expect shop.ship("1", "2026-02-10", 1).status() == 201
     expect return_from(shop, "2026-01-06", at: "2026-03-06").status() == 201
-    expect ann.explain("2026-03") == "recovery -10.00 (replacement_pending 1 100.00)"
-    expect ann.totals(["2026-04"]) == "10.00"
+    expect ann.close_for_causes("2026-03") == "recovery -10.00 (replacement_pending 1 100.00)"
+    expect ann.close_for_totals(["2026-04"]) == "10.00"
   })
 }
 
@@ -706,10 +706,10 @@ test "an exchange that another puts in doubt waits for its latest replacement" {
     expect shop.exchange("1", "2026-02-20", 1, "b", "c", 60).status() == 201
     expect shop.ship("1", "2026-02-10", 1).status() == 201
     expect shop.exchange("1", "2026-02-25", 1, "a", "d", 30, "2026-01-06").status() == 201
-    expect ann.totals(["2026-02"]) == "0.00"
+    expect ann.close_for_totals(["2026-02"]) == "0.00"
     expect shop.ship("1", "2026-03-01", 1, "d").status() == 201
     expect shop.ship("1", "2026-03-05", 1, "c").status() == 201
-    expect ann.totals(["2026-03", "2026-04"]) == "3.00 6.00"
+    expect ann.close_for_totals(["2026-03", "2026-04"]) == "3.00 6.00"
   })
 }
 
@@ -718,9 +718,9 @@ test "an exchange stays payable if every window had passed by its time" {
     (ann, shop) = half_shipped_order()
     expect shop.ship("1", "2026-01-20", 1).status() == 201
     expect shop.exchange("1", "2026-02-19", 1, "a", "b", 100).status() == 201
-    expect ann.totals(["2026-02"]) == "20.00"
+    expect ann.close_for_totals(["2026-02"]) == "20.00"
     expect return_from(shop, "2026-01-20", at: "2026-03-03").status() == 201
-    expect ann.explain("2026-03") == "recovery -10.00 (returned 1 100.00)"
+    expect ann.close_for_causes("2026-03") == "recovery -10.00 (returned 1 100.00)"
   })
 }
 
@@ -729,7 +729,7 @@ test "an exchange's first match stands if nothing shows which unit it was" {
     (ann, shop) = half_shipped_order()
     expect shop.exchange("1", "2026-02-15", 1, "a", "b", 100).status() == 201
     expect shop.ship("1", "2026-02-10", 1).status() == 201
-    expect ann.totals(["2026-02", "2026-03"]) == "10.00 10.00"
+    expect ann.close_for_totals(["2026-02", "2026-03"]) == "10.00 10.00"
   })
 }
 
@@ -797,15 +797,15 @@ test "commission is released as windows pass, and a late return lowers its month
     _ = shop.order("1", ann.id, "2026-10-05", 6, 200)
     _ = shop.ship("1", "2026-10-06", 4)
     _ = shop.ship("1", "2026-11-06", 1)
-    expect ann.settle("2026-10") == ""
-    expect ann.settle("2026-11") == "2026-10 release 40.00"
-    expect ann.settle("2026-12") == "2026-10 rate_change 40.00, 2026-10 release 20.00"
+    expect ann.close_for_entries("2026-10") == ""
+    expect ann.close_for_entries("2026-11") == "2026-10 release 40.00"
+    expect ann.close_for_entries("2026-12") == "2026-10 rate_change 40.00, 2026-10 release 20.00"
 
     closed = ["statements", "statements/2026-12", "statements/2026-12/entries"]
     before = closed.map(path => ann.get(path).body)
     _ = shop.refund("1", "2026-12-20", 1)
     expect closed.map(path => ann.get(path).body) == before
-    expect ann.settle("2027-01") == "2026-10 recovery -20.00, 2026-10 rate_change -40.00"
+    expect ann.close_for_entries("2027-01") == "2026-10 recovery -20.00, 2026-10 rate_change -40.00"
     expect ann.get("statements/2026-12").body == before[1]
 
     january = ann.get("statements/2027-01")
@@ -835,7 +835,7 @@ test "each line of an order has its own entry, after the order's own window" {
       .raw("lines", lines)
     expect shop.client.post("/orders", order.finish()).status() == 201
     _ = shop.report("1", "shipments", "s", "2026-10-06", "{item("a", 1)},{item("b", 3)}")
-    expect ann.settle("2026-10") == "2026-10 release 4.00, 2026-10 release 0.60"
+    expect ann.close_for_entries("2026-10") == "2026-10 release 4.00, 2026-10 release 0.60"
     expect ann.get("statements/2026-10/entries").json_at("items.1")
       == `{"number":2,"sale_month":"2026-10","kind":"release","order_id":"1","line":"b",`
         + `"quantity":3,"volume":12.00,"rate":0.0500,"amount":0.60}`
@@ -848,8 +848,8 @@ test "a window that ends at midnight belongs to the month that's starting" {
     _ = shop.order("1", ann.id, "2026-10-05", 3, 100)
     _ = shop.ship("1", "2026-10-31T23:59:59.999Z", 1)
     _ = shop.ship("1", "2026-11-01T00:00:00Z", 2)
-    expect ann.settle("2026-11") == "2026-10 release 5.00"
-    expect ann.settle("2026-12") == "2026-10 release 10.00"
+    expect ann.close_for_entries("2026-11") == "2026-10 release 5.00"
+    expect ann.close_for_entries("2026-12") == "2026-10 release 10.00"
   })
 }
 
@@ -860,13 +860,13 @@ test "an exchanged unit earns once, in its first order's month, until it's retur
     _ = shop.ship("1", "2026-10-06", 1)
     _ = shop.exchange("1", "2026-11-02", 1, "a", "b", 100)
     _ = shop.ship("1", "2026-11-03", 1, "b")
-    expect ann.settle("2026-11") == ""
-    expect ann.settle("2026-12") == "2026-10 release 5.00"
+    expect ann.close_for_entries("2026-11") == ""
+    expect ann.close_for_entries("2026-12") == "2026-10 release 5.00"
     _ = shop.exchange("1", "2026-12-10", 1, "b", "c", 300)
     _ = shop.ship("1", "2026-12-11", 1, "c")
-    expect ann.settle("2027-01") == ""
+    expect ann.close_for_entries("2027-01") == ""
     _ = shop.refund("1", "2027-02-10", 1, "c")
-    expect ann.settle("2027-02") == "2026-10 recovery -5.00"
+    expect ann.close_for_entries("2027-02") == "2026-10 recovery -5.00"
   })
 }
 
@@ -948,11 +948,11 @@ test "an exchange that's reported after its unit was paid for still earns only o
     (ann, shop) = (add_publisher("ann"), add_account("shop", "shop"))
     _ = shop.order("1", ann.id, "2026-10-05", 1, 100)
     _ = shop.ship("1", "2026-10-06", 1)
-    expect ann.settle("2026-11") == "2026-10 release 5.00"
+    expect ann.close_for_entries("2026-11") == "2026-10 release 5.00"
     _ = shop.exchange("1", "2026-10-20", 1, "a", "b", 100)
     _ = shop.ship("1", "2026-12-15", 1, "b")
-    expect ann.settle("2026-12") == "2026-10 recovery -5.00"
-    expect ann.settle("2027-01") == "2026-10 release 5.00"
+    expect ann.close_for_entries("2026-12") == "2026-10 recovery -5.00"
+    expect ann.close_for_entries("2027-01") == "2026-10 release 5.00"
   })
 }
 
@@ -966,7 +966,7 @@ test "a missing order that's accepted counts in its own month, on the next state
     _ = shop.ship("1", "2026-10-06", 1)
     _ = shop.ship("2", "2026-10-06", 3)
     _ = shop.refund("2", "2026-10-20", 1)
-    expect ann.settle("2026-11") == "2026-10 release 30.00"
+    expect ann.close_for_entries("2026-11") == "2026-10 release 30.00"
 
     expect conflict(ann.ask("1")) == "already_credited"
     query = ann.ask("2").int_at("id")
@@ -976,7 +976,7 @@ test "a missing order that's accepted counts in its own month, on the next state
     expect accept(query).text_at("status") == "accepted"
     expect conflict(accept(query)) == "already_decided"
     expect analyst().get("/queries?status=open").int_at("items.size") == 0
-    expect ann.settle("2026-12") == "2026-10 rate_change 30.00, 2026-10 release 40.00"
+    expect ann.close_for_entries("2026-12") == "2026-10 rate_change 30.00, 2026-10 release 40.00"
     expect ann.effects() == "" and analyst().get("/orders/2/decisions").json_at("items") == "[]"
 
     // The shop's first report is still known for a repeat.
@@ -1089,7 +1089,7 @@ test "analysts see the commission that we paid and haven't had back" {
     (ann, bo, shop) = five_paid_units()
     _ = bo.credit("1", "d1")
     expect analyst().get("/reports/cost").json_at("total.debt") == "0.00"
-    expect ann.totals(["2026-03"]) == "-50.00"
+    expect ann.close_for_totals(["2026-03"]) == "-50.00"
 
     only_debt =
       `{"publisher_id":2,"ordered_sales":0.00,"canceled_sales":0.00,"returned_sales":0.00,`
@@ -1108,7 +1108,7 @@ test "analysts see the commission that we paid and haven't had back" {
 
     _ = shop.order("2", ann.id, "2026-03-01", 1, 200)
     _ = shop.ship("2", "2026-03-02", 1)
-    expect ann.totals(["2026-04"]) == "20.00"
+    expect ann.close_for_totals(["2026-04"]) == "20.00"
     expect analyst().get("/reports/cost").json_at("publishers.0.debt") == "30.00"
   })
 }
@@ -1135,7 +1135,8 @@ fn three_orders() -> (helpers.Account, helpers.Account, helpers.Account) {
 
 fn three_paid_orders() -> (helpers.Account, helpers.Account, helpers.Account) {
   (ann, bo, shop) = three_orders()
-  expect ann.totals(["2026-02"]) == "100.00" and bo.totals(["2026-02"]) == "16.00"
+  expect ann.close_for_totals(["2026-02"]) == "100.00"
+    and bo.close_for_totals(["2026-02"]) == "16.00"
   (ann, bo, shop)
 }
 
@@ -1147,7 +1148,7 @@ test "a declined order is recovered, and paid again once it's credited" {
     expect fields(declined, ["publisher_id", "declined"]) == "{ann.id} true"
     expect fields(ann.get("orders"), ["items.0.declined", "items.1.declined"]) == "false true"
     expect ann.get("balance").json_at("correction") == "-60.00"
-    expect ann.settle("2026-03") == "2026-01 recovery -20.00, 2026-01 rate_change -40.00"
+    expect ann.close_for_entries("2026-03") == "2026-01 recovery -20.00, 2026-01 rate_change -40.00"
     expect fields(ann.get("statements/2026-03"), ["total", "debt_after"]) == "-60.00 60.00"
 
     closed = ["2026-02", "2026-02/entries", "2026-03", "2026-03/entries"]
@@ -1167,9 +1168,9 @@ test "a moved order earns on its new publisher's terms, and is hidden from the l
     expect bo.credit("2", "d1").status() == 201
     again = shop.order("2", ann.id, "2026-01-05T10:00:00Z", 2, 100)
     expect again.status() == 200 and again.int_at("publisher_id") == bo.id
-    expect bo.settle("2026-03") == "2026-01 rate_change 16.00, 2026-01 release 16.00"
+    expect bo.close_for_entries("2026-03") == "2026-01 rate_change 16.00, 2026-01 release 16.00"
     expect ann.get("balance").json_at("correction") == "-60.00"
-    expect ann.totals(["2026-03"]) == "-60.00"
+    expect ann.close_for_totals(["2026-03"]) == "-60.00"
     expect ann.get("orders/2").status() == 404
     expect fields(ann.get("orders"), ["items.size", "items.0.id"]) == `1 "1"`
     expect ann.effects() == "removed" and bo.effects() == "credited"
@@ -1186,12 +1187,12 @@ test "each publisher gives back just what their own statements counted" {
   with_server(() => {
     (ann, bo, shop) = three_paid_orders()
     _ = bo.credit("2", "d1")
-    expect bo.totals(["2026-03"]) == "32.00"
+    expect bo.close_for_totals(["2026-03"]) == "32.00"
     expect shop.refund("2", "2026-04-02T10:00:00Z", 1).status() == 201
     _ = ann.credit("2", "d2")
-    expect ann.settle("2026-03") == "2026-01 recovery -10.00, 2026-01 rate_change -45.00"
+    expect ann.close_for_entries("2026-03") == "2026-01 recovery -10.00, 2026-01 rate_change -45.00"
     expect ann.get("statements/2026-03/entries").int_at("items.0.quantity") == 1
-    expect bo.settle("2026-04") == "2026-01 recovery -16.00, 2026-01 rate_change -16.00"
+    expect bo.close_for_entries("2026-04") == "2026-01 recovery -16.00, 2026-01 rate_change -16.00"
     expect bo.get("statements/2026-04/entries").int_at("items.0.quantity") == 2
   })
 }
@@ -1203,7 +1204,7 @@ test "decisions that are undone before a close make no entries" {
       expect reply.status() == 201
     }
 
-    expect ann.settle("2026-03") == "" and bo.settle("2026-03") == ""
+    expect ann.close_for_entries("2026-03") == "" and bo.close_for_entries("2026-03") == ""
     expect ann.effects() == "declined removed credited" and bo.effects() == "credited removed"
   })
 }
@@ -1214,8 +1215,8 @@ test "an exchange goes with its order" {
     _ = bo.credit("2", "d1")
     expect shop.exchange("2", "2026-01-20T10:00:00Z", 1, "a", "b", 100).status() == 201
     expect shop.ship("2", "2026-03-10T10:00:00Z", 1, "b").status() == 201
-    expect bo.totals(["2026-03", "2026-04"]) == "24.00 8.00"
-    expect ann.totals(["2026-03", "2026-04"]) == "-60.00 0.00"
+    expect bo.close_for_totals(["2026-03", "2026-04"]) == "24.00 8.00"
+    expect ann.close_for_totals(["2026-03", "2026-04"]) == "-60.00 0.00"
   })
 }
 
@@ -1224,13 +1225,13 @@ test "a publisher can lose a month's only order, and be credited with one that w
     (ann, bo, shop) = three_paid_orders()
     _ = if each(true, false) { decline("3", "d1") } else { ann.credit("3", "d1") }
     expect fields(bo.get("balance"), ["correction", "sale_months"]) == "-16.00 []"
-    expect bo.totals(["2026-03", "2026-04"]) == "-16.00 0.00"
+    expect bo.close_for_totals(["2026-03", "2026-04"]) == "-16.00 0.00"
 
     _ = shop.order("4", none, "2026-01-05", 1, 500)
     _ = shop.ship("4", "2026-01-06", 1)
     expect conflict(decline("4", "d1")) == "not_credited"
     expect bo.credit("4", "d1").status() == 201
-    expect bo.settle("2026-05") == "2026-01 release 40.00"
+    expect bo.close_for_entries("2026-05") == "2026-01 release 40.00"
   })
 }
 
@@ -1238,7 +1239,7 @@ test "a declined order's units leave the net sales, at what they'd have counted 
   with_server(() => {
     (ann, _, shop) = three_orders()
     _ = decline("2", "d1")
-    expect ann.settle("2026-02") == "2026-01 release 40.00"
+    expect ann.close_for_entries("2026-02") == "2026-01 release 40.00"
     expect shop.refund("2", "2026-03-02T10:00:00Z", 1).status() == 201
     expect analyst().get("/reports/cost?publisher_id={ann.id}").json_at("total")
       == `{"ordered_sales":1000.00,"canceled_sales":0.00,"returned_sales":100.00,`
@@ -1268,7 +1269,7 @@ test "a declined order can be queried, but accepting a query neither lifts that 
     _ = bo.credit("2", "d2")
     expect accept(bos.int_at("id")).status() == 200
     expect conflict(accept(anns.int_at("id"))) == "credited_to_another"
-    expect bo.totals(["2026-03"]) == "32.00"
+    expect bo.close_for_totals(["2026-03"]) == "32.00"
   })
 }
 
@@ -1396,7 +1397,7 @@ fn five_paid_units(
   _ = bo.set_terms("2026-01", ten_percent)
   _ = shop.order("1", ann.id, "2026-01-05T10:00:00Z", 5, 100)
   _ = shop.ship("1", "2026-01-06T10:00:00Z", 5)
-  expect ann.explain("2026-02") == "release 50.00"
+  expect ann.close_for_causes("2026-02") == "release 50.00"
   (ann, bo, shop)
 }
 
@@ -1418,7 +1419,7 @@ test "a unit that's exchanged for less after its window is exchanged down" {
   with_server(() => {
     (ann, _, shop) = five_paid_units()
     _ = shop.exchange("1", "2026-03-02T10:00:00Z", 1, "a", "b", 60)
-    expect ann.explain("2026-03") == "recovery -4.00 (exchanged_down 1 40.00)"
+    expect ann.close_for_causes("2026-03") == "recovery -4.00 (exchanged_down 1 40.00)"
   })
 }
 
@@ -1427,8 +1428,8 @@ test "a replacement is pending if its window hasn't passed by the end of the mon
     (ann, _, shop) = five_paid_units()
     _ = shop.exchange("1", "2026-01-20T10:00:00Z", 1, "a", "b", 60)
     _ = shop.ship("1", "2026-03-10T10:00:00Z", 1, "b")
-    expect ann.explain("2026-03") == "recovery -10.00 (replacement_pending 1 100.00)"
-    expect ann.explain("2026-04") == "release 6.00"
+    expect ann.close_for_causes("2026-03") == "recovery -10.00 (replacement_pending 1 100.00)"
+    expect ann.close_for_causes("2026-04") == "release 6.00"
   })
 }
 
@@ -1437,7 +1438,7 @@ test "a cheaper replacement whose own window has passed is exchanged down" {
     (ann, _, shop) = five_paid_units()
     _ = shop.exchange("1", "2026-01-20T10:00:00Z", 1, "a", "b", 60)
     _ = shop.ship("1", "2026-01-22T10:00:00Z", 1, "b")
-    expect ann.explain("2026-03") == "recovery -4.00 (exchanged_down 1 40.00)"
+    expect ann.close_for_causes("2026-03") == "recovery -4.00 (exchanged_down 1 40.00)"
   })
 }
 
@@ -1448,7 +1449,7 @@ test "a line has one recovery, however many causes it has" {
     _ = shop.report("1", "exchanges", "x", "2026-03-02T10:00:00Z", items)
     _ = shop.refund("1", "2026-03-02T10:00:00Z", 1)
     _ = shop.cancel("1", "2026-03-03T10:00:00Z", 1, "c")
-    expect ann.explain("2026-03")
+    expect ann.close_for_causes("2026-03")
       == "recovery -25.00 (returned 1 100.00; canceled 1 100.00; exchanged_down 2 50.00)"
     entries = ann.get("statements/2026-03/entries")
     expect fields(entries, ["items.0.quantity", "items.0.volume"]) == "4 250.00"
@@ -1460,7 +1461,7 @@ test "all of a declined order's units are declined, even one that was returned" 
     (ann, _, shop) = five_paid_units()
     expect shop.refund("1", "2026-03-02T10:00:00Z", 1).status() == 201
     _ = decline("1", "d1")
-    expect ann.explain("2026-03") == "recovery -50.00 (declined 5 500.00)"
+    expect ann.close_for_causes("2026-03") == "recovery -50.00 (declined 5 500.00)"
   })
 }
 
@@ -1469,8 +1470,8 @@ test "an order that's declined and then credited to another is removed" {
     (ann, bo, _) = five_paid_units()
     expect decline("1", "d1").status() == 201
     _ = bo.credit("1", "d2")
-    expect ann.explain("2026-03") == "recovery -50.00 (removed 5 500.00)"
-    expect bo.explain("2026-03") == "release 50.00"
+    expect ann.close_for_causes("2026-03") == "recovery -50.00 (removed 5 500.00)"
+    expect bo.close_for_causes("2026-03") == "release 50.00"
   })
 }
 
@@ -1480,7 +1481,8 @@ test "a replacement that comes back is returned, and the change of rate has no c
     _ = shop.exchange("1", "2026-03-02T10:00:00Z", 1, "a", "b", 60)
     _ = shop.ship("1", "2026-03-03T10:00:00Z", 1, "b")
     _ = shop.refund("1", "2026-03-10T10:00:00Z", 1, "b")
-    expect ann.explain("2026-03") == "recovery -10.00 (returned 1 100.00), rate_change -20.00"
+    expect ann.close_for_causes("2026-03")
+      == "recovery -10.00 (returned 1 100.00), rate_change -20.00"
   })
 }
 
@@ -1494,7 +1496,7 @@ test "a replacement whose window ends at midnight is still pending in the month 
     (ann, _, shop) = five_paid_units()
     _ = shop.exchange("1", "2026-01-20", 1, "a", "b", 60)
     expect shop.ship("1", shipped, 1, "b").status() == 201
-    expect ann.explain("2026-03") == entries
+    expect ann.close_for_causes("2026-03") == entries
   })
 }
 
@@ -1502,13 +1504,13 @@ test "a recovery keeps its causes, whatever becomes of its units afterward" {
   with_server(() => {
     (ann, bo, shop) = five_paid_units()
     _ = shop.exchange("1", "2026-03-02", 1, "a", "b", 60)
-    expect ann.explain("2026-03") == "recovery -4.00 (exchanged_down 1 40.00)"
+    expect ann.close_for_causes("2026-03") == "recovery -4.00 (exchanged_down 1 40.00)"
     as_first_read = ann.get("statements/2026-03/entries").body
 
     _ = shop.cancel("1", "2026-03-03", 1, "b")
-    expect ann.explain("2026-04") == "recovery -6.00 (canceled 1 60.00)"
+    expect ann.close_for_causes("2026-04") == "recovery -6.00 (canceled 1 60.00)"
     _ = bo.credit("1", "d1")
-    expect ann.explain("2026-05") == "recovery -40.00 (removed 4 400.00)"
+    expect ann.close_for_causes("2026-05") == "recovery -40.00 (removed 4 400.00)"
     expect ann.get("statements/2026-03/entries").body == as_first_read
   })
 }
@@ -1517,11 +1519,11 @@ test "an order that's moved and then declined is declined only for the publisher
   with_server(() => {
     (ann, bo, shop) = five_paid_units()
     _ = bo.credit("1", "d1")
-    expect bo.explain("2026-02") == "release 50.00"
+    expect bo.close_for_causes("2026-02") == "release 50.00"
     expect shop.refund("1", "2026-03-02", 1).status() == 201
     _ = decline("1", "d2")
-    expect ann.explain("2026-03") == "recovery -50.00 (removed 5 500.00)"
-    expect bo.explain("2026-03") == "recovery -50.00 (declined 5 500.00)"
+    expect ann.close_for_causes("2026-03") == "recovery -50.00 (removed 5 500.00)"
+    expect bo.close_for_causes("2026-03") == "recovery -50.00 (declined 5 500.00)"
   })
 }
 
@@ -1530,7 +1532,7 @@ test "a recovery has no causes if one of its units fits none" {
     (ann, _, shop) = five_paid_units()
     _ = shop.refund("1", "2026-03-02", 1)
     tamper("update unit set value = 60 where number = 5")
-    expect ann.explain("2026-03") == "recovery -14.00"
+    expect ann.close_for_causes("2026-03") == "recovery -14.00"
   })
 }
 
@@ -1557,7 +1559,7 @@ test "a recovery that was closed before there were causes has none, and the next
 
   test_db.run(main, earlier, inserts: [recovered], () => {
     ann = helpers.Account { id: 2, client: analyst() }
-    expect ann.explain("2027-01") == "recovery -5.00 (returned 1 100.00)"
+    expect ann.close_for_causes("2027-01") == "recovery -5.00 (returned 1 100.00)"
     expect ann.get("statements/2026-12/entries").json_at("items")
       == `[{"number":1,"sale_month":"2026-10","kind":"recovery","order_id":"1","line":"a",`
         + `"quantity":1,"volume":100.00,"rate":0.0500,"amount":-5.00}]`
@@ -1729,7 +1731,7 @@ test "a close that's interrupted is saved whole or not at all" {
     _ = simulate(() => ann.close("2026-11"))
     expect becomes_true(5m, () => ann.close("2026-11").end is :status(409))
     expect ann.entries("2026-11") == "2026-10 release 100.00"
-    expect ann.settle("2026-12") == ""
+    expect ann.close_for_entries("2026-12") == ""
   })
 }
 
@@ -1740,7 +1742,8 @@ test "a move that's interrupted is saved whole or not at all" {
     _ = simulate(() => bo.credit("2", "d1"))
     expect becomes_true(5m, () => bo.credit("2", "d1").end is :status(200))
     expect ann.effects() == "removed"
-    expect ann.totals(["2026-03"]) == "-60.00" and bo.totals(["2026-03"]) == "32.00"
+    expect ann.close_for_totals(["2026-03"]) == "-60.00"
+      and bo.close_for_totals(["2026-03"]) == "32.00"
   })
 }
 
@@ -1759,7 +1762,7 @@ test "a free replacement that was saved as counting for nothing stays so" {
     _ = shop.ship("1", "2026-01-11", 1, "b")
     _ = shop.exchange("1", "2026-01-12", 1, "b", "c", 0)
     expect units_of(shop.ship("1", "2026-01-13", 1, "c")) == "1 c shipped 2026-02-12"
-    expect ann.settle("2026-02") == ""
+    expect ann.close_for_entries("2026-02") == ""
   })
 }
 
@@ -1771,7 +1774,7 @@ test "a statement is refused if any month of sales is wrong, even when the total
       _ = shop.ship(order, day, 1)
     }
 
-    expect ann.settle("2026-11") == "2026-10 release 5.00"
+    expect ann.close_for_entries("2026-11") == "2026-10 release 5.00"
 
     // October's unit would now be paid twice, and November's not at all.
     tamper("update unit set stated = 100 - stated")
@@ -1780,7 +1783,7 @@ test "a statement is refused if any month of sales is wrong, even when the total
     expect ann.get("statements").int_at("items.size") == 1
 
     tamper("update unit set stated = 100 - stated")
-    expect ann.settle("2026-12") == "2026-11 release 5.00"
+    expect ann.close_for_entries("2026-12") == "2026-11 release 5.00"
   })
 }
 
@@ -1796,7 +1799,7 @@ test "a statement is refused if it doesn't recover an order that its publisher h
 test "the database refuses to change a closed statement or a referral" {
   with_server(() => {
     (ann, _) = november_earnings()
-    expect ann.settle("2026-11") == "2026-10 release 100.00"
+    expect ann.close_for_entries("2026-11") == "2026-10 release 100.00"
     with db.Pool = db.new_pool(), db.Db = test_db.of_scene() {
       expect db.execute("update statement set due = 0") fails _
       expect db.execute("update standing set rate = 0") fails _
@@ -1896,8 +1899,8 @@ test "an order that was paid for before there were decisions can be moved" {
     (ann, bo) = (helpers.Account { id: 2, client: analyst() }, add_publisher("bo"))
     expect ann.get("orders/1").json_at("declined") == "false"
     expect bo.credit("1", "d1").status() == 201
-    expect ann.settle("2026-12") == "2026-10 recovery -5.00"
-    expect bo.settle("2026-12") == "2026-10 release 5.00"
+    expect ann.close_for_entries("2026-12") == "2026-10 recovery -5.00"
+    expect bo.close_for_entries("2026-12") == "2026-10 release 5.00"
   })
 }
 
@@ -1972,7 +1975,7 @@ test "a publisher's figures are hidden from other publishers and from the shop" 
       expect shop.client.get(ann.path(path)).status() == 404
     }
 
-    expect bo.settle("2026-11") == ""
+    expect bo.close_for_entries("2026-11") == ""
     expect fields(bo.get("balance"), ["stated", "recalculated", "accrued"]) == "0.00 0.00 0.00"
   })
 }
@@ -2042,7 +2045,7 @@ test "a publisher can't tell who an order went to, or what became of it" {
       },
     )
 
-    expect ann.totals(["2026-12"]) == "-100.00"
+    expect ann.close_for_totals(["2026-12"]) == "-100.00"
 
     // With a second decision, her list has a `next`.
     _ = shop.order("2", ann.id, "2026-10-05", 1, 100)

@@ -169,7 +169,7 @@ pub fn move_with_close(is_losers_close: Bool) -> List<Text> {
     closing = if is_losers_close { ann } else { bo }
     (closed, moved) = race(offset, () => closing.close("2026-11"), () => bo.credit(order, "d1"))
     expect moved.status() == 201
-    "{after_close(closing, closed)} {ann.totals(["2026-12"])} {bo.totals(["2026-12"])}"
+    "{after_close(closing, closed)} {ann.close_for_totals(["2026-12"])} {bo.close_for_totals(["2026-12"])}"
   })
 }
 
@@ -180,7 +180,7 @@ pub fn move_with_return() -> List<Text> {
     (moved, returned) =
       race(offset, () => bo.credit(order, "d1"), () => shop.refund(order, "2026-12-20", 1))
     expect moved.status() == 201 and returned.status() == 201
-    "{returned.int_at("publisher_id") == bo.id} {ann.totals(["2026-12"])} {bo.totals(["2026-12"])}"
+    "{returned.int_at("publisher_id") == bo.id} {ann.close_for_totals(["2026-12"])} {bo.close_for_totals(["2026-12"])}"
   })
 }
 
@@ -191,7 +191,7 @@ pub fn move_with_opposite_move() -> List<Text> {
     (first, second) =
       race(offset, () => bo.credit(order, "d1"), () => ann.credit("bo{offset}", "d1"))
     expect first.status() == 201 and second.status() == 201
-    "{ann.effects()} {ann.totals(["2026-11"])} {bo.totals(["2026-11"])}"
+    "{ann.effects()} {ann.close_for_totals(["2026-11"])} {bo.close_for_totals(["2026-11"])}"
   })
 }
 
