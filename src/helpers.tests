@@ -74,8 +74,18 @@ pub fn Account.report(self, order: Str, kind: Str, id: Str, at: Str, items: Str)
   @client.post("/orders/{order}/{kind}", body.finish())
 }
 
-pub fn item(line: Str, quantity: Int) -> Text {
-  json.object().put("line", line).put("quantity", quantity).finish()
+pub fn item(line: Str, quantity: Int, shipment: Str? = none) -> Text {
+  item_fields(line, quantity, shipment).finish()
+}
+
+pub fn exchanged(quantity: Int, from: Str, to: Str, price: Money, shipment: Str? = none) -> Text {
+  replacement = json.object().put("line", to).put("sku", "other boots").put("price", price)
+  item_fields(from, quantity, shipment).object("replacement", replacement).finish()
+}
+
+fn item_fields(line: Str, quantity: Int, shipment: Str?) -> json.Writer {
+  counted = json.object().put("line", line).put("quantity", quantity)
+  if shipment is some(named) { counted.put("shipment", named) } else { counted }
 }
 
 // Reports from these steps have their time as their id.
@@ -87,8 +97,16 @@ pub fn Account.cancel(self, order: Str, at: Str, quantity: Int, line: Str = "a")
   @report(order, "cancellations", at, at, item(line, quantity))
 }
 
-pub fn Account.refund(self, order: Str, at: Str, quantity: Int, line: Str = "a") -> Reply {
-  @report(order, "returns", at, at, item(line, quantity))
+// Reports a return. It can't have that name, which is a keyword.
+pub fn Account.refund(
+  self,
+  order: Str,
+  at: Str,
+  quantity: Int,
+  line: Str = "a",
+  shipment: Str? = none,
+) -> Reply {
+  @report(order, "returns", at, at, item(line, quantity, shipment))
 }
 
 pub fn Account.exchange(
@@ -102,13 +120,6 @@ pub fn Account.exchange(
   shipment: Str? = none,
 ) -> Reply {
   @report(order, "exchanges", at, at, exchanged(quantity, from, to, price, shipment))
-}
-
-pub fn exchanged(quantity: Int, from: Str, to: Str, price: Money, shipment: Str? = none) -> Text {
-  replacement = json.object().put("line", to).put("sku", "other boots").put("price", price)
-  var body = json.object().put("line", from).put("quantity", quantity)
-  if shipment is some(named) { body = body.put("shipment", named) }
-  body.object("replacement", replacement).finish()
 }
 
 // Describes the order in a reply, as in "2 a shipped 2027-02-05, 1 a canceled". A date is when

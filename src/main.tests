@@ -410,13 +410,12 @@ test "a return takes the units last shipped before it, unless it names a shipmen
       == "1 a shipped 2027-02-05, 1 a shipped 2027-02-07, 1 a returned, "
         + "1 a shipped 2027-02-19, 1 a awaiting_shipment"
 
-    first = `{"line":"a","quantity":1,"shipment":"2027-01-06"}`
-    expect units_of(shop.report("1", "returns", "r1", "2027-01-25", first))
+    expect units_of(shop.refund("1", "2027-01-25", 1, shipment: "2027-01-06"))
       == "1 a returned, 1 a shipped 2027-02-07, 1 a returned, "
         + "1 a shipped 2027-02-19, 1 a awaiting_shipment"
 
     // What has come back, or was never sent, can't be returned.
-    expect conflict(shop.report("1", "returns", "r2", "2027-01-25", first)) == "too_few_units"
+    expect conflict(shop.refund("1", "2027-01-26", 1, shipment: "2027-01-06")) == "too_few_units"
     expect conflict(shop.refund("1", "2027-01-26", 3)) == "too_few_units"
   })
 }
@@ -429,13 +428,13 @@ test "a return isn't refused because an earlier one was matched to its unit" {
       _ = shop.ship(order, "2027-01-06", 1)
     }
 
-    (unnamed, last) = (item("a", 1), `{"line":"a","quantity":1,"shipment":"2027-01-20"}`)
     _ = shop.ship("named", "2027-01-20", 1)
     _ = shop.refund("named", "2027-01-25", 1)
-    expect shop.report("named", "returns", "r", "2027-01-26", last).status() == 201
+    expect shop.refund("named", "2027-01-26", 1, shipment: "2027-01-20").status() == 201
 
     _ = shop.ship("together", "2027-01-20", 1)
-    expect shop.report("together", "returns", "r", "2027-01-26", "{unnamed},{last}").status() == 201
+    both = "{item("a", 1)},{item("a", 1, shipment: "2027-01-20")}"
+    expect shop.report("together", "returns", "r", "2027-01-26", both).status() == 201
 
     // This return arrives ahead of its own shipment, and of the other unit's return.
     _ = shop.refund("late", "2027-01-25", 1)
@@ -668,17 +667,12 @@ fn half_shipped_order() -> (helpers.Account, helpers.Account) {
   (ann, shop)
 }
 
-fn return_from(shop: helpers.Account, shipment: Str, at: Str) -> Reply {
-  named = json.object().put("line", "a").put("quantity", 1).put("shipment", shipment)
-  shop.report("1", "returns", at, at, named.finish())
-}
-
 test "an exchange waits for its replacement, once a return shows that it was inside its window" {
   with_server(() => {
     (ann, shop) = half_shipped_order()
     expect shop.exchange("1", "2026-02-15", 1, "a", "b", 100).status() == 201
     expect shop.ship("1", "2026-02-10", 1).status() == 201
-    expect return_from(shop, "2026-01-06", at: "2026-02-20").status() == 201
+    expect shop.refund("1", "2026-02-20", 1, shipment: "2026-01-06").status() == 201
     expect ann.close_for_totals(["2026-02", "2026-03"]) == "0.00 0.00"
     expect shop.ship("1", "2026-04-02", 1, "b").status() == 201
     expect ann.close_for_totals(["2026-04", "2026-05"]) == "0.00 10.00"
@@ -692,7 +686,7 @@ test "an exchange that was paid for too soon is recovered, until its replacement
     expect ann.close_for_totals(["2026-02"]) == "10.00"
     expect shop.ship("1", "2026-03-05", 1, "b").status() == 201
     expect shop.ship("1", "2026-02-10", 1).status() == 201
-    expect return_from(shop, "2026-01-06", at: "2026-03-06").status() == 201
+    expect shop.refund("1", "2026-03-06", 1, shipment: "2026-01-06").status() == 201
     expect ann.close_for_causes("2026-03") == "recovery -10.00 (replacement_pending 1 100.00)"
     expect ann.close_for_totals(["2026-04"]) == "10.00"
   })
@@ -719,7 +713,7 @@ test "an exchange stays payable if every window had passed by its time" {
     expect shop.ship("1", "2026-01-20", 1).status() == 201
     expect shop.exchange("1", "2026-02-19", 1, "a", "b", 100).status() == 201
     expect ann.close_for_totals(["2026-02"]) == "20.00"
-    expect return_from(shop, "2026-01-20", at: "2026-03-03").status() == 201
+    expect shop.refund("1", "2026-03-03", 1, shipment: "2026-01-20").status() == 201
     expect ann.close_for_causes("2026-03") == "recovery -10.00 (returned 1 100.00)"
   })
 }
@@ -745,7 +739,7 @@ test "an exchange is in doubt from when a shipment goes out until its window end
     (_, shop) = january_order(3, 100, ["2026-01-06", "2026-01-07"])
     _ = shop.exchange("1", at, 1, "a", "b", 100)
     _ = shop.ship("1", "2026-02-10", 1)
-    returned = return_from(shop, "2026-01-07", at: "2026-03-20")
+    returned = shop.refund("1", "2026-03-20", 1, shipment: "2026-01-07")
     expect units_of(returned).split_text(", ").has(units)
   })
 }
@@ -756,7 +750,7 @@ test "an exchange that named its shipment is never in doubt" {
     _ = shop.exchange("1", "2026-02-15", 1, "a", "b", 100, "2026-01-06")
     _ = shop.exchange("1", "2026-02-16", 1, "a", "c", 100)
     _ = shop.ship("1", "2026-02-10", 1)
-    expect units_of(return_from(shop, "2026-01-07", at: "2026-02-20"))
+    expect units_of(shop.refund("1", "2026-02-20", 1, shipment: "2026-01-07"))
       == "1 b awaiting_shipment 2026-02-05, 1 c awaiting_shipment, 1 a returned"
   })
 }
@@ -779,12 +773,12 @@ test "an exchange that was saved as payable waits only once another report puts 
     (_, shop) = january_order(4, 100, ["2026-01-06", "2026-01-07"])
     _ = shop.exchange("1", "2026-02-15", 2, "a", "b", 100)
     _ = shop.ship("1", "2026-02-10", 2)
-    expect return_from(shop, "2026-01-06", at: "2026-02-20").status() == 201
+    expect shop.refund("1", "2026-02-20", 1, shipment: "2026-01-06").status() == 201
     tamper("update unit set payable_at = '2026-02-05Z' where line = 'b'")
 
-    expect units_of(return_from(shop, "2026-01-06", at: "2026-02-20"))
+    expect units_of(shop.refund("1", "2026-02-20", 1, shipment: "2026-01-06"))
       == "2 b awaiting_shipment 2026-02-05, 1 a returned, 1 a shipped 2026-03-12"
-    expect units_of(return_from(shop, "2026-01-07", at: "2026-02-21"))
+    expect units_of(shop.refund("1", "2026-02-21", 1, shipment: "2026-01-07"))
       == "2 b awaiting_shipment, 2 a returned"
   })
 }
@@ -2082,10 +2076,9 @@ fn set_up_publisher(name: Str) -> Customer {
   _ = shop.order("{name}-3", publisher.id, "2026-10-05", 20, 100)
   _ = shop.ship("{name}-3", "2026-10-06", 10)
   _ = shop.report("{name}-3", "cancellations", "c", "2026-10-07", "{item("a", 1)},{item("a", 1)}")
-  shipped = `{"line":"a","quantity":1,"shipment":"2026-10-06"}`
+  shipped = item("a", 1, shipment: "2026-10-06")
   _ = shop.report("{name}-3", "returns", "r", "2026-10-07", "{shipped},{shipped}")
-  swapped = `{"line":"a","quantity":1,"shipment":"2026-10-06",`
-    + `"replacement":{"line":"b","sku":"other boots","price":100}}`
+  swapped = exchanged(1, "a", "b", 100, shipment: "2026-10-06")
   _ = shop.report("{name}-3", "exchanges", "x", "2026-10-07", swapped)
   _ = analyst().get("/reports/cost?from=2026-10&to=2026-12")
   for order in ["{name}-4", "{name}-5"] { _ = shop.order(order, none, "2026-10-05", 1, 100) }
