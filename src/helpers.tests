@@ -40,10 +40,12 @@ pub fn Account.set_terms(self, month: Str, tiers: Str) -> Reply {
   analyst().put(@path("terms/{month}"), `{"tiers":` + tiers + "}")
 }
 
-// They earn 5%, or 10% in a month whose volume reaches 1,000.
-pub fn add_publisher(name: Str, since: Str = "2026-10") -> Account {
+// 5%, or 10% in a month whose volume reaches 1,000.
+pub const two_tiers: Str = `[{"from":0,"rate":0.05},{"from":1000,"rate":0.10}]`
+pub const ten_percent: Str = `[{"from":0,"rate":0.10}]`
+
+pub fn add_publisher(name: Str, since: Str = "2026-10", tiers: Str = two_tiers) -> Account {
   publisher = add_account(name, "publisher")
-  tiers = `[{"from":0,"rate":0.05},{"from":1000,"rate":0.10}]`
   expect publisher.set_terms(since, tiers).status() == 200
   publisher
 }
@@ -120,6 +122,35 @@ pub fn Account.exchange(
   shipment: Str? = none,
 ) -> Reply {
   @report(order, "exchanges", at, at, exchanged(quantity, from, to, price, shipment))
+}
+
+// Places an order on the 5th of `month`. It ships whole on the 6th, unless `one_ships_on` lists
+// days for single units to ship on.
+pub fn Account.sell(
+  self,
+  order: Str,
+  publisher: Int?,
+  month: Str,
+  quantity: Int,
+  price: Money,
+  one_ships_on: [Str] = [],
+) {
+  expect @order(order, publisher, "{month}-05", quantity, price).status() == 201
+  if one_ships_on.is_empty() { expect @ship(order, "{month}-06", quantity).status() == 201 }
+  for day in one_ships_on { expect @ship(order, day, 1).status() == 201 }
+}
+
+// Returns Ann, whose terms start in `month`, and the shop, which has sold order 1 for her.
+pub fn anns_sale(
+  month: Str,
+  quantity: Int,
+  price: Money,
+  tiers: Str = two_tiers,
+  one_ships_on: [Str] = [],
+) -> (Account, Account) {
+  (ann, shop) = (add_publisher("ann", month, tiers), add_account("shop", "shop"))
+  shop.sell("1", ann.id, month, quantity, price, one_ships_on)
+  (ann, shop)
 }
 
 // Describes the order in a reply, as in "2 a shipped 2027-02-05, 1 a canceled". A date is when

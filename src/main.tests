@@ -9,8 +9,8 @@ import server/scenarios { Reply, TestClient, anonymous, becomes_true, set_peer }
 import server/test_db
 import server/two_worlds
 import ./helpers {
-  accept, add_account, add_publisher, analyst, conflict, decide, decision, decline, exchanged,
-  fields, item, units_of,
+  accept, add_account, add_publisher, analyst, anns_sale, conflict, decide, decision, decline,
+  exchanged, fields, item, ten_percent, units_of,
 }
 import ./races
 import ./rates { Money }
@@ -147,7 +147,7 @@ test "every refusal has an error and a code" {
 test "a publisher's slow reads of their balance don't hold up the shop or another publisher" {
   count = each(20, 100)
   with_server(() => {
-    (ann, shop) = november_earnings()
+    (ann, shop) = anns_sale("2026-10", 5, 200)
     bo = add_publisher("bo")
     _ = ann.close("2026-11")
     races.during_flood(
@@ -181,7 +181,7 @@ test "no flood of a publisher's requests holds up anyone else, whatever its rout
   )
 
   with_server(() => {
-    (ann, shop) = november_earnings()
+    (ann, shop) = anns_sale("2026-10", 5, 200)
     bo = add_publisher("bo")
     _ = ann.close("2026-11")
     races.during_flood(
@@ -221,7 +221,7 @@ test "a publisher's request that waits too long for its turn is refused, and cha
 test "the shop's and an analyst's requests don't take turns" {
   role = each("shop", "analyst")
   with_server(() => {
-    (ann, _) = november_earnings()
+    (ann, _) = anns_sale("2026-10", 5, 200)
     client = add_account("cy", role).client
     path = if role == "shop" { "/orders/1" } else { ann.path("orders/1") }
     races.during_flood(
@@ -448,8 +448,7 @@ test "a return isn't refused because an earlier one was matched to its unit" {
 test "a retry doesn't return a second unit, even if a reply is lost" {
   with_server(() => {
     shop = add_account("shop", "shop")
-    _ = shop.order("1", none, "2027-01-05", 2, 10)
-    _ = shop.ship("1", "2027-01-06", 2)
+    shop.sell("1", none, "2027-01", 2, 10)
     _ = simulate(only: [:lost_reply], () => shop.refund("1", "2027-01-07", 1))
     expect units_of(shop.refund("1", "2027-01-07", 1)) == "1 a returned, 1 a shipped 2027-02-05"
   })
@@ -478,8 +477,7 @@ test "an exchange inside the window waits for its replacement's window" {
 test "a unit that's exchanged once its window has passed stays payable" {
   with_server(() => {
     shop = add_account("shop", "shop")
-    _ = shop.order("1", none, "2027-01-05", 2, 100)
-    _ = shop.ship("1", "2027-01-06", 2)
+    shop.sell("1", none, "2027-01", 2, 100)
     _ = shop.exchange("1", "2027-02-05T11:59:59Z", 1, "a", "b", 100)
     _ = shop.exchange("1", "2027-02-05T12:00:00Z", 1, "a", "c", 100)
     expect units_of(shop.ship("1", "2027-02-10", 1, "c"))
@@ -490,8 +488,7 @@ test "a unit that's exchanged once its window has passed stays payable" {
 test "a replacement counts for its own price, up to the price first ordered" {
   with_server(() => {
     shop = add_account("shop", "shop")
-    _ = shop.order("1", none, "2027-01-05", 1, 100)
-    _ = shop.ship("1", "2027-01-06", 1)
+    shop.sell("1", none, "2027-01", 1, 100)
     expect shop.exchange("1", "2027-01-10", 1, "a", "b", 60).json_at("units.0.value") == "60.00"
     _ = shop.ship("1", "2027-01-11", 1, "b")
     expect shop.exchange("1", "2027-01-12", 1, "b", "c", 150).json_at("units.0.value") == "100.00"
@@ -499,21 +496,9 @@ test "a replacement counts for its own price, up to the price first ordered" {
   })
 }
 
-// Ann refers order 1, which is placed on 2026-01-05. One unit ships on each of `shipped`.
-fn january_order(
-  quantity: Int,
-  price: Money,
-  shipped: [Str],
-) -> (helpers.Account, helpers.Account) {
-  (ann, shop) = (add_publisher("ann", since: "2026-01"), add_account("shop", "shop"))
-  expect shop.order("1", ann.id, "2026-01-05", quantity, price).status() == 201
-  for day in shipped { expect shop.ship("1", day, 1).status() == 201 }
-  (ann, shop)
-}
-
 test "an exchange isn't refused because a return was matched to the shipment that it names" {
   with_server(() => {
-    (ann, shop) = january_order(2, 100, ["2026-01-06", "2026-02-10"])
+    (ann, shop) = anns_sale("2026-01", 2, 100, one_ships_on: ["2026-01-06", "2026-02-10"])
     expect shop.refund("1", "2026-02-20", 1).status() == 201
     for status in [201, 200] {
       expect shop.exchange("1", "2026-02-25", 1, "a", "b", 60, "2026-02-10").status() == status
@@ -528,7 +513,7 @@ test "an exchange isn't refused because a return was matched to the shipment tha
 
 test "an exchange that arrives out of order is taken, and dates from its own time" {
   with_server(() => {
-    (ann, shop) = january_order(2, 100, ["2026-01-06"])
+    (ann, shop) = anns_sale("2026-01", 2, 100, one_ships_on: ["2026-01-06"])
     expect shop.refund("1", "2026-01-25", 1).status() == 201
     expect shop.ship("1", "2026-01-20", 1).status() == 201
     expect shop.exchange("1", "2026-01-10", 1, "a", "b", 60).status() == 201
@@ -547,7 +532,7 @@ test "an exchange that arrives out of order is taken, and dates from its own tim
 
 test "an exchange that can't be true is refused, and changes nothing" {
   with_server(() => {
-    (ann, shop) = january_order(2, 100, ["2026-01-06", "2026-01-20"])
+    (ann, shop) = anns_sale("2026-01", 2, 100, one_ships_on: ["2026-01-06", "2026-01-20"])
     returned = shop.refund("1", "2026-01-10", 1)
     expect returned.status() == 201
     refused = shop.exchange("1", "2026-01-25", 1, "a", "b", 60, "2026-01-06")
@@ -559,7 +544,7 @@ test "an exchange that can't be true is refused, and changes nothing" {
 
 test "an exchange that had to be matched again is recovered until its new window passes" {
   with_server(() => {
-    (ann, shop) = january_order(2, 100, ["2026-01-06", "2026-01-20"])
+    (ann, shop) = anns_sale("2026-01", 2, 100, one_ships_on: ["2026-01-06", "2026-01-20"])
     expect ann.close_for_totals(["2026-02"]) == "10.00"
     expect shop.refund("1", "2026-03-02", 1).status() == 201
     expect shop.exchange("1", "2026-03-03", 1, "a", "b", 100, "2026-01-20").status() == 201
@@ -570,7 +555,7 @@ test "an exchange that had to be matched again is recovered until its new window
 
 test "an exchange's items are taken in any order, and keep their windows if they fit as listed" {
   with_server(() => {
-    (_, shop) = january_order(2, 10, ["2026-01-06", "2026-01-08"])
+    (_, shop) = anns_sale("2026-01", 2, 10, one_ships_on: ["2026-01-06", "2026-01-08"])
     (unnamed, last) = (exchanged(1, "a", "b", 10), exchanged(1, "a", "c", 10, "2026-01-08"))
     if each(true, false) {
       expect units_of(shop.report("1", "exchanges", "x", "2026-03-01", "{last},{unnamed}"))
@@ -589,7 +574,7 @@ fn ship_with_replacement(shop: helpers.Account, at: Str, quantity: Int = 1) -> R
 
 test "an exchange and the shipment that has its replacement don't wait for each other" {
   with_server(() => {
-    (ann, shop) = january_order(2, 100, ["2026-01-06"])
+    (ann, shop) = anns_sale("2026-01", 2, 100, one_ships_on: ["2026-01-06"])
 
     // This is really the second unit. Until that has shipped, it's matched to the exchange's.
     expect shop.refund("1", "2026-01-25", 1).status() == 201
@@ -604,7 +589,7 @@ test "an exchange and the shipment that has its replacement don't wait for each 
 
 test "a shipment is refused for an unknown line, unless an exchange may be waiting for it" {
   with_server(() => {
-    (_, shop) = january_order(3, 100, ["2026-01-06", "2026-01-07"])
+    (_, shop) = anns_sale("2026-01", 3, 100, one_ships_on: ["2026-01-06", "2026-01-07"])
     _ = shop.refund("1", "2026-01-19", 1)
     _ = shop.exchange("1", "2026-01-25", 1, "a", "c", 100, "2026-01-06")
     expect conflict(ship_with_replacement(shop, "2026-01-20")) == "too_few_units"
@@ -615,7 +600,8 @@ test "a shipment is refused for an unknown line, unless an exchange may be waiti
 
 test "an exchange can't be true if its replacement had already shipped, or more of it than it makes" {
   with_server(() => {
-    (_, shop) = january_order(4, 100, ["2026-01-06", "2026-01-07", "2026-01-08"])
+    (_, shop) =
+      anns_sale("2026-01", 4, 100, one_ships_on: ["2026-01-06", "2026-01-07", "2026-01-08"])
     _ = shop.refund("1", "2026-01-25", 1)
     shipped = ship_with_replacement(shop, "2026-01-20", 2)
     expect conflict(shop.exchange("1", "2026-01-21", 2, "a", "b", 60)) == "too_few_units"
@@ -628,8 +614,7 @@ test "an exchange can't be true if its replacement had already shipped, or more 
 
 test "a free replacement takes nothing back, until it's returned or canceled" {
   with_server(() => {
-    (ann, shop) = january_order(5, 200, [])
-    expect shop.ship("1", "2026-01-06", 5).status() == 201
+    (ann, shop) = anns_sale("2026-01", 5, 200)
     expect ann.close_for_totals(["2026-02"]) == "100.00"
 
     figures: List<Text> = [ann.path("balance"), "/reports/cost"]
@@ -648,7 +633,7 @@ test "a free replacement takes nothing back, until it's returned or canceled" {
 
 test "a free replacement counts for what it replaces, and gets a window like any other" {
   with_server(() => {
-    (ann, shop) = january_order(1, 100, ["2026-01-06"])
+    (ann, shop) = anns_sale("2026-01", 1, 100)
     expect shop.exchange("1", "2026-01-10", 1, "a", "b", 60).status() == 201
     expect shop.ship("1", "2026-01-12", 1, "b").status() == 201
     expect shop.exchange("1", "2026-01-20", 1, "b", "c", 0).status() == 201
@@ -660,16 +645,9 @@ test "a free replacement counts for what it replaces, and gets a window like any
 
 // ## Exchanges that a later report puts in doubt
 
-// Ann is on 10%. One of her two units at 100.00 has shipped, on 2026-01-06.
-fn half_shipped_order() -> (helpers.Account, helpers.Account) {
-  (ann, shop) = january_order(2, 100, ["2026-01-06"])
-  expect ann.set_terms("2026-01", ten_percent).status() == 200
-  (ann, shop)
-}
-
 test "an exchange waits for its replacement, once a return shows that it was inside its window" {
   with_server(() => {
-    (ann, shop) = half_shipped_order()
+    (ann, shop) = anns_sale("2026-01", 2, 100, ten_percent, one_ships_on: ["2026-01-06"])
     expect shop.exchange("1", "2026-02-15", 1, "a", "b", 100).status() == 201
     expect shop.ship("1", "2026-02-10", 1).status() == 201
     expect shop.refund("1", "2026-02-20", 1, shipment: "2026-01-06").status() == 201
@@ -681,7 +659,7 @@ test "an exchange waits for its replacement, once a return shows that it was ins
 
 test "an exchange that was paid for too soon is recovered, until its replacement's window passes" {
   with_server(() => {
-    (ann, shop) = half_shipped_order()
+    (ann, shop) = anns_sale("2026-01", 2, 100, ten_percent, one_ships_on: ["2026-01-06"])
     expect shop.exchange("1", "2026-02-15", 1, "a", "b", 100).status() == 201
     expect ann.close_for_totals(["2026-02"]) == "10.00"
     expect shop.ship("1", "2026-03-05", 1, "b").status() == 201
@@ -694,7 +672,7 @@ test "an exchange that was paid for too soon is recovered, until its replacement
 
 test "an exchange that another puts in doubt waits for its latest replacement" {
   with_server(() => {
-    (ann, shop) = half_shipped_order()
+    (ann, shop) = anns_sale("2026-01", 2, 100, ten_percent, one_ships_on: ["2026-01-06"])
     expect shop.exchange("1", "2026-02-15", 1, "a", "b", 100).status() == 201
     expect shop.ship("1", "2026-02-16", 1, "b").status() == 201
     expect shop.exchange("1", "2026-02-20", 1, "b", "c", 60).status() == 201
@@ -709,7 +687,7 @@ test "an exchange that another puts in doubt waits for its latest replacement" {
 
 test "an exchange stays payable if every window had passed by its time" {
   with_server(() => {
-    (ann, shop) = half_shipped_order()
+    (ann, shop) = anns_sale("2026-01", 2, 100, ten_percent, one_ships_on: ["2026-01-06"])
     expect shop.ship("1", "2026-01-20", 1).status() == 201
     expect shop.exchange("1", "2026-02-19", 1, "a", "b", 100).status() == 201
     expect ann.close_for_totals(["2026-02"]) == "20.00"
@@ -720,7 +698,7 @@ test "an exchange stays payable if every window had passed by its time" {
 
 test "an exchange's first match stands if nothing shows which unit it was" {
   with_server(() => {
-    (ann, shop) = half_shipped_order()
+    (ann, shop) = anns_sale("2026-01", 2, 100, ten_percent, one_ships_on: ["2026-01-06"])
     expect shop.exchange("1", "2026-02-15", 1, "a", "b", 100).status() == 201
     expect shop.ship("1", "2026-02-10", 1).status() == 201
     expect ann.close_for_totals(["2026-02", "2026-03"]) == "10.00 10.00"
@@ -736,7 +714,7 @@ test "an exchange is in doubt from when a shipment goes out until its window end
   )
 
   with_server(() => {
-    (_, shop) = january_order(3, 100, ["2026-01-06", "2026-01-07"])
+    (_, shop) = anns_sale("2026-01", 3, 100, one_ships_on: ["2026-01-06", "2026-01-07"])
     _ = shop.exchange("1", at, 1, "a", "b", 100)
     _ = shop.ship("1", "2026-02-10", 1)
     returned = shop.refund("1", "2026-03-20", 1, shipment: "2026-01-07")
@@ -746,7 +724,7 @@ test "an exchange is in doubt from when a shipment goes out until its window end
 
 test "an exchange that named its shipment is never in doubt" {
   with_server(() => {
-    (_, shop) = january_order(3, 100, ["2026-01-06", "2026-01-07"])
+    (_, shop) = anns_sale("2026-01", 3, 100, one_ships_on: ["2026-01-06", "2026-01-07"])
     _ = shop.exchange("1", "2026-02-15", 1, "a", "b", 100, "2026-01-06")
     _ = shop.exchange("1", "2026-02-16", 1, "a", "c", 100)
     _ = shop.ship("1", "2026-02-10", 1)
@@ -757,7 +735,7 @@ test "an exchange that named its shipment is never in doubt" {
 
 test "an exchange that's refused for its line's id puts nothing in doubt" {
   with_server(() => {
-    (_, shop) = half_shipped_order()
+    (_, shop) = anns_sale("2026-01", 2, 100, ten_percent, one_ships_on: ["2026-01-06"])
     _ = shop.exchange("1", "2026-02-15", 1, "a", "b", 100)
     shipped = shop.ship("1", "2026-02-10", 1)
     for line in ["a", "b"] {
@@ -770,7 +748,7 @@ test "an exchange that's refused for its line's id puts nothing in doubt" {
 
 test "an exchange that was saved as payable waits only once another report puts it in doubt" {
   with_server(() => {
-    (_, shop) = january_order(4, 100, ["2026-01-06", "2026-01-07"])
+    (_, shop) = anns_sale("2026-01", 4, 100, one_ships_on: ["2026-01-06", "2026-01-07"])
     _ = shop.exchange("1", "2026-02-15", 2, "a", "b", 100)
     _ = shop.ship("1", "2026-02-10", 2)
     expect shop.refund("1", "2026-02-20", 1, shipment: "2026-01-06").status() == 201
@@ -808,8 +786,7 @@ test "commission is released as windows pass, and a late return lowers its month
       == `[{"sale_month":"2026-10","volume":800.00,"rate":0.0500,"commission":40.00}]`
 
     // The debt comes out of the next statement.
-    _ = shop.order("2", ann.id, "2027-01-05", 1, 1_000)
-    _ = shop.ship("2", "2027-01-06", 1)
+    shop.sell("2", ann.id, "2027-01", 1, 1_000)
     february = ann.close("2027-02")
     expect fields(february, ["debt_before", "total", "due", "debt_after"])
       == "60.00 100.00 40.00 0.00"
@@ -849,9 +826,7 @@ test "a window that ends at midnight belongs to the month that's starting" {
 
 test "an exchanged unit earns once, in its first order's month, until it's returned" {
   with_server(() => {
-    (ann, shop) = (add_publisher("ann"), add_account("shop", "shop"))
-    _ = shop.order("1", ann.id, "2026-10-05", 1, 100)
-    _ = shop.ship("1", "2026-10-06", 1)
+    (ann, shop) = anns_sale("2026-10", 1, 100)
     _ = shop.exchange("1", "2026-11-02", 1, "a", "b", 100)
     _ = shop.ship("1", "2026-11-03", 1, "b")
     expect ann.close_for_entries("2026-11") == ""
@@ -924,10 +899,8 @@ test "the balance shows a correction until the next statement makes it" {
     figures: List<Str> = ["stated", "recalculated", "correction", "accrued", "debt"]
     expect fields(ann.get("balance"), figures) == "0.00 0.00 0.00 0.00 0.00"
 
-    _ = shop.order("1", ann.id, "2026-10-05", 5, 200)
-    _ = shop.ship("1", "2026-10-06", 5)
-    _ = shop.order("2", ann.id, "2027-01-05", 1, 100)
-    _ = shop.ship("2", "2027-01-06", 1)
+    shop.sell("1", ann.id, "2026-10", 5, 200)
+    shop.sell("2", ann.id, "2027-01", 1, 100)
     _ = ann.close("2026-11")
     expect fields(ann.get("balance"), figures) == "100.00 100.00 0.00 5.00 0.00"
     _ = shop.refund("1", "2027-02-20", 1)
@@ -939,9 +912,7 @@ test "the balance shows a correction until the next statement makes it" {
 
 test "an exchange that's reported after its unit was paid for still earns only once" {
   with_server(() => {
-    (ann, shop) = (add_publisher("ann"), add_account("shop", "shop"))
-    _ = shop.order("1", ann.id, "2026-10-05", 1, 100)
-    _ = shop.ship("1", "2026-10-06", 1)
+    (ann, shop) = anns_sale("2026-10", 1, 100)
     expect ann.close_for_entries("2026-11") == "2026-10 release 5.00"
     _ = shop.exchange("1", "2026-10-20", 1, "a", "b", 100)
     _ = shop.ship("1", "2026-12-15", 1, "b")
@@ -1080,7 +1051,8 @@ test "analysts see pending commission, and the cost after returns" {
 
 test "analysts see the commission that we paid and haven't had back" {
   with_server(() => {
-    (ann, bo, shop) = five_paid_units()
+    (ann, shop) = paid_sale()
+    bo = add_publisher("bo", "2026-01", ten_percent)
     _ = bo.credit("1", "d1")
     expect analyst().get("/reports/cost").json_at("total.debt") == "0.00"
     expect ann.close_for_totals(["2026-03"]) == "-50.00"
@@ -1111,19 +1083,10 @@ test "analysts see the commission that we paid and haven't had back" {
 
 // In January 2026, Ann refers orders 1 and 2, and Bo order 3.
 fn three_orders() -> (helpers.Account, helpers.Account, helpers.Account) {
-  (ann, bo) = (add_publisher("ann", since: "2026-01"), add_account("bo", "publisher"))
-  shop = add_account("shop", "shop")
-  _ = bo.set_terms("2026-01", `[{"from":0,"rate":0.04},{"from":500,"rate":0.08}]`)
-  sales: List<(Text, Int, Int, Money)> = [
-    ("1", ann.id, 4, 200),
-    ("2", ann.id, 2, 100),
-    ("3", bo.id, 1, 400),
-  ]
-  for (order, publisher, quantity, price) in sales {
-    expect shop.order(order, publisher, "2026-01-05T10:00:00Z", quantity, price).status() == 201
-    expect shop.ship(order, "2026-01-06T10:00:00Z", quantity).status() == 201
-  }
-
+  (ann, shop) = anns_sale("2026-01", 4, 200)
+  bo = add_publisher("bo", "2026-01", `[{"from":0,"rate":0.04},{"from":500,"rate":0.08}]`)
+  shop.sell("2", ann.id, "2026-01", 2, 100)
+  shop.sell("3", bo.id, "2026-01", 1, 400)
   (ann, bo, shop)
 }
 
@@ -1160,7 +1123,7 @@ test "a moved order earns on its new publisher's terms, and is hidden from the l
   with_server(() => {
     (ann, bo, shop) = three_paid_orders()
     expect bo.credit("2", "d1").status() == 201
-    again = shop.order("2", ann.id, "2026-01-05T10:00:00Z", 2, 100)
+    again = shop.order("2", ann.id, "2026-01-05", 2, 100)
     expect again.status() == 200 and again.int_at("publisher_id") == bo.id
     expect bo.close_for_entries("2026-03") == "2026-01 rate_change 16.00, 2026-01 release 16.00"
     expect ann.get("balance").json_at("correction") == "-60.00"
@@ -1182,7 +1145,7 @@ test "each publisher gives back just what their own statements counted" {
     (ann, bo, shop) = three_paid_orders()
     _ = bo.credit("2", "d1")
     expect bo.close_for_totals(["2026-03"]) == "32.00"
-    expect shop.refund("2", "2026-04-02T10:00:00Z", 1).status() == 201
+    expect shop.refund("2", "2026-04-02", 1).status() == 201
     _ = ann.credit("2", "d2")
     expect ann.close_for_entries("2026-03") == "2026-01 recovery -10.00, 2026-01 rate_change -45.00"
     expect ann.get("statements/2026-03/entries").int_at("items.0.quantity") == 1
@@ -1207,8 +1170,8 @@ test "an exchange goes with its order" {
   with_server(() => {
     (ann, bo, shop) = three_paid_orders()
     _ = bo.credit("2", "d1")
-    expect shop.exchange("2", "2026-01-20T10:00:00Z", 1, "a", "b", 100).status() == 201
-    expect shop.ship("2", "2026-03-10T10:00:00Z", 1, "b").status() == 201
+    expect shop.exchange("2", "2026-01-20", 1, "a", "b", 100).status() == 201
+    expect shop.ship("2", "2026-03-10", 1, "b").status() == 201
     expect bo.close_for_totals(["2026-03", "2026-04"]) == "24.00 8.00"
     expect ann.close_for_totals(["2026-03", "2026-04"]) == "-60.00 0.00"
   })
@@ -1221,8 +1184,7 @@ test "a publisher can lose a month's only order, and be credited with one that w
     expect fields(bo.get("balance"), ["correction", "sale_months"]) == "-16.00 []"
     expect bo.close_for_totals(["2026-03", "2026-04"]) == "-16.00 0.00"
 
-    _ = shop.order("4", none, "2026-01-05", 1, 500)
-    _ = shop.ship("4", "2026-01-06", 1)
+    shop.sell("4", none, "2026-01", 1, 500)
     expect conflict(decline("4", "d1")) == "not_credited"
     expect bo.credit("4", "d1").status() == 201
     expect bo.close_for_entries("2026-05") == "2026-01 release 40.00"
@@ -1234,7 +1196,7 @@ test "a declined order's units leave the net sales, at what they'd have counted 
     (ann, _, shop) = three_orders()
     _ = decline("2", "d1")
     expect ann.close_for_entries("2026-02") == "2026-01 release 40.00"
-    expect shop.refund("2", "2026-03-02T10:00:00Z", 1).status() == 201
+    expect shop.refund("2", "2026-03-02", 1).status() == 201
     expect analyst().get("/reports/cost?publisher_id={ann.id}").json_at("total")
       == `{"ordered_sales":1000.00,"canceled_sales":0.00,"returned_sales":100.00,`
         + `"exchanged_down":0.00,"declined_sales":100.00,"net_sales":800.00,`
@@ -1288,7 +1250,7 @@ test "analysts see each decision as it was sent, and a publisher just its effect
     expect all.json_at("items.2")
       == `{"id":"m","action":"decline","reason":"Fraud.","at":`
         + times[2]
-        + `,"analyst_id":1,"previous_publisher_id":3}`
+        + `,"analyst_id":1,"previous_publisher_id":4}`
     expect ann.get("decisions").json_at("items.1")
       == `{"order_id":"4","at":` + times[1] + `,"effect":"removed","reason":"A later link."}`
     expect ann.effects() == "credited removed" and bo.effects() == "credited declined"
@@ -1379,26 +1341,17 @@ test "the database lets a referred order change only as its last decision says" 
 
 // ## Why commission was recovered
 
-const ten_percent: Str = `[{"from":0,"rate":0.10}]`
-
 // Ann's February has released 50.00, for the five units at 100.00 of order 1.
-fn five_paid_units(
-  tiers: Str = ten_percent,
-) -> (helpers.Account, helpers.Account, helpers.Account) {
-  (ann, bo) = (add_account("ann", "publisher"), add_account("bo", "publisher"))
-  shop = add_account("shop", "shop")
-  _ = ann.set_terms("2026-01", tiers)
-  _ = bo.set_terms("2026-01", ten_percent)
-  _ = shop.order("1", ann.id, "2026-01-05T10:00:00Z", 5, 100)
-  _ = shop.ship("1", "2026-01-06T10:00:00Z", 5)
+fn paid_sale(tiers: Str = ten_percent) -> (helpers.Account, helpers.Account) {
+  (ann, shop) = anns_sale("2026-01", 5, 100, tiers)
   expect ann.close_for_causes("2026-02") == "release 50.00"
-  (ann, bo, shop)
+  (ann, shop)
 }
 
 test "a publisher and an analyst both read that units were returned" {
   with_server(() => {
-    (ann, _, shop) = five_paid_units()
-    _ = shop.refund("1", "2026-03-02T10:00:00Z", 2)
+    (ann, shop) = paid_sale()
+    _ = shop.refund("1", "2026-03-02", 2)
     _ = ann.close("2026-03")
     for reader in [ann.client, analyst()] {
       expect reader.get(ann.path("statements/2026-03/entries")).json_at("items")
@@ -1411,17 +1364,17 @@ test "a publisher and an analyst both read that units were returned" {
 
 test "a unit that's exchanged for less after its window is exchanged down" {
   with_server(() => {
-    (ann, _, shop) = five_paid_units()
-    _ = shop.exchange("1", "2026-03-02T10:00:00Z", 1, "a", "b", 60)
+    (ann, shop) = paid_sale()
+    _ = shop.exchange("1", "2026-03-02", 1, "a", "b", 60)
     expect ann.close_for_causes("2026-03") == "recovery -4.00 (exchanged_down 1 40.00)"
   })
 }
 
 test "a replacement is pending if its window hasn't passed by the end of the month" {
   with_server(() => {
-    (ann, _, shop) = five_paid_units()
-    _ = shop.exchange("1", "2026-01-20T10:00:00Z", 1, "a", "b", 60)
-    _ = shop.ship("1", "2026-03-10T10:00:00Z", 1, "b")
+    (ann, shop) = paid_sale()
+    _ = shop.exchange("1", "2026-01-20", 1, "a", "b", 60)
+    _ = shop.ship("1", "2026-03-10", 1, "b")
     expect ann.close_for_causes("2026-03") == "recovery -10.00 (replacement_pending 1 100.00)"
     expect ann.close_for_causes("2026-04") == "release 6.00"
   })
@@ -1429,20 +1382,20 @@ test "a replacement is pending if its window hasn't passed by the end of the mon
 
 test "a cheaper replacement whose own window has passed is exchanged down" {
   with_server(() => {
-    (ann, _, shop) = five_paid_units()
-    _ = shop.exchange("1", "2026-01-20T10:00:00Z", 1, "a", "b", 60)
-    _ = shop.ship("1", "2026-01-22T10:00:00Z", 1, "b")
+    (ann, shop) = paid_sale()
+    _ = shop.exchange("1", "2026-01-20", 1, "a", "b", 60)
+    _ = shop.ship("1", "2026-01-22", 1, "b")
     expect ann.close_for_causes("2026-03") == "recovery -4.00 (exchanged_down 1 40.00)"
   })
 }
 
 test "a line has one recovery, however many causes it has" {
   with_server(() => {
-    (ann, _, shop) = five_paid_units()
+    (ann, shop) = paid_sale()
     items = "{exchanged(2, "a", "b", 75)},{exchanged(1, "a", "c", 100)}"
-    _ = shop.report("1", "exchanges", "x", "2026-03-02T10:00:00Z", items)
-    _ = shop.refund("1", "2026-03-02T10:00:00Z", 1)
-    _ = shop.cancel("1", "2026-03-03T10:00:00Z", 1, "c")
+    _ = shop.report("1", "exchanges", "x", "2026-03-02", items)
+    _ = shop.refund("1", "2026-03-02", 1)
+    _ = shop.cancel("1", "2026-03-03", 1, "c")
     expect ann.close_for_causes("2026-03")
       == "recovery -25.00 (returned 1 100.00; canceled 1 100.00; exchanged_down 2 50.00)"
     entries = ann.get("statements/2026-03/entries")
@@ -1452,8 +1405,8 @@ test "a line has one recovery, however many causes it has" {
 
 test "all of a declined order's units are declined, even one that was returned" {
   with_server(() => {
-    (ann, _, shop) = five_paid_units()
-    expect shop.refund("1", "2026-03-02T10:00:00Z", 1).status() == 201
+    (ann, shop) = paid_sale()
+    expect shop.refund("1", "2026-03-02", 1).status() == 201
     _ = decline("1", "d1")
     expect ann.close_for_causes("2026-03") == "recovery -50.00 (declined 5 500.00)"
   })
@@ -1461,7 +1414,8 @@ test "all of a declined order's units are declined, even one that was returned" 
 
 test "an order that's declined and then credited to another is removed" {
   with_server(() => {
-    (ann, bo, _) = five_paid_units()
+    (ann, _) = paid_sale()
+    bo = add_publisher("bo", "2026-01", ten_percent)
     expect decline("1", "d1").status() == 201
     _ = bo.credit("1", "d2")
     expect ann.close_for_causes("2026-03") == "recovery -50.00 (removed 5 500.00)"
@@ -1471,10 +1425,10 @@ test "an order that's declined and then credited to another is removed" {
 
 test "a replacement that comes back is returned, and the change of rate has no causes" {
   with_server(() => {
-    (ann, _, shop) = five_paid_units(`[{"from":0,"rate":0.05},{"from":500,"rate":0.10}]`)
-    _ = shop.exchange("1", "2026-03-02T10:00:00Z", 1, "a", "b", 60)
-    _ = shop.ship("1", "2026-03-03T10:00:00Z", 1, "b")
-    _ = shop.refund("1", "2026-03-10T10:00:00Z", 1, "b")
+    (ann, shop) = paid_sale(`[{"from":0,"rate":0.05},{"from":500,"rate":0.10}]`)
+    _ = shop.exchange("1", "2026-03-02", 1, "a", "b", 60)
+    _ = shop.ship("1", "2026-03-03", 1, "b")
+    _ = shop.refund("1", "2026-03-10", 1, "b")
     expect ann.close_for_causes("2026-03")
       == "recovery -10.00 (returned 1 100.00), rate_change -20.00"
   })
@@ -1487,7 +1441,7 @@ test "a replacement whose window ends at midnight is still pending in the month 
   )
 
   with_server(() => {
-    (ann, _, shop) = five_paid_units()
+    (ann, shop) = paid_sale()
     _ = shop.exchange("1", "2026-01-20", 1, "a", "b", 60)
     expect shop.ship("1", shipped, 1, "b").status() == 201
     expect ann.close_for_causes("2026-03") == entries
@@ -1496,7 +1450,8 @@ test "a replacement whose window ends at midnight is still pending in the month 
 
 test "a recovery keeps its causes, whatever becomes of its units afterward" {
   with_server(() => {
-    (ann, bo, shop) = five_paid_units()
+    (ann, shop) = paid_sale()
+    bo = add_publisher("bo", "2026-01", ten_percent)
     _ = shop.exchange("1", "2026-03-02", 1, "a", "b", 60)
     expect ann.close_for_causes("2026-03") == "recovery -4.00 (exchanged_down 1 40.00)"
     as_first_read = ann.get("statements/2026-03/entries").body
@@ -1511,7 +1466,8 @@ test "a recovery keeps its causes, whatever becomes of its units afterward" {
 
 test "an order that's moved and then declined is declined only for the publisher who has it" {
   with_server(() => {
-    (ann, bo, shop) = five_paid_units()
+    (ann, shop) = paid_sale()
+    bo = add_publisher("bo", "2026-01", ten_percent)
     _ = bo.credit("1", "d1")
     expect bo.close_for_causes("2026-02") == "release 50.00"
     expect shop.refund("1", "2026-03-02", 1).status() == 201
@@ -1523,7 +1479,7 @@ test "an order that's moved and then declined is declined only for the publisher
 
 test "a recovery has no causes if one of its units fits none" {
   with_server(() => {
-    (ann, _, shop) = five_paid_units()
+    (ann, shop) = paid_sale()
     _ = shop.refund("1", "2026-03-02", 1)
     tamper("update unit set value = 60 where number = 5")
     expect ann.close_for_causes("2026-03") == "recovery -14.00"
@@ -1593,20 +1549,11 @@ test "when reports arrive between closes, recoveries have the causes that a plai
   with_server(() => season.play_late_stories(u64(seed)))
 }
 
-// Has Ann earn 100.00 in November, on five units of order 1.
-fn november_earnings() -> (helpers.Account, helpers.Account) {
-  (ann, shop) = (add_publisher("ann"), add_account("shop", "shop"))
-  _ = shop.order("1", ann.id, "2026-10-05", 5, 200)
-  _ = shop.ship("1", "2026-10-06", 5)
-  (ann, shop)
-}
-
 test "a return and a missing order that race with a close are each counted once" {
   set_time_limit(5m)
   with_server(() => {
-    (ann, shop) = november_earnings()
-    _ = shop.order("2", none, "2026-10-05", 1, 100)
-    _ = shop.ship("2", "2026-10-06", 1)
+    (ann, shop) = anns_sale("2026-10", 5, 200)
+    shop.sell("2", none, "2026-10", 1, 100)
     query = ann.ask("2").int_at("id")
     statuses = simulate(only: [], () => tasks.map_index(3, i => match i {
       0 => ann.close("2026-11").status()
@@ -1709,7 +1656,7 @@ test "a decision that races with its repeat or with an accepted query counts onc
 
 test "a publisher's queries don't wait for their close, and so can't hold up anyone else" {
   with_server(() => {
-    (ann, _) = november_earnings()
+    (ann, _) = anns_sale("2026-10", 5, 200)
     bo = add_publisher("bo")
     races.during_long_close(ann, () => {
       expect tasks.map_index(20, n => ann.ask("missing-{n}").status()).all(status => status == 201)
@@ -1721,7 +1668,7 @@ test "a publisher's queries don't wait for their close, and so can't hold up any
 test "a close that's interrupted is saved whole or not at all" {
   set_time_limit(5m)
   with_server(() => {
-    (ann, _) = november_earnings()
+    (ann, _) = anns_sale("2026-10", 5, 200)
     _ = simulate(() => ann.close("2026-11"))
     expect becomes_true(5m, () => ann.close("2026-11").end is :status(409))
     expect ann.entries("2026-11") == "2026-10 release 100.00"
@@ -1748,7 +1695,7 @@ fn tamper(statement: sql.Statement) {
 
 test "a free replacement that was saved as counting for nothing stays so" {
   with_server(() => {
-    (ann, shop) = january_order(1, 100, ["2026-01-06"])
+    (ann, shop) = anns_sale("2026-01", 1, 100)
     _ = shop.exchange("1", "2026-01-10", 1, "a", "b", 0)
     tamper("update unit set value = 0")
 
@@ -1792,7 +1739,7 @@ test "a statement is refused if it doesn't recover an order that its publisher h
 
 test "the database refuses to change a closed statement or a referral" {
   with_server(() => {
-    (ann, _) = november_earnings()
+    (ann, _) = anns_sale("2026-10", 5, 200)
     expect ann.close_for_entries("2026-11") == "2026-10 release 100.00"
     with db.Pool = db.new_pool(), db.Db = test_db.of_scene() {
       expect db.execute("update statement set due = 0") fails _
@@ -1820,7 +1767,7 @@ fn expect_refused(rule: Str, statement: sql.Statement) {
 
 test "nothing can be added to a closed statement, even if it adds up to nothing" {
   with_server(() => {
-    (ann, _) = november_earnings()
+    (ann, _) = anns_sale("2026-10", 5, 200)
     _ = ann.close("2026-11")
     expect_refused(
       "statement_has_its_entries",
@@ -1923,7 +1870,7 @@ fn empty_statement(month: Str, debt_before: Int, due: Int, debt_after: Int) -> s
 
 test "the database refuses a statement that doesn't carry on from the last one" {
   with_server(() => {
-    (ann, shop) = november_earnings()
+    (ann, shop) = anns_sale("2026-10", 5, 200)
     expect_refused("statement_carries_debt", empty_statement("2026-11", 60, 0, 60))
     _ = ann.close("2026-11")
     _ = shop.refund("1", "2026-12-20", 1)
@@ -1941,7 +1888,7 @@ test "the database refuses a statement that doesn't carry on from the last one" 
 
 test "the database refuses to change the terms of a closed month" {
   with_server(() => {
-    (ann, _) = november_earnings()
+    (ann, _) = anns_sale("2026-10", 5, 200)
     _ = ann.set_terms("2026-12", `[{"from":0,"rate":0.07}]`)
     _ = ann.close("2026-11")
     expect_refused(
@@ -1961,7 +1908,7 @@ test "the database refuses to change the terms of a closed month" {
 // The access test can't recognize a leak of numbers alone.
 test "a publisher's figures are hidden from other publishers and from the shop" {
   with_server(() => {
-    (ann, shop) = november_earnings()
+    (ann, shop) = anns_sale("2026-10", 5, 200)
     bo = add_publisher("bo")
     _ = ann.close("2026-11")
     for path in ["balance", "statements", "statements/2026-11", "statements/2026-11/entries"] {
@@ -1983,8 +1930,7 @@ fn do_business(
   order: Str,
   price: Money,
 ) -> Reply {
-  _ = shop.order(order, publisher.id, "2026-10-05", 5, price)
-  _ = shop.ship(order, "2026-10-06", 5)
+  shop.sell(order, publisher.id, "2026-10", 5, price)
   _ = publisher.close("2026-11")
   _ = shop.refund(order, "2026-12-05", 1)
   _ = publisher.close("2026-12")
@@ -2024,7 +1970,7 @@ test "a query doesn't tell a publisher whether an order exists, or whose it is" 
 test "a publisher can't tell who an order went to, or what became of it" {
   set_time_limit(5m)
   two_worlds.run(with_server, worlds => {
-    (ann, shop) = november_earnings()
+    (ann, shop) = anns_sale("2026-10", 5, 200)
     (bo, cy) = (add_publisher("bo"), add_publisher("cy"))
     _ = ann.close("2026-11")
     _ = worlds.secretly_either(
@@ -2051,7 +1997,7 @@ test "a publisher can't tell who an order went to, or what became of it" {
 test "the shop can't tell what a publisher is paid" {
   set_time_limit(5m)
   two_worlds.run(with_server, worlds => {
-    (ann, shop) = november_earnings()
+    (ann, shop) = anns_sale("2026-10", 5, 200)
     _ = worlds.secretly(owner: ann.client, outsiders: [shop.client], () => {
       _ = ann.set_terms("2026-10", `[{"from":0,"rate":0.2}]`)
       ann.close("2026-11")

@@ -31,21 +31,16 @@ fn race(
   (replies[0], replies[1])
 }
 
-// Adds a publisher who earns 100.00 in November, on five units of an order that has their name.
-fn earner(shop: Account, name: Str) -> Account {
-  publisher = add_publisher(name)
-  _ = shop.order(name, publisher.id, "2026-10-05", 5, 200)
-  _ = shop.ship(name, "2026-10-06", 5)
-  publisher
-}
-
-// Runs a race at each offset, with a new publisher each time, and returns the different outcomes.
+// Runs a race at each offset, and returns the different outcomes. Each has a new publisher, who
+// earns 100.00 in November on an order that has their name.
 fn outcomes(run: fn(Int, Account, Account, Str) -> Text) -> List<Text> {
   shop = add_account("shop", "shop")
   var seen = List<Text>()
   for offset in offsets {
     name = "ann{offset}"
-    seen.push_unique(run(offset, earner(shop, name), shop, name))
+    ann = add_publisher(name)
+    shop.sell(name, ann.id, "2026-10", 5, 200)
+    seen.push_unique(run(offset, ann, shop, name))
   }
 
   seen
@@ -131,8 +126,7 @@ pub fn close_with_close(second_month: Str) -> List<Text> {
 
 pub fn accept_with_close() -> List<Text> {
   outcomes((offset, ann, shop, order) => {
-    _ = shop.order("{order}-missing", none, "2026-10-05", 1, 100)
-    _ = shop.ship("{order}-missing", "2026-10-06", 1)
+    shop.sell("{order}-missing", none, "2026-10", 1, 100)
     query = ann.ask("{order}-missing").int_at("id")
     (closed, accepted) = race(offset, () => ann.close("2026-11"), () => helpers.accept(query))
     expect accepted.status() == 200
@@ -187,7 +181,8 @@ pub fn move_with_return() -> List<Text> {
 // Ann and Bo each get the other's order. An outcome has Ann's list of decisions.
 pub fn move_with_opposite_move() -> List<Text> {
   outcomes((offset, ann, shop, order) => {
-    bo = earner(shop, "bo{offset}")
+    bo = add_publisher("bo{offset}")
+    shop.sell("bo{offset}", bo.id, "2026-10", 5, 200)
     (first, second) =
       race(offset, () => bo.credit(order, "d1"), () => ann.credit("bo{offset}", "d1"))
     expect first.status() == 201 and second.status() == 201
