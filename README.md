@@ -232,14 +232,14 @@ Choosing which decisions are in a publisher's list, and finding what each publis
 changed; reading a request into a report's items and window; repeats, races and interrupted closes;
 queries; the cost report's debts; a publisher's turns; who may get a token; and who may see what.
 - Random seasons with two publishers, decisions, and reports that are late, early or repeated, are
-  compared with a plain model at each step (src/season.tests).
+  compared with a plain model at each step (src/tests/season.tests).
 - True stories of an order's units are reported in a random order, and every report has to be taken.
   Some have replacements that share reports with other units, and are exchanged again. Others arrive
   between closes, and each recovery's causes are compared with the model's, as in the seasons.
 - For stories whose shipments arrive late, every way of matching the reports to units is tried. In
   one of them, all that the service would pay for after the last report has to be payable.
 - A close is raced with a read, a return, a change of terms, an accepted query and a second close,
-  and a return with a read and its own repeat, at each offset of one statement (src/races.tests).
+  and a return with a read and its own repeat, at each offset of one statement (src/tests/races.tests).
   So is a decision, with either publisher's close, a return, a move the other way, an accepted query
   and its own repeat.
 - Scenes are run with and without a secret, and the replies compared. None to a publisher depends

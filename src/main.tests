@@ -8,139 +8,18 @@ import server/db { Schema }
 import server/scenarios { Reply, TestClient, anonymous, becomes_true, set_peer }
 import server/test_db
 import server/two_worlds
-import ./helpers {
+import ./tests/helpers {
   accept, add_account, add_publisher, analyst, anns_sale, conflict, decide, decision, decline,
   exchanged, fields, item, ten_percent, units_of,
 }
-import ./races
+import ./tests/races
 import ./rates { Money }
-import ./season
+import ./tests/season
 
 with scenarios
 with Keys, KeyChecks = helpers.fake_keys()
 
-fn with_server(scene: fn()) { test_db.run(main, database.Migrations.steps, scene) }
-
-// ## Accounts
-
-test "only analysts manage accounts, and a new token ends the last one" {
-  with_server(() => {
-    for role in ["publisher", "shop"] {
-      account = add_account(role, role)
-      expect account.client.get("/accounts").status() == 403
-      expect account.client.post("/accounts", `{"name":"x","role":"analyst"}`).status() == 403
-      expect account.client.post("/accounts/1/token", "").status() == 403
-      expect analyst().post("/accounts/{account.id}/token", "").status() == 201
-      expect account.client.get("/accounts").status() == 401
-    }
-
-    expect anonymous().get("/accounts").status() == 401
-    expect conflict(analyst().post("/accounts", `{"name":"shop","role":"shop"}`)) == "name_taken"
-    expect add_account("cy", "analyst").client.get("/accounts").int_at("items.size") == 4
-  })
-}
-
-test "the admin's token can't be replaced, since the setting would go on working" {
-  with_server(() => {
-    expect conflict(analyst().post("/accounts/1/token", "")) == "token_is_a_setting"
-    expect analyst().get("/accounts").status() == 200
-  })
-}
-
-test "only the first analyst gets another analyst's token" {
-  with_server(() => {
-    (x, y) = (add_account("x", "analyst"), add_account("y", "analyst"))
-    refused = x.client.post("/accounts/{y.id}/token", "")
-    expect refused.status() == 403 and refused.text_at("code") == "forbidden"
-    expect y.client.get("/accounts").status() == 200
-
-    third = x.client.post("/accounts", `{"name":"z","role":"analyst"}`).int_at("id")
-    (ann, shop) = (add_publisher("ann"), add_account("shop", "shop"))
-    for (id, status) in [
-      (third, 403),
-      (1, 409),
-      (999, 404),
-      (ann.id, 201),
-      (shop.id, 201),
-      (x.id, 201),
-    ] {
-      expect x.client.post("/accounts/{id}/token", "").status() == status
-    }
-
-    expect analyst().post("/accounts/{y.id}/token", "").status() == 201
-  })
-}
-
-test "whatever tokens an analyst can collect, their decisions have their own name" {
-  with_server(() => {
-    (ann, admin) = (add_publisher("ann"), helpers.Account { id: 1, client: analyst() })
-    analysts = ["x", "y"].map(name => add_account(name, "analyst"))
-    collector = analysts[each(0, 1)]
-
-    // They use each token that they get to add accounts, and to ask for those that they haven't
-    // got.
-    var waiting: List<TestClient> = [collector.client], got = Set<Int>(), named = Set<Int>()
-    while waiting.pop() is some(client) {
-      order = "{got.size}-{waiting.size}"
-      expect admin.order(order, ann.id, "2026-10-05", 1, 1).status() == 201
-      if client.post("/orders/{order}/decisions", decision("d", "decline", none)).status() == 201 {
-        named.add(analyst().get("/orders/{order}/decisions").int_at("items.0.analyst_id"))
-      }
-
-      for role in access.Role.all {
-        _ = client.post(
-          "/accounts",
-          json.object().put("name", "new {role}").put("role", role.name).finish(),
-        )
-      }
-
-      for id in 1..=analyst().get("/accounts").int_at("items.size") {
-        if got.has(id) { continue }
-        reply = client.post("/accounts/{id}/token", "")
-        if reply.status() != 201 { continue }
-
-        got.add(id)
-        waiting.push(helpers.with_token("{id}", reply.text_at("token")))
-      }
-    }
-
-    expect named.keys() == [collector.id]
-  })
-}
-
-test "every refusal has an error and a code" {
-  with_server(() => {
-    (ann, shop) = (add_publisher("ann"), add_account("shop", "shop"))
-    negative_price = shop.order("1", ann.id, "2027-01-05", 1, -5)
-    stranger = anonymous().get("/accounts")
-    wrong_method = analyst().delete("/accounts")
-    for (reply, status, code) in [
-      (negative_price, 400, "bad_request"),
-      (shop.client.post("/orders", "not JSON"), 400, "bad_request"),
-      (shop.order("1", ann.id, "2027-03-02", 1, 5), 400, "bad_time"),
-      (stranger, 401, "not_signed_in"),
-      (ann.client.get("/accounts"), 403, "forbidden"),
-      (analyst().post("/accounts/999/token", ""), 404, "not_found"),
-      (analyst().get("/nowhere"), 404, "not_found"),
-      (wrong_method, 405, "wrong_method"),
-      (ann.close("2027-03"), 409, "month_not_over"),
-      (analyst().post("/accounts", " ".repeat(70_000)), 413, "too_large"),
-    ] {
-      expect reply.status() == status and reply.text_at("code") == code
-      expect not reply.text_at("error").is_empty()
-    }
-
-    expect negative_price.text_at("field") == "lines[0].price"
-    expect stranger.header("www-authenticate").starts_with("Bearer")
-    expect wrong_method.header("allow").contains("POST")
-
-    set_peer("sql", :down)
-    unavailable = analyst().get("/accounts")
-    expect unavailable.status() == 503 and unavailable.text_at("code") == "unavailable"
-    expect unavailable.header("retry-after").to_int() is not none
-    expect ann.get("balance").status() == 503 and ann.get("nowhere").status() == 404
-  })
-}
+pub fn with_server(scene: fn()) { test_db.run(main, database.Migrations.steps, scene) }
 
 // ## Taking turns
 
@@ -230,123 +109,6 @@ test "the shop's and an analyst's requests don't take turns" {
       request: () => { expect client.get(path).status() == 200 },
       others: () => { expect client.get("{path}-missing").status() == 404 },
     )
-  })
-}
-
-// ## Terms
-
-test "analysts set a publisher's terms, and only that publisher can read them too" {
-  with_server(() => {
-    (ann, bo, shop) = (add_publisher("ann"), add_publisher("bo"), add_account("shop", "shop"))
-    expect ann.set_terms("2027-01", `[{"from":0,"rate":0.07}]`).status() == 200
-    expect ann.set_terms("2027-01", `[{"from":0,"rate":0.08}]`).status() == 200
-    expect ann.get("terms").int_at("items.size") == 2
-    expect ann.get("terms").json_at("items.1.tiers") == `[{"from":0.00,"rate":0.0800}]`
-
-    generous = `{"tiers":[{"from":0,"rate":1}]}`
-    expect ann.client.put(ann.path("terms/2027-01"), generous).status() == 403
-    expect bo.client.get(ann.path("terms")).status() == 404
-    expect shop.client.get(ann.path("terms")).status() == 404
-    expect analyst().put(shop.path("terms/2027-01"), generous).status() == 404
-  })
-}
-
-test "tiers have to start from 0, and never fall" {
-  with_server(() => {
-    ann = add_publisher("ann")
-    for tiers in [
-      `[]`,
-      `[{"from":1,"rate":0.05}]`,
-      `[{"from":0,"rate":5}]`,
-      `[{"from":0,"rate":-0.05}]`,
-      `[{"from":0,"rate":0.05},{"from":0,"rate":0.06}]`,
-      `[{"from":0,"rate":0.05},{"from":10,"rate":0.04}]`,
-    ] {
-      expect ann.set_terms("2027-01", tiers).status() == 400
-    }
-  })
-}
-
-// ## Orders
-
-test "an order is taken once, and only its own publisher sees it" {
-  with_server(() => {
-    (ann, bo, shop) = (add_publisher("ann"), add_publisher("bo"), add_account("shop", "shop"))
-    expect ann.order("#1", ann.id, "2027-01-05", 3, 19.99).status() == 403
-    expect shop.order("#1", ann.id, "2027-01-05", 3, 19.99).status() == 201
-    expect shop.order("#1", ann.id, "2027-01-05", 3, 19.99).status() == 200
-    expect conflict(shop.order("#1", bo.id, "2027-01-05", 3, 19.99)) == "id_reused"
-
-    expect ann.get("orders/%231").json_at("units")
-      == `[{"line":"a","ordered_line":"a",`
-        + `"quantity":3,"value":19.99,"state":"awaiting_shipment"}]`
-    expect ann.get("orders?month=2027-01").text_at("items.0.id") == "#1"
-    expect ann.get("orders?month=2027-02").int_at("items.size") == 0
-    expect bo.get("orders").int_at("items.size") == 0
-    expect bo.get("orders/%231").status() == 404
-    expect bo.client.get("/orders/%231").status() == 403
-  })
-}
-
-test "an order counts in the month that it was placed, in UTC" {
-  with_server(() => {
-    shop = add_account("shop", "shop")
-    expect shop.order("1", none, "2027-01-31T23:30:00-01:00", 1, 5).text_at("month") == "2027-02"
-  })
-}
-
-test "an order that can't be right is refused" {
-  with_server(() => {
-    (ann, shop) = (add_publisher("ann"), add_account("shop", "shop"))
-    expect conflict(shop.order("1", ann.id, "2026-09-30", 1, 5)) == "no_terms"
-    expect conflict(shop.order("1", shop.id, "2027-01-05", 1, 5)) == "no_terms"
-    for at in ["2027-03-02", "9999-12-31", "0000-01-01"] {
-      expect shop.order("1", ann.id, at, 1, 5).text_at("code") == "bad_time"
-    }
-
-    expect shop.order("1", ann.id, "2027-01-05", 0, 5).status() == 400
-    expect shop.order("1", ann.id, "2027-01-05", 10_001, 5).status() == 400
-    expect shop.order("1", ann.id, "2027-01-05", 1, -5).status() == 400
-    expect shop.order("1/2", ann.id, "2027-01-05", 1, 5).status() == 400
-
-    line = `{"id":"a","sku":"boots","quantity":1,"price":5}`
-    twice = `{"id":"1","placed_at":"2027-01-05T12:00:00Z","lines":` + "[{line},{line}]}"
-    expect conflict(shop.client.post("/orders", twice)) == "line_id_taken"
-    expect shop.client.get("/orders/1").status() == 404
-  })
-}
-
-test "an order is refused if no path could name it" {
-  with_server(() => {
-    shop = add_account("shop", "shop")
-    for id in ["1001\n", "a\tb", "..;", "..\\x"] {
-      expect shop.order(id, none, "2027-01-05", 1, 5).status() == 400
-    }
-  })
-}
-
-// Every ASCII character, and each short run of those that a path might treat specially.
-fn odd_ids() -> List<Text> {
-  marks: List<Text> = ["", ".", "..", ";", "\\", "/", " ", "?", "%2e", "é"]
-  runs = marks.flat_map(a => marks.flat_map(b => marks.map(c => a + b + c)))
-  ascii = List.filled_by(128, code => "a{Char(u8(code))}")
-  Set.of(runs + ascii).keys().filter(id => not id.is_empty())
-}
-
-test "an order is taken just if a path can name it" {
-  set_time_limit(2m)
-  with_server(() => {
-    shop = add_account("shop", "shop")
-    for id in odd_ids() {
-      placed = shop.order(id, none, "2027-01-05", 1, 5)
-      shown = shop.client.get("/orders/{id.percent_encode()}")
-      if placed.status() == 201 {
-        expect shown.status() == 200 and shown.text_at("id") == id
-      } else {
-        expect placed.status() == 400
-        expect id.has('/') or shown.text_at("code") == "odd_path"
-      }
-    }
   })
 }
 

@@ -5,7 +5,7 @@ import time { YearMonth }
 import server/scenarios { Reply }
 import ./helpers { Account, accept, add_account, analyst, conflict }
 import ./model { Decision, Item, Kind, Order, Part, Publisher, Report, Tier }
-import ./rates { Money, Rate }
+import ../rates { Money, Rate }
 
 const months = YearMonth { year: 2026, month: 10 }.through(YearMonth { year: 2027, month: 2 })
 const prices: [Int] = [0, 10, 1_999, 25_000, 33_333, 50_000]

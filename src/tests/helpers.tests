@@ -2,7 +2,7 @@
 import json
 import keys { FakeKeys }
 import server/scenarios { Reply, TestClient, as_user }
-import ./rates { Money }
+import ../rates { Money }
 
 const admin_token: Str = "the admin's token for tests"
 
