@@ -10,7 +10,7 @@ import server/test_db
 import server/two_worlds
 import ./tests/helpers {
   accept, add_account, add_publisher, analyst, anns_sale, conflict, decide, decision, decline,
-  exchanged, fields, item, ten_percent, units_of,
+  exchanged, expect_refused, fields, item, tamper, ten_percent, units_of,
 }
 import ./tests/races
 import ./rates { Money }
@@ -109,417 +109,6 @@ test "the shop's and an analyst's requests don't take turns" {
       request: () => { expect client.get(path).status() == 200 },
       others: () => { expect client.get("{path}-missing").status() == 404 },
     )
-  })
-}
-
-// ## Shipments and cancellations
-
-test "each partial shipment starts its own return window" {
-  with_server(() => {
-    shop = add_account("shop", "shop")
-    _ = shop.order("1", none, "2027-01-05", 4, 10)
-    _ = shop.ship("1", "2027-01-06", 2)
-    _ = shop.ship("1", "2027-01-20", 1)
-    expect units_of(shop.cancel("1", "2027-01-21", 1))
-      == "2 a shipped 2027-02-05, 1 a shipped 2027-02-19, 1 a canceled"
-    expect conflict(shop.ship("1", "2027-01-22", 1)) == "too_few_units"
-    expect conflict(shop.cancel("1", "2027-01-22", 1)) == "too_few_units"
-  })
-}
-
-test "a report that's repeated or refused changes nothing" {
-  with_server(() => {
-    (ann, shop) = (add_publisher("ann"), add_account("shop", "shop"))
-    _ = shop.order("1", ann.id, "2027-01-05", 3, 10)
-    expect shop.ship("1", "2027-01-06", 1).status() == 201
-    expect shop.ship("1", "2027-01-06", 1).status() == 200
-    expect conflict(shop.ship("1", "2027-01-06", 2)) == "id_reused"
-    expect conflict(shop.ship("1", "2027-01-04", 1)) == "too_few_units"
-    expect conflict(shop.ship("1", "2027-01-07", 1, "z")) == "too_few_units"
-    expect shop.ship("1", "2027-03-02", 1).status() == 400
-    expect shop.ship("2", "2027-01-07", 1).status() == 404
-    expect ann.ship("1", "2027-01-07", 1).status() == 403
-
-    too_many = "{item("a", 2)},{item("a", 1)}"
-    expect conflict(shop.report("1", "shipments", "s", "2027-01-07", too_many)) == "too_few_units"
-    expect units_of(ann.get("orders/1")) == "1 a shipped 2027-02-05, 2 a awaiting_shipment"
-  })
-}
-
-test "a unit that's shipped and canceled at once gets one of the two" {
-  with_server(() => {
-    shop = add_account("shop", "shop")
-    _ = shop.order("1", none, "2027-01-05", 1, 10)
-    statuses = tasks.map(["shipments", "cancellations"], kind => {
-      shop.report("1", kind, "x", "2027-01-06", item("a", 1)).status()
-    })
-
-    expect statuses.sorted() == [201, 409]
-  })
-}
-
-// ## Returns
-
-test "a return takes the units last shipped before it, unless it names a shipment" {
-  with_server(() => {
-    shop = add_account("shop", "shop")
-    _ = shop.order("1", none, "2027-01-05", 5, 10)
-    for day in ["2027-01-06", "2027-01-08", "2027-01-10", "2027-01-20"] {
-      _ = shop.ship("1", day, 1)
-    }
-
-    expect units_of(shop.refund("1", "2027-01-15", 1))
-      == "1 a shipped 2027-02-05, 1 a shipped 2027-02-07, 1 a returned, "
-        + "1 a shipped 2027-02-19, 1 a awaiting_shipment"
-
-    expect units_of(shop.refund("1", "2027-01-25", 1, shipment: "2027-01-06"))
-      == "1 a returned, 1 a shipped 2027-02-07, 1 a returned, "
-        + "1 a shipped 2027-02-19, 1 a awaiting_shipment"
-
-    // What has come back, or was never sent, can't be returned.
-    expect conflict(shop.refund("1", "2027-01-26", 1, shipment: "2027-01-06")) == "too_few_units"
-    expect conflict(shop.refund("1", "2027-01-26", 3)) == "too_few_units"
-  })
-}
-
-test "a return isn't refused because an earlier one was matched to its unit" {
-  with_server(() => {
-    (ann, shop) = (add_publisher("ann"), add_account("shop", "shop"))
-    for order in ["named", "together", "late"] {
-      _ = shop.order(order, ann.id, "2027-01-05", 2, 100)
-      _ = shop.ship(order, "2027-01-06", 1)
-    }
-
-    _ = shop.ship("named", "2027-01-20", 1)
-    _ = shop.refund("named", "2027-01-25", 1)
-    expect shop.refund("named", "2027-01-26", 1, shipment: "2027-01-20").status() == 201
-
-    _ = shop.ship("together", "2027-01-20", 1)
-    both = "{item("a", 1)},{item("a", 1, shipment: "2027-01-20")}"
-    expect shop.report("together", "returns", "r", "2027-01-26", both).status() == 201
-
-    // This return arrives ahead of its own shipment, and of the other unit's return.
-    _ = shop.refund("late", "2027-01-25", 1)
-    _ = shop.ship("late", "2027-01-20", 1)
-    expect shop.refund("late", "2027-01-10", 1).status() == 201
-
-    expect ann.close_for_entries("2027-02") == ""
-  })
-}
-
-test "a retry doesn't return a second unit, even if a reply is lost" {
-  with_server(() => {
-    shop = add_account("shop", "shop")
-    shop.sell("1", none, "2027-01", 2, 10)
-    _ = simulate(only: [:lost_reply], () => shop.refund("1", "2027-01-07", 1))
-    expect units_of(shop.refund("1", "2027-01-07", 1)) == "1 a returned, 1 a shipped 2027-02-05"
-  })
-}
-
-// ## Exchanges
-
-test "an exchange inside the window waits for its replacement's window" {
-  with_server(() => {
-    (ann, shop) = (add_publisher("ann"), add_account("shop", "shop"))
-    _ = shop.order("1", ann.id, "2027-01-05", 2, 100)
-    expect conflict(shop.exchange("1", "2027-01-05", 1, "a", "b", 100)) == "too_few_units"
-    _ = shop.ship("1", "2027-01-06", 2)
-    expect conflict(shop.exchange("1", "2027-01-10", 1, "a", "a", 100)) == "line_id_taken"
-    for _ in 0..2 {
-      expect units_of(shop.exchange("1", "2027-01-10", 1, "a", "b", 100))
-        == "1 b awaiting_shipment, 1 a shipped 2027-02-05"
-    }
-
-    _ = shop.ship("1", "2027-01-12", 1, "b")
-    expect units_of(ann.get("orders/1")) == "1 b shipped 2027-02-11, 1 a shipped 2027-02-05"
-    expect ann.get("orders/1").text_at("units.0.ordered_line") == "a"
-  })
-}
-
-test "a unit that's exchanged once its window has passed stays payable" {
-  with_server(() => {
-    shop = add_account("shop", "shop")
-    shop.sell("1", none, "2027-01", 2, 100)
-    _ = shop.exchange("1", "2027-02-05T11:59:59Z", 1, "a", "b", 100)
-    _ = shop.exchange("1", "2027-02-05T12:00:00Z", 1, "a", "c", 100)
-    expect units_of(shop.ship("1", "2027-02-10", 1, "c"))
-      == "1 b awaiting_shipment, 1 c shipped 2027-02-05"
-  })
-}
-
-test "a replacement counts for its own price, up to the price first ordered" {
-  with_server(() => {
-    shop = add_account("shop", "shop")
-    shop.sell("1", none, "2027-01", 1, 100)
-    expect shop.exchange("1", "2027-01-10", 1, "a", "b", 60).json_at("units.0.value") == "60.00"
-    _ = shop.ship("1", "2027-01-11", 1, "b")
-    expect shop.exchange("1", "2027-01-12", 1, "b", "c", 150).json_at("units.0.value") == "100.00"
-    expect shop.cancel("1", "2027-01-13", 1, "c").json_at("units.0.value") == "0.00"
-  })
-}
-
-test "an exchange isn't refused because a return was matched to the shipment that it names" {
-  with_server(() => {
-    (ann, shop) = anns_sale("2026-01", 2, 100, one_ships_on: ["2026-01-06", "2026-02-10"])
-    expect shop.refund("1", "2026-02-20", 1).status() == 201
-    for status in [201, 200] {
-      expect shop.exchange("1", "2026-02-25", 1, "a", "b", 60, "2026-02-10").status() == status
-    }
-
-    expect shop.ship("1", "2026-03-05", 1, "b").status() == 201
-    expect ann.close_for_totals(["2026-02", "2026-03", "2026-04"]) == "0.00 0.00 3.00"
-    expect shop.refund("1", "2026-05-04", 1, "b").status() == 201
-    expect ann.close_for_totals(["2026-05"]) == "-3.00"
-  })
-}
-
-test "an exchange that arrives out of order is taken, and dates from its own time" {
-  with_server(() => {
-    (ann, shop) = anns_sale("2026-01", 2, 100, one_ships_on: ["2026-01-06"])
-    expect shop.refund("1", "2026-01-25", 1).status() == 201
-    expect shop.ship("1", "2026-01-20", 1).status() == 201
-    expect shop.exchange("1", "2026-01-10", 1, "a", "b", 60).status() == 201
-    expect conflict(shop.ship("1", "2026-01-10T11:59:59Z", 1, "b")) == "too_few_units"
-    expect conflict(shop.cancel("1", "2026-01-10T11:59:59Z", 1, "b")) == "too_few_units"
-    if each(true, false) {
-      expect units_of(shop.ship("1", "2026-01-12", 1, "b"))
-        == "1 a returned, 1 b shipped 2026-02-11"
-      expect ann.close_for_totals(["2026-02"]) == "3.00"
-    } else {
-      expect shop.cancel("1", "2026-01-10", 1, "b").status() == 201
-      expect ann.close_for_totals(["2026-02"]) == "0.00"
-    }
-  })
-}
-
-test "an exchange that can't be true is refused, and changes nothing" {
-  with_server(() => {
-    (ann, shop) = anns_sale("2026-01", 2, 100, one_ships_on: ["2026-01-06", "2026-01-20"])
-    returned = shop.refund("1", "2026-01-10", 1)
-    expect returned.status() == 201
-    refused = shop.exchange("1", "2026-01-25", 1, "a", "b", 60, "2026-01-06")
-    expect conflict(refused) == "too_few_units"
-    expect shop.client.get("/orders/1").body == returned.body
-    expect ann.close_for_totals(["2026-02"]) == "5.00"
-  })
-}
-
-test "an exchange that had to be matched again is recovered until its new window passes" {
-  with_server(() => {
-    (ann, shop) = anns_sale("2026-01", 2, 100, one_ships_on: ["2026-01-06", "2026-01-20"])
-    expect ann.close_for_totals(["2026-02"]) == "10.00"
-    expect shop.refund("1", "2026-03-02", 1).status() == 201
-    expect shop.exchange("1", "2026-03-03", 1, "a", "b", 100, "2026-01-20").status() == 201
-    expect shop.ship("1", "2026-03-05", 1, "b").status() == 201
-    expect ann.close_for_totals(["2026-03", "2026-04"]) == "-10.00 5.00"
-  })
-}
-
-test "an exchange's items are taken in any order, and keep their windows if they fit as listed" {
-  with_server(() => {
-    (_, shop) = anns_sale("2026-01", 2, 10, one_ships_on: ["2026-01-06", "2026-01-08"])
-    (unnamed, last) = (exchanged(1, "a", "b", 10), exchanged(1, "a", "c", 10, "2026-01-08"))
-    if each(true, false) {
-      expect units_of(shop.report("1", "exchanges", "x", "2026-03-01", "{last},{unnamed}"))
-        == "1 b awaiting_shipment 2026-02-05, 1 c awaiting_shipment 2026-02-07"
-    } else {
-      expect units_of(shop.report("1", "exchanges", "x", "2026-03-01", "{unnamed},{last}"))
-        == "1 b awaiting_shipment, 1 c awaiting_shipment"
-    }
-  })
-}
-
-// A shipment that has the other unit of line a, and some of the replacement b.
-fn ship_with_replacement(shop: helpers.Account, at: Str, quantity: Int = 1) -> Reply {
-  shop.report("1", "shipments", "s2", at, "{item("a", 1)},{item("b", quantity)}")
-}
-
-test "an exchange and the shipment that has its replacement don't wait for each other" {
-  with_server(() => {
-    (ann, shop) = anns_sale("2026-01", 2, 100, one_ships_on: ["2026-01-06"])
-
-    // This is really the second unit. Until that has shipped, it's matched to the exchange's.
-    expect shop.refund("1", "2026-01-25", 1).status() == 201
-    expect conflict(shop.exchange("1", "2026-01-10", 1, "a", "b", 60)) == "too_few_units"
-    expect ship_with_replacement(shop, "2026-01-20").status() == 201
-    expect units_of(shop.exchange("1", "2026-01-10", 1, "a", "b", 60))
-      == "1 a returned, 1 b shipped 2026-02-19"
-    expect ship_with_replacement(shop, "2026-01-20").status() == 200
-    expect ann.close_for_totals(["2026-02"]) == "3.00"
-  })
-}
-
-test "a shipment is refused for an unknown line, unless an exchange may be waiting for it" {
-  with_server(() => {
-    (_, shop) = anns_sale("2026-01", 3, 100, one_ships_on: ["2026-01-06", "2026-01-07"])
-    _ = shop.refund("1", "2026-01-19", 1)
-    _ = shop.exchange("1", "2026-01-25", 1, "a", "c", 100, "2026-01-06")
-    expect conflict(ship_with_replacement(shop, "2026-01-20")) == "too_few_units"
-    expect conflict(ship_with_replacement(shop, "2026-01-04")) == "too_few_units"
-    expect ship_with_replacement(shop, "2026-01-19").status() == 201
-  })
-}
-
-test "an exchange can't be true if its replacement had already shipped, or more of it than it makes" {
-  with_server(() => {
-    (_, shop) =
-      anns_sale("2026-01", 4, 100, one_ships_on: ["2026-01-06", "2026-01-07", "2026-01-08"])
-    _ = shop.refund("1", "2026-01-25", 1)
-    shipped = ship_with_replacement(shop, "2026-01-20", 2)
-    expect conflict(shop.exchange("1", "2026-01-21", 2, "a", "b", 60)) == "too_few_units"
-    expect conflict(shop.exchange("1", "2026-01-20", 1, "a", "b", 60)) == "too_few_units"
-    expect shop.client.get("/orders/1").body == shipped.body
-    expect units_of(shop.exchange("1", "2026-01-20", 2, "a", "b", 60))
-      == "1 a shipped 2026-02-05, 2 b shipped 2026-02-19, 1 a returned"
-  })
-}
-
-test "a free replacement takes nothing back, until it's returned or canceled" {
-  with_server(() => {
-    (ann, shop) = anns_sale("2026-01", 5, 200)
-    expect ann.close_for_totals(["2026-02"]) == "100.00"
-
-    figures: List<Text> = [ann.path("balance"), "/reports/cost"]
-    before = figures.map(path => analyst().get(path).body)
-    expect shop.exchange("1", "2026-03-02", 1, "a", "b", 0).status() == 201
-    is_shipped = each(true, false)
-    if is_shipped { expect shop.ship("1", "2026-03-03", 1, "b").status() == 201 }
-    expect figures.map(path => analyst().get(path).body) == before
-    expect ann.close_for_totals(["2026-03"]) == "0.00" and ann.entries("2026-03") == ""
-
-    kind = if is_shipped { "returns" } else { "cancellations" }
-    expect shop.report("1", kind, "last", "2026-04-10", item("b", 1)).status() == 201
-    expect ann.close_for_totals(["2026-04"]) == "-60.00"
-  })
-}
-
-test "a free replacement counts for what it replaces, and gets a window like any other" {
-  with_server(() => {
-    (ann, shop) = anns_sale("2026-01", 1, 100)
-    expect shop.exchange("1", "2026-01-10", 1, "a", "b", 60).status() == 201
-    expect shop.ship("1", "2026-01-12", 1, "b").status() == 201
-    expect shop.exchange("1", "2026-01-20", 1, "b", "c", 0).status() == 201
-    expect shop.ship("1", "2026-02-10", 1, "c").status() == 201
-    expect ann.close_for_totals(["2026-02", "2026-03"]) == "0.00 3.00"
-    expect shop.exchange("1", "2026-04-01", 1, "c", "d", 0.01).json_at("units.0.value") == "0.01"
-  })
-}
-
-// ## Exchanges that a later report puts in doubt
-
-test "an exchange waits for its replacement, once a return shows that it was inside its window" {
-  with_server(() => {
-    (ann, shop) = anns_sale("2026-01", 2, 100, ten_percent, one_ships_on: ["2026-01-06"])
-    expect shop.exchange("1", "2026-02-15", 1, "a", "b", 100).status() == 201
-    expect shop.ship("1", "2026-02-10", 1).status() == 201
-    expect shop.refund("1", "2026-02-20", 1, shipment: "2026-01-06").status() == 201
-    expect ann.close_for_totals(["2026-02", "2026-03"]) == "0.00 0.00"
-    expect shop.ship("1", "2026-04-02", 1, "b").status() == 201
-    expect ann.close_for_totals(["2026-04", "2026-05"]) == "0.00 10.00"
-  })
-}
-
-test "an exchange that was paid for too soon is recovered, until its replacement's window passes" {
-  with_server(() => {
-    (ann, shop) = anns_sale("2026-01", 2, 100, ten_percent, one_ships_on: ["2026-01-06"])
-    expect shop.exchange("1", "2026-02-15", 1, "a", "b", 100).status() == 201
-    expect ann.close_for_totals(["2026-02"]) == "10.00"
-    expect shop.ship("1", "2026-03-05", 1, "b").status() == 201
-    expect shop.ship("1", "2026-02-10", 1).status() == 201
-    expect shop.refund("1", "2026-03-06", 1, shipment: "2026-01-06").status() == 201
-    expect ann.close_for_causes("2026-03") == "recovery -10.00 (replacement_pending 1 100.00)"
-    expect ann.close_for_totals(["2026-04"]) == "10.00"
-  })
-}
-
-test "an exchange that another puts in doubt waits for its latest replacement" {
-  with_server(() => {
-    (ann, shop) = anns_sale("2026-01", 2, 100, ten_percent, one_ships_on: ["2026-01-06"])
-    expect shop.exchange("1", "2026-02-15", 1, "a", "b", 100).status() == 201
-    expect shop.ship("1", "2026-02-16", 1, "b").status() == 201
-    expect shop.exchange("1", "2026-02-20", 1, "b", "c", 60).status() == 201
-    expect shop.ship("1", "2026-02-10", 1).status() == 201
-    expect shop.exchange("1", "2026-02-25", 1, "a", "d", 30, "2026-01-06").status() == 201
-    expect ann.close_for_totals(["2026-02"]) == "0.00"
-    expect shop.ship("1", "2026-03-01", 1, "d").status() == 201
-    expect shop.ship("1", "2026-03-05", 1, "c").status() == 201
-    expect ann.close_for_totals(["2026-03", "2026-04"]) == "3.00 6.00"
-  })
-}
-
-test "an exchange stays payable if every window had passed by its time" {
-  with_server(() => {
-    (ann, shop) = anns_sale("2026-01", 2, 100, ten_percent, one_ships_on: ["2026-01-06"])
-    expect shop.ship("1", "2026-01-20", 1).status() == 201
-    expect shop.exchange("1", "2026-02-19", 1, "a", "b", 100).status() == 201
-    expect ann.close_for_totals(["2026-02"]) == "20.00"
-    expect shop.refund("1", "2026-03-03", 1, shipment: "2026-01-20").status() == 201
-    expect ann.close_for_causes("2026-03") == "recovery -10.00 (returned 1 100.00)"
-  })
-}
-
-test "an exchange's first match stands if nothing shows which unit it was" {
-  with_server(() => {
-    (ann, shop) = anns_sale("2026-01", 2, 100, ten_percent, one_ships_on: ["2026-01-06"])
-    expect shop.exchange("1", "2026-02-15", 1, "a", "b", 100).status() == 201
-    expect shop.ship("1", "2026-02-10", 1).status() == 201
-    expect ann.close_for_totals(["2026-02", "2026-03"]) == "10.00 10.00"
-  })
-}
-
-test "an exchange is in doubt from when a shipment goes out until its window ends" {
-  (at, units) = each(
-    ("2026-02-10T11:59:59.999999Z", "1 b awaiting_shipment 2026-02-06"),
-    ("2026-02-10T12:00:00Z", "1 b awaiting_shipment"),
-    ("2026-03-12T11:59:59.999999Z", "1 b awaiting_shipment"),
-    ("2026-03-12T12:00:00Z", "1 b awaiting_shipment 2026-02-06"),
-  )
-
-  with_server(() => {
-    (_, shop) = anns_sale("2026-01", 3, 100, one_ships_on: ["2026-01-06", "2026-01-07"])
-    _ = shop.exchange("1", at, 1, "a", "b", 100)
-    _ = shop.ship("1", "2026-02-10", 1)
-    returned = shop.refund("1", "2026-03-20", 1, shipment: "2026-01-07")
-    expect units_of(returned).split_text(", ").has(units)
-  })
-}
-
-test "an exchange that named its shipment is never in doubt" {
-  with_server(() => {
-    (_, shop) = anns_sale("2026-01", 3, 100, one_ships_on: ["2026-01-06", "2026-01-07"])
-    _ = shop.exchange("1", "2026-02-15", 1, "a", "b", 100, "2026-01-06")
-    _ = shop.exchange("1", "2026-02-16", 1, "a", "c", 100)
-    _ = shop.ship("1", "2026-02-10", 1)
-    expect units_of(shop.refund("1", "2026-02-20", 1, shipment: "2026-01-07"))
-      == "1 b awaiting_shipment 2026-02-05, 1 c awaiting_shipment, 1 a returned"
-  })
-}
-
-test "an exchange that's refused for its line's id puts nothing in doubt" {
-  with_server(() => {
-    (_, shop) = anns_sale("2026-01", 2, 100, ten_percent, one_ships_on: ["2026-01-06"])
-    _ = shop.exchange("1", "2026-02-15", 1, "a", "b", 100)
-    shipped = shop.ship("1", "2026-02-10", 1)
-    for line in ["a", "b"] {
-      expect conflict(shop.exchange("1", "2026-01-20", 1, "a", line, 100)) == "line_id_taken"
-    }
-
-    expect shop.client.get("/orders/1").body == shipped.body
-  })
-}
-
-test "an exchange that was saved as payable waits only once another report puts it in doubt" {
-  with_server(() => {
-    (_, shop) = anns_sale("2026-01", 4, 100, one_ships_on: ["2026-01-06", "2026-01-07"])
-    _ = shop.exchange("1", "2026-02-15", 2, "a", "b", 100)
-    _ = shop.ship("1", "2026-02-10", 2)
-    expect shop.refund("1", "2026-02-20", 1, shipment: "2026-01-06").status() == 201
-    tamper("update unit set payable_at = '2026-02-05Z' where line = 'b'")
-
-    expect units_of(shop.refund("1", "2026-02-20", 1, shipment: "2026-01-06"))
-      == "2 b awaiting_shipment 2026-02-05, 1 a returned, 1 a shipped 2026-03-12"
-    expect units_of(shop.refund("1", "2026-02-21", 1, shipment: "2026-01-07"))
-      == "2 b awaiting_shipment, 2 a returned"
   })
 }
 
@@ -1450,25 +1039,6 @@ test "a move that's interrupted is saved whole or not at all" {
   })
 }
 
-// Sends a statement of the test's own to the server's database.
-fn tamper(statement: sql.Statement) {
-  with db.Pool = db.new_pool(), db.Db = test_db.of_scene() { _ = db.execute(statement) }
-}
-
-test "a free replacement that was saved as counting for nothing stays so" {
-  with_server(() => {
-    (ann, shop) = anns_sale("2026-01", 1, 100)
-    _ = shop.exchange("1", "2026-01-10", 1, "a", "b", 0)
-    tamper("update unit set value = 0")
-
-    expect shop.exchange("1", "2026-01-10", 1, "a", "b", 0).status() == 200
-    _ = shop.ship("1", "2026-01-11", 1, "b")
-    _ = shop.exchange("1", "2026-01-12", 1, "b", "c", 0)
-    expect units_of(shop.ship("1", "2026-01-13", 1, "c")) == "1 c shipped 2026-02-12"
-    expect ann.close_for_entries("2026-02") == ""
-  })
-}
-
 test "a statement is refused if any month of sales is wrong, even when the total is right" {
   with_server(() => {
     (ann, shop) = (add_publisher("ann"), add_account("shop", "shop"))
@@ -1519,12 +1089,6 @@ test "the database refuses to change a closed statement or a referral" {
       _ = db.execute("update account set name = 'Ann' where name = 'ann'")
     }
   })
-}
-
-fn expect_refused(rule: Str, statement: sql.Statement) {
-  var why = "it wasn't refused"
-  tamper(statement) catch e { why = "{e.detail()}" }
-  expect why.contains(rule)
 }
 
 test "nothing can be added to a closed statement, even if it adds up to nothing" {

@@ -1,7 +1,10 @@
 // Steps for the tests that run the whole server.
 import json
 import keys { FakeKeys }
+import sql
+import server/db
 import server/scenarios { Reply, TestClient, as_user }
+import server/test_db
 import ../rates { Money }
 
 const admin_token: Str = "the admin's token for tests"
@@ -255,3 +258,15 @@ pub fn listed(client: TestClient, path: Str, field: Str, limit: Int = 2) -> List
 
 // Describes a publisher's list of decisions, as in "declined removed".
 pub fn Account.effects(self) -> Text { listed(@client, @path("decisions"), "effect").join(" ") }
+
+// Sends a statement of the test's own to the server's database.
+pub fn tamper(statement: sql.Statement) {
+  with db.Pool = db.new_pool(), db.Db = test_db.of_scene() { _ = db.execute(statement) }
+}
+
+// Expects the database to refuse a statement, by the rule that's named.
+pub fn expect_refused(rule: Str, statement: sql.Statement) {
+  var why = "it wasn't refused"
+  tamper(statement) catch e { why = "{e.detail()}" }
+  expect why.contains(rule)
+}
