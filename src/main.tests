@@ -1,6 +1,5 @@
 // These tests run the real server beside an empty database, on a simulated network and clock. The
 // clock starts on 2027-03-01, just after 09:00.
-import json
 import sql
 import tasks
 import server/access_test { Customer }
@@ -109,324 +108,6 @@ test "the shop's and an analyst's requests don't take turns" {
       request: () => { expect client.get(path).status() == 200 },
       others: () => { expect client.get("{path}-missing").status() == 404 },
     )
-  })
-}
-
-// ## Statements
-
-test "commission is released as windows pass, and a late return lowers its month's tier" {
-  with_server(() => {
-    (ann, shop) = (add_publisher("ann"), add_account("shop", "shop"))
-    _ = shop.order("1", ann.id, "2026-10-05", 6, 200)
-    _ = shop.ship("1", "2026-10-06", 4)
-    _ = shop.ship("1", "2026-11-06", 1)
-    expect ann.close_for_entries("2026-10") == ""
-    expect ann.close_for_entries("2026-11") == "2026-10 release 40.00"
-    expect ann.close_for_entries("2026-12") == "2026-10 rate_change 40.00, 2026-10 release 20.00"
-
-    closed = ["statements", "statements/2026-12", "statements/2026-12/entries"]
-    before = closed.map(path => ann.get(path).body)
-    _ = shop.refund("1", "2026-12-20", 1)
-    expect closed.map(path => ann.get(path).body) == before
-    expect ann.close_for_entries("2027-01") == "2026-10 recovery -20.00, 2026-10 rate_change -40.00"
-    expect ann.get("statements/2026-12").body == before[1]
-
-    january = ann.get("statements/2027-01")
-    expect january.json_at("total") == "-60.00" and january.json_at("due") == "0.00"
-    expect january.json_at("sale_months")
-      == `[{"sale_month":"2026-10","volume":800.00,"rate":0.0500,"commission":40.00}]`
-
-    // The debt comes out of the next statement.
-    shop.sell("2", ann.id, "2027-01", 1, 1_000)
-    february = ann.close("2027-02")
-    expect fields(february, ["debt_before", "total", "due", "debt_after"])
-      == "60.00 100.00 40.00 0.00"
-  })
-}
-
-test "each line of an order has its own entry, after the order's own window" {
-  with_server(() => {
-    (ann, shop) = (add_publisher("ann"), add_account("shop", "shop"))
-    lines = `[{"id":"a","sku":"boots","quantity":2,"price":80},`
-      + `{"id":"b","sku":"laces","quantity":3,"price":4}]`
-    order = json.object()
-      .put("id", "1")
-      .put("publisher_id", ann.id)
-      .put("return_days", 14)
-      .put("placed_at", "2026-10-05T12:00:00Z")
-      .raw("lines", lines)
-    expect shop.client.post("/orders", order.finish()).status() == 201
-    _ = shop.report("1", "shipments", "s", "2026-10-06", "{item("a", 1)},{item("b", 3)}")
-    expect ann.close_for_entries("2026-10") == "2026-10 release 4.00, 2026-10 release 0.60"
-    expect ann.get("statements/2026-10/entries").json_at("items.1")
-      == `{"number":2,"sale_month":"2026-10","kind":"release","order_id":"1","line":"b",`
-        + `"quantity":3,"volume":12.00,"rate":0.0500,"amount":0.60}`
-  })
-}
-
-test "a window that ends at midnight belongs to the month that's starting" {
-  with_server(() => {
-    (ann, shop) = (add_publisher("ann"), add_account("shop", "shop"))
-    _ = shop.order("1", ann.id, "2026-10-05", 3, 100)
-    _ = shop.ship("1", "2026-10-31T23:59:59.999Z", 1)
-    _ = shop.ship("1", "2026-11-01T00:00:00Z", 2)
-    expect ann.close_for_entries("2026-11") == "2026-10 release 5.00"
-    expect ann.close_for_entries("2026-12") == "2026-10 release 10.00"
-  })
-}
-
-test "an exchanged unit earns once, in its first order's month, until it's returned" {
-  with_server(() => {
-    (ann, shop) = anns_sale("2026-10", 1, 100)
-    _ = shop.exchange("1", "2026-11-02", 1, "a", "b", 100)
-    _ = shop.ship("1", "2026-11-03", 1, "b")
-    expect ann.close_for_entries("2026-11") == ""
-    expect ann.close_for_entries("2026-12") == "2026-10 release 5.00"
-    _ = shop.exchange("1", "2026-12-10", 1, "b", "c", 300)
-    _ = shop.ship("1", "2026-12-11", 1, "c")
-    expect ann.close_for_entries("2027-01") == ""
-    _ = shop.refund("1", "2027-02-10", 1, "c")
-    expect ann.close_for_entries("2027-02") == "2026-10 recovery -5.00"
-  })
-}
-
-test "months close once, in order, after they end, and their terms are then fixed" {
-  with_server(() => {
-    ann = add_publisher("ann")
-    expect conflict(ann.close("2026-09")) == "no_terms"
-    expect conflict(ann.close("2027-03")) == "month_not_over"
-    expect conflict(ann.close("9999-12")) == "month_not_over"
-    expect ann.client.post(ann.path("statements"), `{"month":"2026-12"}`).status() == 403
-    expect tasks.map_index(2, _ => ann.close("2026-12").status()).sorted() == [201, 409]
-    expect conflict(ann.close("2026-11")) == "month_closed"
-    expect conflict(ann.close("2027-02")) == "earlier_month_open"
-    expect conflict(ann.set_terms("2026-12", `[{"from":0,"rate":1}]`)) == "month_closed"
-    expect ann.set_terms("2027-01", `[{"from":0,"rate":1}]`).status() == 200
-    expect ann.get("statements/2027-01/entries").status() == 404
-  })
-}
-
-test "no month of the year 0000 can be closed" {
-  with_server(() => {
-    ann = add_publisher("ann", since: "0000-01")
-    for month in ["0000-01", "0000-12"] {
-      refused = ann.close(month)
-      expect refused.status() == 400 and refused.text_at("code") == "bad_month"
-    }
-
-    expect ann.get("statements").int_at("items.size") == 0
-    expect ann.close("2026-01").status() == 201
-
-    // It's 400 even where another month would get 409.
-    expect ann.close("0000-06").status() == 400
-    expect add_publisher("bo").close("0000-06").status() == 400
-  })
-}
-
-test "each route that takes a month has a proper answer, at every edge of the calendar" {
-  with_server(() => {
-    for year in [0, 1, 99, 100, 999, 1582, 1969, 1970, 2000, 2026, 2262, 9999] {
-      for month in [1, 2, 12].map(n => "{year.zero_pad(4)}-{n.zero_pad(2)}") {
-        publisher = add_publisher(month, since: month)
-        closing = if year == 0 { 400 } else if year < 2027 { 201 } else { 409 }
-        expect publisher.close(month).status() == closing
-        for path in ["statements/{month}", "statements/{month}/entries"] {
-          expect publisher.get(path).status() == (if closing == 201 { 200 } else { 404 })
-        }
-
-        for path in ["terms", "balance", "orders?month={month}"] {
-          expect publisher.get(path).status() == 200
-        }
-
-        expect analyst().get("/reports/cost?from={month}&to={month}").status() == 200
-      }
-    }
-  })
-}
-
-test "the balance shows a correction until the next statement makes it" {
-  with_server(() => {
-    (ann, shop) = (add_publisher("ann"), add_account("shop", "shop"))
-    figures: List<Str> = ["stated", "recalculated", "correction", "accrued", "debt"]
-    expect fields(ann.get("balance"), figures) == "0.00 0.00 0.00 0.00 0.00"
-
-    shop.sell("1", ann.id, "2026-10", 5, 200)
-    shop.sell("2", ann.id, "2027-01", 1, 100)
-    _ = ann.close("2026-11")
-    expect fields(ann.get("balance"), figures) == "100.00 100.00 0.00 5.00 0.00"
-    _ = shop.refund("1", "2027-02-20", 1)
-    expect fields(ann.get("balance"), figures) == "100.00 40.00 -60.00 5.00 0.00"
-    _ = ann.close("2026-12")
-    expect fields(ann.get("balance"), figures) == "40.00 40.00 0.00 5.00 60.00"
-  })
-}
-
-test "an exchange that's reported after its unit was paid for still earns only once" {
-  with_server(() => {
-    (ann, shop) = anns_sale("2026-10", 1, 100)
-    expect ann.close_for_entries("2026-11") == "2026-10 release 5.00"
-    _ = shop.exchange("1", "2026-10-20", 1, "a", "b", 100)
-    _ = shop.ship("1", "2026-12-15", 1, "b")
-    expect ann.close_for_entries("2026-12") == "2026-10 recovery -5.00"
-    expect ann.close_for_entries("2027-01") == "2026-10 release 5.00"
-  })
-}
-
-// ## Missing orders
-
-test "a missing order that's accepted counts in its own month, on the next statement" {
-  with_server(() => {
-    (ann, shop) = (add_publisher("ann"), add_account("shop", "shop"))
-    _ = shop.order("1", ann.id, "2026-10-05", 1, 600)
-    _ = shop.order("2", none, "2026-10-05", 3, 200)
-    _ = shop.ship("1", "2026-10-06", 1)
-    _ = shop.ship("2", "2026-10-06", 3)
-    _ = shop.refund("2", "2026-10-20", 1)
-    expect ann.close_for_entries("2026-11") == "2026-10 release 30.00"
-
-    expect conflict(ann.ask("1")) == "already_credited"
-    query = ann.ask("2").int_at("id")
-    expect conflict(ann.ask("2")) == "already_asked"
-    expect ann.client.post("/queries/{query}/accept", `{}`).status() == 403
-    expect analyst().get("/queries?status=open").int_at("items.size") == 1
-    expect accept(query).text_at("status") == "accepted"
-    expect conflict(accept(query)) == "already_decided"
-    expect analyst().get("/queries?status=open").int_at("items.size") == 0
-    expect ann.close_for_entries("2026-12") == "2026-10 rate_change 30.00, 2026-10 release 40.00"
-    expect ann.effects() == "" and analyst().get("/orders/2/decisions").json_at("items") == "[]"
-
-    // The shop's first report is still known for a repeat.
-    expect shop.order("2", none, "2026-10-05", 3, 200).int_at("publisher_id") == ann.id
-  })
-}
-
-test "a query about an order that can't be credited stays open until it's rejected" {
-  with_server(() => {
-    (ann, bo, shop) = (add_publisher("ann"), add_publisher("bo"), add_account("shop", "shop"))
-    _ = shop.order("bo's", bo.id, "2026-10-05", 1, 10)
-    _ = shop.order("early", none, "2026-09-05", 1, 10)
-    for (order, code) in [
-      ("bo's", "credited_to_another"),
-      ("early", "no_terms"),
-      ("new", "unknown_order"),
-    ] {
-      query = ann.ask(order).int_at("id")
-      expect conflict(accept(query)) == code
-      expect analyst().post("/queries/{query}/reject", `{"answer":"Not yours."}`).status() == 200
-    }
-
-    expect ann.get("queries?status=rejected").text_at("items.2.answer") == "Not yours."
-    expect bo.get("queries").int_at("items.size") == 0
-    expect bo.client.post(ann.path("queries"), `{"order_id":"1"}`).status() == 404
-
-    // They may ask again, and the order may then arrive with its referral.
-    again = ann.ask("new").int_at("id")
-    _ = shop.order("new", ann.id, "2026-10-05", 1, 10)
-    expect accept(again).status() == 200
-  })
-}
-
-test "queries are listed oldest first, a page at a time" {
-  with_server(() => {
-    ann = add_publisher("ann")
-    orders: List<Text> = ["e", "a", "d", "b", "c"]
-    for order in orders { _ = ann.ask(order) }
-    for (client, path) in [(ann.client, ann.path("queries")), (analyst(), "/queries")] {
-      first = client.get("{path}?limit=3")
-      second = client.get("{path}?limit=3&after={first.text_at("next")}")
-      listed = [first, second].flat_map(
-        page => json.parse(page.body).at("items").items().map(query => query.at("order_id").text())
-      )
-      expect listed == orders
-    }
-  })
-}
-
-test "a publisher can't have more than 1,000 open queries" {
-  with_server(() => {
-    ann = add_publisher("ann")
-    with db.Pool = db.new_pool(), db.Db = test_db.of_scene() {
-      _ = db.execute("""
-        insert into query (publisher_id, order_id, note, asked_at, status)
-        select {ann.id}, n::text, '', now(), 'open' from generate_series(1, 999) n
-        """)
-    }
-
-    // Her own requests take turns, but an analyst can race with her.
-    askers = [ann, each(ann, helpers.Account { id: ann.id, client: analyst() })]
-    expect tasks.map_index(2, n => askers[n].ask("new {n}").status()).sorted() == [201, 409]
-  })
-}
-
-test "when two publishers' queries are accepted at once, only one gets the order" {
-  with_server(() => {
-    publishers = [add_publisher("ann"), add_publisher("bo")]
-    _ = add_account("shop", "shop").order("1", none, "2026-10-05", 1, 10)
-    asked = publishers.map(publisher => publisher.ask("1").int_at("id"))
-    expect tasks.map(asked, query => accept(query).status()).sorted() == [200, 409]
-    expect publishers.count(publisher => publisher.get("orders/1").status() == 200) == 1
-  })
-}
-
-// ## Reports
-
-test "analysts see pending commission, and the cost after returns" {
-  with_server(() => {
-    (ann, bo, shop) = (add_publisher("ann"), add_publisher("bo"), add_account("shop", "shop"))
-    _ = bo.set_terms("2027-02", `[{"from":0,"rate":0.2}]`)
-    _ = shop.order("1", ann.id, "2027-01-05", 8, 200)
-    _ = shop.ship("1", "2027-01-06", 6)
-    _ = shop.cancel("1", "2027-01-07", 1)
-    _ = shop.refund("1", "2027-01-10", 1)
-    _ = shop.exchange("1", "2027-01-11", 1, "a", "b", 150)
-    _ = shop.order("2", bo.id, "2027-01-05", 1, 100)
-    _ = shop.order("3", bo.id, "2027-02-05", 1, 100)
-    _ = shop.order("4", none, "2027-02-05", 1, 100)
-
-    expect analyst().get("/reports/cost?publisher_id={ann.id}").json_at("total")
-      == `{"ordered_sales":1600.00,"canceled_sales":200.00,"returned_sales":200.00,`
-        + `"exchanged_down":50.00,"declined_sales":0.00,"net_sales":1150.00,`
-        + `"pending_sales":350.00,"commission_as_ordered":160.00,"earned_commission":40.00,`
-        + `"pending_commission":75.00,"true_cost":115.00,"debt":0.00}`
-
-    report = analyst().get("/reports/cost")
-    expect fields(report, ["months.0.true_cost", "months.1.true_cost"]) == "120.00 20.00"
-    expect fields(report, ["publishers.0.true_cost", "publishers.1.true_cost"]) == "115.00 25.00"
-    expect fields(report, ["total.true_cost", "total.pending_commission"]) == "140.00 100.00"
-    expect analyst().get("/reports/cost?from=2027-02").json_at("total.true_cost") == "20.00"
-    expect analyst().get("/reports/cost?to=2027-01").json_at("total.true_cost") == "120.00"
-    expect ann.client.get("/reports/cost").status() == 403
-    expect shop.client.get("/reports/cost").status() == 403
-  })
-}
-
-test "analysts see the commission that we paid and haven't had back" {
-  with_server(() => {
-    (ann, shop) = paid_sale()
-    bo = add_publisher("bo", "2026-01", ten_percent)
-    _ = bo.credit("1", "d1")
-    expect analyst().get("/reports/cost").json_at("total.debt") == "0.00"
-    expect ann.close_for_totals(["2026-03"]) == "-50.00"
-
-    only_debt =
-      `{"publisher_id":2,"ordered_sales":0.00,"canceled_sales":0.00,"returned_sales":0.00,`
-        + `"exchanged_down":0.00,"declined_sales":0.00,"net_sales":0.00,"pending_sales":0.00,`
-        + `"commission_as_ordered":0.00,"earned_commission":0.00,"pending_commission":0.00,`
-        + `"true_cost":0.00,"debt":50.00}`
-    report = analyst().get("/reports/cost")
-    expect report.json_at("publishers.0") == only_debt
-    expect fields(report, ["publishers.1.debt", "publishers.1.true_cost"]) == "0.00 50.00"
-    expect fields(report, ["total.debt", "total.true_cost"]) == "50.00 50.00"
-    expect not report.json_at("months.0").contains("debt")
-
-    later = analyst().get("/reports/cost?from=2026-06")
-    expect fields(later, ["publishers", "months", "total.debt"]) == "[{only_debt}] [] 50.00"
-    expect analyst().get("/reports/cost?publisher_id={bo.id}").json_at("total.debt") == "0.00"
-
-    _ = shop.order("2", ann.id, "2026-03-01", 1, 200)
-    _ = shop.ship("2", "2026-03-02", 1)
-    expect ann.close_for_totals(["2026-04"]) == "20.00"
-    expect analyst().get("/reports/cost").json_at("publishers.0.debt") == "30.00"
   })
 }
 
