@@ -9,7 +9,8 @@ import server/test_db
 import server/two_worlds
 import ./tests/helpers {
   accept, add_account, add_publisher, analyst, anns_sale, conflict, decide, decision, decline,
-  exchanged, expect_refused, fields, item, tamper, ten_percent, units_of,
+  exchanged, expect_refused, fields, item, tamper, ten_percent, three_orders, three_paid_orders,
+  units_of,
 }
 import ./tests/races
 import ./rates { Money }
@@ -120,22 +121,6 @@ test "the shop's and an analyst's requests don't take turns" {
 }
 
 // ## Decisions
-
-// In January 2026, Ann refers orders 1 and 2, and Bo order 3.
-fn three_orders() -> (helpers.Account, helpers.Account, helpers.Account) {
-  (ann, shop) = anns_sale("2026-01", 4, 200)
-  bo = add_publisher("bo", "2026-01", `[{"from":0,"rate":0.04},{"from":500,"rate":0.08}]`)
-  shop.sell("2", ann.id, "2026-01", 2, 100)
-  shop.sell("3", bo.id, "2026-01", 1, 400)
-  (ann, bo, shop)
-}
-
-fn three_paid_orders() -> (helpers.Account, helpers.Account, helpers.Account) {
-  (ann, bo, shop) = three_orders()
-  expect ann.close_for_totals(["2026-02"]) == "100.00"
-    and bo.close_for_totals(["2026-02"]) == "16.00"
-  (ann, bo, shop)
-}
 
 test "a declined order is recovered, and paid again once it's credited" {
   with_server(() => {
@@ -348,34 +333,6 @@ test "a decision that can't be made is refused, and isn't saved" {
     expect conflict(decide("2", decision("d1", "decline", none, "Another."))) == "id_reused"
     expect conflict(shop.credit("2", "d1")) == "id_reused"
     expect decide("1", decision("d1", "decline", none, "é".repeat(2_000))).status() == 201
-  })
-}
-
-test "the database lets a referred order change only as its last decision says" {
-  with_server(() => {
-    (ann, bo, shop) = three_paid_orders()
-    _ = shop.order("4", none, "2026-01-05", 1, 500)
-    _ = bo.credit("2", "d1")
-    _ = ann.credit("2", "d2")
-    _ = decline("3", "d1")
-
-    rule = "only_a_decision_moves_an_order"
-    for id in ["1", "2", "3"] {
-      expect_refused(rule, "update orders set publisher_id = {bo.id} where id = {id}")
-      expect_refused(rule, "update orders set publisher_id = {ann.id} where id = {id}")
-      expect_refused(rule, "update orders set publisher_id = null where id = {id}")
-      expect_refused(rule, "update orders set declined = not declined where id = {id}")
-      expect_refused(rule, "update orders set month = '2026-02' where id = {id}")
-    }
-
-    expect_refused(rule, "update orders set declined = true where id = '4'")
-    expect_refused("decision_is_fixed", "update decision set reason = 'Another.'")
-    expect_refused("decision_is_kept", "delete from decision")
-
-    // A decision doesn't let anything else change along with it.
-    tamper("insert into decision values ('1', 'd1', 'decline', null, 'Fraud.', now(), 1, {ann.id})")
-    expect_refused(rule, "update orders set declined = true, return_days = 0 where id = '1'")
-    tamper("update orders set declined = true where id = '1'")
   })
 }
 
@@ -694,142 +651,6 @@ test "a move that's interrupted is saved whole or not at all" {
     expect ann.effects() == "removed"
     expect ann.close_for_totals(["2026-03"]) == "-60.00"
       and bo.close_for_totals(["2026-03"]) == "32.00"
-  })
-}
-
-test "a statement is refused if any month of sales is wrong, even when the total is right" {
-  with_server(() => {
-    (ann, shop) = (add_publisher("ann"), add_account("shop", "shop"))
-    for (order, day) in [("1", "2026-10-05"), ("2", "2026-11-05")] {
-      _ = shop.order(order, ann.id, day, 1, 100)
-      _ = shop.ship(order, day, 1)
-    }
-
-    expect ann.close_for_entries("2026-11") == "2026-10 release 5.00"
-
-    // October's unit would now be paid twice, and November's not at all.
-    tamper("update unit set stated = 100 - stated")
-    refused = ann.close("2026-12")
-    expect refused.status() == 500 and refused.text_at("code") == "does_not_add_up"
-    expect ann.get("statements").int_at("items.size") == 1
-
-    tamper("update unit set stated = 100 - stated")
-    expect ann.close_for_entries("2026-12") == "2026-11 release 5.00"
-  })
-}
-
-test "a statement is refused if it doesn't recover an order that its publisher has lost" {
-  with_server(() => {
-    (ann, bo, _) = three_paid_orders()
-    _ = if each(true, false) { decline("3", "d1") } else { ann.credit("3", "d1") }
-    tamper("delete from lost_unit")
-    expect bo.close("2026-03").text_at("code") == "does_not_add_up"
-  })
-}
-
-test "the database refuses to change a closed statement or a referral" {
-  with_server(() => {
-    (ann, _) = anns_sale("2026-10", 5, 200)
-    expect ann.close_for_entries("2026-11") == "2026-10 release 100.00"
-    with db.Pool = db.new_pool(), db.Db = test_db.of_scene() {
-      expect db.execute("update statement set due = 0") fails _
-      expect db.execute("update standing set rate = 0") fails _
-      expect db.execute("update entry set line = 'b'") fails _
-      expect db.execute("delete from entry") fails _
-      expect db.execute("delete from standing") fails _
-      expect db.execute("update orders set publisher_id = null") fails _
-      expect db.execute("""
-        insert into entry (publisher_id, month, number, sale_month, kind, volume, rate, amount)
-        select publisher_id, month, 2, sale_month, kind, volume, rate, amount from entry
-        """) fails _
-
-      // This shows that those were refused by their rules.
-      _ = db.execute("update account set name = 'Ann' where name = 'ann'")
-    }
-  })
-}
-
-test "nothing can be added to a closed statement, even if it adds up to nothing" {
-  with_server(() => {
-    (ann, _) = anns_sale("2026-10", 5, 200)
-    _ = ann.close("2026-11")
-    expect_refused(
-      "statement_has_its_entries",
-      """
-        insert into entry (publisher_id, month, number, sale_month, kind, volume, rate, amount)
-        select publisher_id, month, added.number, sale_month, kind, volume, rate, added.amount
-        from entry, (values (2, 5), (3, -5)) as added (number, amount)
-        """,
-    )
-    expect_refused(
-      "statement_has_its_standings",
-      """
-        insert into standing select publisher_id, month, '2026-11', 0, 0, 0 from standing
-        """,
-    )
-    expect_refused("statement_never_changes", "update statement set entry_count = entry_count")
-    expect ann.entries("2026-11") == "2026-10 release 100.00"
-  })
-}
-
-test "the database refuses a statement whose subtotals aren't those of its entries" {
-  with_server(() => {
-    _ = add_publisher("ann")
-    expect_refused(
-      "statement_has_its_entries",
-      """
-        insert into statement (publisher_id, month, closed_at, released, recovered, rate_changes,
-          total, debt_before, due, debt_after, entry_count, standing_count)
-        select id, '2026-11', now(), 5, -5, 0, 0, 0, 0, 0, 0, 0 from account where name = 'ann'
-        """,
-    )
-  })
-}
-
-// Adds a statement with no entries for Ann.
-fn empty_statement(month: Str, debt_before: Int, due: Int, debt_after: Int) -> sql.Statement {
-  """
-    insert into statement (publisher_id, month, closed_at, released, recovered, rate_changes, total,
-      debt_before, due, debt_after, entry_count, standing_count)
-    select id, {month}, now(), 0, 0, 0, 0, {debt_before}, {due}, {debt_after}, 0, 0
-    from account where name = 'ann'
-    """
-}
-
-test "the database refuses a statement that doesn't carry on from the last one" {
-  with_server(() => {
-    (ann, shop) = anns_sale("2026-10", 5, 200)
-    expect_refused("statement_carries_debt", empty_statement("2026-11", 60, 0, 60))
-    _ = ann.close("2026-11")
-    _ = shop.refund("1", "2026-12-20", 1)
-    expect ann.close("2026-12").json_at("debt_after") == "60.00"
-
-    expect_refused("statement_carries_debt", empty_statement("2027-01", 0, 0, 0))
-    expect_refused("statement_pays_out", empty_statement("2027-01", 60, 0, 0))
-    expect_refused("statement_pays_out", empty_statement("2027-01", 60, 5, 65))
-    expect_refused("statement_is_next", empty_statement("2027-02", 60, 0, 60))
-    expect_refused("statement_is_next", empty_statement("2026-10", 0, 0, 0))
-    tamper(empty_statement("2027-01", 60, 0, 60))
-    expect ann.close("2027-02").json_at("debt_before") == "60.00"
-  })
-}
-
-test "the database refuses to change the terms of a closed month" {
-  with_server(() => {
-    (ann, _) = anns_sale("2026-10", 5, 200)
-    _ = ann.set_terms("2026-12", `[{"from":0,"rate":0.07}]`)
-    _ = ann.close("2026-11")
-    expect_refused(
-      "terms_start_after_closes",
-      "insert into terms select publisher_id, '2026-11', tiers from terms limit 1",
-    )
-    expect_refused("closed_terms_are_fixed", "update terms set tiers = '[]'")
-    expect_refused(
-      "closed_terms_are_fixed",
-      "update terms set from_month = '2027-01' where from_month = '2026-10'",
-    )
-    expect_refused("terms_are_kept", "delete from terms")
-    expect ann.set_terms("2026-12", `[{"from":0,"rate":0.08}]`).status() == 200
   })
 }
 

@@ -156,6 +156,22 @@ pub fn anns_sale(
   (ann, shop)
 }
 
+// Returns Ann, Bo and the shop. In January 2026, Ann refers orders 1 and 2, and Bo order 3.
+pub fn three_orders() -> (Account, Account, Account) {
+  (ann, shop) = anns_sale("2026-01", 4, 200)
+  bo = add_publisher("bo", "2026-01", `[{"from":0,"rate":0.04},{"from":500,"rate":0.08}]`)
+  shop.sell("2", ann.id, "2026-01", 2, 100)
+  shop.sell("3", bo.id, "2026-01", 1, 400)
+  (ann, bo, shop)
+}
+
+pub fn three_paid_orders() -> (Account, Account, Account) {
+  (ann, bo, shop) = three_orders()
+  expect ann.close_for_totals(["2026-02"]) == "100.00"
+    and bo.close_for_totals(["2026-02"]) == "16.00"
+  (ann, bo, shop)
+}
+
 // Describes the order in a reply, as in "2 a shipped 2027-02-05, 1 a canceled". A date is when
 // those units are payable.
 pub fn units_of(reply: Reply) -> Text {
