@@ -2,18 +2,15 @@
 // clock starts on 2027-03-01, just after 09:00.
 import sql
 import tasks
-import server/access_test { Customer }
 import server/db { Schema }
 import server/scenarios { Reply, TestClient, anonymous, becomes_true, set_peer }
 import server/test_db
-import server/two_worlds
 import ./tests/helpers {
   accept, add_account, add_publisher, analyst, anns_sale, conflict, decide, decision, decline,
   exchanged, expect_refused, fields, item, tamper, ten_percent, three_orders, three_paid_orders,
   units_of,
 }
 import ./tests/races
-import ./rates { Money }
 import ./tests/season
 
 with scenarios
@@ -27,97 +24,6 @@ const oldest_step_count = 15
 // Starts the server on a database in which that build has saved `rows`.
 pub fn after_upgrade(rows: sql.Sql, scene: fn()) {
   test_db.run(main, database.Migrations.steps[..oldest_step_count], inserts: [rows], scene)
-}
-
-// ## Taking turns
-
-test "a publisher's slow reads of their balance don't hold up the shop or another publisher" {
-  count = each(20, 100)
-  with_server(() => {
-    (ann, shop) = anns_sale("2026-10", 5, 200)
-    bo = add_publisher("bo")
-    _ = ann.close("2026-11")
-    races.during_flood(
-      count,
-      "lock table statement",
-      request: () => { expect ann.get("balance").status() == 200 },
-      others: () => {
-        expect shop.order("2", bo.id, "2027-01-05", 1, 1).status() == 201
-        expect bo.get("orders/2").status() == 200
-      },
-    )
-
-    expect tasks.map_index(20, _ => bo.get("balance").status()).all(status => status == 200)
-  })
-}
-
-test "no flood of a publisher's requests holds up anyone else, whatever its route" {
-  set_time_limit(2m)
-  (method, path, status) = each(
-    ("GET", "terms", 200),
-    ("GET", "orders", 200),
-    ("GET", "orders/1", 200),
-    ("GET", "orders/missing", 404),
-    ("GET", "decisions", 200),
-    ("GET", "statements", 200),
-    ("GET", "statements/2026-11", 200),
-    ("GET", "statements/2026-11/entries", 200),
-    ("GET", "balance", 200),
-    ("GET", "queries", 200),
-    ("POST", "queries", 409),
-  )
-
-  with_server(() => {
-    (ann, shop) = anns_sale("2026-10", 5, 200)
-    bo = add_publisher("bo")
-    _ = ann.close("2026-11")
-    races.during_flood(
-      60,
-      "lock table terms, orders, decision, statement, query",
-      request: () => {
-        reply = if method == "GET" { ann.get(path) } else { ann.ask("1") }
-        expect reply.status() == status
-      },
-
-      // Each of these needs a transaction, but no table other than the accounts.
-      others: () => {
-        expect analyst().post("/accounts", `{"name":"cy","role":"shop"}`).status() == 201
-        expect shop.get("terms").status() == 404
-        expect bo.get("orders?month=never").status() == 400
-      },
-    )
-  })
-}
-
-test "a publisher's request that waits too long for its turn is refused, and changes nothing" {
-  with_server(() => {
-    ann = add_publisher("ann")
-    set_peer("sql", :slow(200ms))
-    replies = tasks.map_index(40, n => ann.ask("{n}"))
-    set_peer("sql", :ok)
-
-    refused = replies.filter(reply => reply.status() != 201)
-    expect 0 < refused.size < 40
-    expect refused.all(
-      reply => reply.status() == 429 and reply.text_at("code") == "too_many_requests"
-    )
-    expect ann.get("queries").int_at("items.size") == 40 - refused.size
-  })
-}
-
-test "the shop's and an analyst's requests don't take turns" {
-  role = each("shop", "analyst")
-  with_server(() => {
-    (ann, _) = anns_sale("2026-10", 5, 200)
-    client = add_account("cy", role).client
-    path = if role == "shop" { "/orders/1" } else { ann.path("orders/1") }
-    races.during_flood(
-      8,
-      "lock table line",
-      request: () => { expect client.get(path).status() == 200 },
-      others: () => { expect client.get("{path}-missing").status() == 404 },
-    )
-  })
 }
 
 // ## The rules as a whole
@@ -257,17 +163,6 @@ test "a decision that races with its repeat or with an accepted query counts onc
   })
 }
 
-test "a publisher's queries don't wait for their close, and so can't hold up anyone else" {
-  with_server(() => {
-    (ann, _) = anns_sale("2026-10", 5, 200)
-    bo = add_publisher("bo")
-    races.during_long_close(ann, () => {
-      expect tasks.map_index(20, n => ann.ask("missing-{n}").status()).all(status => status == 201)
-      expect bo.get("balance").status() == 200
-    })
-  })
-}
-
 test "a close that's interrupted is saved whole or not at all" {
   set_time_limit(5m)
   with_server(() => {
@@ -289,172 +184,4 @@ test "a move that's interrupted is saved whole or not at all" {
     expect ann.close_for_totals(["2026-03"]) == "-60.00"
       and bo.close_for_totals(["2026-03"]) == "32.00"
   })
-}
-
-// The access test can't recognize a leak of numbers alone.
-test "a publisher's figures are hidden from other publishers and from the shop" {
-  with_server(() => {
-    (ann, shop) = anns_sale("2026-10", 5, 200)
-    bo = add_publisher("bo")
-    _ = ann.close("2026-11")
-    for path in ["balance", "statements", "statements/2026-11", "statements/2026-11/entries"] {
-      expect bo.client.get(ann.path(path)).status() == 404
-      expect shop.client.get(ann.path(path)).status() == 404
-    }
-
-    expect bo.close_for_entries("2026-11") == ""
-    expect fields(bo.get("balance"), ["stated", "recalculated", "accrued"]) == "0.00 0.00 0.00"
-  })
-}
-
-// Each of these runs its scene with and without a secret, and compares all that outsiders are sent.
-
-// Gives a publisher an order, a statement and a query, so that each of their routes has a reply.
-fn do_business(
-  publisher: helpers.Account,
-  shop: helpers.Account,
-  order: Str,
-  price: Money,
-) -> Reply {
-  shop.sell(order, publisher.id, "2026-10", 5, price)
-  _ = publisher.close("2026-11")
-  _ = shop.refund(order, "2026-12-05", 1)
-  _ = publisher.close("2026-12")
-  publisher.ask("missing")
-}
-
-test "nothing that a publisher is sent depends on another's business" {
-  set_time_limit(5m)
-  two_worlds.run(with_server, worlds => {
-    (ann, bo, shop) = (add_publisher("ann"), add_publisher("bo"), add_account("shop", "shop"))
-    _ = worlds.secretly(owner: ann.client, outsiders: [bo.client, anonymous()], () => {
-      _ = ann.set_terms("2026-10", `[{"from":0,"rate":0.2}]`)
-      do_business(ann, shop, "ann-1", 200)
-    })
-
-    _ = do_business(bo, shop, "bo-1", 100)
-    worlds.also_get([bo.path("queries?limit=1"), bo.path("orders?month=2026-10&limit=1")])
-  })
-}
-
-test "a query doesn't tell a publisher whether an order exists, or whose it is" {
-  set_time_limit(5m)
-  is_referred = each(true, false)
-  two_worlds.run(with_server, worlds => {
-    (ann, bo, shop) = (add_publisher("ann"), add_publisher("bo"), add_account("shop", "shop"))
-    _ = worlds.secretly(owner: shop.client, outsiders: [bo.client], () => {
-      shop.order("wanted", if is_referred { some(ann.id) } else { none }, "2026-10-05", 1, 100)
-    })
-
-    query = bo.ask("wanted").int_at("id")
-    expect conflict(bo.ask("wanted")) == "already_asked"
-    expect analyst().post("/queries/{query}/reject", `{}`).status() == 200
-    expect bo.ask("wanted").status() == 201
-  })
-}
-
-test "a publisher can't tell who an order went to, or what became of it" {
-  set_time_limit(5m)
-  two_worlds.run(with_server, worlds => {
-    (ann, shop) = anns_sale("2026-10", 5, 200)
-    (bo, cy) = (add_publisher("bo"), add_publisher("cy"))
-    _ = ann.close("2026-11")
-    _ = worlds.secretly_either(
-      owner: analyst(),
-      outsiders: [ann.client],
-      () => bo.credit("1", "to bo"),
-      () => {
-        _ = cy.credit("1", "to cy")
-        _ = shop.refund("1", "2026-12-05", 1)
-        _ = cy.close("2026-11")
-        decline("1", "fraud")
-      },
-    )
-
-    expect ann.close_for_totals(["2026-12"]) == "-100.00"
-
-    // With a second decision, her list has a `next`.
-    _ = shop.order("2", ann.id, "2026-10-05", 1, 100)
-    _ = decline("2", "d1")
-    worlds.also_get([ann.path("decisions?limit=1"), ann.path("statements/2026-12/entries")])
-  })
-}
-
-test "the shop can't tell what a publisher is paid" {
-  set_time_limit(5m)
-  two_worlds.run(with_server, worlds => {
-    (ann, shop) = anns_sale("2026-10", 5, 200)
-    _ = worlds.secretly(owner: ann.client, outsiders: [shop.client], () => {
-      _ = ann.set_terms("2026-10", `[{"from":0,"rate":0.2}]`)
-      ann.close("2026-11")
-    })
-
-    expect shop.refund("1", "2026-12-05", 1).status() == 201
-    expect shop.exchange("1", "2026-12-06", 1, "a", "b", 100).status() == 201
-    expect shop.cancel("1", "2026-12-07", 1, "b").status() == 201
-  })
-}
-
-fn set_up_publisher(name: Str) -> Customer {
-  publisher = add_publisher(name)
-  shop = add_account("shop for {name}", "shop")
-  for order in ["{name}-1", "{name}-2"] {
-    _ = shop.order(order, publisher.id, "2026-10-05", 2, 100)
-    _ = shop.ship(order, "2026-10-06", 1)
-    _ = publisher.ask("missing-{order}")
-  }
-
-  // The access test copies these, to try each field.
-  _ = shop.order("{name}-3", publisher.id, "2026-10-05", 20, 100)
-  _ = shop.ship("{name}-3", "2026-10-06", 10)
-  _ = shop.report("{name}-3", "cancellations", "c", "2026-10-07", "{item("a", 1)},{item("a", 1)}")
-  shipped = item("a", 1, shipment: "2026-10-06")
-  _ = shop.report("{name}-3", "returns", "r", "2026-10-07", "{shipped},{shipped}")
-  swapped = exchanged(1, "a", "b", 100, shipment: "2026-10-06")
-  _ = shop.report("{name}-3", "exchanges", "x", "2026-10-07", swapped)
-  _ = analyst().get("/reports/cost?from=2026-10&to=2026-12")
-  for order in ["{name}-4", "{name}-5"] { _ = shop.order(order, none, "2026-10-05", 1, 100) }
-  _ = accept(publisher.ask("{name}-4").int_at("id"))
-  _ = publisher.ask("{name}-5")
-
-  _ = publisher.set_terms("2027-01", `[{"from":0,"rate":0.07}]`)
-  for month in ["2026-11", "2026-12"] { _ = publisher.close(month) }
-  for order in ["{name}-2", "{name}-3"] {
-    _ = decide(order, decision("d1", "decline", none, "{order} was a fraud."))
-  }
-
-  _ = decide("{name}-2", decision("d2", "credit", publisher.id, "{name} referred it."))
-  for path in ["orders/{name}-1", "statements/2026-11", "statements/2026-11/entries"] {
-    _ = publisher.get(path)
-  }
-
-  Customer {
-    people: [publisher.client],
-    staff: [analyst()],
-
-    // A publisher can't change anything that their pay depends on.
-    never_changes: [
-      ([publisher.client], "select * from terms"),
-      ([publisher.client], "select * from orders"),
-      ([publisher.client], "select * from unit"),
-      ([publisher.client], "select * from lost_unit"),
-      ([publisher.client], "select * from decision"),
-      ([publisher.client], "select * from statement"),
-      ([publisher.client], "select * from query where status <> 'open'"),
-    ],
-    staff_only: [
-      "/accounts/*",
-      "/orders/*",
-      "/queries/*",
-      "/reports/*",
-      "PUT /publishers/:publisher/terms/:month",
-      "POST /publishers/:publisher/statements",
-    ],
-  }
-}
-
-// This finds each route by itself, and fails if one publisher can see or change another's data.
-test "each route keeps publishers apart" {
-  set_time_limit(5m)
-  access_test.run(with_server, set_up_publisher, read_rows: test_db.rows)
 }

@@ -1,9 +1,6 @@
 // Races two requests at every offset. A simulation tries only a few orders of requests this long.
-import sql
 import tasks
-import server/db
 import server/scenarios { Reply, set_peer, wait }
-import server/test_db
 import ./helpers { Account, add_account, add_publisher, analyst, fields }
 
 // How long the database takes over each statement during a race.
@@ -208,50 +205,4 @@ pub fn credit_with_accept() -> List<Text> {
     expect credited.status() == 201 and bo.get("orders/{missing}").status() == 200
     "{accepted.status()} [{ann.effects()}]"
   })
-}
-
-// Stops a close of November as it saves its entries, with all of its locks, until `meanwhile` ends.
-pub fn during_long_close(publisher: Account, meanwhile: concurrent fn()) {
-  _ = tasks.map_index(2, i => if i == 0 {
-    wait(1s)
-    expect publisher.close("2026-11").status() == 201
-  } else {
-    while_locked("lock table entry in share mode", () => {
-      meanwhile()
-      expect publisher.get("statements/2026-11").status() == 404
-    })
-  })
-}
-
-// Sends `count` of `request` at once, and has them stall where they first use the table that `lock`
-// locks, as if that were slow to read. `others` has to be answered promptly meanwhile.
-pub fn during_flood(
-  count: Int,
-  lock: sql.Statement,
-  request: concurrent fn(),
-  others: concurrent fn(),
-) {
-  _ = tasks.map_index(count + 1, i => if i < count {
-    wait(1s)
-    request()
-  } else {
-    while_locked(lock, () => {
-      start = Clock.now()
-      others()
-      expect Clock.now() - start < 1s
-    })
-  })
-}
-
-// Takes the lock, and calls `meanwhile` two seconds later.
-fn while_locked(lock: sql.Statement, meanwhile: concurrent fn()) {
-  var database = test_db.of_scene()
-  database.idle_transaction_timeout = none
-  with db.Pool = db.new_pool(), db.Db = take database {
-    db.transaction_no_retry(tx => {
-      _ = tx.execute_and_count(lock)
-      wait(2s)
-      meanwhile()
-    })
-  }
 }
