@@ -232,7 +232,7 @@ Choosing which decisions are in a publisher's list, and finding what each publis
 changed; reading a request into a report's items and window; repeats, races and interrupted closes;
 queries; the cost report's debts; a publisher's turns; who may get a token; and who may see what.
 - Random seasons with two publishers, decisions, and reports that are late, early or repeated, are
-  compared with a plain model at each step (src/tests/season.tests).
+  compared with a plain model at each step (src/tests/random/season.tests).
 - True stories of an order's units are reported in a random order, and every report has to be taken.
   Some have replacements that share reports with other units, and are exchanged again. Others arrive
   between closes, and each recovery's causes are compared with the model's, as in the seasons.

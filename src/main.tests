@@ -10,7 +10,7 @@ import ./tests/helpers {
   exchanged, expect_refused, fields, item, tamper, ten_percent, three_orders, three_paid_orders,
   units_of,
 }
-import ./tests/season
+import ./tests/random/season
 
 with scenarios
 with Keys, KeyChecks = helpers.fake_keys()

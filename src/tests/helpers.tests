@@ -1,6 +1,7 @@
 // Steps for the tests that run the whole server.
 import json
 import keys { FakeKeys }
+import random { Rng }
 import sql
 import server/db
 import server/scenarios { Reply, TestClient, as_user }
@@ -286,3 +287,5 @@ pub fn expect_refused(rule: Str, statement: sql.Statement) {
   tamper(statement) catch e { why = "{e.detail()}" }
   expect why.contains(rule)
 }
+
+pub fn one_of<T: Copy>(choices: [T], edit rng: Rng) -> T { copy choices[rng.below(choices.size)] }

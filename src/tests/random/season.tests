@@ -3,9 +3,10 @@ import json
 import random { Rng }
 import time { YearMonth }
 import server/scenarios { Reply }
-import ./helpers { Account, accept, add_account, analyst, conflict }
-import ./model { Decision, Item, Kind, Order, Part, Publisher, Report, Tier }
-import ../rates { Money, Rate }
+import ../../rates { Money, Rate }
+import ../helpers { Account, accept, add_account, analyst, conflict, one_of }
+import ./model { Decision, Item, Kind, Order, Part, Publisher, Report, Tier, ordered }
+import ./shop { Shop, ShownUnits, expect_order }
 
 const months = YearMonth { year: 2026, month: 10 }.through(YearMonth { year: 2027, month: 2 })
 const prices: [Int] = [0, 10, 1_999, 25_000, 33_333, 50_000]
@@ -19,8 +20,6 @@ const tier_lists: List<List<Tier>> = [
 
 // Nothing happens after this, since the server's clock is at the start of March.
 const last_day = months[months.size - 1].last_day().start_of_day()
-
-fn one_of<T: Copy>(choices: [T], edit rng: Rng) -> T { copy choices[rng.below(choices.size)] }
 
 fn cents(reply: Reply, path: Str) -> Int { json.decode<Money>(reply.json_at(path)).units }
 
@@ -40,15 +39,10 @@ type Books {
   debt: Int = 0,
 }
 
-type Sent { order: Int, report: Report, was_taken: Bool = false }
-
 type World {
-  shop: Account,
+  shop: Shop,
   books: List<Books>,
   today: Moment,
-  orders: List<Order> = [],
-  order_bodies: List<Text> = [],
-  sent: List<Sent> = [],
   decided: List<(Int, Decision)> = [],  // each with its order
 }
 
@@ -77,38 +71,13 @@ fn World.order(edit self, id: Str, edit rng: Rng) {
     order.items.grow_by(quantity, ordered(line, price, at))
   }
 
-  @place(order)
-}
-
-fn ordered(line: Str, price: Int, at: Moment) -> Item {
-  Item { first_line: line, first_price: price, line, price, since: at }
-}
-
-fn World.place(edit self, order: Order) {
-  lines = order.items.chunks_by(item => item.line).map(alike => {
-    json.object()
-      .put("id", alike[0].line)
-      .put("sku", "x")
-      .put("quantity", alike.size)
-      .put("price", Money.units(alike[0].price))
-      .finish()
-  })
-
-  var body = json.object()
-    .put("id", order.id)
-    .put("placed_at", order.items[0].since)
-    .raw("lines", "[{lines.join(",")}]")
-  if order.days != 30 { body = body.put("return_days", order.days) }
-  if order.publisher is some(referrer) { body = body.put("publisher_id", referrer) }
-  @order_bodies.push(body.finish())
-  @orders.push(order)
-  expect_order(@shop.client.post("/orders", @order_bodies[@orders.size - 1]), 201, order)
+  @shop.place(order)
 }
 
 // Makes up a report that suits some of an order's items. It may ask for too many, or be too early.
 fn World.report(edit self, id: Str, edit rng: Rng) {
   var live = List<(Int, Item)>()
-  for i, each in @orders {
+  for i, each in @shop.orders {
     for item in each.items {
       if item.place is :warehouse | :customer { live.push((i, item)) }
     }
@@ -123,7 +92,7 @@ fn World.report(edit self, id: Str, edit rng: Rng) {
     :shipments
   }
 
-  alike = @orders[order].items.filter(item => item.place == first.place)
+  alike = @shop.orders[order].items.filter(item => item.place == first.place)
   var parts = List<Part>()
   for n in 0..one_of([1, 1, 2, 3], edit rng) {
     item = if n == 0 { first } else { one_of(alike, edit rng) }
@@ -147,100 +116,13 @@ fn World.report(edit self, id: Str, edit rng: Rng) {
     else => max(@now(edit rng), first.since)
   }
 
-  @sent.push(Sent { order, report: Report { kind, id, at, parts } })
-  @send(@sent.size - 1)
-}
-
-fn World.post(self, order: Order, report: Report) -> Reply {
-  items = report.parts.map(part => {
-    var item = json.object().put("line", part.line).put("quantity", part.quantity)
-    if part.shipment is some(shipment) { item = item.put("shipment", shipment) }
-    if report.kind is :exchanges {
-      new = json.object()
-        .put("line", part.new_line)
-        .put("sku", "x")
-        .put("price", Money.units(part.new_price))
-      item = item.object("replacement", new)
-    }
-
-    item.finish()
-  })
-
-  @shop.report(order.id, report.kind.name, report.id, "{report.at}", items.join(","))
-}
-
-// Sends a report, which may have been taken or refused before.
-fn World.send(edit self, index: Int) {
-  sent = @sent[index]
-  order = @orders[sent.order]
-  reply = @post(order, sent.report)
-  if sent.was_taken {
-    expect_order(reply, 200, order)
-    altered = Report { ..sent.report, at: sent.report.at + 1us }
-    expect conflict(@post(order, altered)) == "id_reused"
-  } else if order.after(sent.report) is some(changed) {
-    expect_order(reply, 201, changed)
-    @orders[sent.order] = changed
-    @sent[index].was_taken = true
-  } else {
-    expect conflict(reply) == "too_few_units"
-    expect_order(@shop.client.get("/orders/{order.id}"), 200, order)
-  }
-}
-
-data ShownUnits is json.Json {
-  line: Text,
-  ordered_line: Text,
-  quantity: Int,
-  value: Money,
-  state: Text,
-  shipment: Text?,
-  payable_at: Moment?,
-}
-
-table state_name(place: model.Place) -> Str {
-  :warehouse => "awaiting_shipment"
-  :customer  => "shipped"
-  :returned  => "returned"
-  :canceled  => "canceled"
-}
-
-fn expect_order(reply: Reply, status: Int, order: Order) {
-  expect reply.status() == status
-  expect json.parse(reply.body).at("publisher_id").opt_int() == order.publisher
-  expect reply.json_at("declined") == "{order.is_declined}"
-
-  // The server groups units that are alike, in the order of the first of each.
-  var groups = List<ShownUnits>()
-  for item in order.items {
-    one = ShownUnits {
-      line: item.line,
-      ordered_line: item.first_line,
-      quantity: 1,
-      value: Money.units(item.worth()),
-      state: state_name(item.place),
-      shipment: item.shipment,
-      payable_at: item.window_ends,
-    }
-
-    match groups.find_where(group => (ShownUnits { ..group, quantity: 1 }) == one) {
-      some(i) => groups[i].quantity += 1
-      none => groups.push(one)
-    }
-  }
-
-  expect json.decode<List<ShownUnits>>(reply.json_at("units")) == groups
-}
-
-fn World.repeat_order(self, edit rng: Rng) {
-  i = rng.below(@orders.size)
-  expect_order(@shop.client.post("/orders", @order_bodies[i]), 200, @orders[i])
+  @shop.report(order, Report { kind, id, at, parts })
 }
 
 // A publisher asks for an order, which may be nobody's, another's, declined or already theirs.
 fn World.query(edit self, edit rng: Rng) {
   account = @books[rng.below(@books.size)].account
-  edit order = @orders[rng.below(@orders.size)]
+  edit order = @shop.orders[rng.below(@shop.orders.size)]
   asked = account.ask(order.id)
   if order.publisher == account.id and not order.is_declined {
     expect conflict(asked) == "already_credited"
@@ -263,8 +145,9 @@ fn post_decision(order: Order, decision: Decision) -> Reply {
 
 // Half are about the first few orders, so that those are paid for and then go back and forth.
 fn World.decide(edit self, id: Str, edit rng: Rng) {
-  i = rng.below(one_of([min(4, @orders.size), @orders.size], edit rng))
-  (order, decision) = (@orders[i], Decision { id, credits: @books.get(rng.below(3))?.publisher.id })
+  i = rng.below(one_of([min(4, @shop.orders.size), @shop.orders.size], edit rng))
+  (order, decision) =
+    (@shop.orders[i], Decision { id, credits: @books.get(rng.below(3))?.publisher.id })
   reply = post_decision(order, decision)
   changed = order.decided(decision) else {
     code = if decision.credits is none { "not_credited" } else { "already_credited" }
@@ -283,13 +166,13 @@ fn World.decide(edit self, id: Str, edit rng: Rng) {
     }
   }
 
-  @orders[i] = changed
+  @shop.orders[i] = changed
   @decided.push((i, decision))
 }
 
 fn World.repeat_decision(self, edit rng: Rng) {
   (i, decision) = rng.choice(@decided) else return
-  expect_order(post_decision(@orders[i], decision), 200, @orders[i])
+  expect_order(post_decision(@shop.orders[i], decision), 200, @shop.orders[i])
 }
 
 // ## Terms and statements
@@ -433,7 +316,7 @@ fn World.compare_debts(self) {
       var expected = List<(Int, Int)>()
       for books in @books {
         (id, overpaid) = (books.publisher.id, books.paid - books.entered.values().sum())
-        has_sales = @orders.any(order => order.publisher == id and sold_in.has(order.sold_in))
+        has_sales = @shop.orders.any(order => order.publisher == id and sold_in.has(order.sold_in))
         if (only else id) == id and (has_sales or overpaid > 0) { expected.push((id, overpaid)) }
       }
 
@@ -459,19 +342,17 @@ pub fn play(seed: u64) {
     all_books.push(books)
   }
 
-  var world = World {
-    shop: add_account("shop", "shop"),
-    books: all_books,
-    today: months[0].first_day().start_of_day(),
-  }
+  var world = World { shop: Shop(), books: all_books, today: months[0].first_day().start_of_day() }
 
   for round, month in months {
     for step in 0..40 {
       id = "{round}-{step}"
       if step % 8 == 0 { world.order(id, edit rng) } else { world.report(id, edit rng) }
       match rng.below(24) {
-        0..=3 => if not world.sent.is_empty() { world.send(rng.below(world.sent.size)) }
-        4 => world.repeat_order(edit rng)
+        0..=3 => if not world.shop.sent.is_empty() {
+          world.shop.send(rng.below(world.shop.sent.size))
+        }
+        4 => world.shop.place_again(rng.below(world.shop.orders.size))
         5 => world.query(edit rng)
         6 => world.books[rng.below(2)].set_terms(
           one_of(months, edit rng),
@@ -489,24 +370,25 @@ pub fn play(seed: u64) {
     for i in one_of([[0, 1], [1, 0]], edit rng) {
       world.decide("{round} before close {i}", edit rng)
       edit books = world.books[i]
-      books.compare_figures(world.orders)
+      books.compare_figures(world.shop.orders)
 
       // Bo's first statement may be for a later month, and cover those before it.
-      if i == 0 or round >= seed % 4 { books.close(world.orders, month) }
-      books.compare_figures(world.orders)
+      if i == 0 or round >= seed % 4 { books.close(world.shop.orders, month) }
+      books.compare_figures(world.shop.orders)
     }
 
     world.compare_debts()
     report = analyst().get("/reports/cost")
     expect cents(report, "total.true_cost")
-      == world.books.sum(books => books.total(world.orders, item => item.worth()))
-    expect cents(report, "total.earned_commission")
-      == world.books.sum(books => books.total(world.orders, item => payable(item, Clock.now())))
+      == world.books.sum(books => books.total(world.shop.orders, item => item.worth()))
+    expect cents(report, "total.earned_commission") == world.books.sum(
+      books => books.total(world.shop.orders, item => payable(item, Clock.now()))
+    )
   }
 
   // A season in which little was taken, or nothing refused, would show little.
-  taken = world.sent.filter(sent => sent.was_taken)
-  expect 80 <= taken.size < world.sent.size
+  taken = world.shop.sent.filter(sent => sent.was_taken)
+  expect 80 <= taken.size < world.shop.sent.size
   expect Kind.all.all(kind => taken.any(sent => sent.report.kind == kind))
   expect taken.count(sent => sent.report.parts.size > 1) >= 10
   expect world.decided.size >= 20
@@ -614,24 +496,21 @@ fn add_unit(edit report: Report, item: Item, edit rng: Rng) -> Part {
 pub fn play_stories(seed: u64, tell: fn(Order, edit Rng) -> List<Report>) {
   var rng = random.new(seed)
   today = months[0].first_day().start_of_day()
-  var world = World { shop: add_account("shop", "shop"), books: [], today }
+  var shop = Shop()
   for n in 0..20 {
     items = List.filled(5, ordered("a", 100, today)) + List.filled(2, ordered("b", 100, today))
     order = Order { id: "{n}", publisher: none, sold_in: months[0], days: 1, items }
-    world.place(order)
+    shop.place(order)
 
     var story = tell(order, edit rng)
     rng.shuffle(edit story)
-    world.sent = story.map(report => Sent { order: n, report })
-    world.send_until_all_are_taken()
+    shop.report_until_all_are_taken(n, story)
 
     // Whatever came back is then sent under a new id, and is taken only if it could be true as
     // well.
     for report in story.filter(each => each.kind.takes_from is :customer) {
       parts = report.parts.map(part => Part { ..part, new_line: "{part.new_line} again" })
-      again = Report { ..report, id: "{report.id} again", parts }
-      world.sent.push(Sent { order: n, report: again })
-      world.send(world.sent.size - 1)
+      shop.report(n, Report { ..report, id: "{report.id} again", parts })
     }
   }
 }
@@ -645,41 +524,29 @@ pub fn play_late_stories(seed: u64) {
   books.set_terms(months[0], tier_lists[0])
 
   today = end_of(months[0]) - 24h * 5
-  var world = World { shop: add_account("shop", "shop"), books: [], today }
+  var shop = Shop()
   var stories = List<List<Report>>()
   for n in 0..20 {
     items = List.filled(8, ordered("a", 100, today)) + List.filled(2, ordered("b", 100, today))
     days = one_of([1, 2, 3], edit rng)
     order = Order { id: "{n}", publisher: account.id, sold_in: months[0], days, items }
-    world.place(order)
+    shop.place(order)
     stories.push(tangled_story(order, edit rng))
   }
 
   for round, month in months {
     for order, story in stories {
       for step, report in story {
-        if (step + 3) / 4 != round { continue }
-        world.sent.push(Sent { order, report })
-        world.send(world.sent.size - 1)
+        if (step + 3) / 4 == round { shop.report(order, report) }
       }
     }
 
-    books.close(world.orders, month)
+    books.close(shop.orders, month)
   }
 
   // The stories would show little if no cause ever came after another.
   for cause in ["replacement_pending", "exchanged_down"] {
     expect books.closed.any(((_, body)) => body.contains(`},{"cause":"` + cause))
-  }
-}
-
-// Each round has to take at least one more report.
-fn World.send_until_all_are_taken(edit self) {
-  var waiting = List.filled_by(@sent.size, i => i)
-  while not waiting.is_empty() {
-    for i in waiting { @send(i) }
-    expect waiting.any(i => @sent[i].was_taken)
-    waiting.retain(i => not @sent[i].was_taken)
   }
 }
 
@@ -761,18 +628,17 @@ fn delayed(story: [Report], edit rng: Rng) -> List<Report> {
 pub fn play_doubtful_stories(seed: u64) {
   var rng = random.new(seed)
   today = months[0].first_day().start_of_day()
-  var world = World { shop: add_account("shop", "shop"), books: [], today }
+  var shop = Shop()
   for n in 0..60 {
     items = List.filled(2 + rng.below(2), ordered("a", 100, today))
     days = one_of([3, 10, 12], edit rng)
     order = Order { id: "{n}", publisher: none, sold_in: months[0], days, items }
-    world.place(order)
+    shop.place(order)
 
     story = staggered_story(order, edit rng)
-    world.sent = delayed(story, edit rng).map(report => Sent { order: n, report })
-    world.send_until_all_are_taken()
+    shop.report_until_all_are_taken(n, delayed(story, edit rng))
 
-    shown = json.decode<List<ShownUnits>>(world.shop.client.get("/orders/{n}").json_at("units"))
+    shown = shop.shown_units(order)
     now = story[story.size - 1].at
     expect tellings(order, story).any(telling => bear_out(telling, shown, now))
   }

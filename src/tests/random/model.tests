@@ -18,6 +18,10 @@ pub data Item {
   exchanges: List<Trip> = [],  // as they were reported
 }
 
+pub fn ordered(line: Str, price: Int, at: Moment) -> Item {
+  Item { first_line: line, first_price: price, line, price, since: at }
+}
+
 pub fn Item.worth(self) -> Int {
   if @place is :returned | :canceled { 0 } else { min(@first_price, @price) }
 }
