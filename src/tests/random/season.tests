@@ -1,43 +1,19 @@
 // Plays five random months on both the server and the model, and compares them at each step.
 import json
 import random { Rng }
-import time { YearMonth }
+import time
 import server/scenarios { Reply }
-import ../../rates { Money, Rate }
-import ../helpers { Account, accept, add_account, analyst, conflict, one_of }
-import ./model { Decision, Item, Kind, Order, Part, Publisher, Report, Tier, ordered }
+import ../../rates { Money }
+import ../helpers { Account, accept, analyst, conflict, one_of }
+import ./books { Books, cents, end_of, months, payable, tier_lists }
+import ./model { Decision, Item, Kind, Order, Part, Report, ordered }
 import ./shop { Shop, ShownUnits, expect_order }
 
-const months = YearMonth { year: 2026, month: 10 }.through(YearMonth { year: 2027, month: 2 })
 const prices: [Int] = [0, 10, 1_999, 25_000, 33_333, 50_000]
 const windows: [Int] = [0, 1, 14, 30, 30, 60]
 
-const tier_lists: List<List<Tier>> = [
-  [Tier { from: 0, rate: 500 }, Tier { from: 100_000, rate: 1_000 }],
-  [Tier { from: 0, rate: 333 }, Tier { from: 70_000, rate: 1_250 }],
-  [Tier { from: 0, rate: 0 }, Tier { from: 25_000, rate: 199 }, Tier { from: 50_000, rate: 725 }],
-]
-
 // Nothing happens after this, since the server's clock is at the start of March.
 const last_day = months[months.size - 1].last_day().start_of_day()
-
-fn cents(reply: Reply, path: Str) -> Int { json.decode<Money>(reply.json_at(path)).units }
-
-fn end_of(month: YearMonth) -> Moment {
-  (month.plus_months(1) else panic("it's a near month")).first_day().start_of_day()
-}
-
-// A publisher, and what their statements have said so far.
-type Books {
-  account: Account,
-  publisher: Publisher,
-  closed: List<(YearMonth, Text)> = [],    // each with its statement and entries, as first read
-  entered: Map<YearMonth, Int> = Map(),    // by the month of the sale
-  counted: Map<(Text, Int), Int> = Map(),  // by the order, and the item's position in it
-  told: List<Text> = [],                   // the effects of the decisions that touched them
-  paid: Int = 0,
-  debt: Int = 0,
-}
 
 type World {
   shop: Shop,
@@ -175,134 +151,7 @@ fn World.repeat_decision(self, edit rng: Rng) {
   expect_order(post_decision(@shop.orders[i], decision), 200, @shop.orders[i])
 }
 
-// ## Terms and statements
-
-fn Books.set_terms(edit self, month: YearMonth, tiers: List<Tier>) {
-  listed = tiers.map(tier => {
-    json.object().put("from", Money.units(tier.from)).put("rate", Rate.units(tier.rate)).finish()
-  })
-
-  reply = @account.set_terms("{month}", "[{listed.join(",")}]")
-  if @closed.any(((closed, _)) => closed >= month) {
-    expect conflict(reply) == "month_closed"
-  } else {
-    expect reply.status() == 200
-    @publisher.terms[month] = tiers
-  }
-}
-
-fn Books.total(self, orders: [Order], value: fn(Item) -> Int) -> Int {
-  months.sum(month => @publisher.commission(orders, month, value))
-}
-
-fn payable(item: Item, before: Moment) -> Int {
-  if item.is_payable_before(before) { item.worth() } else { 0 }
-}
-
-fn Books.read_statement(self, month: YearMonth) -> Text {
-  @account.get("statements/{month}").body + @account.get("statements/{month}/entries").body
-}
-
-// The quantity, the volume and the causes of each entry, by its kind, its order and its line.
-type LineEntries = Map<(Text, Text, Text), (Int, Int, Text?)>
-
-// `lost` has the cause and the volume of each item in a recovery.
-fn describe_causes(lost: [(Text, Int)]) -> Text {
-  var described = List<Text>()
-  for cause in model.causes {
-    alike = lost.filter(item => item.0 == cause)
-    if alike.is_empty() { continue }
-    described.push("{cause} {alike.size} {Money.units(alike.sum(item => item.1))}")
-  }
-
-  described.join("; ")
-}
-
-// Counts each item again, and returns the entries that the differences call for.
-fn Books.recount(edit self, orders: [Order], month: YearMonth) -> LineEntries {
-  var entries: LineEntries = Map(), lost_by_line = Map<(Text, Text), List<(Text, Int)>>()
-  for order in orders {
-    earns = order.publisher == @publisher.id and not order.is_declined
-    for n, item in order.items {
-      value = if earns { payable(item, end_of(month)) } else { 0 }
-      gain = value - (@counted.get((order.id, n)) else 0)
-      if gain == 0 { continue }
-
-      @counted[(order.id, n)] = value
-      kind: Text = if gain > 0 { "release" } else { "recovery" }
-      edit entry = entries.get_or_insert((kind, order.id, item.first_line), (0, 0, none))
-      entry = (entry.0 + 1, entry.1 + gain.abs(), none)
-      if gain < 0 {
-        edit lost = lost_by_line.get_or_insert((order.id, item.first_line), [])
-        lost.push((order.cause(item, @publisher.id, end_of(month)), -gain))
-        entry.2 = describe_causes(lost)
-      }
-    }
-  }
-
-  entries
-}
-
-fn Books.close(edit self, orders: [Order], month: YearMonth) {
-  statement = @account.close("{month}")
-  expect statement.status() == 201
-  @closed.push((month, @read_statement(month)))
-
-  var total = 0, lines: LineEntries = Map()
-  for entry in json.parse(@account.get("statements/{month}/entries").body).at("items").items() {
-    amount = entry.at("amount").decode<Money>().units
-    @entered.get_or_insert(entry.at("sale_month").decode<YearMonth>(), 0) += amount
-    total += amount
-    if entry.at("order_id").opt_text() is some(id) {
-      lines[(entry.at("kind").text(), id, entry.at("line").text())] = (
-        entry.at("quantity").int(),
-        entry.at("volume").decode<Money>().units,
-        helpers.causes_of(entry),
-      )
-    }
-  }
-
-  expect lines == @recount(orders, month)
-  for sold_in in months {
-    expect (@entered.get(sold_in) else 0)
-      == @publisher.commission(orders, sold_in, item => payable(item, end_of(month)))
-  }
-
-  // They're paid up to what they've earned, and never past it.
-  earned = @total(orders, item => payable(item, end_of(month)))
-  expect cents(statement, "total") == total and cents(statement, "debt_before") == @debt
-  expect cents(statement, "due") == max(earned - @paid, 0)
-  @paid = max(@paid, earned)
-  @debt = @paid - earned
-  expect cents(statement, "debt_after") == @debt
-}
-
-fn Books.compare_figures(self, orders: [Order]) {
-  stated = @entered.values().sum()
-  earned = @total(orders, item => payable(item, Clock.now()))
-  fresh = match @closed.last() {
-    some((month, _)) => @total(orders, item => payable(item, end_of(month)))
-    none => 0
-  }
-
-  balance = @account.get("balance")
-  expect ["stated", "recalculated", "correction", "accrued", "debt"].map(
-    name => cents(balance, name)
-  ) == [stated, fresh, fresh - stated, earned - fresh, @debt]
-
-  report = analyst().get("/reports/cost?publisher_id={@publisher.id}")
-  true_cost = @total(orders, item => item.worth())
-  expect cents(report, "total.true_cost") == true_cost
-  expect cents(report, "total.earned_commission") == earned
-  expect cents(report, "total.pending_commission") == true_cost - earned
-
-  as_ordered = orders.map(order => Order { ..order, is_declined: false })
-  declined = orders.filter(order => order.publisher == @publisher.id and order.is_declined)
-  expect cents(report, "total.commission_as_ordered")
-    == @total(as_ordered, item => item.first_price)
-  expect cents(report, "total.declined_sales")
-    == declined.sum(order => order.items.sum(item => item.worth()))
-}
+// ## The season
 
 // However the cost report is narrowed, it shows what each publisher has been paid past what their
 // statements have earned.
@@ -315,7 +164,7 @@ fn World.compare_debts(self) {
     ] {
       var expected = List<(Int, Int)>()
       for books in @books {
-        (id, overpaid) = (books.publisher.id, books.paid - books.entered.values().sum())
+        (id, overpaid) = (books.publisher.id, books.overpaid())
         has_sales = @shop.orders.any(order => order.publisher == id and sold_in.has(order.sold_in))
         if (only else id) == id and (has_sales or overpaid > 0) { expected.push((id, overpaid)) }
       }
@@ -336,8 +185,7 @@ fn World.compare_debts(self) {
 pub fn play(seed: u64) {
   var rng = random.new(seed), all_books = List<Books>()
   for name in ["ann", "bo"] {
-    account = add_account(name, "publisher")
-    var books = Books { account, publisher: Publisher { id: account.id, terms: Map() } }
+    var books = Books(name)
     for month in [months[0], months[2]] { books.set_terms(month, one_of(tier_lists, edit rng)) }
     all_books.push(books)
   }
@@ -395,9 +243,7 @@ pub fn play(seed: u64) {
 
   for books in world.books {
     expect books.account.effects() == books.told.join(" ")
-    for (month, as_first_read) in books.closed {
-      expect books.read_statement(month) == as_first_read
-    }
+    books.expect_statements_unchanged()
   }
 }
 
@@ -519,8 +365,7 @@ pub fn play_stories(seed: u64, tell: fn(Order, edit Rng) -> List<Report>) {
 // So one recovery often has several causes.
 pub fn play_late_stories(seed: u64) {
   var rng = random.new(seed)
-  account = add_account("ann", "publisher")
-  var books = Books { account, publisher: Publisher { id: account.id, terms: Map() } }
+  var books = Books("ann")
   books.set_terms(months[0], tier_lists[0])
 
   today = end_of(months[0]) - 24h * 5
@@ -529,7 +374,7 @@ pub fn play_late_stories(seed: u64) {
   for n in 0..20 {
     items = List.filled(8, ordered("a", 100, today)) + List.filled(2, ordered("b", 100, today))
     days = one_of([1, 2, 3], edit rng)
-    order = Order { id: "{n}", publisher: account.id, sold_in: months[0], days, items }
+    order = Order { id: "{n}", publisher: books.account.id, sold_in: months[0], days, items }
     shop.place(order)
     stories.push(tangled_story(order, edit rng))
   }
@@ -545,9 +390,7 @@ pub fn play_late_stories(seed: u64) {
   }
 
   // The stories would show little if no cause ever came after another.
-  for cause in ["replacement_pending", "exchanged_down"] {
-    expect books.closed.any(((_, body)) => body.contains(`},{"cause":"` + cause))
-  }
+  for cause in ["replacement_pending", "exchanged_down"] { expect books.has_later_cause(cause) }
 }
 
 // ## What the reports show
