@@ -237,7 +237,8 @@ queries; the cost report's debts; a publisher's turns; who may get a token; and 
   Some have replacements that share reports with other units, and are exchanged again. Others arrive
   between closes, and each recovery's causes are compared with the model's, as in the seasons.
 - For stories whose shipments arrive late, every way of matching the reports to units is tried. In
-  one of them, all that the service would pay for after the last report has to be payable.
+  one of them, all that the service would pay for after the last report has to be payable
+  (src/tests/random/tellings.tests).
 - A close is raced with a read, a return, a change of terms, an accepted query and a second close,
   and a return with a read and its own repeat, at each offset of one statement (src/tests/races.tests).
   So is a decision, with either publisher's close, a return, a move the other way, an accepted query

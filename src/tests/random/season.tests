@@ -1,13 +1,18 @@
 // Plays five random months on both the server and the model, and compares them at each step.
 import json
+import keys { KeyChecks }
 import random { Rng }
 import time
 import server/scenarios { Reply }
+import ../../main { with_server }
 import ../../rates { Money }
 import ../helpers { Account, accept, analyst, conflict, one_of }
 import ./books { Books, cents, end_of, months, payable, tier_lists }
 import ./model { Decision, Item, Kind, Order, Part, Report, ordered }
-import ./shop { Shop, ShownUnits, expect_order }
+import ./shop { Shop, expect_order }
+
+with scenarios
+with Keys, KeyChecks = helpers.fake_keys()
 
 const prices: [Int] = [0, 10, 1_999, 25_000, 33_333, 50_000]
 const windows: [Int] = [0, 1, 14, 30, 30, 60]
@@ -182,7 +187,7 @@ fn World.compare_debts(self) {
 }
 
 // The seed also sets how quickly the days pass.
-pub fn play(seed: u64) {
+fn play(seed: u64) {
   var rng = random.new(seed), all_books = List<Books>()
   for name in ["ann", "bo"] {
     var books = Books(name)
@@ -247,242 +252,8 @@ pub fn play(seed: u64) {
   }
 }
 
-// ## True stories
-
-// Makes up what really became of an order's units, as the reports that the shop would send. Times
-// are few, so they often tie, and half of the items name their shipment.
-pub fn true_story(order: Order, edit rng: Rng) -> List<Report> {
-  one_exchange_in = one_of([2, 6], edit rng)
-  var reports = List<Report>()
-  for n, item in order.items {
-    (shipment, day) = one_of([("s1", 0), ("s2", 1), ("s3", 1), ("s4", 2)], edit rng)
-    shipped = item.since + 24h * day
-    part = Part { line: item.line, quantity: 1, shipment: none, new_line: "x{n}", new_price: 100 }
-    add_part(edit reports, Report { kind: :shipments, id: shipment, at: shipped, parts: [part] })
-    if rng.below(6) == 0 { continue }
-
-    at = shipped + 24h * rng.below(3)
-    kind: Kind = if rng.below(one_exchange_in) == 0 { :exchanges } else { :returns }
-    add_part(edit reports, Report {
-      kind,
-      id: "{at} {rng.below(2)}",
-      at,
-      parts: [Part { ..part, shipment: if rng.below(2) == 0 { shipment } else { none } }],
-    })
-
-    if kind is :exchanges {
-      reports.push(Report {
-        kind: one_of([Kind.shipments, :cancellations], edit rng),
-        id: part.new_line,
-        at: at + 24h * rng.below(2),
-        parts: [Part { ..part, line: part.new_line }],
-      })
-    }
-  }
-
-  reports
-}
-
-fn add_part(edit reports: List<Report>, new: Report) {
-  match reports.find_where(report => report.kind == new.kind and report.id == new.id) {
-    some(i) => reports[i].parts.extend(new.parts)
-    none => reports.push(new)
-  }
-}
-
-// Makes up a story a report at a time. Each is about any of the units that were there, so
-// replacements share reports with the other lines, and are exchanged in their turn.
-pub fn tangled_story(order: Order, edit rng: Rng) -> List<Report> {
-  var items = copy order.items, at = order.items[0].since, reports = List<Report>()
-  for step in 0..12 {
-    at += 24h * rng.below(2)
-    kind: Kind = if step % 2 == 0 {
-      if rng.below(8) == 0 { :cancellations } else { :shipments }
-    } else {
-      one_of([Kind.exchanges, :exchanges, :returns], edit rng)
-    }
-
-    var report = Report { kind, id: "{step}", at, parts: [] }
-    for edit item in items {
-      if item.place != kind.takes_from or rng.below(2) == 0 { continue }
-      part = add_unit(edit report, item, edit rng)
-      item.undergo(report, part, order.days)
-    }
-
-    if not report.parts.is_empty() { reports.push(report) }
-  }
-
-  reports
-}
-
-// Returns the part that has the unit, which it shares with any others that are described alike.
-fn add_unit(edit report: Report, item: Item, edit rng: Rng) -> Part {
-  shipment = if rng.below(2) == 0 { item.shipment } else { none }
-  for edit part in report.parts {
-    if part.line == item.line and part.shipment == shipment {
-      part.quantity += 1
-      return part
-    }
-  }
-
-  new_line = "{report.id}-{report.parts.size}"
-  new = Part {
-    line: item.line,
-    quantity: 1,
-    shipment,
-    new_line,
-    new_price: one_of([0, 60, 150], edit rng),
-  }
-
-  report.parts.push(new)
-  new
-}
-
-// Sends each story's reports in a random order, and then sends again those that were refused.
-pub fn play_stories(seed: u64, tell: fn(Order, edit Rng) -> List<Report>) {
-  var rng = random.new(seed)
-  today = months[0].first_day().start_of_day()
-  var shop = Shop()
-  for n in 0..20 {
-    items = List.filled(5, ordered("a", 100, today)) + List.filled(2, ordered("b", 100, today))
-    order = Order { id: "{n}", publisher: none, sold_in: months[0], days: 1, items }
-    shop.place(order)
-
-    var story = tell(order, edit rng)
-    rng.shuffle(edit story)
-    shop.report_until_all_are_taken(n, story)
-
-    // Whatever came back is then sent under a new id, and is taken only if it could be true as
-    // well.
-    for report in story.filter(each => each.kind.takes_from is :customer) {
-      parts = report.parts.map(part => Part { ..part, new_line: "{part.new_line} again" })
-      shop.report(n, Report { ..report, id: "{report.id} again", parts })
-    }
-  }
-}
-
-// These stories are over in a few days, but their reports arrive a few at a time, between closes.
-// So one recovery often has several causes.
-pub fn play_late_stories(seed: u64) {
-  var rng = random.new(seed)
-  var books = Books("ann")
-  books.set_terms(months[0], tier_lists[0])
-
-  today = end_of(months[0]) - 24h * 5
-  var shop = Shop()
-  var stories = List<List<Report>>()
-  for n in 0..20 {
-    items = List.filled(8, ordered("a", 100, today)) + List.filled(2, ordered("b", 100, today))
-    days = one_of([1, 2, 3], edit rng)
-    order = Order { id: "{n}", publisher: books.account.id, sold_in: months[0], days, items }
-    shop.place(order)
-    stories.push(tangled_story(order, edit rng))
-  }
-
-  for round, month in months {
-    for order, story in stories {
-      for step, report in story {
-        if (step + 3) / 4 == round { shop.report(order, report) }
-      }
-    }
-
-    books.close(shop.orders, month)
-  }
-
-  // The stories would show little if no cause ever came after another.
-  for cause in ["replacement_pending", "exchanged_down"] { expect books.has_later_cause(cause) }
-}
-
-// ## What the reports show
-
-// Returns what became of an order's items, for each way that its story could be true. No two
-// reports may have the same time. It doesn't know how the server matches reports to units.
-fn tellings(order: Order, story: [Report]) -> List<List<Item>> {
-  var ways: List<List<Item>> = [order.items]
-  for report in story.sorted_by(each => each.at) {
-    for part in report.parts.flat_map(each => List.filled(each.quantity, each)) {
-      var next = List<List<Item>>()
-      for items in ways {
-        for i, item in items {
-          if item.line != part.line or item.place != report.kind.takes_from { continue }
-          if part.shipment is not none and part.shipment != item.shipment { continue }
-
-          var changed = copy items
-          changed[i].undergo(report, part, order.days)
-          next.push_unique(changed)
-        }
-      }
-
-      ways = next
-    }
-  }
-
-  ways
-}
-
-// Whether, from `now` on, no line is shown with more payable units than these items give it.
-fn bear_out(items: [Item], shown: [ShownUnits], now: Moment) -> Bool {
-  shown.all(group => {
-    at = max(group.payable_at else now, now)
-    paid =
-      shown.filter(each => each.line == group.line and each.payable_at is some(from) and from <= at)
-    paid.sum(each => each.quantity)
-      <= items.count(item => item.line == group.line and item.is_payable_before(at + 1us))
-  })
-}
-
-// Makes up a story a unit at a time. The units go out ten days apart, and then there's a report
-// each day. So most exchanges come when one shipment's window has passed, and another's hasn't.
-fn staggered_story(order: Order, edit rng: Rng) -> List<Report> {
-  var items = copy order.items, at = order.items[0].since, reports = List<Report>()
-  for step in 0..items.size + 2 + rng.below(6) {
-    (i, days) = if step < items.size { (step, 10) } else { (rng.below(items.size), 1) }
-    at += 24h * days
-    edit item = items[i]
-    kind: Kind = match item.place {
-      :warehouse => if rng.below(8) == 0 { :cancellations } else { :shipments }
-      :customer => one_of([Kind.exchanges, :exchanges, :returns], edit rng)
-      :returned | :canceled => continue
-    }
-
-    var report = Report { kind, id: "{step}", at, parts: [] }
-    part = add_unit(edit report, item, edit rng)
-    item.undergo(report, part, order.days)
-    reports.push(report)
-  }
-
-  reports
-}
-
-// Puts reports in the order that they arrive, with half of the shipments a few places late. After a
-// plain shuffle, the refusals would put most shipments first again.
-fn delayed(story: [Report], edit rng: Rng) -> List<Report> {
-  var arrivals = List<(Int, Report)>()
-  for place, report in story {
-    is_held_up = report.kind is :shipments and rng.below(2) == 0
-    arrivals.push((place + rng.below(3) + (if is_held_up { 3 } else { 0 }), report))
-  }
-
-  arrivals.sorted_by(each => each.0).map(each => each.1)
-}
-
-// In whatever order a story's reports arrive, there has to be a way for them all to be true in
-// which nothing that we pay for is still waiting.
-pub fn play_doubtful_stories(seed: u64) {
-  var rng = random.new(seed)
-  today = months[0].first_day().start_of_day()
-  var shop = Shop()
-  for n in 0..60 {
-    items = List.filled(2 + rng.below(2), ordered("a", 100, today))
-    days = one_of([3, 10, 12], edit rng)
-    order = Order { id: "{n}", publisher: none, sold_in: months[0], days, items }
-    shop.place(order)
-
-    story = staggered_story(order, edit rng)
-    shop.report_until_all_are_taken(n, delayed(story, edit rng))
-
-    shown = shop.shown_units(order)
-    now = story[story.size - 1].at
-    expect tellings(order, story).any(telling => bear_out(telling, shown, now))
-  }
+test "over a random season, statements and reports agree with a plain model" {
+  set_time_limit(5m)
+  seed = each(0..12)
+  with_server(() => play(u64(seed)))
 }
