@@ -67,3 +67,18 @@ test "analysts see the commission that we paid and haven't had back" {
     expect analyst().get("/reports/cost").json_at("publishers.0.debt") == "30.00"
   })
 }
+
+test "a report whose filter matches nothing is empty" {
+  with_server(() => {
+    _ = anns_sale("2026-01", 2, 100, ten_percent)
+    for filter in ["from=2026-02&to=2026-01", "publisher_id=999999"] {
+      report = analyst().get("/reports/cost?{filter}")
+      expect report.status() == 200 and fields(report, ["months", "publishers"]) == "[] []"
+      expect report.json_at("total")
+        == `{"ordered_sales":0.00,"canceled_sales":0.00,"returned_sales":0.00,`
+          + `"exchanged_down":0.00,"declined_sales":0.00,"net_sales":0.00,"pending_sales":0.00,`
+          + `"commission_as_ordered":0.00,"earned_commission":0.00,"pending_commission":0.00,`
+          + `"true_cost":0.00,"debt":0.00}`
+    }
+  })
+}

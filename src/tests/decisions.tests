@@ -3,8 +3,8 @@ import keys { KeyChecks }
 import server/scenarios
 import ../main { with_server }
 import ./helpers {
-  accept, add_account, add_publisher, analyst, conflict, decide, decision, decline, fields, tamper,
-  three_orders, three_paid_orders,
+  accept, add_account, add_publisher, analyst, anns_sale, conflict, decide, decision, decline,
+  fields, tamper, ten_percent, three_orders, three_paid_orders,
 }
 
 with scenarios
@@ -221,5 +221,20 @@ test "a decision that can't be made is refused, and isn't saved" {
     expect conflict(decide("2", decision("d1", "decline", none, "Another."))) == "id_reused"
     expect conflict(shop.credit("2", "d1")) == "id_reused"
     expect decide("1", decision("d1", "decline", none, "é".repeat(2_000))).status() == 201
+  })
+}
+
+test "a publisher_id of null is the same as none" {
+  with_server(() => {
+    _ = anns_sale("2026-01", 2, 100, ten_percent)
+    declining = `{"id":"d1","action":"decline","publisher_id":null,"reason":"Fraud."}`
+    expect decide("1", declining).status() == 201
+    expect decide("1", decision("d1", "decline", none, "Fraud.")).status() == 200
+
+    refused = decide("1", `{"id":"d2","action":"credit","publisher_id":null,"reason":"Hers."}`)
+    expect refused.status() == 400 and refused.text_at("field") == "publisher_id"
+
+    saved = analyst().get("/orders/1/decisions")
+    expect saved.int_at("items.size") == 1 and not saved.contains(`"publisher_id"`)
   })
 }

@@ -59,6 +59,14 @@ fn moment(at: Str) -> Text {
   if at.has('T') { at } else { "{at}T12:00:00Z" }
 }
 
+// `lines` is the JSON of the order's lines, without the brackets.
+pub fn order_body(id: Str, publisher: Int?, at: Str, lines: Str, return_days: Int? = none) -> Text {
+  var body = json.object().put("id", id).put("placed_at", moment(at)).raw("lines", "[{lines}]")
+  if publisher is some(referrer) { body = body.put("publisher_id", referrer) }
+  if return_days is some(days) { body = body.put("return_days", days) }
+  body.finish()
+}
+
 // The order has one line, whose id is "a".
 pub fn Account.order(
   self,
@@ -67,11 +75,10 @@ pub fn Account.order(
   at: Str,
   quantity: Int,
   price: Money,
+  return_days: Int? = none,
 ) -> Reply {
   line = `{"id":"a","sku":"boots",` + "\"quantity\":{quantity},\"price\":{price}}"
-  var body = json.object().put("id", id).put("placed_at", moment(at)).raw("lines", "[{line}]")
-  if publisher is some(referrer) { body = body.put("publisher_id", referrer) }
-  @client.post("/orders", body.finish())
+  @client.post("/orders", order_body(id, publisher, at, line, return_days))
 }
 
 // `items` is the JSON of the report's items, without the brackets.

@@ -2,7 +2,7 @@
 import keys { KeyChecks }
 import server/scenarios
 import ../main { with_server }
-import ./helpers { add_account, add_publisher, conflict }
+import ./helpers { add_account, add_publisher, conflict, order_body, ten_percent }
 
 with scenarios
 with Keys, KeyChecks = helpers.fake_keys()
@@ -23,6 +23,58 @@ test "an order is taken once, and only its own publisher sees it" {
     expect bo.get("orders").int_at("items.size") == 0
     expect bo.get("orders/%231").status() == 404
     expect bo.client.get("/orders/%231").status() == 403
+  })
+}
+
+test "a repeat of an order may be spelled differently, but can't list its lines in another order" {
+  with_server(() => {
+    (ann, shop) = (add_publisher("ann", "2026-01", ten_percent), add_account("shop", "shop"))
+    a = `{"id":"a","sku":"boots","quantity":2,"price":100}`
+    b = `{"id":"b","sku":"laces","quantity":1,"price":50.00}`
+    first = order_body("1", ann.id, "2026-01-05T10:00:00Z", "{a},{b}")
+    expect shop.client.post("/orders", first).status() == 201
+
+    lines = "{a.replace("100", "100.00")},{b}"
+    respelled = order_body("1", ann.id, "2026-01-05T12:00:00+02:00", lines, return_days: 30)
+    expect shop.client.post("/orders", respelled).status() == 200
+
+    reordered = order_body("1", ann.id, "2026-01-05T10:00:00Z", "{b},{a}")
+    expect conflict(shop.client.post("/orders", reordered)) == "id_reused"
+  })
+}
+
+test "an order may be dated from 1970 until five minutes from now" {
+  with_server(() => {
+    shop = add_account("shop", "shop")
+    for at in [Clock.now() + 4m, Moment.epoch()] {
+      expect shop.order("taken {at}", none, "{at}", 2, 100).status() == 201
+    }
+
+    for at in [Clock.now() + 6m, Moment.epoch() - 1s] {
+      refused = shop.order("refused", none, "{at}", 2, 100)
+      expect refused.status() == 400 and refused.text_at("code") == "bad_time"
+    }
+  })
+}
+
+test "a return window may be from 0 to 3,650 days" {
+  with_server(() => {
+    (ann, shop) = (add_publisher("ann", "2026-01", ten_percent), add_account("shop", "shop"))
+    placed = "2026-01-05T10:00:00Z"
+    for (days, payable_at) in [
+      (0, "2026-01-06T10:00:00.000Z"),
+      (3_650, "2036-01-04T10:00:00.000Z"),
+    ] {
+      expect shop.order("{days}", ann.id, placed, 2, 100, return_days: days).status() == 201
+      shipped = shop.ship("{days}", "2026-01-06T10:00:00Z", 2)
+      expect shipped.text_at("units.0.payable_at") == payable_at
+    }
+
+    expect ann.close_for_totals(["2026-01"]) == "20.00"
+    for days in [-1, 3_651] {
+      refused = shop.order("{days}", ann.id, placed, 2, 100, return_days: days)
+      expect refused.status() == 400 and refused.text_at("field") == "return_days"
+    }
   })
 }
 
@@ -48,7 +100,7 @@ test "an order that can't be right is refused" {
     expect shop.order("1/2", ann.id, "2027-01-05", 1, 5).status() == 400
 
     line = `{"id":"a","sku":"boots","quantity":1,"price":5}`
-    twice = `{"id":"1","placed_at":"2027-01-05T12:00:00Z","lines":` + "[{line},{line}]}"
+    twice = order_body("1", none, "2027-01-05", "{line},{line}")
     expect conflict(shop.client.post("/orders", twice)) == "line_id_taken"
     expect shop.client.get("/orders/1").status() == 404
   })

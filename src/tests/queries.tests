@@ -6,7 +6,9 @@ import server/db
 import server/scenarios
 import server/test_db
 import ../main { with_server }
-import ./helpers { Account, accept, add_account, add_publisher, analyst, conflict }
+import ./helpers {
+  Account, accept, add_account, add_publisher, analyst, conflict, fields, ten_percent,
+}
 
 with scenarios
 with Keys, KeyChecks = helpers.fake_keys()
@@ -34,6 +36,27 @@ test "a missing order that's accepted counts in its own month, on the next state
 
     // The shop's first report is still known for a repeat.
     expect shop.order("2", none, "2026-10-05", 3, 200).int_at("publisher_id") == ann.id
+  })
+}
+
+test "a query needs no note, and shows its answer once it has one" {
+  with_server(() => {
+    (ann, shop) = (add_publisher("ann", "2026-01", ten_percent), add_account("shop", "shop"))
+    _ = shop.order("1", none, "2026-01-05T10:00:00Z", 2, 100)
+    too_long = json.object().put("order_id", "1").put("note", "x".repeat(2_001)).finish()
+    refused = ann.client.post(ann.path("queries"), too_long)
+    expect refused.status() == 400 and refused.text_at("field") == "note"
+
+    asked = ann.ask("1")
+    expect asked.status() == 201 and fields(asked, ["note", "status"]) == `"" "open"`
+    expect not asked.contains(`"answer"`) and not asked.contains(`"answered_at"`)
+
+    accepted = analyst().post("/queries/{asked.int_at("id")}/accept", `{"answer":"Found it."}`)
+    expect accepted.status() == 200
+    queries = ann.get("queries")
+    expect fields(queries, ["items.0.status", "items.0.answer"]) == `"accepted" "Found it."`
+    expect queries.text_at("items.0.answered_at").starts_with("2027-03-01T09:")
+    expect ann.get("decisions").json_at("items") == "[]"
   })
 }
 

@@ -4,7 +4,7 @@ import tasks
 import server/scenarios
 import ../main { with_server }
 import ./helpers {
-  add_account, add_publisher, analyst, anns_sale, conflict, item, tamper, units_of,
+  add_account, add_publisher, analyst, anns_sale, conflict, item, tamper, ten_percent, units_of,
 }
 
 with scenarios
@@ -44,6 +44,16 @@ test "a report that's repeated or refused changes nothing" {
   })
 }
 
+test "a report may be dated up to five minutes from now, and one that's refused leaves its id free" {
+  with_server(() => {
+    (ann, shop) = (add_publisher("ann", "2026-01", ten_percent), add_account("shop", "shop"))
+    _ = shop.order("1", ann.id, "2026-01-05T10:00:00Z", 2, 100)
+    refused = shop.report("1", "shipments", "s", "{Clock.now() + 6m}", item("a", 2))
+    expect refused.status() == 400 and refused.text_at("code") == "bad_time"
+    expect shop.report("1", "shipments", "s", "{Clock.now() + 4m}", item("a", 2)).status() == 201
+  })
+}
+
 test "a unit that's shipped and canceled at once gets one of the two" {
   with_server(() => {
     shop = add_account("shop", "shop")
@@ -77,6 +87,24 @@ test "a return takes the units last shipped before it, unless it names a shipmen
     // What has come back, or was never sent, can't be returned.
     expect conflict(shop.refund("1", "2027-01-26", 1, shipment: "2027-01-06")) == "too_few_units"
     expect conflict(shop.refund("1", "2027-01-26", 3)) == "too_few_units"
+  })
+}
+
+test "a report's id only has to be unique for its kind and its order" {
+  with_server(() => {
+    (ann, shop) = (add_publisher("ann", "2026-01", ten_percent), add_account("shop", "shop"))
+    for order in ["1", "2"] {
+      _ = shop.order(order, ann.id, "2026-01-05T10:00:00Z", 2, 100)
+    }
+
+    expect shop.report("1", "shipments", "x", "2026-01-06T10:00:00Z", item("a", 2)).status() == 201
+    expect shop.report("1", "returns", "x", "2026-01-10T10:00:00Z", item("a", 1)).status() == 201
+    expect shop.report("2", "shipments", "x", "2026-01-06T10:00:00Z", item("a", 1)).status() == 201
+
+    reused = shop.report("1", "returns", "x", "2026-01-11T10:00:00Z", item("a", 1))
+    expect conflict(reused) == "id_reused"
+    expect reused.text_at("error") == "A different refund of this order has that id."
+    expect ann.close_for_totals(["2026-02"]) == "20.00"
   })
 }
 

@@ -4,7 +4,9 @@ import keys { KeyChecks }
 import tasks
 import server/scenarios
 import ../main { with_server }
-import ./helpers { add_account, add_publisher, analyst, anns_sale, conflict, fields, item }
+import ./helpers {
+  add_account, add_publisher, analyst, anns_sale, conflict, fields, item, order_body,
+}
 
 with scenarios
 with Keys, KeyChecks = helpers.fake_keys()
@@ -42,15 +44,10 @@ test "commission is released as windows pass, and a late return lowers its month
 test "each line of an order has its own entry, after the order's own window" {
   with_server(() => {
     (ann, shop) = (add_publisher("ann"), add_account("shop", "shop"))
-    lines = `[{"id":"a","sku":"boots","quantity":2,"price":80},`
-      + `{"id":"b","sku":"laces","quantity":3,"price":4}]`
-    order = json.object()
-      .put("id", "1")
-      .put("publisher_id", ann.id)
-      .put("return_days", 14)
-      .put("placed_at", "2026-10-05T12:00:00Z")
-      .raw("lines", lines)
-    expect shop.client.post("/orders", order.finish()).status() == 201
+    lines = `{"id":"a","sku":"boots","quantity":2,"price":80},`
+      + `{"id":"b","sku":"laces","quantity":3,"price":4}`
+    order = order_body("1", ann.id, "2026-10-05", lines, return_days: 14)
+    expect shop.client.post("/orders", order).status() == 201
     _ = shop.report("1", "shipments", "s", "2026-10-06", "{item("a", 1)},{item("b", 3)}")
     expect ann.close_for_entries("2026-10") == "2026-10 release 4.00, 2026-10 release 0.60"
     expect ann.get("statements/2026-10/entries").json_at("items.1")

@@ -1,8 +1,10 @@
 // Setting and reading a publisher's tiers.
+import json
 import keys { KeyChecks }
 import server/scenarios
 import ../main { with_server }
-import ./helpers { add_account, add_publisher, analyst }
+import ../rates { Rate }
+import ./helpers { add_account, add_publisher, analyst, ten_percent }
 
 with scenarios
 with Keys, KeyChecks = helpers.fake_keys()
@@ -36,5 +38,26 @@ test "tiers have to start from 0, and never fall" {
     ] {
       expect ann.set_terms("2027-01", tiers).status() == 400
     }
+  })
+}
+
+// Tier n starts at 100 times n, and pays n thousandths.
+fn rising_tiers(count: Int) -> Text {
+  tiers = List.filled_by(count, n => {
+    json.object().put("from", 100 * n).put("rate", Rate.units(10 * n)).finish()
+  })
+
+  "[{tiers.join(",")}]"
+}
+
+test "terms may have up to 50 tiers" {
+  with_server(() => {
+    (ann, shop) = (add_publisher("ann", "2026-01", ten_percent), add_account("shop", "shop"))
+    expect ann.set_terms("2026-01", rising_tiers(50)).status() == 200
+    refused = ann.set_terms("2026-01", rising_tiers(51))
+    expect refused.status() == 400 and refused.text_at("field") == "tiers"
+
+    shop.sell("1", ann.id, "2026-01", 50, 100)
+    expect ann.close_for_totals(["2026-02"]) == "245.00"
   })
 }
