@@ -8,6 +8,8 @@ import server/scenarios { Reply, TestClient, as_user }
 import server/test_db
 import ../rates { Money }
 
+// ## Accounts and terms
+
 const admin_token: Str = "the admin's token for tests"
 
 // The test database accepts any client, so its password is empty.
@@ -30,12 +32,6 @@ pub fn add_account(name: Str, role: Str) -> Account {
   Account { id, client: with_token(name, token) }
 }
 
-// Returns the code of a reply that has to be a 409.
-pub fn conflict(reply: Reply) -> Text {
-  expect reply.status() == 409
-  reply.text_at("code")
-}
-
 pub fn Account.path(self, rest: Str) -> Text { "/publishers/{@id}/{rest}" }
 
 pub fn Account.get(self, rest: Str) -> Reply { @client.get(@path(rest)) }
@@ -53,6 +49,8 @@ pub fn add_publisher(name: Str, since: Str = "2026-10", tiers: Str = two_tiers) 
   expect publisher.set_terms(since, tiers).status() == 200
   publisher
 }
+
+// ## Orders and reports
 
 // In these steps a time may be a plain date, which stands for its noon.
 fn moment(at: Str) -> Text {
@@ -110,7 +108,7 @@ pub fn Account.cancel(self, order: Str, at: Str, quantity: Int, line: Str = "a")
   @report(order, "cancellations", at, at, item(line, quantity))
 }
 
-// Reports a return. It can't have that name, which is a keyword.
+// Reports a return. This has another name, since `return` is a keyword.
 pub fn Account.refund(
   self,
   order: Str,
@@ -134,6 +132,8 @@ pub fn Account.exchange(
 ) -> Reply {
   @report(order, "exchanges", at, at, exchanged(quantity, from, to, price, shipment))
 }
+
+// ## Sales to start from
 
 // Places an order on the 5th of `month`. It ships whole on the 6th, unless `one_ships_on` lists
 // days for single units to ship on.
@@ -180,19 +180,7 @@ pub fn three_paid_orders() -> (Account, Account, Account) {
   (ann, bo, shop)
 }
 
-// Describes the order in a reply, as in "2 a shipped 2027-02-05, 1 a canceled". A date is when
-// those units are payable.
-pub fn units_of(reply: Reply) -> Text {
-  expect reply.status() is 200 | 201
-  json.parse(reply.body)
-    .at("units")
-    .items()
-    .map(group => {
-      summary = "{group.at("quantity").int()} {group.at("line").text()} {group.at("state").text()}"
-      if group.at("payable_at").opt_text() is some(at) { "{summary} {at[..10]}" } else { summary }
-    })
-    .join(", ")
-}
+// ## Closing months
 
 pub fn Account.close(self, month: Str) -> Reply {
   analyst().post(@path("statements"), json.object().put("month", month).finish())
@@ -245,10 +233,7 @@ pub fn Account.close_for_totals(self, months: [Str]) -> Text {
   months.map(month => @close(month).json_at("total")).join(" ")
 }
 
-// Returns some of a reply's fields, with spaces between them.
-pub fn fields(reply: Reply, paths: [Str]) -> Text {
-  paths.map(path => reply.json_at(path)).join(" ")
-}
+// ## Queries and decisions
 
 pub fn Account.ask(self, order: Str) -> Reply {
   @client.post(@path("queries"), json.object().put("order_id", order).finish())
@@ -270,6 +255,22 @@ pub fn Account.credit(self, order: Str, id: Str) -> Reply {
   decide(order, decision(id, "credit", @id))
 }
 
+// Describes a publisher's list of decisions, as in "declined removed".
+pub fn Account.effects(self) -> Text { listed(@client, @path("decisions"), "effect").join(" ") }
+
+// ## Reading replies
+
+// Returns the code of a reply that has to be a 409.
+pub fn conflict(reply: Reply) -> Text {
+  expect reply.status() == 409
+  reply.text_at("code")
+}
+
+// Returns some of a reply's fields, with spaces between them.
+pub fn fields(reply: Reply, paths: [Str]) -> Text {
+  paths.map(path => reply.json_at(path)).join(" ")
+}
+
 // Reads a whole list, `limit` items at a time, and returns one field of each.
 pub fn listed(client: TestClient, path: Str, field: Str, limit: Int = 2) -> List<Text> {
   var found = List<Text>(), after = ""
@@ -280,8 +281,21 @@ pub fn listed(client: TestClient, path: Str, field: Str, limit: Int = 2) -> List
   }
 }
 
-// Describes a publisher's list of decisions, as in "declined removed".
-pub fn Account.effects(self) -> Text { listed(@client, @path("decisions"), "effect").join(" ") }
+// Describes the order in a reply, as in "2 a shipped 2027-02-05, 1 a canceled". A date is when
+// those units are payable.
+pub fn units_of(reply: Reply) -> Text {
+  expect reply.status() is 200 | 201
+  json.parse(reply.body)
+    .at("units")
+    .items()
+    .map(group => {
+      summary = "{group.at("quantity").int()} {group.at("line").text()} {group.at("state").text()}"
+      if group.at("payable_at").opt_text() is some(at) { "{summary} {at[..10]}" } else { summary }
+    })
+    .join(", ")
+}
+
+// ## The database
 
 // Sends a statement of the test's own to the server's database.
 pub fn tamper(statement: sql.Statement) {
@@ -294,5 +308,7 @@ pub fn expect_refused(rule: Str, statement: sql.Statement) {
   tamper(statement) catch e { why = "{e.detail()}" }
   expect why.contains(rule)
 }
+
+// ## Random choices
 
 pub fn one_of<T: Copy>(choices: [T], edit rng: Rng) -> T { copy choices[rng.below(choices.size)] }
