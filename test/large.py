@@ -17,6 +17,8 @@ ADMIN = "a token for this script only"
 ORDERS = int(os.environ.get("ORDERS", 4))
 PRICE = 10_000_000
 LINES = [f"{n:0100}" for n in range(1000)]
+SKU = "s" * 200
+TEN_PERCENT = [{"from": 0, "rate": 0.1}]
 slowest = {}
 
 
@@ -47,63 +49,80 @@ def wait_until_up():
     raise AssertionError("the server didn't start")
 
 
-def report(order, kind, day, item):
-    body = {"id": day, "at": f"{day}T12:00:00Z", "items": [item(line) for line in LINES]}
+def add_publisher(name, tiers):
+    publisher = call("POST", "/accounts", {"name": name, "role": "publisher"})["id"]
+    call("PUT", f"/publishers/{publisher}/terms/2024-01", {"tiers": tiers})
+    return publisher, f"/publishers/{publisher}"
+
+
+def own_line(line):
+    return line
+
+
+def first_line(_):
+    """As a `line_of`, this puts all of an order's units on one line."""
+    return LINES[0]
+
+
+def place(order, publisher=None, line_of=own_line):
+    counts = Counter(map(line_of, LINES))
+    lines = [{"id": id, "sku": SKU, "quantity": 10 * n, "price": PRICE} for id, n in counts.items()]
+    placed = {"id": order, "publisher_id": publisher, "placed_at": "2024-01-05T12:00:00Z"}
+    call("POST", "/orders", {**placed, "lines": lines}, "order")
+
+
+def items(quantity, line_of=own_line, **fields):
+    """Returns an item for each of LINES."""
+    return [{"line": line_of(line), "quantity": quantity, **fields} for line in LINES]
+
+
+def new_line(prefix):
+    """Returns the `line_of` for the replacements whose ids have this prefix."""
+    return lambda line: prefix + line[1:]
+
+
+def exchanged(quantity, prefix, price, line_of=own_line):
+    return [
+        {**item, "replacement": {"line": new_line(prefix)(line), "sku": SKU, "price": price}}
+        for line, item in zip(LINES, items(quantity, line_of))
+    ]
+
+
+def report(order, kind, day, reported, id=None):
+    body = {"id": id or day, "at": f"{day}T12:00:00Z", "items": reported}
     call("POST", f"/orders/{order}/{kind}", body, kind)
 
 
 def sell(publisher, order):
-    lines = [{"id": line, "sku": "s" * 200, "quantity": 10, "price": PRICE} for line in LINES]
-    placed = {"id": order, "publisher_id": publisher, "placed_at": "2024-01-05T12:00:00Z"}
-    call("POST", "/orders", {**placed, "lines": lines}, "order")
-    report(order, "cancellations", "2024-01-06", lambda line: {"line": line, "quantity": 1})
-    report(order, "shipments", "2024-01-06", lambda line: {"line": line, "quantity": 9})
+    place(order, publisher)
+    report(order, "cancellations", "2024-01-06", items(1))
+    report(order, "shipments", "2024-01-06", items(9))
 
 
 def take_back(order):
-    report(order, "returns", "2024-03-01", lambda line: {"line": line, "quantity": 4})
-    report(order, "exchanges", "2024-03-02", lambda line: {
-        "line": line,
-        "quantity": 1,
-        "replacement": {"line": "x" + line[1:], "sku": "s" * 200, "price": PRICE},
-    })
+    report(order, "returns", "2024-03-01", items(4))
+    report(order, "exchanges", "2024-03-02", exchanged(1, "x", PRICE))
 
 
 def return_what_was_guessed():
     """The last return names the shipment that the first was matched to, on every line."""
-    lines = [{"id": line, "sku": "s", "quantity": 10, "price": PRICE} for line in LINES]
-    call("POST", "/orders", {"id": "guessed", "placed_at": "2024-01-05T12:00:00Z", "lines": lines})
+    place("guessed")
     for day in ["2024-01-06", "2024-01-07"]:
-        report("guessed", "shipments", day, lambda line: {"line": line, "quantity": 5})
-    report("guessed", "returns", "2024-01-08", lambda line: {"line": line, "quantity": 5})
-    named = {"quantity": 5, "shipment": "2024-01-07"}
-    report("guessed", "returns", "2024-01-09", lambda line: {"line": line, **named})
+        report("guessed", "shipments", day, items(5))
+    report("guessed", "returns", "2024-01-08", items(5))
+    report("guessed", "returns", "2024-01-09", items(5, shipment="2024-01-07"))
     assert {group["state"] for group in call("GET", "/orders/guessed")["units"]} == {"returned"}
-
-
-def place_unreferred(order, line_of):
-    counts = Counter(line_of(line) for line in LINES)
-    lines = [{"id": id, "sku": "s", "quantity": 10 * n, "price": PRICE} for id, n in counts.items()]
-    call("POST", "/orders", {"id": order, "placed_at": "2024-01-05T12:00:00Z", "lines": lines})
 
 
 def exchange_what_was_guessed(order, line_of):
     """The exchange arrives last, after a return that has its units and its replacements' shipment."""
-    place_unreferred(order, line_of)
-
-    def five(line):
-        return {"line": line_of(line), "quantity": 5}
-
-    report(order, "shipments", "2024-01-06", five)
-    report(order, "returns", "2024-01-25", five)
-    for id, half in [("s2", LINES[:500]), ("s3", LINES[500:])]:
-        items = [*map(five, half), *({"line": "x" + line[1:], "quantity": 5} for line in half)]
-        body = {"id": id, "at": "2024-01-20T12:00:00Z", "items": items}
-        call("POST", f"/orders/{order}/shipments", body, "shipments")
-    report(order, "exchanges", "2024-01-10", lambda line: {
-        **five(line),
-        "replacement": {"line": "x" + line[1:], "sku": "s" * 200, "price": 0},
-    })
+    place(order, line_of=line_of)
+    report(order, "shipments", "2024-01-06", items(5, line_of))
+    report(order, "returns", "2024-01-25", items(5, line_of))
+    for id, half in [("s2", slice(500)), ("s3", slice(500, None))]:
+        boxed = items(5, line_of)[half] + items(5, new_line("x"))[half]
+        report(order, "shipments", "2024-01-20", boxed, id)
+    report(order, "exchanges", "2024-01-10", exchanged(5, "x", 0, line_of))
     units = call("GET", f"/orders/{order}")["units"]
     assert {(group["state"], group["value"]) for group in units} == {("returned", 0), ("shipped", PRICE)}
     assert sum(group["quantity"] for group in units if group["state"] == "shipped") == 5_000
@@ -111,19 +130,12 @@ def exchange_what_was_guessed(order, line_of):
 
 def doubt_what_was_exchanged(order, line_of):
     """The return shows that the exchange, which arrived ahead of its shipment, was inside its window."""
-    place_unreferred(order, line_of)
-
-    def five(line):
-        return {"line": line_of(line), "quantity": 5}
-
-    report(order, "shipments", "2024-01-06", five)
-    report(order, "exchanges", "2024-02-15", lambda line: {
-        **five(line),
-        "replacement": {"line": "x" + line[1:], "sku": "s" * 200, "price": PRICE},
-    })
-    report(order, "shipments", "2024-02-16", lambda line: {"line": "x" + line[1:], "quantity": 2})
-    report(order, "shipments", "2024-02-10", five)
-    report(order, "returns", "2024-02-20", lambda line: {**five(line), "shipment": "2024-01-06"})
+    place(order, line_of=line_of)
+    report(order, "shipments", "2024-01-06", items(5, line_of))
+    report(order, "exchanges", "2024-02-15", exchanged(5, "x", PRICE, line_of))
+    report(order, "shipments", "2024-02-16", items(2, new_line("x")))
+    report(order, "shipments", "2024-02-10", items(5, line_of))
+    report(order, "returns", "2024-02-20", items(5, line_of, shipment="2024-01-06"))
     units = call("GET", f"/orders/{order}")["units"]
     assert {(group["state"], group.get("payable_at")) for group in units} == {
         ("returned", None),
@@ -156,25 +168,16 @@ def close(books, month):
 
 
 def lose_for_every_cause(order):
-    def swap(prefix, quantity, price):
-        return lambda line: {
-            "line": line,
-            "quantity": quantity,
-            "replacement": {"line": prefix + line[1:], "sku": "s", "price": price},
-        }
-
-    report(order, "exchanges", "2024-01-20", swap("p", 3, PRICE))
-    report(order, "exchanges", "2024-03-01", swap("d", 3, 1))
-    report(order, "exchanges", "2024-03-02", swap("c", 2, PRICE))
-    report(order, "cancellations", "2024-03-03", lambda line: {"line": "c" + line[1:], "quantity": 2})
-    report(order, "returns", "2024-03-04", lambda line: {"line": line, "quantity": 1})
+    report(order, "exchanges", "2024-01-20", exchanged(3, "p", PRICE))
+    report(order, "exchanges", "2024-03-01", exchanged(3, "d", 1))
+    report(order, "exchanges", "2024-03-02", exchanged(2, "c", PRICE))
+    report(order, "cancellations", "2024-03-03", items(2, new_line("c")))
+    report(order, "returns", "2024-03-04", items(1))
 
 
 def recover_for_every_cause():
     """Each line has all four of the causes that one recovery can have together."""
-    publisher = call("POST", "/accounts", {"name": "unlucky", "role": "publisher"})["id"]
-    books = f"/publishers/{publisher}"
-    call("PUT", f"{books}/terms/2024-01", {"tiers": [{"from": 0, "rate": 0.1}]})
+    publisher, books = add_publisher("unlucky", TEN_PERCENT)
     orders = [f"unlucky-{n}" for n in range(ORDERS)]
     with ThreadPoolExecutor(4) as pool:
         list(pool.map(lambda order: sell(publisher, order), orders))
@@ -193,9 +196,8 @@ def recover_for_every_cause():
 
 def move_what_was_paid_for(publisher, orders, stated):
     """Each order leaves and comes back. It then goes to another publisher, and is declined."""
-    other = call("POST", "/accounts", {"name": "other", "role": "publisher"})["id"]
-    books, other_books = f"/publishers/{publisher}", f"/publishers/{other}"
-    call("PUT", f"{other_books}/terms/2024-01", {"tiers": [{"from": 0, "rate": 0.1}]})
+    books = f"/publishers/{publisher}"
+    other, other_books = add_publisher("other", TEN_PERCENT)
 
     def decide_all(id, **action):
         body = {"id": id * 100, "reason": "\N{MANS SHOE}" * 2000, **action}
@@ -218,11 +220,9 @@ def move_what_was_paid_for(publisher, orders, stated):
 
 
 def main():
-    publisher = call("POST", "/accounts", {"name": "big", "role": "publisher"})["id"]
-    books = f"/publishers/{publisher}"
     shipped, kept = ORDERS * 9_000 * PRICE, ORDERS * 5_000 * PRICE
     tiers = [{"from": 0, "rate": 0.05}, {"from": shipped, "rate": 0.1}]
-    call("PUT", f"{books}/terms/2024-01", {"tiers": tiers})
+    publisher, books = add_publisher("big", tiers)
 
     orders = [f"order-{n}" for n in range(ORDERS)]
     with ThreadPoolExecutor(4) as pool:
@@ -243,10 +243,10 @@ def main():
     move_what_was_paid_for(publisher, orders, stated)
     recover_for_every_cause()
     return_what_was_guessed()
-    exchange_what_was_guessed("many-lines", lambda line: line)
-    exchange_what_was_guessed("one-line", lambda _: LINES[0])
-    doubt_what_was_exchanged("many-in-doubt", lambda line: line)
-    doubt_what_was_exchanged("one-in-doubt", lambda _: LINES[0])
+    exchange_what_was_guessed("many-lines", own_line)
+    exchange_what_was_guessed("one-line", first_line)
+    doubt_what_was_exchanged("many-in-doubt", own_line)
+    doubt_what_was_exchanged("one-in-doubt", first_line)
     for name, seconds in slowest.items():
         print(f"{name}: {seconds:.2f} s")
 
