@@ -1,14 +1,8 @@
 // A report that names no shipment is matched to units by a guess, and a later return or exchange
 // may need one of those. It then takes a unit that the earlier report could have meant instead.
 // That puts the guesses for earlier exchanges in doubt, so their units may have to wait again.
+import ./history { CameBack, History, Sent }
 import ./units { Movement, Unit }
-
-// One item of a report. It's units that went out in `shipment`, or that came back, in which case
-// the shop may not have said from which. Only an exchange's has a `new_line`.
-pub data Trip { line: Text, quantity: Int, shipment: Text?, at: Moment, new_line: Text? }
-
-// All that's been reported about an order, including the report that's being matched.
-pub data History { sent: List<Trip> = [], came_back: List<Trip> = [] }
 
 // The units that a report changes. It has `moved` its own, and `reopened` others.
 pub data Changed { moved: List<Unit>, reopened: List<Unit> }
@@ -18,16 +12,16 @@ pub fn Changed.new(take moved: List<Unit>) -> Changed { Changed { moved, reopene
 // Returns the units that a return or an exchange changes, or none if the reports can't all be true.
 pub fn taken_back(
   before: [Unit],
-  history: History,
+  reported: History,
   movements: [Movement],
   at: Moment,
   window: Duration,
 ) -> Changed? {
   still_out = before.filter(unit => unit.state is :shipped).group_by(unit => unit.line)
-  sent = history.sent.group_by(trip => trip.line)
-  came_back = history.came_back.group_by(trip => trip.line)
+  sent = reported.sent.group_by(item => item.line)
+  came_back = reported.came_back.group_by(item => item.line)
 
-  var stand_ins = List<Movement>(), in_doubt = List<Trip>()
+  var stand_ins = List<Movement>(), in_doubt = List<CameBack>()
   for line, items in movements.group_by(movement => movement.line) {
     var parcels = parcels_of(try still_out.get(line), try sent.get(line))
     if not account_for(came_back[line], edit parcels) { return none }
@@ -36,7 +30,7 @@ pub fn taken_back(
     }
 
     stand_ins.append(share_out(parcels.filter(parcel => parcel.owed > 0), items))
-    in_doubt.append(came_back[line].filter(trip => trip.is_in_doubt(parcels, window)))
+    in_doubt.append(came_back[line].filter(item => is_in_doubt(item, parcels, window)))
   }
 
   moved = units.moved(before, stand_ins, at) catch _ { panic("each stand-in is still out") }
@@ -46,15 +40,15 @@ pub fn taken_back(
 }
 
 // Returns the lines that these items were exchanged for, and those that replaced them in turn.
-fn replacement_lines(items: [Trip], came_back: Map<Text, List<Trip>>) -> Set<Text> {
-  var found = Set<Text>(), waiting = items.filter_map(trip => trip.new_line)
+fn replacement_lines(items: [CameBack], came_back: Map<Text, List<CameBack>>) -> Set<Text> {
+  var found = Set<Text>(), waiting = items.filter_map(item => item.new_line)
   while waiting.pop() is some(line) {
     // The report that's being matched may reuse a line's id, and hasn't been refused for it yet.
     if found.has(line) { continue }
 
     found.add(line)
     if came_back.get(line) is some(later) {
-      waiting.append(later.filter_map(trip => trip.new_line))
+      waiting.append(later.filter_map(item => item.new_line))
     }
   }
 
@@ -97,43 +91,43 @@ data Parcel {
 }
 
 // They're in the order that units are taken, with the last to be shipped first.
-fn parcels_of(still_out: [Unit], sent: [Trip]) -> List<Parcel> {
+fn parcels_of(still_out: [Unit], sent: [Sent]) -> List<Parcel> {
   var parcels = Map<Text?, Parcel>()
   for shipment, alike in still_out.group_by(unit => unit.shipment) {
     parcels[shipment] = Parcel { shipment, at: alike[0].since, out: alike.size, back: -alike.size }
   }
 
-  for trip in sent {
+  for item in sent {
     edit parcel =
-      parcels.get_or_insert(trip.shipment, Parcel { shipment: trip.shipment, at: trip.at })
-    parcel.back += trip.quantity
+      parcels.get_or_insert(item.shipment, Parcel { shipment: item.shipment, at: item.at })
+    parcel.back += item.quantity
   }
 
   parcels.values().sorted_by(parcel => Moment.epoch() - parcel.at)
 }
 
-fn Trip.may_be_from(self, parcel: Parcel) -> Bool {
-  parcel.at <= @at and (@shipment is none or @shipment == parcel.shipment)
+fn Parcel.may_have_had(self, item: CameBack) -> Bool {
+  @at <= item.at and (item.shipment is none or item.shipment == @shipment)
 }
 
-// Whether its units were a guess, and it may have meant some that were inside their window.
-fn Trip.is_in_doubt(self, parcels: [Parcel], window: Duration) -> Bool {
-  @shipment is none and parcels.any(parcel => parcel.at <= @at < parcel.at + window)
+// Whether an item's units were a guess, and it may have meant some that were inside their window.
+fn is_in_doubt(item: CameBack, parcels: [Parcel], window: Duration) -> Bool {
+  item.shipment is none and parcels.any(parcel => parcel.at <= item.at < parcel.at + window)
 }
 
 // Matches each report to units that are already back, and then to ones that are still out. Those
 // with the least choice go first, so none takes what only another could use.
-fn account_for(came_back: [Trip], edit parcels: List<Parcel>) -> Bool {
-  for trip in came_back.sorted_by(each => (each.shipment is none, each.at)) {
-    var left = trip.quantity
+fn account_for(came_back: [CameBack], edit parcels: List<Parcel>) -> Bool {
+  for item in came_back.sorted_by(each => (each.shipment is none, each.at)) {
+    var left = item.quantity
     for edit parcel in parcels {
-      taken = if trip.may_be_from(parcel) { min(left, parcel.back) } else { 0 }
+      taken = if parcel.may_have_had(item) { min(left, parcel.back) } else { 0 }
       parcel.back -= taken
       left -= taken
     }
 
     for edit parcel in parcels {
-      taken = if trip.may_be_from(parcel) { min(left, parcel.out - parcel.owed) } else { 0 }
+      taken = if parcel.may_have_had(item) { min(left, parcel.out - parcel.owed) } else { 0 }
       parcel.owed += taken
       left -= taken
     }

@@ -51,6 +51,7 @@ fn Unit.is_payable(self, at: Moment) -> Bool { @payable_at is some(from) and fro
 pub data Shipment { id: Text, window: Duration }
 pub data Replacement { line: Text, price: Price }
 
+// A return is called `refund`, because `return` is a keyword.
 pub type Change = ship(Shipment) | cancel | refund | exchange(Replacement)
 
 pub table Change.needs(self) -> State {
