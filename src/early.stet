@@ -21,15 +21,21 @@ pub fn ship_known_lines(
   units.moved(before, known, at) catch units.TooFew(_) { return none }
 }
 
-// Returns an exchange's units, once they've gone out in any shipments that were taken ahead of it.
-// It's none if those can't be true along with the exchange.
-pub fn ship_replacements(exchanged: [Unit], reported: History, window: Duration) -> List<Unit>? {
-  var by_line = exchanged.group_by(unit => unit.line)
+// Returns the units that an exchange has `changed`, once those on its `new_lines` have gone out in
+// any shipments that were taken ahead of it. It's none if those can't be true along with it.
+pub fn ship_replacements(
+  changed: [Unit],
+  reported: History,
+  new_lines: Set<Text>,
+  window: Duration,
+) -> List<Unit>? {
+  var by_line = changed.group_by(unit => unit.line)
   for item in reported.sent {
-    edit line = by_line.get(item.line) else continue
+    if not new_lines.has(item.line) { continue }
+
     shipment = Shipment { id: item.shipment, window }
     movement = Movement { line: item.line, quantity: item.quantity, change: :ship(shipment) }
-    if not units.move(edit line, movement, item.at) { return none }
+    if not units.move(edit by_line[item.line], movement, item.at) { return none }
   }
 
   by_line.values().flat_map(line => line)

@@ -4,19 +4,15 @@
 import ./history { CameBack, History, Sent }
 import ./units { Movement, Unit }
 
-// The units that a report changes. It has `moved` its own, and `reopened` others.
-pub data Changed { moved: List<Unit>, reopened: List<Unit> }
-
-pub fn Changed.new(take moved: List<Unit>) -> Changed { Changed { moved, reopened: [] } }
-
-// Returns the units that a return or an exchange changes, or none if the reports can't all be true.
+// Returns the units that a return or an exchange changes, including those of the earlier exchanges
+// that it puts in doubt. It's none if the reports can't all be true.
 pub fn taken_back(
   before: [Unit],
   reported: History,
   movements: [Movement],
   at: Moment,
   window: Duration,
-) -> Changed? {
+) -> List<Unit>? {
   still_out = before.filter(unit => unit.state is :shipped).group_by(unit => unit.line)
   sent = reported.sent.group_by(item => item.line)
   came_back = reported.came_back.group_by(item => item.line)
@@ -36,7 +32,7 @@ pub fn taken_back(
   moved = units.moved(before, stand_ins, at) catch _ { panic("each stand-in is still out") }
   (taken, lines) = (Set.of(moved.map(unit => unit.number)), replacement_lines(in_doubt, came_back))
   doubted = before.filter(unit => lines.has(unit.line) and not taken.has(unit.number))
-  Changed { moved, reopened: doubted.map(unit => unit.reopened(window)) }
+  moved + doubted.map(unit => unit.reopened(window))
 }
 
 // Returns the lines that these items were exchanged for, and those that replaced them in turn.
