@@ -81,25 +81,30 @@ fn share_out(take parcels: List<Parcel>, take items: List<Movement>) -> List<Mov
 data Parcel {
   shipment: Text?,
   at: Moment,
-  out: Int = 0,   // with the customer
-  back: Int = 0,  // that have come back, and that no report has been matched to yet
-  owed: Int = 0,  // of those that are out, how many the reports need
+  sent: Int = 0,
+  out: Int = 0,      // still with the customer
+  matched: Int = 0,  // of those that are back, how many the reports have been matched to
+  owed: Int = 0,     // of those that are out, how many the reports need
 }
 
-// They're in the order that units are taken, with the last to be shipped first.
+fn Parcel.unmatched_back(self) -> Int { @sent - @out - @matched }
+
+// They're in the order that units are taken. The last to be shipped is first, and those that tie go
+// by their first unit that's still out.
 fn parcels_of(still_out: [Unit], sent: [Sent]) -> List<Parcel> {
-  var parcels = Map<Text?, Parcel>()
+  var by_shipment = Map<Text?, Parcel>()
   for shipment, alike in still_out.group_by(unit => unit.shipment) {
-    parcels[shipment] = Parcel { shipment, at: alike[0].since, out: alike.size, back: -alike.size }
+    by_shipment[shipment] = Parcel { shipment, at: alike[0].since, out: alike.size }
   }
 
   for item in sent {
-    edit parcel =
-      parcels.get_or_insert(item.shipment, Parcel { shipment: item.shipment, at: item.at })
-    parcel.back += item.quantity
+    all_back = Parcel { shipment: item.shipment, at: item.at }
+    by_shipment.get_or_insert(item.shipment, all_back).sent += item.quantity
   }
 
-  parcels.values().sorted_by(parcel => Moment.epoch() - parcel.at)
+  var parcels = by_shipment.values()
+  parcels.sort_with((a, b) => a.at > b.at)
+  parcels
 }
 
 fn Parcel.may_have_had(self, item: CameBack) -> Bool {
@@ -117,8 +122,8 @@ fn account_for(came_back: [CameBack], edit parcels: List<Parcel>) -> Bool {
   for item in came_back.sorted_by(each => (each.shipment is none, each.at)) {
     var left = item.quantity
     for edit parcel in parcels {
-      taken = if parcel.may_have_had(item) { min(left, parcel.back) } else { 0 }
-      parcel.back -= taken
+      taken = if parcel.may_have_had(item) { min(left, parcel.unmatched_back()) } else { 0 }
+      parcel.matched += taken
       left -= taken
     }
 
