@@ -13,7 +13,7 @@ import ./audit
 import ./causes { Cause }
 import ./earnings { Earned, payable_value }
 import ./rates { Money }
-import ./settlement { Kind, LineChange, Loss, LostPart, Standing }
+import ./settlement { Kind, LineChange, Loss, LostPart, Settlement, Standing }
 import ./statements { NumberedEntry, Statement, StatementView }
 import ./terms { Terms }
 
@@ -45,16 +45,8 @@ fn close(editable: EditableBooks, edit tx: Tx, closing: Closing) -> Created<Stat
   last = statements.latest(edit tx, books)
   check_can_close(month, history, last?.month, now)
 
-  cutoff = earnings.end_of(month)
-  draft = draw_up(edit tx, books, history, cutoff)
-  statement = draft.statement(month, now, last)
-  save(edit tx, editable, statement, draft)
-  tx.execute("""
-    update {access.editable_units(editable)} set stated = {payable_value(cutoff)}
-    where stated <> {payable_value(cutoff)}
-    """)
-  tx.execute("delete from {access.editable_lost_units(editable)}")
-
+  draft = draw_up(edit tx, books, history, cutoff: earnings.end_of(month))
+  save(edit tx, editable, draft.statement(month, now, last), draft)
   audit.check(edit tx, books, month)
   Created(statements.show_statement(books, edit tx, month))
 }
@@ -95,12 +87,36 @@ fn check_can_close(month: YearMonth, history: [Terms], last_closed: YearMonth?, 
 
 // ## Drawing it up
 
-data Draft { entries: List<NumberedEntry> = [], sale_months: List<Earned> = [] }
+// It covers the windows that ended before `cutoff`.
+data Draft { cutoff: Moment, entries: List<NumberedEntry> = [], sale_months: List<Earned> = [] }
+
+fn draw_up(edit tx: Tx, books: Books, history: [Terms], cutoff: Moment) -> Draft {
+  var draft = Draft { cutoff }
+  for sale_month, changes in find_changes(edit tx, books, cutoff) {
+    tiers = terms.tiers_in(history, sale_month)
+    stated = standing_of(edit tx, books, sale_month)
+    draft.add(sale_month, settlement.settle(tiers, stated, changes.lost, changes.gained))
+  }
+
+  draft
+}
+
+fn Draft.add(edit self, sale_month: YearMonth, settled: Settlement) {
+  Standing { volume, rate } = settled.standing
+  @sale_months.push(Earned { sale_month, volume, rate, commission: settled.standing.commission() })
+  for entry in settled.entries {
+    @entries.push(NumberedEntry { number: @entries.size + 1, sale_month, entry })
+  }
+}
+
+// What the lines of one month of sales have lost and gained since the last statement.
+data Changes { lost: List<Loss> = [], gained: List<LineChange> = [] }
 
 // What a line has gained, or what it has lost for one cause.
 data Difference is Row { month: YearMonth, is_gain: Bool, cause: Cause?, change: LineChange }
 
-fn draw_up(edit tx: Tx, books: Books, history: [Terms], cutoff: Moment) -> Draft {
+fn find_changes(edit tx: Tx, books: Books, cutoff: Moment) -> Map<YearMonth, Changes> {
+  // The `order by` sets the order of the entries, and brings together the causes of a line's loss.
   differences = tx.all<Difference>("""
     select month, gain > 0 as is_gain, order_id, ordered_line as line, cause,
       count(*) as quantity, abs(sum(gain)) as volume
@@ -117,41 +133,30 @@ fn draw_up(edit tx: Tx, books: Books, history: [Terms], cutoff: Moment) -> Draft
     order by month, is_gain, order_id, ordered_line
     """)
 
-  var draft = Draft {}
-  for of_month in differences.chunks_by(each => each.month) {
-    sale_month = of_month[0].month
-    losses = of_month.count(each => not each.is_gain)
-    settled = settlement.settle(
-      terms.tiers_in(history, sale_month),
-      standing_of(edit tx, books, sale_month),
-      lost: losses_by_line(of_month[..losses]),
-      gained: of_month[losses..].map(each => each.change),
-    )
+  var by_month = Map<YearMonth, Changes>()
+  by_line =
+    differences.chunks_by(each => (each.is_gain, each.change.order_id[..], each.change.line[..]))
+  for of_line in by_line {
+    first = of_line[0]
+    edit changes = by_month.get_or_insert(first.month, Changes {})
 
-    Standing { volume, rate } = settled.standing
-    draft.sale_months.push(Earned {
-      sale_month,
-      volume,
-      rate,
-      commission: settled.standing.commission(),
-    })
-
-    for entry in settled.entries {
-      draft.entries.push(NumberedEntry { number: draft.entries.size + 1, sale_month, entry })
+    // A gain has no causes, so it's a single row.
+    if first.is_gain {
+      changes.gained.push(first.change)
+    } else {
+      changes.lost.push(loss_of(of_line))
     }
   }
 
-  draft
+  by_month
 }
 
-fn losses_by_line(differences: [Difference]) -> List<Loss> {
-  differences.chunks_by(each => (each.change.order_id[..], each.change.line[..])).map(of_line => {
-    parts = of_line.map(each => {
-      LostPart { cause: each.cause, quantity: each.change.quantity, volume: each.change.volume }
-    })
-
-    Loss.of(of_line[0].change.order_id, of_line[0].change.line, parts)
+fn loss_of(of_line: [Difference]) -> Loss {
+  parts = of_line.map(each => {
+    LostPart { cause: each.cause, quantity: each.change.quantity, volume: each.change.volume }
   })
+
+  Loss.of(of_line[0].change.order_id, of_line[0].change.line, parts)
 }
 
 fn standing_of(edit tx: Tx, books: Books, sale_month: YearMonth) -> Standing {
@@ -214,4 +219,11 @@ fn save(edit tx: Tx, editable: EditableBooks, statement: Statement, draft: Draft
   _ = tx.insert_all(access.new_standings(editable), standings)
   entries = draft.entries.map(entry => EntryRow { publisher_id, month, entry })
   _ = tx.insert_all(access.new_entries(editable), entries)
+
+  // The next statement starts from what this one has counted.
+  payable = payable_value(draft.cutoff)
+  tx.execute(
+    "update {access.editable_units(editable)} set stated = {payable} where stated <> {payable}"
+  )
+  tx.execute("delete from {access.editable_lost_units(editable)}")
 }
