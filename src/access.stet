@@ -31,7 +31,11 @@ pub fn Identity.as_publisher(self) -> Int? {
 pub type Analyst = Staff<Identity>
 
 // The shop's order system, or an analyst who reports something by hand.
-pub type Shop = verbs.HasRole<Identity, 1>
+pub type Shop = verbs.HasRole<Identity, shop_rank>
+
+// A type can only take a plain number, so the test keeps this in step with Role.
+const shop_rank = 1
+expect shop_rank == Int(Role.shop)
 
 // The first migration adds this account, which is an analyst's.
 pub const admin_id = 1
@@ -161,7 +165,9 @@ Orders is tables.Shared {
 
 pub fn orders(_: Shop) -> Table<Orders> { Orders.rows() }
 
-pub fn all_orders(_: Analyst) -> Table<Orders> { Orders.rows() }
+pub fn all_orders(_: Analyst) -> sql.Rows<Orders> { Orders.rows().read_only() }
+
+pub fn editable_orders(_: Analyst) -> Table<Orders> { Orders.rows() }
 
 pub fn referred_orders(books: Books) -> sql.Rows<Orders> {
   Orders.rows().where("publisher_id = {books.publisher}").read_only()

@@ -49,7 +49,7 @@ fn decide(analyst: Analyst, edit tx: Tx, id: Reference, decision: Decision) -> h
     fail error.with_field(refusal, "publisher_id")
   }
 
-  order = error.found(tx.find_for_update<Order>(access.all_orders(analyst), id))
+  order = error.found(tx.find_for_update<Order>(access.editable_orders(analyst), id))
   earlier = tx.one<Decision>(
     "select * from {access.decisions(analyst)} where order_id = {id} and id = {decision.id}"
   )

@@ -1,6 +1,9 @@
-// Changes whom an order earns for. A unit's `stated` is what that publisher's statements have
-// counted for it. When they lose the order, that's kept among their lost units, until their next
-// statement recovers it or they get the order back.
+// Saves what a decision does to an order, along with what statements have counted for it. A unit's
+// `stated` is what its publisher's statements have counted. When they lose the order, that's kept
+// among their lost units, until their next statement recovers it or they get the order back.
+//
+// The only other way that an order changes hands is queries.accept, which gives one its first
+// publisher.
 import server/db { Tx }
 import ./access { Analyst, EditableBooks }
 import ./orders { Order }
@@ -17,7 +20,7 @@ pub fn save(edit tx: Tx, analyst: Analyst, before: Order, after: Order) {
   }
 
   tx.must_change("""
-    update {access.all_orders(analyst)}
+    update {access.editable_orders(analyst)}
     set publisher_id = {after.publisher_id}, declined = {after.declined} where id = {before.id}
     """)
 

@@ -1,8 +1,12 @@
 // An API on Postgres that works out affiliates' commission, and issues their statements. Any number
 // of copies can share the database. NOTES.md has the rules that must always hold.
 //
-// The rules are pure functions, in rates, units, settlement and costs. access says who may reach
-// which rows, database has the tables, and the other modules have the routes.
+// - The routes are in the modules that `add_routes` names, and turns runs before any of them.
+// - The rules are pure functions, in rates, units, settlement and costs. rematch and early have
+//   those for a report that doesn't fit an order's units as they stand.
+// - history, handover, earnings, causes and audit have SQL that the routes call on.
+// - access says who may reach which rows, and database has the tables.
+// - inputs and report_bodies describe what callers send, and refusals what a failure sends back.
 
 import cores
 import keys

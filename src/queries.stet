@@ -1,4 +1,4 @@
-// A publisher asks about an order that they believe they referred, and an analyst decides. Asking
+// A publisher asks about an order that they believe they referred, and an analyst answers. Asking
 // tells them nothing about an order that isn't theirs, not even whether it exists.
 import clock
 import error
@@ -90,13 +90,13 @@ fn list_all(analyst: Analyst, edit tx: Tx, filter: Filter, paging: Paging) -> Pa
   list(edit tx, access.queries(analyst).read_only(), filter, paging)
 }
 
-data Decision is Json { answer: Note? = none }
+data NewAnswer is Json { answer: Note? = none }
 
 // The order then counts in the month that it was placed, along with all that has happened to it.
-fn accept(analyst: Analyst, edit tx: Tx, id: Int, decision: Decision) -> Query {
+fn accept(analyst: Analyst, edit tx: Tx, id: Int, new: NewAnswer) -> Query {
   query = lock_open(edit tx, analyst, id)
-  all_orders = access.all_orders(analyst)
-  order = tx.find_for_update<Order>(all_orders, query.order_id)
+  orders = access.editable_orders(analyst)
+  order = tx.find_for_update<Order>(orders, query.order_id)
     else fail error.conflict("The shop hasn't reported that order.", code: "unknown_order")
 
   if order.declined {
@@ -110,17 +110,20 @@ fn accept(analyst: Analyst, edit tx: Tx, id: Int, decision: Decision) -> Query {
     }
     none => {
       terms.check_covered(terms.history(edit tx, editable.books), order.month)
+
+      // This needs no handover. The order has never had a publisher, so no statement has counted
+      // it.
       tx.must_change(
-        "update {all_orders} set publisher_id = {query.publisher_id} where id = {order.id}"
+        "update {orders} set publisher_id = {query.publisher_id} where id = {order.id}"
       )
     }
   }
 
-  decide(edit tx, analyst, query, :accepted, decision)
+  save_answer(edit tx, analyst, query, :accepted, new)
 }
 
-fn reject(analyst: Analyst, edit tx: Tx, id: Int, decision: Decision) -> Query {
-  decide(edit tx, analyst, lock_open(edit tx, analyst, id), :rejected, decision)
+fn reject(analyst: Analyst, edit tx: Tx, id: Int, new: NewAnswer) -> Query {
+  save_answer(edit tx, analyst, lock_open(edit tx, analyst, id), :rejected, new)
 }
 
 fn lock_open(edit tx: Tx, analyst: Analyst, id: Int) -> Query {
@@ -132,16 +135,16 @@ fn lock_open(edit tx: Tx, analyst: Analyst, id: Int) -> Query {
   query
 }
 
-fn decide(
+fn save_answer(
   edit tx: Tx,
   analyst: Analyst,
   query: Query,
   status: Status,
-  decision: Decision,
+  new: NewAnswer,
 ) -> Query {
   row.required(tx.execute_one<Query>("""
     update {access.queries(analyst)}
-    set status = {status}, answer = {decision.answer}, answered_at = {Clock.now()}
+    set status = {status}, answer = {new.answer}, answered_at = {Clock.now()}
     where id = {query.id} returning *
     """))
 }
