@@ -1,23 +1,28 @@
 # Affiliate commission statements
 
-An HTTP service on Postgres that works out what a shop owes the publishers who refer its sales. The
-shop reports orders, shipments, cancellations, returns and exchanges. Each unit becomes payable once
-its return window has passed, at a rate that's set by the volume of the month it was ordered in.
-Analysts close a statement for each publisher each month, and whatever changes afterward is put
-right on the next one. They can also decline an order, or move it to another publisher. NOTES.md has
-the rules, and the choices made where the spec is silent.
+This HTTP service works out what an online shop owes the publishers who refer its sales, and keeps
+its data in Postgres. It pays commission only on what customers keep, and takes it back if a sale
+falls through later.
 
-## Running it
-It needs Postgres 14 or later. `stet release` builds the server into out/, and it then reads
-DATABASE_URL, ADMIN_TOKEN, HOST, PORT and HOSTS (the names that it answers to). To build it and
-serve a development database at http://127.0.0.1:8080:
+- [The shop](#for-the-shop) reports orders, shipments, cancellations, returns and exchanges.
+- [Analysts](#for-analysts) set each publisher's rates, and close a statement for them each month.
+- [Publishers](#for-publishers) read their statements, and ask about orders that are missing.
+- [Whoever runs the service](#for-whoever-runs-the-service) has settings and limits to know about.
 
-    export ADMIN_TOKEN=$(openssl rand -hex 16)
+The last section says [what is proved and what is only tested](#whats-proved-checked-and-tested).
+NOTES.md has the rules that must always hold, and the finer ones that aren't given here.
+
+## Trying it
+You need Stet, curl 7.82 or later, and Postgres 14 or later. This builds the service, starts a
+development database, and serves it at http://127.0.0.1:8080:
+
+    export ADMIN_TOKEN=a-token-just-for-trying-it
     stet run
 
-In another shell with the same ADMIN_TOKEN, add a publisher, sell five pairs of boots for them, and
-close a month. The statement has 100.00 due.
+In another shell, add a publisher, sell five pairs of boots for them, and close a month. The
+database has to be new, so that the publisher gets the id 2.
 
+    export ADMIN_TOKEN=a-token-just-for-trying-it
     api() { curl -s -H "Authorization: Bearer $ADMIN_TOKEN" "127.0.0.1:8080$@"; echo; }
     api /accounts --json '{"name": "Boot Blog", "role": "publisher"}'
     api /publishers/2/terms/2026-01 -X PUT --json '{"tiers": [{"from": 0, "rate": 0.05}, {"from": 1000, "rate": 0.10}]}'
@@ -26,99 +31,149 @@ close a month. The statement has 100.00 due.
     api /orders/1001/shipments --json '{"id": "s1", "at": "2026-01-06T10:00:00Z", "items": [{"line": "1", "quantity": 5}]}'
     api /publishers/2/statements --json '{"month": "2026-02"}'
 
-One pair comes back late. The next statement recovers its 20.00, and 40.00 more because January has
-dropped to 5%.
+The boots' return window ended in February, and January's sales reached the 10% tier, so the
+statement has `"due":100.00`. Now one pair comes back late:
 
     api /orders/1001/returns --json '{"id": "r1", "at": "2026-03-10T10:00:00Z", "items": [{"line": "1", "quantity": 1}]}'
     api /publishers/2/statements --json '{"month": "2026-03"}'
     api /publishers/2/statements/2026-03/entries
 
-**Stop every older copy before you upgrade.** One that's left running goes on serving by its own
-rules, and can close a wrong statement, which can never be changed.
+March's statement has `"total":-60.00`. It recovers that pair's 20.00, and 40.00 more because
+January has dropped to 5%.
 
-**After an upgrade from a build that let any analyst get another's token,** the first analyst should
-replace every other analyst's token. One that was taken under that build still works.
+## How commission is worked out
+A *unit* is one thing that was ordered, such as one pair of boots. Its return window starts when it
+ships, and it becomes *payable* when that ends. An exchange changes the product, but it's still the
+same unit.
 
-## Routes
+A sale counts in the month in which its order was placed, in UTC, however late it ships. A month's
+*volume* is the value of its units that are payable and haven't come back. So it rises as windows
+pass, and an order that never ships adds nothing. A publisher's *terms* give a rate for each tier of
+volume, and the tier that a month reaches sets the rate for all of that month.
+
+A closed statement never changes. Whatever happens afterward shows at once as a `correction` in the
+publisher's balance, and is put right on their next statement. If that recovers more than it
+releases, nothing is due. The publisher isn't billed, but the *debt* is set against later
+statements.
+
+## Calling the service
 Every route but `GET /healthz` takes a bearer token. An account is a `publisher`, the `shop` or an
-`analyst`, and an analyst can call everything. ADMIN_TOKEN is the first analyst's. A publisher can
-call those marked "publisher" under their own id. Lists take `limit` and `after`, and return `items`
+`analyst`, and an analyst can call every route. Lists take `limit` and `after`, and return `items`
 and `next`. A refusal is `{"error", "code"}`, with a `field` if one input didn't fit. Amounts have
-two places, and a rate of 0.05 is 5%.
+two places and are all in one currency, and a rate of 0.05 is 5%.
 
-| Route | Who | What it takes or gives |
-|-|-|-|
-| `POST`, `GET /accounts` | analyst | `{name, role}` |
-| `POST /accounts/:id/token` | analyst | A new token, which ends the last. Only the first analyst may get another analyst's. For the first analyst's own, change ADMIN_TOKEN instead |
-| `PUT /publishers/:id/terms/:month` | analyst | `{tiers: [{from, rate}]}`, for orders from that month on |
-| `POST /orders` | shop | `{id, publisher_id?, placed_at, return_days?, lines: [{id, sku, quantity, price}]}` |
-| `POST /orders/:id/shipments`, `/cancellations` | shop | `{id, at, items: [{line, quantity}]}` |
-| `POST /orders/:id/returns` | shop | The same, and an item may name its `shipment` |
-| `POST /orders/:id/exchanges` | shop | As a return, and each item has a `replacement: {line, sku, price}`. That's a new line, which ships like any other |
-| `GET /orders/:id` | shop | The order, with its present `publisher_id`, whether it's `declined`, and what has become of its units |
-| `POST /orders/:id/decisions` | analyst | `{id, action, publisher_id?, reason}`, to `decline` the order or `credit` it to that publisher |
-| `GET /orders/:id/decisions` | analyst | Each as it was sent, with `at`, `analyst_id` and `previous_publisher_id` |
-| `GET /publishers/:id/decisions` | publisher | `{order_id, at, effect, reason}` for each that touched them. The effect is `credited`, `declined` or `removed` |
-| `GET /publishers/:id/terms`, `/orders?month=`, `/orders/:order` | publisher | Their terms, and the orders credited to them |
-| `POST /publishers/:id/statements` | analyst | `{month}`, which it closes |
-| `GET /publishers/:id/statements`, `/:month`, `/:month/entries` | publisher | Totals, what's `due`, and each `release`, `recovery` and `rate_change`. A recovery has its `causes` |
-| `GET /publishers/:id/balance` | publisher | What's been `stated`, the same months `recalculated`, the `correction` to come, and what has `accrued` since |
-| `POST`, `GET /publishers/:id/queries` | publisher | `{order_id, note?}`, about a missing order |
-| `GET /queries?status=` | analyst | `open`, `accepted` or `rejected` |
-| `POST /queries/:id/accept`, `/reject` | analyst | `{answer?}` |
-| `GET /reports/cost?from=&to=&publisher_id=` | analyst | Sales, what fell through or was declined, earned and pending commission, and `true_cost`, in all, by month and by publisher. The total and each publisher also have a `debt` |
+## For the shop
+| Route | What it takes or gives |
+|-|-|
+| `POST /orders` | `{id, publisher_id?, placed_at, return_days?, lines: [{id, sku, quantity, price}]}` |
+| `POST /orders/:id/shipments`, `/cancellations` | `{id, at, items: [{line, quantity}]}` |
+| `POST /orders/:id/returns` | The same, and an item may name its `shipment` |
+| `POST /orders/:id/exchanges` | As a return, and each item has a `replacement: {line, sku, price}` |
+| `GET /orders/:id` | The order, with its present `publisher_id`, whether it's `declined`, and what has become of its units |
 
-An order can have 1,000 lines and 10,000 units, at up to 10,000,000.00 each. On four cores, closing
-a month of 500,000 lines took 30 s and 250 MB. Reports and decisions on that publisher's orders wait
-meanwhile, and 15 of them would hold up every other request, so close a very large month at a quiet
-time. Recovering as many lines, each for four causes, took 55 s and 720 MB.
+An order can have 1,000 lines and 10,000 units, at up to 10,000,000.00 each. A `price` is for one
+unit, and is what commission is paid on, so take off discounts and tax first. `return_days` can be
+from 0 to 3,650, and is 30 if you leave it out.
 
-**A close may use 2 GiB.** With line ids of 100 bytes, that's reached at roughly 3,000,000 released
-lines, or 1,400,000 that are each recovered for four causes. Past it, the close gets 500 and saves
-nothing, and that publisher's later months can't be closed either.
+It's safe to send an order or a report again, since a repeat gets 200 and changes nothing. A
+different one under the same id gets 409. A report that arrives ahead of one that it depends on may
+get 409 too, so send it again once that one has been taken. **A mistaken report can't be
+withdrawn.**
 
-**Analysts: check a publisher's terms before any close, even one at 0.00.** A closed month's terms
-can never be corrected, and go on setting the rate for its orders as they become payable.
+### Exchanges
+**Report a replacement as an exchange on the original order,** even if you give it an order number
+of its own. Sent as a new order, it's a new sale, and earns a second commission.
 
-**A publisher's requests run one at a time,** on each copy of the service, so that they can't hold up
-anyone else. One that has waited 20 s for its turn gets 429 `too_many_requests`, and changes nothing.
-If they send many hundreds at once, some get 503 `unavailable` instead. The shop and analysts aren't
-limited, even on a publisher's routes.
+Each item's replacement is a new line of the order, which ships like any other. It needs an id of
+its own, so two items that share one get 409 `line_id_taken`. A warranty replacement can be priced
+at 0.00, which leaves its unit counting for what it did just before.
 
+### Name the shipment in every return and exchange
+That avoids all of what follows. Without it, we have to guess which unit came back.
+
+A report's items are matched to units in the order that they're listed. One may need a unit that an
+earlier report or item with no `shipment` was matched to. The report is still taken, and it gets a
+*stand-in*, which is another unit that the earlier one could have meant. We then can't be sure of
+the return windows, which has two effects:
+
+- Every unit in an exchange that needed a stand-in counts as exchanged inside its window, however
+  late it was. It waits for its replacement to ship and for that window to pass, and whatever was
+  paid for it is recovered until then.
+- A return or an exchange that needed one puts earlier exchanges *in doubt*. That covers each
+  exchange item on its lines that named no shipment, if any shipment of that line reported so far
+  had gone out, and was inside its window, at that exchange's time. The item's units then wait for
+  their latest replacement to ship and for that window to pass, and are recovered until then.
+
+**Without such a report, the first match stands.** An exchange that arrives ahead of its unit's
+shipment can be matched to an older unit, and be paid for though its replacement never ships. Older
+builds put no exchange in doubt, and an order that one of them saved changes only when another such
+report arrives.
+
+## For analysts
+| Route | What it takes or gives |
+|-|-|
+| `POST`, `GET /accounts` | `{name, role}` |
+| `POST /accounts/:id/token` | A new token, which ends the last |
+| `PUT /publishers/:id/terms/:month` | `{tiers: [{from, rate}]}`, with up to 50 tiers, for orders from that month on |
+| `POST /publishers/:id/statements` | `{month}`, which it closes |
+| `POST /orders/:id/decisions` | `{id, action, publisher_id?, reason}`, to `decline` the order or `credit` it to that publisher |
+| `GET /orders/:id/decisions` | Each as it was sent, with `at`, `analyst_id` and `previous_publisher_id` |
+| `GET /queries?status=` | Publishers' queries that are `open`, `accepted` or `rejected` |
+| `POST /queries/:id/accept`, `/reject` | `{answer?}` |
+| `GET /reports/cost?from=&to=&publisher_id=` | Sales, what fell through or was declined, earned and pending commission, and `true_cost`, in all, by month and by publisher |
+
+### Tokens
+The *first analyst* is the one whose token is ADMIN_TOKEN, and to replace that you change the
+setting. Only they may get another analyst's token.
+
+Older builds let any analyst get another's token, and one that was taken that way still works.
+**After an upgrade from such a build, the first analyst should replace every other analyst's
+token.**
+
+### Closing a month
+Nothing closes by itself. You can close a publisher's month once it has ended, and their months
+close in order. Their first statement may be for any month that they had terms in, and covers all
+before it.
+
+**Check a publisher's terms before any close, even one at 0.00.** A closed month's terms can never
+be corrected, and go on setting the rate for its orders as they become payable.
+
+**Close a very large month at a quiet time,** for the reasons under [Large months](#large-months).
+
+### Declining or moving an order
 A declined order keeps its publisher, but earns nothing and adds nothing to their volume. A credited
 one earns on its new publisher's terms, in the month that it was placed. Whoever loses an order sees
 the correction in their balance at once, and their next statement recovers what they'd had for it.
 
-In the cost report, a publisher's `debt` is commission that we paid and haven't had back. It's the
-`debt_after` of their last statement, and isn't part of `true_cost`. `publisher_id` narrows debts,
-but `from` and `to` don't, so a publisher with a debt is listed even with no sales.
+**Both publishers read a decision's `reason`,** the one who loses the order and the one who gains
+it, and it can never be changed or deleted. Nothing else tells either who the other is, so don't
+name them in it.
 
-**Analysts: both publishers read a decision's `reason`,** the one who loses the order and the one who
-gains it, and it can never be changed or deleted. Nothing else tells either who the other is, so
-don't name them in it.
+### The cost report
+`true_cost` supposes that all that's pending will be kept. `commission_as_ordered` is what the same
+orders would have cost if nothing had fallen through.
 
-**The shop has to report a replacement as an exchange on the original order,** even if it gives it
-an order number of its own. Sent as a new order, it's a new sale, and earns a second commission. A
-warranty replacement can be priced at 0.00, which leaves its unit counting for what it did before.
+The total and each publisher also have a `debt`, which is commission that we paid and haven't had
+back. It's the `debt_after` of their last statement, and isn't part of `true_cost`. `publisher_id`
+narrows debts, but `from` and `to` don't, so a publisher with a debt is listed even with no sales.
 
-An exchange's items are matched to units in the order that they're listed. If one needs a unit that
-an earlier report or item with no `shipment` was matched to, the exchange is still taken, but we
-can't be sure of its units' windows. So every unit in it counts as exchanged inside its window,
-however late it was. It waits for its replacement to ship and for that window to pass, and whatever
-was paid for it is recovered until then.
+## For publishers
+You can call these routes under your own id.
 
-Such an exchange, or a return that's taken in the same way, also puts earlier exchanges in doubt.
-That covers each exchange item on its lines that named no shipment, if any shipment of that line
-reported so far had gone out, and was inside its window, at that exchange's time. The item's units
-then wait for their latest replacement to ship and for that window to pass, and are recovered until
-then.
+| Route | What it takes or gives |
+|-|-|
+| `GET /publishers/:id/terms`, `/orders?month=`, `/orders/:order` | Your terms, and the orders credited to you |
+| `GET /publishers/:id/statements`, `/:month`, `/:month/entries` | Totals, what's `due`, and each `release`, `recovery` and `rate_change` |
+| `GET /publishers/:id/balance` | What's been `stated`, the same months `recalculated`, the `correction` to come, and what has `accrued` since |
+| `GET /publishers/:id/decisions` | `{order_id, at, effect, reason}` for each decision that touched you. The effect is `credited`, `declined` or `removed` |
+| `POST`, `GET /publishers/:id/queries` | `{order_id, note?}`, about a missing order |
 
-**Without such a report, the first match stands.** An exchange that arrives ahead of its unit's
-shipment can be matched to an older unit, and be paid for though its replacement never ships. An
-order that was saved before this rule changes only when another such report arrives. Naming the
-`shipment` in every return and exchange avoids all of this.
+**Your requests run one at a time,** on each copy of the service, so that they can't hold up anyone
+else. One that has waited 20 s for its turn gets 429 `too_many_requests`, and changes nothing. If
+you send many hundreds at once, some get 503 `unavailable` instead. The shop and analysts aren't
+limited, even on these routes.
 
-## For publishers: why commission was recovered
+### Why commission was recovered
 A `recovery` on your statement takes back commission on one line of an order. Its `causes` say why:
 
     "causes": [{"cause": "returned", "quantity": 1, "volume": 100.00},
@@ -141,18 +196,44 @@ The causes are those that we knew of when the statement was closed, and they nev
 can't tell why a recovery was made, as on statements from before we recorded that, it has no
 `causes`. Releases and changes of rate never have any.
 
-## What's proved, checked and tested
-No proof covers the SQL. So for every rule that's proved, loading the right rows and saving the
-answer are only tested.
+## For whoever runs the service
+`stet release` builds the server into out/. It needs Postgres 14 or later, and any number of copies
+can share one database. It reads these settings:
 
-**Proved,** about the arithmetic:
+| Setting | What it is |
+|-|-|
+| DATABASE_URL | The database, which the server migrates as it starts |
+| ADMIN_TOKEN | The first analyst's token, of at least 16 bytes. `openssl rand -hex 16` makes one |
+| HOST, PORT | Where it listens, which is 127.0.0.1 and 8080 unless you set them |
+| HOSTS | The names that it answers to |
+
+### Upgrading
+**Stop every older copy before you upgrade.** One that's left running goes on serving by its own
+rules. It can close a wrong statement, which can never be changed, and which can make that
+publisher's next close fail. The first analyst may also have [tokens to replace](#tokens).
+
+### Large months
+On four cores, closing a month of 500,000 lines took 30 s and 250 MB. Recovering as many lines, each
+for four causes, took 55 s and 720 MB. Reports and decisions on that publisher's orders wait
+meanwhile, and 15 of them would hold up every other request until the close ends.
+
+**A close may use 2 GiB.** With line ids of 100 bytes, that's reached at roughly 3,000,000 released
+lines, or 1,400,000 that are each recovered for four causes. Past it, the close gets 500 and saves
+nothing, and that publisher's later months can't be closed either.
+
+## What's proved, checked and tested
+`stet prove` proves the rules below for every input, and `stet test --scripts` runs the tests. No
+proof covers the SQL. So for every rule that's proved, loading the right rows and saving the answer
+are only tested.
+
+### Proved about the arithmetic
 - A month earns the best rate that its volume has reached, to the nearest cent, and less volume
   never earns a higher rate or more commission.
 - A month uses the last terms to have begun by then, so terms for a later month never change its
   tiers.
 - Given the lines that a month has lost and gained, a statement's entries bring what was stated for
   it to exactly its fresh calculation. A recovery never pays, and a release never charges.
-  Each entry's own amount, and which line a release names, are only tested.
+  Each entry's own amount, and a release's order, line and quantity, are only tested.
 - Given what a line has lost, it gets one recovery, for all of those units and their volume. The
   recovery's causes add up to both, and are left out just if one isn't known. No other entry has
   causes. That they're the right causes, each with its own share and in order, is only tested.
@@ -166,16 +247,20 @@ answer are only tested.
   the true cost. Only payable and waiting sales count toward these. Finding those sales, keeping
   declined orders out of them, and adding up the report's totals are only tested.
 
-**Proved,** about an order's units, given a report's items:
+### Proved about an order's units
+These take a report's items as given.
+
 - A report that's taken changes exactly as many units as its items ask for in all. Each was on an
-  item's line, in the right state by that time, and in the item's shipment if it names one.
+  item's line, in the right state by that time, and in the item's shipment if it names one. That a
+  report whose items all fit is taken, and that each item gets its own share, are only tested.
 - Of the units that an item is matched against, it takes those shipped last, and it's refused only
   if too few fit. That it's matched against all of its line's units is only tested.
 - Only a shipment gives a unit a time to be payable, which is the end of the window that it's given.
   A unit that's returned or canceled counts for nothing, and is never moved again.
 - An exchange adds no unit, and a unit never counts for more than it was ordered at. One that's
   exchanged inside its window waits for its replacement, and one that's exchanged later keeps the
-  time when it became payable, unless it's a stand-in (below).
+  time when it became payable, unless it's a
+  [stand-in](#name-the-shipment-in-every-return-and-exchange).
 - A replacement is never payable sooner than the unit that it replaces would have been, given the
   same window for both. That needs the exchange to be matched to the unit that really came back, or
   to a stand-in. One that names no shipment can be matched to an older unit, as when the later
@@ -184,11 +269,10 @@ answer are only tested.
 - A replacement at 0.00 doesn't change what its unit counts for, and nor does shipping it. Only a
   return or a cancellation takes away all that a unit counts for.
 
-A return or an exchange may need a unit that an earlier report was matched to. It then takes a
-*stand-in*, which may be from another shipment or a later one (src/rematch.stet). The first two
-rules don't cover that choice, which is only tested. That it takes the right number on each line is
-checked on every call. An exchanged stand-in is proved to wait for its replacement, however late
-the exchange was. Which units count as stand-ins is only tested.
+A stand-in may be from another shipment, or a later one. The first two rules don't cover choosing it
+(src/rematch.stet), which is only tested. That a report takes the right number on each line is then
+checked on every call. An exchanged stand-in is proved to wait for its replacement, however late the
+exchange was. Which units count as stand-ins is only tested.
 
 The rules above are about a report's own units, and leave out those of the earlier exchanges that it
 puts in doubt. Each of those is proved to end up as if its last exchange had taken a stand-in,
@@ -198,7 +282,7 @@ Nor does the first rule cover a shipment that's taken ahead of an exchange, as N
 Holding its replacements, and shipping them when the exchange comes, are only tested
 (src/early.stet).
 
-**Proved,** about a decision:
+### Proved about a decision
 - A decline is refused just if the order has no publisher or is declined. Apart from the check of
   terms, a credit is refused just if the order is already that publisher's and isn't declined.
 - A decline keeps the order's publisher, and a credit makes it the named one's and lifts any
@@ -209,12 +293,12 @@ Holding its replacements, and shipping them when the exchange comes, are only te
 Choosing which decisions are in a publisher's list, and finding what each publisher has to give back
 (src/handover.stet), are only tested. The audit below checks the money at every close.
 
-**Proved,** about the order of calls:
+### Proved about the order of calls
 - A report loads and saves an order's units only after it has asked for the locks on that order and
   its publisher, in the same transaction.
 - A close succeeds only if the audit below has passed since its statement was saved.
 
-**Checked at run time:**
+### Checked as the service runs
 - Before a statement is committed, src/audit.stet works out each month of sales again in SQL, with
   its own cutoff, choice of terms, tiers and rounding, from the orders that are now the publisher's
   and aren't declined. The close is refused unless each month's entries add up to that. The audit
@@ -228,9 +312,12 @@ Choosing which decisions are in a publisher's list, and finding what each publis
 - It refuses to change or delete a decision. Once an order has a publisher, it refuses any update of
   it but the one that its last decision calls for.
 
-**Only tested:** all of the SQL, including which units are payable by a date and which lines have
-changed; reading a request into a report's items and window; repeats, races and interrupted closes;
-queries; the cost report's debts; a publisher's turns; who may get a token; and who may see what.
+### Only tested
+All of the SQL is only tested, including which units are payable by a date and which lines have
+changed. So are reading a request into a report's items and window, repeats, races, interrupted
+closes, queries, the cost report's debts, a publisher's turns, who may get a token, and who may see
+what. The tests in src/tests/ run the real server on Postgres, and include these:
+
 - Random seasons with two publishers, decisions, and reports that are late, early or repeated, are
   compared with a plain model at each step (src/tests/random/season.tests).
 - True stories of an order's units are reported in a random order, and every report has to be taken.
@@ -240,9 +327,9 @@ queries; the cost report's debts; a publisher's turns; who may get a token; and 
   one of them, all that the service would pay for after the last report has to be payable
   (src/tests/random/tellings.tests).
 - A close is raced with a read, a return, a change of terms, an accepted query and a second close,
-  and a return with a read and its own repeat, at each offset of one statement (src/tests/races.tests).
-  So is a decision, with either publisher's close, a return, a move the other way, an accepted query
-  and its own repeat.
+  and a return with a read and its own repeat, at each offset of one statement
+  (src/tests/races.tests). So is a decision, with either publisher's close, a return, a move the
+  other way, an accepted query and its own repeat.
 - Scenes are run with and without a secret, and the replies compared. None to a publisher depends
   on another's business, on whether an order that they query exists, or on who got an order that
   they lost and what became of it. None to the shop depends on what a publisher is paid. How long a

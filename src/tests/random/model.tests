@@ -1,6 +1,6 @@
-// A plain version of the rules, written from SPEC.md and NOTES.md. It calls none of the server's
-// code, and keeps nothing from one calculation to the next. Money is in cents, and a rate is in
-// hundredths of a percent.
+// A plain version of the rules, written from SPEC.md, README.md and NOTES.md. It calls none of the
+// server's code, and keeps nothing from one calculation to the next. Money is in cents, and a rate
+// is in hundredths of a percent.
 import time { YearMonth }
 
 pub type Place = warehouse | customer | returned | canceled
